@@ -43,6 +43,8 @@ pub fn Ant.new(errand: Errand) -> Ant { Ant { errand } }
 
 pub fn Ant.is_on_knot(self) -> Bool { @covered == whole }
 
+pub fn Ant.fraction(self) -> F64 { F64(@covered) / F64(whole) }
+
 // The knot that the ant stands on, or else the one that it's heading for.
 pub fn Ant.knot(self) -> Int { @legs.last()?.to else @errand.nest }
 

@@ -3,3 +3,17 @@ pub data Point { x: F64 = 0.0, y: F64 = 0.0 }
 pub Point is vector
 
 pub fn Point.length(self) -> F64 { @x.hypot(@y) }
+
+// Angles are in degrees, clockwise from the right, as in SVG.
+pub fn Point.angle(self) -> F64 { @y.atan2(@x).to_degrees().floor_mod(360.0) }
+
+pub fn Point.at_angle(angle: F64) -> Point {
+  Point { x: angle.to_radians().cos(), y: angle.to_radians().sin() }
+}
+
+pub fn Point.toward(self, other: Point, fraction: F64) -> Point { self + (other - self) * fraction }
+
+// An SVG transform that moves the origin here, and turns it.
+pub fn Point.transform(self, angle: F64 = 0.0) -> Text {
+  "translate({@x.to_fixed(2)} {@y.to_fixed(2)}) rotate({angle.to_fixed(1)})"
+}

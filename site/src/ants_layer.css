@@ -1,0 +1,2 @@
+.ant, .crumb { pointer-events: none; }
+.gave_up { opacity: 0.5; }

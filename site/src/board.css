@@ -1,0 +1,28 @@
+.board { display: block; width: 100%; background: var(--cloth); user-select: none; -webkit-user-select: none; }
+.check { fill: #d9553b; opacity: 0.055; }
+.cable { stroke: #7d7468; stroke-width: 2.5; stroke-dasharray: 7 2; }
+
+.span path { fill: none; }
+.soft { --rubber: var(--soft); }
+.firm { --rubber: var(--firm); }
+.stiff { --rubber: var(--stiff); }
+.edge { stroke: color-mix(in srgb, var(--rubber) 62%, black); }
+.rubber { stroke: var(--rubber); }
+.stripes { stroke: white; stroke-dasharray: 1 1; opacity: 0.38; }
+
+.tag {
+  fill: var(--ink);
+  font-size: 14px;
+  font-weight: 600;
+  font-variant-numeric: tabular-nums;
+  text-anchor: middle;
+  paint-order: stroke;
+  stroke: var(--cloth);
+  stroke-width: 4;
+  stroke-linejoin: round;
+}
+.growth, .winch-rate { fill: #a83a17; }
+
+.knot circle { fill: white; stroke: var(--ink); stroke-width: 2.5; }
+.knot text { fill: var(--ink); font-size: 17px; font-weight: 700; text-anchor: middle; }
+.arrow { fill: #126e6b; stroke: white; stroke-width: 2; stroke-linejoin: round; }

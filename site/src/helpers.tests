@@ -1,0 +1,15 @@
+// Ways to read the page back, for the page tests.
+import test_tabs { BrowserTab, css }
+import ./point { Point }
+
+// Where a piece is on the board. Its transform begins "translate(X Y)".
+pub fn position(tab: BrowserTab, target: Str) -> Point {
+  transform = tab.attribute(target, "transform") else panic("the piece has no transform")
+  (pair, _) = (transform.strip_prefix("translate(") else "").cut(')')
+  [x, y] = pair.split(' ').list().filter_map(part => part.to_float()) else panic("not a position")
+  Point { x, y }
+}
+
+pub fn span_tags(tab: BrowserTab) -> List<Text> { tab.texts(css(".span .tag")) }
+
+pub fn clock(tab: BrowserTab) -> Text { tab.texts(css(".clock")).join("") }

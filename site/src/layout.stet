@@ -1,0 +1,109 @@
+// Where the knots are drawn. Spans that grow at different rates soon have lengths that no flat web
+// could have, so the picture only leans toward them, and zooms out to keep the web in view.
+import ./point { Point }
+import ./units
+import ./web { Span }
+
+pub const width = 900.0
+pub const height = 520.0
+
+// The room that's kept around the knots, for the peg, the winch and the crumbs.
+const room_before = 84.0
+const room_after = 160.0
+const room_beside = 62.0
+
+const relaxing_rounds = 30
+
+// A rope from a knot to something that's fixed to the ground.
+pub data Tether { knot: Int, end: Point }
+
+pub data Layout {
+  knots: List<Point>,
+  spans: List<Span>,
+  stretches: List<F64>,  // How many times its first length each span is.
+  zoom: F64,             // How large the ground looks, compared with when the winch started.
+  peg: Tether,
+  winch: Tether,
+}
+
+// `homes` has the knots' positions before any stretching, in centimeters.
+pub fn Layout.new(homes: [Point], spans: [Span]) -> Layout {
+  first_lengths = spans.map(span => (homes[span.to] - homes[span.from]).length())
+  stretches = List.filled_by(spans.size, i => units.in_cm(spans[i].length) / first_lengths[i])
+  overall = spans.sum(span => units.in_cm(span.length)) / first_lengths.sum()
+  wanted = List.filled_by(spans.size, i => first_lengths[i] * lean(stretches[i] / overall))
+
+  // The web starts a little small, so that it's seen to grow before the zoom has caught up.
+  fill = 1.0 - 0.14 / overall
+  Layout {
+    knots: fit(relax(homes, spans, wanted), fill),
+    spans,
+    stretches,
+    zoom: 1.0 / overall.sqrt(),
+    peg: Tether { knot: farthest(homes, -1.0), end: Point { x: 24.0, y: height / 2.0 } },
+    winch: Tether { knot: farthest(homes, 1.0), end: Point { x: width - 56.0, y: height / 2.0 } },
+  }
+}
+
+// The limits keep every span long enough to read and to press.
+fn lean(relative_stretch: F64) -> F64 { relative_stretch.sqrt().clamp(0.66, 1.6) }
+
+fn farthest(homes: [Point], side: F64) -> Int {
+  List.filled_by(homes.size, knot => Int(knot)).max_by(knot => homes[knot].x * side)
+    else panic("a web has no knots")
+}
+
+// Nudges the spans toward their wanted lengths. A weak pull toward home stops the web from folding.
+fn relax(homes: [Point], spans: [Span], wanted: [F64]) -> List<Point> {
+  var knots: List<Point> = homes
+  for _ in 0..relaxing_rounds {
+    for i, span in spans {
+      along = knots[span.to] - knots[span.from]
+      nudge = along * (0.2 * (wanted[i] / along.length() - 1.0))
+      knots[span.from] -= nudge
+      knots[span.to] += nudge
+    }
+
+    for i, home in homes { knots[i] = knots[i].toward(home, 0.05) }
+  }
+
+  knots
+}
+
+fn extent(values: [F64]) -> (F64, F64) { (values.min() else 0.0, values.max() else 0.0) }
+
+// Centers the knots, and scales them to take up this fraction of the room that there is.
+fn fit(knots: [Point], fill: F64) -> List<Point> {
+  (left, right) = extent(knots.map(knot => knot.x))
+  (top, bottom) = extent(knots.map(knot => knot.y))
+  room = Point { x: width - room_before - room_after, y: height - 2.0 * room_beside }
+  scale = fill * min(room.x / (right - left), room.y / max(bottom - top, 1.0))
+  middle = Point { x: (left + right) / 2.0, y: (top + bottom) / 2.0 }
+  center = Point { x: room_before + room.x / 2.0, y: height / 2.0 }
+  knots.map(knot => center + (knot - middle) * scale)
+}
+
+pub fn Layout.ends(self, span: Int) -> (Point, Point) {
+  (@knots[@spans[span].from], @knots[@spans[span].to])
+}
+
+// The direction in which a span leaves one of its knots.
+pub fn Layout.bearing(self, knot: Int, span: Int) -> F64 {
+  (@knots[@spans[span].other_end(knot)] - @knots[knot]).angle()
+}
+
+pub fn Layout.spans_at(self, knot: Int) -> List<Int> {
+  List.filled_by(@spans.size, span => Int(span)).filter(span => @spans[span].touches(knot))
+}
+
+// The middle of each gap between the ropes at a knot, the widest first.
+pub fn Layout.gaps_at(self, knot: Int) -> List<F64> {
+  var angles = @spans_at(knot).map(span => @bearing(knot, span))
+  for tether in [@peg, @winch] {
+    if tether.knot == knot { angles.push((tether.end - @knots[knot]).angle()) }
+  }
+
+  angles.sort()
+  gaps = List.filled_by(angles.size, i => (angles[i], angles.get(i + 1) else (angles[0] + 360.0)))
+  gaps.sorted_by(((from, to)) => from - to).map(((from, to)) => (from + to) / 2.0)
+}

@@ -1,0 +1,32 @@
+import ./levels
+
+fn drawn_length(picture: Layout, span: Int) -> F64 {
+  (from, to) = picture.ends(span)
+  (to - from).length()
+}
+
+test "a span that has stretched more is drawn longer" {
+  chosen = levels.all[0]
+  var now = chosen.start()
+  before = Layout(chosen.knots, now.web.spans)
+  for _ in 0..500 { now.step() }
+  after = Layout(chosen.knots, now.web.spans)
+
+  // BD is soft and free, and AC is clamped.
+  expect drawn_length(before, 1) < drawn_length(before, 2)
+  expect drawn_length(after, 1) > 1.5 * drawn_length(after, 2)
+}
+
+test "knots stay on the board and apart, wherever the clamps are left" {
+  chosen = levels.all[each(0..levels.all.size)]
+  var now = chosen.start()
+  first_span = each(0..4)
+  for clamp in 0..now.web.clamps.size { _ = now.make(:clamp(clamp, first_span + clamp)) }
+  for _ in 0..2000 { now.step() }
+
+  knots = Layout(chosen.knots, now.web.spans).knots
+  for i, knot in knots {
+    expect 60.0 < knot.x < width - 60.0 and 60.0 < knot.y < height - 60.0
+    for other in knots[..i] { expect (other - knot).length() > 80.0 }
+  }
+}
