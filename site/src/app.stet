@@ -1,4 +1,5 @@
 // The page's frame.
+import widgets/toasts
 import ./board
 import ./controls
 import ./session
@@ -18,5 +19,6 @@ view Page() {
         <controls.Controls/>
       </section>
     </main>
+    <toasts.ToastList/>
   </div>
 }

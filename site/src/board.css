@@ -1,4 +1,4 @@
-.board { display: block; width: 100%; background: var(--cloth); user-select: none; -webkit-user-select: none; }
+.board { display: block; width: 100%; background: var(--cloth); touch-action: manipulation; user-select: none; -webkit-user-select: none; }
 .check { fill: #d9553b; opacity: 0.055; }
 .cable { stroke: #7d7468; stroke-width: 2.5; stroke-dasharray: 7 2; }
 
@@ -23,6 +23,22 @@
 }
 .growth, .winch-rate { fill: #a83a17; }
 
-.knot circle { fill: white; stroke: var(--ink); stroke-width: 2.5; }
-.knot text { fill: var(--ink); font-size: 17px; font-weight: 700; text-anchor: middle; }
+.disc { fill: white; stroke: var(--ink); stroke-width: 2.5; }
+.letter { fill: var(--ink); font-size: 17px; font-weight: 700; text-anchor: middle; }
 .arrow { fill: #126e6b; stroke: white; stroke-width: 2; stroke-linejoin: round; }
+
+[role=button] { outline: none; cursor: pointer; }
+.clamp { cursor: grab; }
+.clamp:active { cursor: grabbing; }
+.locked [role=button], .locked .clamp { cursor: default; }
+
+/* These are wider than what's drawn, to be easy to press, and they light up to show what will be. */
+.reach { stroke: transparent; stroke-width: 40; stroke-linecap: round; }
+.halo { fill: transparent; }
+.target .reach, :focus-visible > .reach { stroke: rgb(18 110 107 / 0.35); }
+:focus-visible > .halo { fill: rgb(18 110 107 / 0.35); }
+@media (hover: hover) {
+  .board:not(.locked) .span:hover > .reach { stroke: rgb(18 110 107 / 0.14); }
+  .board:not(.locked) :hover > .halo { fill: rgb(18 110 107 / 0.14); }
+}
+.board:not(.locked) .halo.next { fill: rgb(255 255 255 / 0.7); stroke: #33414d; stroke-width: 2; stroke-dasharray: 4 4; }

@@ -1,26 +1,75 @@
 // The board: the web on its picnic cloth, between the peg and the winch.
+import widgets/toasts
 import ./ants_layer
 import ./layout { Layout, Tether }
 import ./level
 import ./pieces
+import ./point { Point }
 import ./session
 import ./units
 import ./words
 
+// A clamp that a pointer is holding. `at` is none until the pointer has moved.
+data Drag { clamp: Int, pointer: Int, at: Point? = none }
+
+var drag: Drag? = none
+
 live picture = Layout(session.level.knots, session.game.web.spans)
 live shares = session.game.web.shares(session.game.pull)
+
+live drop_target = if @drag?.at is some(spot) { @picture.span_near(spot) } else { none }
+
+fn press_span(span: Int) {
+  if session.game.web.clamps.find(span) is some(clamp) {
+    session.choose_clamp(clamp)
+  } else if session.next_clamp is some(clamp) {
+    session.move_clamp(clamp, span)
+  } else {
+    toasts.show("There's no clamp for this rope, since one span must always stay free.")
+  }
+}
+
+fn grab(clamp: Int, event: PointerEvent) {
+  if not session.can_move or event.button != 0 { return }
+  session.choose_clamp(clamp)
+  @drag = Drag { clamp, pointer: event.id }
+}
+
+fn carry(event: PointerEvent) {
+  if edit @drag is some(held) and held.pointer == event.id {
+    held.at = Point { x: event.x, y: event.y } * (layout.width / event.width)
+  }
+}
+
+fn let_go(event: PointerEvent) {
+  held = @drag else return
+  if held.pointer != event.id { return }
+  if @drop_target is some(span) { session.move_clamp(held.clamp, span) }
+  @drag = none
+}
 
 pub view Board() {
   live game = session.game
 
-  <svg class="board" viewBox="0 0 {layout.width} {layout.height}" role="group" aria-label="The web">
+  // A press on the board leaves the focus on the winch's button, so that Space goes on working it.
+  <svg
+    class="board"
+    class.locked={not session.can_move}
+    viewBox="0 0 {layout.width} {layout.height}"
+    role="group"
+    aria-label="The web"
+    on.mousedown={event.prevent_default()}
+    on.pointermove={carry(event)}
+    on.pointerup={let_go(event)}
+    on.pointercancel={@drag = none}
+  >
     <Cloth/>
     for walker in @game.ants key walker.errand.name {
       <g transform={@picture.knots[walker.errand.nest].transform()}><pieces.Nest/></g>
     }
     <Rigging/>
     for span in 0..@game.web.spans.size { <Rope span={span}/> }
-    for clamp, span in @game.web.clamps key clamp { <Clamp span={span}/> }
+    for clamp, span in @game.web.clamps key clamp { <Clamp clamp={clamp} span={span}/> }
     for knot, span in @game.web.arrows key knot { <Knot knot={knot} exit={span}/> }
     <ants_layer.Ants
       ants={@game.ants}
@@ -79,32 +128,92 @@ view Rope(span: Int) {
   live outline = "M{@ends.0.x} {@ends.0.y}L{@ends.1.x} {@ends.1.y}"
   live thickness = (10.0 + F64(@rope.stiffness.value) * 1.5) / @picture.stretches[span].pow(0.3)
   live growth = units.in_cm(@shares[span] * units.ticks_per_second)
+  live is_clamped = session.game.web.is_clamped(span)
 
-  <g class="span {@rope.stiffness.name}">
+  <Pressable
+    class="span {@rope.stiffness.name}"
+    class.target={@drop_target == span and not @is_clamped}
+    aria-label="Clamp {level.span_name(@rope)}"
+    aria-description="{@rope.stiffness.name} rubber"
+    aria-pressed={@is_clamped}
+    on.press={press_span(span)}
+  >
+    <path class="reach" d={@outline}/>
     <path class="edge" d={@outline} stroke-width={@thickness + 2.5}/>
     <path class="rubber" d={@outline} stroke-width={@thickness}/>
     <path class="stripes" d={@outline} stroke-width={@thickness} pathLength="10"/>
     <text class="tag" transform={midway(span)} y="-23">
       {words.length(units.in_cm(@rope.length))}
-      if not session.game.web.is_clamped(span) {
+      if not @is_clamped {
         <tspan class="growth">" +{@growth.to_fixed(1)}/s"</tspan>
       }
     </text>
+  </Pressable>
+}
+
+view Clamp(clamp: Int, span: Int) {
+  live carried_to = if @drag is some(held) and held.clamp == clamp { held.at } else { none }
+  live has_rivals = session.game.web.clamps.size > 1
+
+  // The empty handlers make the clamp follow the pointer, whose moves then bubble to the board,
+  // and stop a finger on it from scrolling the page.
+  <g
+    class="clamp"
+    transform={@carried_to?.transform() else midway(span)}
+    on.pointerdown={grab(clamp, event)}
+    on.pointermove={}
+    on.touchstart.prevent={}
+  >
+    <circle class="halo" class.next={@has_rivals and session.next_clamp == clamp} r="23"/>
+    <pieces.Clamp/>
   </g>
 }
 
-view Clamp(span: Int) {
-  <g class="clamp" transform={midway(span)}><pieces.Clamp/></g>
+// A knot at the end of a single span has only one way out, and so has no arrow to turn.
+view Knot(knot: Int, exit: Int) {
+  live letter = level.letter(knot)
+  live target = level.letter(@picture.spans[exit].other_end(knot))
+
+  <g class="knot" transform={@picture.knots[knot].transform()}>
+    if @picture.spans_at(knot).size == 1 {
+      <Disc letter={@letter}/>
+    } else {
+      <Pressable
+        aria-label="Turn {@letter}, which points to {@target}"
+        on.press={session.point_arrow(knot, @picture.next_clockwise(knot, exit))}
+      >
+        <circle class="halo" r="32"/>
+        <path
+          class="arrow"
+          transform="rotate({@picture.bearing(knot, exit).to_fixed(1)})"
+          d="M10-7h18v-7l19 14-19 14v-7h-18z"
+        />
+        <Disc letter={@letter}/>
+      </Pressable>
+    }
+  </g>
 }
 
-view Knot(knot: Int, exit: Int) {
-  <g class="knot" transform={@picture.knots[knot].transform()}>
-    <path
-      class="arrow"
-      transform="rotate({@picture.bearing(knot, exit).to_fixed(1)})"
-      d="M10-7h14v-7l19 14-19 14v-7h-14z"
-    />
-    <circle r="18"/>
-    <text y="6">{level.letter(knot)}</text>
+view Disc(letter: Str) {
+  <circle class="disc" r="18"/>
+  <text class="letter" y="6">{letter}</text>
+}
+
+// SVG has no buttons of its own.
+view Pressable(on.press, children: view(), ...g) {
+  fn press() {
+    if session.can_move { on.press() }
+  }
+
+  <g
+    ...
+    role="button"
+    tabindex="0"
+    aria-disabled={not session.can_move}
+    on.click={press()}
+    on.keydown.enter.prevent={press()}
+    on.keydown.space.prevent={press()}
+  >
+    children()
   </g>
 }

@@ -13,3 +13,13 @@ pub fn position(tab: BrowserTab, target: Str) -> Point {
 pub fn span_tags(tab: BrowserTab) -> List<Text> { tab.texts(css(".span .tag")) }
 
 pub fn clock(tab: BrowserTab) -> Text { tab.texts(css(".clock")).join("") }
+
+pub fn advice(tab: BrowserTab) -> Text { tab.texts(css(".advice")).join("") }
+
+// The names of the spans that are clamped.
+pub fn clamped(tab: BrowserTab, spans: Str) -> List<Text> {
+  spans.words()
+    .list()
+    .filter(span => tab.attribute("Clamp {span}", "aria-pressed") == "true")
+    .map(span => Text(span))
+}

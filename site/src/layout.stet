@@ -14,6 +14,9 @@ const room_beside = 62.0
 
 const relaxing_rounds = 30
 
+// How near to a span a clamp has to be dropped.
+const reach = 45.0
+
 // A rope from a knot to something that's fixed to the ground.
 pub data Tether { knot: Int, end: Point }
 
@@ -94,6 +97,28 @@ pub fn Layout.bearing(self, knot: Int, span: Int) -> F64 {
 
 pub fn Layout.spans_at(self, knot: Int) -> List<Int> {
   List.filled_by(@spans.size, span => Int(span)).filter(span => @spans[span].touches(knot))
+}
+
+// The span that's next after this one, going clockwise round a knot.
+pub fn Layout.next_clockwise(self, knot: Int, span: Int) -> Int {
+  @spans_at(knot)
+      .filter(other => other != span)
+      .min_by(other => (@bearing(knot, other) - @bearing(knot, span)).floor_mod(360.0))
+    else span
+}
+
+// The span that a clamp would land on if it were dropped here.
+pub fn Layout.span_near(self, spot: Point) -> Int? {
+  List
+    .filled_by(@spans.size, span => Int(span))
+    .filter(span => @distance_to(span, spot) <= reach)
+    .min_by(span => @distance_to(span, spot))
+}
+
+fn Layout.distance_to(self, span: Int, spot: Point) -> F64 {
+  (from, to) = @ends(span)
+  fraction = (spot - from).dot(to - from) / (to - from).dot(to - from)
+  (spot - from.toward(to, fraction.clamp(0.0, 1.0))).length()
 }
 
 // The middle of each gap between the ropes at a knot, the widest first.

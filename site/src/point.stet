@@ -4,6 +4,8 @@ pub Point is vector
 
 pub fn Point.length(self) -> F64 { @x.hypot(@y) }
 
+pub fn Point.dot(self, other: Point) -> F64 { @x * other.x + @y * other.y }
+
 // Angles are in degrees, clockwise from the right, as in SVG.
 pub fn Point.angle(self) -> F64 { @y.atan2(@x).to_degrees().floor_mod(360.0) }
 

@@ -1,4 +1,5 @@
 // The game that's being played, and the loop that runs its winch.
+import ./game { Game, Move }
 import ./levels
 import ./units
 
@@ -7,18 +8,43 @@ const tick_ms = 1000.0 / F64(units.ticks_per_second)
 pub var level_number = 0
 pub var game = levels.all[0].start()
 pub var is_running = false
+pub var pauses_at_knots = true
+
+// Pressing a free span moves the first of these clamps, which then goes to the back.
+var clamp_queue = clamps_in_order(levels.all[0].start())
 
 pub live level = levels.all[@level_number]
+pub live next_clamp = @clamp_queue.first()
+pub live can_move = not @game.is_over()
+
+fn clamps_in_order(start: Game) -> List<Int> { List.filled_by(start.web.clamps.size, i => Int(i)) }
 
 pub fn open_level(number: Int) {
   @level_number = number
   @game = levels.all[number].start()
+  @clamp_queue = clamps_in_order(@game)
   @is_running = false
 }
 
 pub fn start_over() { open_level(@level_number) }
 
 pub fn toggle_winch() { @is_running = not @is_running and not @game.is_over() }
+
+pub fn set_pauses_at_knots(pauses: Bool) { @pauses_at_knots = pauses }
+
+pub fn choose_clamp(clamp: Int) {
+  @clamp_queue = [clamp] + @clamp_queue.filter(other => other != clamp)
+}
+
+pub fn move_clamp(clamp: Int, span: Int) {
+  if make(:clamp(clamp, span)) {
+    @clamp_queue = @clamp_queue.filter(other => other != clamp) + [clamp]
+  }
+}
+
+pub fn point_arrow(knot: Int, span: Int) { _ = make(:arrow(knot, span)) }
+
+fn make(move: Move) -> Bool { @can_move and @game.make(move) }
 
 task run_winch {
   run while @is_running
@@ -40,4 +66,5 @@ task run_winch {
 fn play_tick() {
   @game.step()
   if @game.is_over() { @is_running = false }
+  if @pauses_at_knots and not @game.ants_at_knots().is_empty() { @is_running = false }
 }

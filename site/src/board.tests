@@ -1,0 +1,92 @@
+import test_tabs { BrowserTab, css, open_tab, wait }
+import ./helpers { advice, clamped, clock, position, span_tags }
+
+with test_tabs
+
+const first_spans = "AB BD AC CD BC"
+
+test "pressing a span moves the clamp there, and the others share the pull afresh" {
+  tab = open_tab("/")
+  tab.click("Clamp BD")
+  expect clamped(tab, first_spans) == ["BD"] and tab.count(css(".clamp")) == 1
+  expect span_tags(tab) == ["29 cm +8.6/s", "32 cm", "38 cm +8.6/s", "31 cm +8.6/s", "35 cm +4.3/s"]
+
+  tab.click("Clamp BD")
+  expect clamped(tab, first_spans) == ["BD"]
+}
+
+test "a knot's arrow turns clockwise, and comes round again" {
+  tab = open_tab("/")
+  tab.click("Turn B, which points to D")
+  tab.click("Turn B, which points to C")
+  tab.click("Turn B, which points to A")
+  expect tab.is_visible("Turn B, which points to D")
+}
+
+test "spans and knots work from the keyboard" {
+  tab = open_tab("/")
+  tab.press_in("Clamp CD", "enter")
+  tab.press_in("Turn A, which points to B", "space")
+  expect clamped(tab, first_spans) == ["CD"] and tab.is_focused("Turn A, which points to C")
+}
+
+test "the winch pauses when an ant reaches a knot, and the ant takes the turn that's set then" {
+  tab = open_tab("/")
+  tab.click("Clamp AB")
+  tab.click("Start the winch")
+  wait(8s)
+  expect clock(tab) == "5.8 s" and advice(tab) == "Pip is at B, and will head for D."
+
+  tab.click("Turn B, which points to D")
+  tab.click("Clamp BC")
+  expect advice(tab) == "Pip is at B, and will head for C."
+  tab.click("Carry on")
+  wait(12s)
+  expect advice(tab) == "Pip is at C, and will head for D."
+}
+
+test "with Pause at knots off, the winch runs to the end, and then nothing can be moved" {
+  tab = open_tab("/")
+  tab.set_frame_rate(5)
+  tab.click("Pause at knots")
+  tab.click("Start the winch")
+  wait(31s)
+  expect clock(tab) == "30.0 s"
+  tab.fire_event("Clamp BD", "click")
+  expect clamped(tab, first_spans) == ["AC"]
+}
+
+fn pick_up_clamp(tab: BrowserTab) {
+  tab.hover(css(".clamp"))
+  tab.pointer_down()
+}
+
+test "a clamp can be dragged to another span" {
+  tab = open_tab("/")
+  pick_up_clamp(tab)
+  tab.hover("Clamp BC")
+  expect clamped(tab, first_spans) == ["AC"] and tab.count(css(".target")) == 1
+  tab.pointer_up()
+  expect clamped(tab, first_spans) == ["BC"] and tab.count(css(".target")) == 0
+}
+
+test "a clamp that's dropped away from the web goes back" {
+  tab = open_tab("/")
+  before = position(tab, css(".clamp"))
+  pick_up_clamp(tab)
+  tab.point_at(css(".board"), 20.0, 20.0)
+  expect position(tab, css(".clamp")) != before
+  tab.pointer_up()
+  expect position(tab, css(".clamp")) == before and clamped(tab, first_spans) == ["AC"]
+}
+
+test "a drag that the browser cancels moves nothing" {
+  tab = open_tab("/")
+  before = position(tab, css(".clamp"))
+  box = tab.bounding_box("Clamp BD")
+  tab.finger_down(css(".clamp"), 20.0, 20.0)
+  tab.finger_move("Clamp BD", box.width / 2.0, box.height / 2.0)
+  expect tab.count(css(".target")) == 1
+  tab.cancel_touch()
+  expect position(tab, css(".clamp")) == before and clamped(tab, first_spans) == ["AC"]
+}
