@@ -40,3 +40,30 @@ test "nothing moves before the start or during a pause, and Start over puts it a
   wait(1s)
   expect clock(tab) == "0.0 s" and span_tags(tab) == first_tags
 }
+
+test "Fast runs the winch at three times the speed" {
+  tab = open_tab("/")
+  tab.click("Fast")
+  tab.click("Start the winch")
+  wait(1s)
+  expect clock(tab) == "3.0 s"
+}
+
+test "Back a knot undoes all that came after an ant last stood at one" {
+  tab = open_tab("/")
+  expect tab.is_disabled("Back a knot")
+  tab.click("Clamp AB")
+  tab.click("Start the winch")
+  wait(6s)
+  at_knot = span_tags(tab)
+  tab.click("Carry on")
+  wait(1s)
+  tab.click("Clamp CD")
+  wait(1s)
+
+  tab.click("Back a knot")
+  wait(1s)
+  expect clock(tab) == "5.8 s" and span_tags(tab) == at_knot
+  tab.click("Back a knot")
+  expect clock(tab) == "0.0 s" and span_tags(tab)[0] == "29 cm"
+}

@@ -41,6 +41,14 @@ pub view Controls() {
         if session.game.tick == 0 { "Start the winch" } else { "Carry on" }
       }
     </button>
+    <button class="ghost" aria-pressed={session.is_fast} on.click={session.toggle_fast()}>
+      <Icon name={icons.fast_forward}/>
+      "Fast"
+    </button>
+    <button class="ghost" disabled={session.game.tick == 0} on.click={session.rewind()}>
+      <Icon name={icons.skip_back}/>
+      "Back a knot"
+    </button>
     <button class="ghost" on.click={session.start_over()}>
       <Icon name={icons.rotate_ccw}/>
       "Start over"

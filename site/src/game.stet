@@ -16,7 +16,9 @@ pub fn Game.new(take web: Web, errands: [Errand], pull: Size) -> Game {
   Game { web, ants: errands.map(errand => Ant(errand)), pull }
 }
 
-pub fn Game.is_over(self) -> Bool { @ants.all(walker => walker.fate != :hungry) }
+pub fn Game.hungry_count(self) -> Int { @ants.count(walker => walker.fate == :hungry) }
+
+pub fn Game.is_over(self) -> Bool { @hungry_count() == 0 }
 
 pub fn Game.fed_count(self) -> Int { @ants.count(walker => walker.fate == :fed) }
 

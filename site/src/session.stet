@@ -1,13 +1,17 @@
 // The game that's being played, and the loop that runs its winch.
 import ./game { Game, Move }
 import ./levels
+import ./timeline { Timeline }
 import ./units
 
 const tick_ms = 1000.0 / F64(units.ticks_per_second)
+const fast_speed = 3.0
 
 pub var level_number = 0
 pub var game = levels.all[0].start()
+pub var timeline = Timeline(levels.all[0].start())
 pub var is_running = false
+pub var is_fast = false
 pub var pauses_at_knots = true
 
 // Pressing a free span moves the first of these clamps, which then goes to the back.
@@ -22,6 +26,7 @@ fn clamps_in_order(start: Game) -> List<Int> { List.filled_by(start.web.clamps.s
 pub fn open_level(number: Int) {
   @level_number = number
   @game = levels.all[number].start()
+  @timeline = Timeline(@game)
   @clamp_queue = clamps_in_order(@game)
   @is_running = false
 }
@@ -29,6 +34,14 @@ pub fn open_level(number: Int) {
 pub fn start_over() { open_level(@level_number) }
 
 pub fn toggle_winch() { @is_running = not @is_running and not @game.is_over() }
+
+pub fn rewind() {
+  @game = @timeline.last_turn_before(@game.tick) else return
+  @timeline.branch(@game)
+  @is_running = false
+}
+
+pub fn toggle_fast() { @is_fast = not @is_fast }
 
 pub fn set_pauses_at_knots(pauses: Bool) { @pauses_at_knots = pauses }
 
@@ -44,7 +57,11 @@ pub fn move_clamp(clamp: Int, span: Int) {
 
 pub fn point_arrow(knot: Int, span: Int) { _ = make(:arrow(knot, span)) }
 
-fn make(move: Move) -> Bool { @can_move and @game.make(move) }
+fn make(move: Move) -> Bool {
+  is_made = @can_move and @game.make(move)
+  if is_made { @timeline.branch(@game) }
+  is_made
+}
 
 task run_winch {
   run while @is_running
@@ -54,7 +71,7 @@ task run_winch {
     now = await Window.next_frame()
 
     // A hidden tab gets no frames, so a long gap counts as a short one.
-    owed_ms += min(now - last_frame, 250.0)
+    owed_ms += min(now - last_frame, 250.0) * if @is_fast { fast_speed } else { 1.0 }
     last_frame = now
     while @is_running and owed_ms >= tick_ms {
       owed_ms -= tick_ms
