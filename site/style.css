@@ -10,6 +10,8 @@
   --cloth: light-dark(#fffaf0, #e6dcc8);
   --ink: #2a1e16;
   --paper: light-dark(#f6eedf, #1d1815);
+  --good: light-dark(#1a6e3c, #6fd396);
+  --bad: light-dark(#a83a17, #ff9d7d);
   --soft: #ffd257;
   --firm: #ee8a3c;
   --stiff: #8d4a2f;
@@ -41,3 +43,5 @@ html, body { background: var(--paper); }
   background: var(--card);
   box-shadow: 0 8px 24px -14px rgb(70 40 10 / 0.45);
 }
+
+.side { grid-area: side; display: grid; gap: 0.75rem; }

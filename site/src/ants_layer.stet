@@ -25,14 +25,18 @@ fn pose_of(walker: Ant, picture: Layout, arrows: [Int], tick: Int) -> Pose {
     return Pose { ..spot, heading: spot.heading + 180.0 }
   }
 
-  ahead = picture.knots[knot]
+  at = position_of(walker, picture)
   if walker.is_on_knot() {
-    return Pose { at: ahead, heading: picture.bearing(knot, arrows[knot]) }
+    return Pose { at, heading: picture.bearing(knot, arrows[knot]) }
   }
 
-  leg = walker.legs.last() else panic("an ant that's between knots has no leg")
-  behind = picture.knots[picture.spans[leg.span].other_end(knot)]
-  Pose { at: behind.toward(ahead, walker.fraction()), heading: (ahead - behind).angle() }
+  Pose { at, heading: (picture.knots[knot] - at).angle() }
+}
+
+fn position_of(walker: Ant, picture: Layout) -> Point {
+  leg = walker.legs.last() else return picture.knots[walker.errand.nest]
+  behind = picture.spans[leg.span].other_end(leg.to)
+  picture.knots[behind].toward(picture.knots[leg.to], walker.fraction())
 }
 
 pub view Ants(ants: [Ant], picture: Layout, arrows: [Int], tick: Int) {
@@ -48,5 +52,19 @@ pub view Ants(ants: [Ant], picture: Layout, arrows: [Int], tick: Int) {
     <g class="ant {name.name} {walker.fate.name}" transform={pose.at.transform(pose.heading)}>
       <pieces.AntBody name={name} gait={gait}/>
     </g>
+  }
+}
+
+// A band under the ropes that an ant has still to walk.
+pub view Route(walker: Ant, stops: [Int], picture: Layout) {
+  live ahead = stops[walker.legs.size..].map(knot => picture.knots[knot])
+  live points = [position_of(walker, picture)] + @ahead
+
+  if walker.fate == :hungry {
+    <polyline
+      class="route"
+      stroke={walker.errand.name.color}
+      points={@points.map(point => "{point.x.to_fixed(2)},{point.y.to_fixed(2)}").join(" ")}
+    />
   }
 }

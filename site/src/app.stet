@@ -2,6 +2,7 @@
 import widgets/toasts
 import ./board
 import ./controls
+import ./roster
 import ./session
 
 view Page() {
@@ -17,6 +18,9 @@ view Page() {
       <section class="stage" aria-label="The game">
         <board.Board/>
         <controls.Controls/>
+      </section>
+      <section class="side" aria-label="The ants">
+        <roster.Roster/>
       </section>
     </main>
     <toasts.ToastList/>

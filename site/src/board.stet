@@ -68,6 +68,11 @@ pub view Board() {
       <g transform={@picture.knots[walker.errand.nest].transform()}><pieces.Nest/></g>
     }
     <Rigging/>
+    <ants_layer.Route
+      walker={@game.ants[session.followed]}
+      stops={session.trips[session.followed].stops}
+      picture={@picture}
+    />
     for span in 0..@game.web.spans.size { <Rope span={span}/> }
     for clamp, span in @game.web.clamps key clamp { <Clamp clamp={clamp} span={span}/> }
     for knot, span in @game.web.arrows key knot { <Knot knot={knot} exit={span}/> }
@@ -143,7 +148,7 @@ view Rope(span: Int) {
     <path class="rubber" d={@outline} stroke-width={@thickness}/>
     <path class="stripes" d={@outline} stroke-width={@thickness} pathLength="10"/>
     <text class="tag" transform={midway(span)} y="-23">
-      {words.length(units.in_cm(@rope.length))}
+      {words.length(@rope.length)}
       if not @is_clamped {
         <tspan class="growth">" +{@growth.to_fixed(1)}/s"</tspan>
       }

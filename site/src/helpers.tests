@@ -23,3 +23,5 @@ pub fn clamped(tab: BrowserTab, spans: Str) -> List<Text> {
     .filter(span => tab.attribute("Clamp {span}", "aria-pressed") == "true")
     .map(span => Text(span))
 }
+
+pub fn outlooks(tab: BrowserTab) -> List<Text> { tab.texts(css(".outlook")) }

@@ -2,6 +2,7 @@
 import ./game { Game, Move }
 import ./levels
 import ./timeline { Timeline }
+import ./trip { Trip }
 import ./units
 
 const tick_ms = 1000.0 / F64(units.ticks_per_second)
@@ -13,11 +14,13 @@ pub var timeline = Timeline(levels.all[0].start())
 pub var is_running = false
 pub var is_fast = false
 pub var pauses_at_knots = true
+pub var followed = 0  // The ant whose route is shown.
 
 // Pressing a free span moves the first of these clamps, which then goes to the back.
 var clamp_queue = clamps_in_order(levels.all[0].start())
 
 pub live level = levels.all[@level_number]
+pub live trips = List.filled_by(@level.errands.size, which => Trip(@timeline.frames, which))
 pub live next_clamp = @clamp_queue.first()
 pub live can_move = not @game.is_over()
 
@@ -25,13 +28,18 @@ fn clamps_in_order(start: Game) -> List<Int> { List.filled_by(start.web.clamps.s
 
 pub fn open_level(number: Int) {
   @level_number = number
-  @game = levels.all[number].start()
+  @followed = 0
+  start_over()
+}
+
+pub fn start_over() {
+  @game = @level.start()
   @timeline = Timeline(@game)
   @clamp_queue = clamps_in_order(@game)
   @is_running = false
 }
 
-pub fn start_over() { open_level(@level_number) }
+pub fn follow(which: Int) { @followed = which }
 
 pub fn toggle_winch() { @is_running = not @is_running and not @game.is_over() }
 

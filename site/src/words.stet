@@ -1,8 +1,34 @@
 // How figures are written on the page.
+import ./trip { Trip }
 import ./units
 
-pub fn length(cm: F64) -> Text {
+pub fn length(micrometers: Int) -> Text {
+  cm = units.in_cm(micrometers)
   if cm < 999.5 { "{cm.to_fixed(0)} cm" } else { "{(cm / 100.0).to_fixed(1)} m" }
 }
 
 pub fn clock(ticks: Int) -> Text { "{units.in_seconds(ticks).to_fixed(1)} s" }
+
+// A rough time, in a unit that suits it.
+pub fn duration(seconds: F64) -> Text {
+  (minutes, hours, days) = (seconds / 60.0, seconds / 3600.0, seconds / 86_400.0)
+  if minutes < 2.0 { return "{seconds.ceil().to_fixed(0)} s" }
+  if hours < 2.0 { return "{minutes.to_fixed(0)} minutes" }
+  if days < 2.0 { return "{hours.to_fixed(0)} hours" }
+  "{days.to_fixed(0)} days"
+}
+
+pub fn ending(trip: Trip, is_forecast: Bool) -> Text {
+  match trip.ending {
+    :arrived if is_forecast => "Will arrive after {clock(trip.ticks())}."
+    :arrived => "Arrived after {clock(trip.ticks())}."
+    :fell_short(seconds) if is_forecast =>
+      "Will fall {shortfall(trip)} short. Needs {duration(seconds)}."
+    :fell_short(seconds) => "Fell {shortfall(trip)} short. Needed {duration(seconds)}."
+    :lost if is_forecast => "The arrows don't lead to its crumb."
+    :lost => "The arrows didn't lead to its crumb."
+  }
+}
+
+// A miss by a whisker mustn't be rounded down to "0 cm".
+fn shortfall(trip: Trip) -> Text { length(max(trip.last().gap(), units.per_cm)) }

@@ -1,0 +1,53 @@
+import ./game { Move }
+import ./level { Level }
+import ./levels
+import ./timeline { Timeline }
+import ./units { in_cm, in_seconds }
+
+fn trip_after(chosen: Level, moves: [Move], which: Int = 0) -> Trip {
+  var start = chosen.start()
+  for move in moves { expect start.make(move) }
+  Trip(Timeline(start).frames, which)
+}
+
+// With 20 cm growing by 15 a second, the trip takes (20 / 15) * (e^3 - 1) seconds. The gap is
+// widest when a third of the rope is left, and it's then 20 * e^2 / 3.
+test "the old paradox has the textbook's figures" {
+  paradox = trip_after(levels.all[1], [])
+  expect paradox.stops == [0, 1] and paradox.beat_the_odds()
+  expect in_seconds(paradox.ticks()).is_near(25.45, 0.2)
+  expect in_cm(paradox.first_gap()) == 20.0
+  expect in_cm(paradox.widest().gap()).is_near(49.26, 0.5)
+  expect paradox.last().gap() == 0
+  expect in_cm(paradox.walked()).is_near(127.2, 1.0)
+  expect in_cm(paradox.carried()).is_near(274.5, 2.5)
+}
+
+test "a trip that was never in doubt didn't beat the odds" {
+  easy = trip_after(levels.all[0], [:clamp(0, 1)])
+  expect easy.ending == :arrived and not easy.beat_the_odds()
+}
+
+test "the time that an ant would have needed is what a tireless one takes" {
+  moves: List<Move> = [:clamp(0, each(0, 3, 4))]
+  :fell_short(seconds) = trip_after(levels.all[0], moves).ending else panic("it didn't fall short")
+  tireless = Level { ..levels.all[0], errands: [level.errand(:pip, "AD", stamina: 400)] }
+  expect in_seconds(trip_after(tireless, moves).ticks()).is_near(seconds, seconds / 100.0)
+}
+
+test "an ant that falls short is measured against the rest of its route" {
+  short = trip_after(levels.all[3], [])
+  expect short.stops == [0, 1, 2, 3]
+  expect short.samples[0].knots.map(in_cm) == [22.0, 44.0, 66.0]
+  expect short.last().gap() > 0 and not short.beat_the_odds()
+}
+
+test "an ant whose arrows go round in circles is lost" {
+  expect trip_after(levels.all[0], [:arrow(1, 0)]).ending == :lost
+}
+
+test "a trip's time runs from when its own ant set out" {
+  late = trip_after(levels.all[4], [], which: 1)
+  expect late.name == :moss and late.samples[0].ticks == 0 and late.samples[0].ant == 0
+  expect in_seconds(late.ticks()) == 38.0
+}
