@@ -12,6 +12,9 @@
   --paper: light-dark(#f6eedf, #1d1815);
   --good: light-dark(#1a6e3c, #6fd396);
   --bad: light-dark(#a83a17, #ff9d7d);
+  --crumb: light-dark(#a8650f, #f0b65c);
+  --band: light-dark(#fbe7c2, #3a2e1e);
+  --odd-band: light-dark(#f6d29c, #544023);
   --soft: #ffd257;
   --firm: #ee8a3c;
   --stiff: #8d4a2f;
@@ -45,3 +48,8 @@ html, body { background: var(--paper); }
 }
 
 .side { grid-area: side; display: grid; gap: 0.75rem; }
+
+.panel { padding: 0.7rem 0.8rem; border: 1px solid var(--border); border-radius: 12px; background: var(--card); }
+.panel h3 { display: flex; flex-wrap: wrap; align-items: baseline; gap: 0 0.35rem; margin: 0 0 0.4rem; font-size: 1rem; }
+.panel h3 small { color: var(--muted-foreground); font-weight: 400; }
+.panel h3 .badge { margin-inline-start: auto; }

@@ -61,10 +61,6 @@ pub view Route(walker: Ant, stops: [Int], picture: Layout) {
   live points = [position_of(walker, picture)] + @ahead
 
   if walker.fate == :hungry {
-    <polyline
-      class="route"
-      stroke={walker.errand.name.color}
-      points={@points.map(point => "{point.x.to_fixed(2)},{point.y.to_fixed(2)}").join(" ")}
-    />
+    <polyline class="route" stroke={walker.errand.name.color} points={point.listed(@points)}/>
   }
 }

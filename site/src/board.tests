@@ -11,7 +11,7 @@ test "pressing a span moves the clamp there, and the others share the pull afres
   expect clamped(tab, first_spans) == ["BD"] and tab.count(css(".clamp")) == 1
   expect span_tags(tab) == ["29 cm +8.6/s", "32 cm", "38 cm +8.6/s", "31 cm +8.6/s", "35 cm +4.3/s"]
 
-  tab.click("Clamp BD")
+  tab.press_in("Clamp BD", "enter")
   expect clamped(tab, first_spans) == ["BD"]
 }
 

@@ -25,3 +25,6 @@ pub fn clamped(tab: BrowserTab, spans: Str) -> List<Text> {
 }
 
 pub fn outlooks(tab: BrowserTab) -> List<Text> { tab.texts(css(".outlook")) }
+
+// The first gap, the widest gap, and how far the ant walked and was carried.
+pub fn figures(tab: BrowserTab) -> List<Text> { tab.texts(css(".figures dd")) }

@@ -19,3 +19,8 @@ pub fn Point.toward(self, other: Point, fraction: F64) -> Point { self + (other 
 pub fn Point.transform(self, angle: F64 = 0.0) -> Text {
   "translate({@x.to_fixed(2)} {@y.to_fixed(2)}) rotate({angle.to_fixed(1)})"
 }
+
+// The `points` of a polyline or a polygon.
+pub fn listed(points: [Point]) -> Text {
+  points.map(point => "{point.x.to_fixed(2)},{point.y.to_fixed(2)}").join(" ")
+}

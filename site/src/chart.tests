@@ -1,0 +1,72 @@
+import test_tabs { BrowserTab, css, open_tab, wait }
+import ./helpers { figures }
+
+with test_tabs
+
+// Reads a line's points back as seconds and centimeters, given the figures at the top right corner.
+fn read_line(tab: BrowserTab, selector: Str, corner: Point) -> List<Point> {
+  points = tab.attribute(css(selector), "points") else panic("the line has no points")
+  points.words().list().map(pair => {
+    [x, y] = pair.split(',').list().filter_map(part => part.to_float()) else panic("not a point")
+    Point {
+      x: corner.x * (x - top_left.x) / (bottom_right.x - top_left.x),
+      y: corner.y * (bottom_right.y - y) / (bottom_right.y - top_left.y),
+    }
+  })
+}
+
+// With BD clamped, the route is 61 cm and grows by 60/7 cm a second, for 21.86 seconds.
+const growth = 60.0 / 7.0
+const clamped_corner = Point { x: 21.86, y: 61.0 + growth * 21.86 }
+
+test "the chart's lines are the textbook's" {
+  tab = open_tab("/")
+  tab.click("Clamp BD")
+  for at in read_line(tab, ".crumb-line", clamped_corner) {
+    expect at.y.is_near(61.0 + growth * at.x, 0.05)
+  }
+
+  for at in read_line(tab, ".on-foot", clamped_corner) { expect at.y.is_near(5.0 * at.x, 0.05) }
+
+  ant_line = read_line(tab, ".forecast", clamped_corner)
+  expect ant_line.size > 40
+  for at in ant_line {
+    first_span = 29.0 + growth * at.x
+    expected = if at.x < 15.46 {
+      first_span * 5.0 / growth * (first_span / 29.0).ln()
+    } else {
+      first_span + 5.0 * (at.x - 15.46)
+    }
+
+    expect at.y.is_near(expected, 0.3)
+  }
+}
+
+// The gap on AB is widest at 29 * (5 / 8.57) * e^0.714 = 34.6 cm, and BD adds its 32.
+test "the chart's axes and figures fit the trip" {
+  tab = open_tab("/")
+  tab.click("Clamp BD")
+  expect tab.texts(css(".chart .time")) == ["0 s", "5 s", "10 s", "15 s", "20 s"]
+  expect tab.texts(css(".chart .distance")) == ["0", "50", "100", "150", "200"]
+  expect tab.texts(css(".chart .stop")) == ["D", "B"]
+  expect figures(tab) == ["61 cm", "67 cm", "109 cm", "139 cm"]
+  [low, high] = read_line(tab, ".widest", clamped_corner) else panic("the bar has two ends")
+  expect (high.y - low.y).is_near(66.6, 0.2)
+}
+
+test "the solid line reaches as far as the clock" {
+  tab = open_tab("/")
+  tab.click("Clamp BD")
+  tab.click("Start the winch")
+  wait(3230ms)
+  tip = read_line(tab, ".so-far", clamped_corner).last() else panic("the line is empty")
+  expect tip.x.is_near(3.22, 0.021)
+}
+
+test "a lost ant's chart has no crumb to chase" {
+  tab = open_tab("/")
+  expect tab.count(css(".crumb-line")) == 1
+  tab.click("Turn B, which points to D")
+  tab.click("Turn B, which points to C")
+  expect tab.count(css(".crumb-line")) == 0 and figures(tab).size == 2
+}
