@@ -34,9 +34,10 @@ html, body { background: var(--paper); }
   align-items: start;
 }
 
-.briefing { grid-area: briefing; }
-.briefing h2 { margin: 0 0 0.25rem; font-size: 1.3rem; }
-.briefing p { margin: 0; line-height: 1.45; }
+.briefing { grid-area: briefing; display: flex; flex-wrap: wrap; align-items: baseline; justify-content: space-between; gap: 0.2rem 0.5rem; }
+.briefing h2 { margin: 0; font-family: var(--font-heading); font-size: 1.35rem; }
+.times { margin: 0; color: var(--muted-foreground); font-size: 0.85rem; }
+.brief { width: 100%; margin: 0; line-height: 1.45; }
 
 .stage {
   grid-area: stage;

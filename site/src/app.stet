@@ -1,21 +1,23 @@
 // The page's frame.
 import widgets/toasts
+import widgets/tooltips
 import ./board
 import ./chart
 import ./controls
+import ./level_picker
 import ./roster
+import ./saved
 import ./session
+import ./words
 
 view Page() {
   <div class="page">
     <header class="masthead">
       <h1>"Ants on Elastic"</h1>
+      <level_picker.LevelPicker/>
     </header>
     <main class="play">
-      <hgroup class="briefing">
-        <h2>"{session.level_number + 1}. {session.level.title}"</h2>
-        <p>{session.level.brief}</p>
-      </hgroup>
+      <Briefing/>
       <section class="stage" aria-label="The game">
         <board.Board/>
         <controls.Controls/>
@@ -26,7 +28,21 @@ view Page() {
       </section>
     </main>
     <toasts.ToastList/>
+    <tooltips.Tooltips/>
   </div>
+}
+
+view Briefing() {
+  live level = session.level
+
+  <header class="briefing">
+    <h2>"{session.level_number + 1}. {@level.title}"</h2>
+    <p class="times">
+      "Par {@level.par_seconds} s"
+      if saved.records.best_ticks.get(@level.id) is some(best) { " · Best {words.clock(best)}" }
+    </p>
+    <p class="brief">{@level.brief}</p>
+  </header>
 }
 
 view FollowedTrip() {

@@ -51,6 +51,12 @@ fn let_go(event: PointerEvent) {
 pub view Board() {
   live game = session.game
 
+  task drop_clamp_with_its_web {
+    restart on session.level_number
+
+    @drag = none
+  }
+
   // A press on the board leaves the focus on the winch's button, so that Space goes on working it.
   <svg
     class="board"

@@ -90,3 +90,53 @@ test "a drag that the browser cancels moves nothing" {
   tab.cancel_touch()
   expect position(tab, css(".clamp")) == before and clamped(tab, first_spans) == ["AC"]
 }
+
+test "with several clamps, presses move them in turn, unless one is chosen" {
+  spans = "AB BC BD CE DF CD"
+  tab = open_tab("/")
+  tab.click("5. Parting ways")
+  tab.click("Clamp BC")
+  expect clamped(tab, spans) == ["BC", "CD"]
+  tab.click("Clamp BD")
+  expect clamped(tab, spans) == ["BC", "BD"]
+
+  tab.press_in("Clamp BD", "enter")
+  ringed = position(tab, css(".clamp:has(.next)"))
+  (b, d) = (position(tab, css(".knot", text: "B")), position(tab, css(".knot", text: "D")))
+  expect (ringed - b.toward(d, 0.5)).length() < 0.1
+  tab.click("Clamp DF")
+  expect clamped(tab, spans) == ["BC", "DF"]
+}
+
+test "clamping the last free span frees another" {
+  tab = open_tab("/")
+  tab.click("6. One must give")
+  tab.click("Clamp BE")
+  expect clamped(tab, "AB BC BD BE") == ["BC", "BD", "BE"]
+  expect span_tags(tab) == ["20 cm +10.0/s", "30 cm", "32 cm", "30 cm"]
+}
+
+test "the only rope can't be clamped, and the page says why" {
+  tab = open_tab("/")
+  tab.click("2. The old paradox")
+  tab.press_in("Clamp AB", "enter")
+  expect tab.is_visible("There's no clamp for this rope, since one span must always stay free.")
+  expect span_tags(tab) == ["20 cm +15.0/s"]
+}
+
+test "a clamp that's dropped on a clamped span goes back" {
+  tab = open_tab("/")
+  tab.click("5. Parting ways")
+  tab.drag(css(".clamp:has(.next)"), css(".clamp:not(:has(.next))"))
+  expect clamped(tab, "AB BC BD CE DF CD") == ["AB", "CD"]
+}
+
+test "a clamp that's held while the web changes doesn't land on the new one" {
+  tab = open_tab("/")
+  pick_up_clamp(tab)
+  tab.hover("Clamp BC")
+  tab.press_in("3. Leapfrog", "enter")
+  tab.hover("Clamp CD")
+  tab.pointer_up()
+  expect clamped(tab, "AB BC CD DE") == ["AB"]
+}

@@ -3,3 +3,5 @@
 .winch-button { min-width: 10rem; }
 .clock { min-width: 4.2rem; margin: 0; font-size: 1.2rem; font-weight: 600; font-variant-numeric: tabular-nums; text-align: end; }
 .option { margin-inline-start: auto; }
+.over { margin-bottom: 0.6rem; background: color-mix(in srgb, var(--bad) 12%, transparent); color: var(--bad); font-size: 1.1rem; font-weight: 600; }
+.won { background: color-mix(in srgb, var(--good) 14%, transparent); color: var(--good); }

@@ -1,5 +1,5 @@
 // Ways to read the page back, for the page tests.
-import test_tabs { BrowserTab, css }
+import test_tabs { BrowserTab, becomes_true, css }
 import ./point { Point }
 
 // Where a piece is on the board. Its transform begins "translate(X Y)".
@@ -28,3 +28,12 @@ pub fn outlooks(tab: BrowserTab) -> List<Text> { tab.texts(css(".outlook")) }
 
 // The first gap, the widest gap, and how far the ant walked and was carried.
 pub fn figures(tab: BrowserTab) -> List<Text> { tab.texts(css(".figures dd")) }
+
+// Lets the winch run to the end of the game, at a frame rate that keeps the test quick.
+pub fn play_out(tab: BrowserTab) {
+  tab.set_frame_rate(5)
+  if tab.is_checked("Pause at knots") { tab.click("Pause at knots") }
+  if tab.attribute("Fast", "aria-pressed") != "true" { tab.click("Fast") }
+  tab.click(css(".winch-button"))
+  expect becomes_true(30s, () => tab.count(css(".advice.over")) == 1)
+}

@@ -1,5 +1,5 @@
 import test_tabs { css, open_tab, wait }
-import ./helpers { clock, outlooks, position }
+import ./helpers { clock, figures, outlooks, position }
 
 with test_tabs
 
@@ -36,4 +36,19 @@ test "the route on the board follows the arrows" {
   corners = [position(tab, css(".ant"))] + knots
   expect tab.attribute(css(".route"), "points")
     == corners.map(corner => "{corner.x.to_fixed(2)},{corner.y.to_fixed(2)}").join(" ")
+}
+
+test "each ant has its own card, and pressing one shows that ant's trip" {
+  tab = open_tab("/")
+  tab.click("5. Parting ways")
+  expect tab.texts(css(".who")) == ["Pip A to E", "Moss A to F"]
+  expect tab.texts(css(".strength")) == ["38 s left", "Leaves in 4 s"]
+  expect figures(tab)[0] == "75 cm"
+
+  tab.click(css(".roster li:nth-child(2) button"))
+  expect tab.texts(css(".key-ant")) == ["Moss"] and tab.count(css(".crumb-line")) == 0
+  expect tab.attribute(css(".route"), "stroke") == "#1d8348"
+
+  tab.click("1. First crumb")
+  expect tab.texts(css(".key-ant")) == ["Pip"]
 }

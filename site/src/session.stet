@@ -1,12 +1,16 @@
 // The game that's being played, and the loop that runs its winch.
 import ./game { Game, Move }
 import ./levels
+import ./saved
 import ./timeline { Timeline }
 import ./trip { Trip }
 import ./units
 
 const tick_ms = 1000.0 / F64(units.ticks_per_second)
 const fast_speed = 3.0
+
+// What the main button does.
+pub type Step = start | pause | carry_on | try_again | next_web
 
 pub var level_number = 0
 pub var game = levels.all[0].start()
@@ -23,6 +27,22 @@ pub live level = levels.all[@level_number]
 pub live trips = List.filled_by(@level.errands.size, which => Trip(@timeline.frames, which))
 pub live next_clamp = @clamp_queue.first()
 pub live can_move = not @game.is_over()
+
+pub live next_step: Step = if @game.is_won() and @level_number + 1 < levels.all.size {
+  :next_web
+} else if @game.is_over() {
+  :try_again
+} else if @is_running {
+  :pause
+} else if @game.tick == 0 {
+  :start
+} else {
+  :carry_on
+}
+
+task open_first_unsolved_level {
+  open_level(levels.all.find_where(it => saved.records.standing(it) == :unsolved) else 0)
+}
 
 fn clamps_in_order(start: Game) -> List<Int> { List.filled_by(start.web.clamps.size, i => Int(i)) }
 
@@ -41,7 +61,14 @@ pub fn start_over() {
 
 pub fn follow(which: Int) { @followed = which }
 
-pub fn toggle_winch() { @is_running = not @is_running and not @game.is_over() }
+pub fn go_on() {
+  match @next_step {
+    :start | :carry_on => @is_running = true
+    :pause => @is_running = false
+    :try_again => start_over()
+    :next_web => open_level(@level_number + 1)
+  }
+}
 
 pub fn rewind() {
   @game = @timeline.last_turn_before(@game.tick) else return
@@ -90,6 +117,11 @@ task run_winch {
 
 fn play_tick() {
   @game.step()
-  if @game.is_over() { @is_running = false }
+  if @game.is_over() { finish() }
   if @pauses_at_knots and not @game.ants_at_knots().is_empty() { @is_running = false }
+}
+
+fn finish() {
+  @is_running = false
+  if @game.is_won() { saved.note_win(@level.id, @game.tick) }
 }

@@ -18,6 +18,12 @@ pub fn duration(seconds: F64) -> Text {
   "{days.to_fixed(0)} days"
 }
 
+// As in "Pip, Moss and Rue".
+pub fn listed(names: [Text]) -> Text {
+  if names.size < 2 { return names.join("") }
+  "{names[..names.size - 1].join(", ")} and {names[names.size - 1]}"
+}
+
 pub fn ending(trip: Trip, is_forecast: Bool) -> Text {
   match trip.ending {
     :arrived if is_forecast => "Will arrive after {clock(trip.ticks())}."

@@ -8,3 +8,6 @@ expect duration(30.1) == "31 s"
 expect duration(207.0) == "3 minutes"
 expect duration(9638.0) == "3 hours"
 expect duration(400_000.0) == "5 days"
+
+expect listed(["Pip"]) == "Pip"
+expect listed(["Pip", "Moss", "Rue"]) == "Pip, Moss and Rue"

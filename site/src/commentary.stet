@@ -1,0 +1,38 @@
+// The line under the board, which says what's happening and what the player can do about it.
+import ./ant { Ant }
+import ./game { Game }
+import ./level { Level }
+import ./words
+
+pub fn advice(now: Game, is_running: Bool) -> Text {
+  if now.web.clamps.is_empty() { return "There's nothing to move here. Have faith." }
+
+  at_knots = now.ants_at_knots()
+  if now.tick > 0 and not is_running and not at_knots.is_empty() {
+    return at_knots.map(walker => next_turn(walker, now)).join(" ")
+  }
+
+  clamp = if now.web.clamps.size == 1 { "clamp" } else { "ringed clamp" }
+  "Press a span to move the {clamp} there. Press a knot to turn its arrow."
+}
+
+fn next_turn(walker: Ant, now: Game) -> Text {
+  (here, there) = (walker.knot(), ant.leg_from(walker.knot(), now.web).to)
+  "{walker.errand.name.label} is at {level.letter(here)}, and will head for {level.letter(there)}."
+}
+
+pub fn verdict(end: Game, played: Level) -> Text {
+  if not end.is_won() {
+    hungry = end.ants.filter(it => it.fate != :fed).map(it => Text(it.errand.name.label))
+    return "{words.listed(hungry)} went hungry. Go back a knot, or try again."
+  }
+
+  who = if end.ants is [only] { only.errand.name.label } else { "Every ant" }
+  against_par = if played.is_within_par(end.tick) {
+    "That's within par, and earns a star."
+  } else {
+    "Make it {played.par_seconds} s for a star."
+  }
+
+  "{who} is fed, in {words.clock(end.tick)}! {against_par}"
+}
