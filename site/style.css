@@ -26,6 +26,8 @@ html, body { background: var(--paper); }
 
 .masthead { display: flex; flex-wrap: wrap; align-items: center; gap: 0.5rem 1.5rem; margin-bottom: 0.75rem; }
 .masthead h1 { margin: 0; font-size: 1.7rem; letter-spacing: -0.01em; }
+.screens { margin-inline-start: auto; }
+[role=tabpanel] { padding: 0; }
 
 .play {
   display: grid;

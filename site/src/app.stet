@@ -1,60 +1,49 @@
-// The page's frame.
+// The page's frame, and its two screens.
+import widgets/tabs
 import widgets/toasts
 import widgets/tooltips
-import ./board
-import ./chart
-import ./controls
 import ./level_picker
-import ./roster
-import ./saved
+import ./logbook_screen
+import ./play_screen
 import ./session
-import ./words
+
+table Screen | title: Str {
+  play       | "Play"
+  logbook    | "Logbook"
+}
+
+var screen = Screen.play
+
+fn show(next: Screen) {
+  if next != :play { session.pause() }
+  @screen = next
+}
 
 view Page() {
   <div class="page">
     <header class="masthead">
       <h1>"Ants on Elastic"</h1>
-      <level_picker.LevelPicker/>
+      if @screen == :play { <level_picker.LevelPicker/> }
+      <tabs.Tabs
+        id="screens"
+        class="screens"
+        aria-label="Screens"
+        items={Screen.all}
+        selected={@screen}
+        on.select={show(value)}
+      >
+        view label(tab) { {tab.title} }
+      </tabs.Tabs>
     </header>
-    <main class="play">
-      <Briefing/>
-      <section class="stage" aria-label="The game">
-        <board.Board/>
-        <controls.Controls/>
-      </section>
-      <section class="side" aria-label="The ants">
-        <roster.Roster/>
-        <FollowedTrip/>
-      </section>
+    <main>
+      <tabs.Panel id="screens">
+        match @screen {
+          :play => <play_screen.PlayScreen/>
+          :logbook => <logbook_screen.LogbookScreen/>
+        }
+      </tabs.Panel>
     </main>
     <toasts.ToastList/>
     <tooltips.Tooltips/>
-  </div>
-}
-
-view Briefing() {
-  live level = session.level
-
-  <header class="briefing">
-    <h2>"{session.level_number + 1}. {@level.title}"</h2>
-    <p class="times">
-      "Par {@level.par_seconds} s"
-      if saved.records.best_ticks.get(@level.id) is some(best) { " · Best {words.clock(best)}" }
-    </p>
-    <p class="brief">{@level.brief}</p>
-  </header>
-}
-
-view FollowedTrip() {
-  live trip = session.trips[session.followed]
-  live walked = session.game.tick - session.level.errands[session.followed].sets_out
-
-  <div class="panel">
-    <h3>
-      "{@trip.name.label}'s trip"
-      if @walked < @trip.ticks() { <small>" if you change nothing"</small> }
-      if @trip.beat_the_odds() { <span class="badge warning">"Against the odds"</span> }
-    </h3>
-    <chart.Chart trip={@trip} walked={@walked}/>
   </div>
 }

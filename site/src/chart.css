@@ -1,7 +1,8 @@
-.chart { display: grid; gap: 0.4rem; margin: 0; --line: color-mix(in srgb, var(--ant) 75%, var(--foreground)); }
+.chart { display: grid; gap: 0.4rem; margin: 0; }
+.chart, .thumbnail { --line: color-mix(in srgb, var(--ant) 75%, var(--foreground)); }
 .chart svg { display: block; width: 100%; }
 .chart text { fill: var(--muted-foreground); font-size: 11px; font-variant-numeric: tabular-nums; }
-.chart polyline { fill: none; stroke-linecap: round; stroke-linejoin: round; }
+polyline { fill: none; stroke-linecap: round; stroke-linejoin: round; }
 
 .band { fill: var(--band); }
 .band.odd { fill: var(--odd-band); }
@@ -16,6 +17,9 @@
 .forecast { stroke: var(--line); stroke-width: 2; stroke-dasharray: 4 5; }
 .so-far { stroke: var(--line); stroke-width: 3; }
 .tip { fill: var(--line); stroke: var(--card); stroke-width: 1.5; }
+
+.thumbnail { flex: none; width: 64px; height: 36px; }
+.thumbnail .so-far { stroke-width: 2; }
 
 figcaption { display: flex; justify-content: center; gap: 1rem; margin: 0; color: var(--muted-foreground); font-size: 0.8rem; }
 figcaption span::before { content: ""; display: inline-block; width: 1.1rem; margin-inline-end: 0.35rem; border-top: 3px solid; vertical-align: middle; }

@@ -45,6 +45,17 @@ pub view Chart(trip: Trip, walked: Int) {
   </figure>
 }
 
+// Just the shape of a trip, small enough for a row of a table.
+pub view Thumbnail(trip: Trip) {
+  live scales = Plot(trip, Point { x: 2.0, y: 2.0 }, Point { x: 62.0, y: 34.0 })
+  live route = @scales.under(@scales.curve(trip.samples, sample => sample.end()))
+
+  <svg class="thumbnail" viewBox="0 0 64 36" aria-hidden="true" style.--ant={trip.name.color}>
+    <polygon class="band odd" points={point.listed(@route)}/>
+    <polyline class="so-far" points={point.listed(@scales.curve(trip.samples, it => it.ant))}/>
+  </svg>
+}
+
 view Bands(trip: Trip, scales: Plot) {
   live ends = trip.last().knots
 

@@ -64,11 +64,13 @@ pub fn follow(which: Int) { @followed = which }
 pub fn go_on() {
   match @next_step {
     :start | :carry_on => @is_running = true
-    :pause => @is_running = false
+    :pause => pause()
     :try_again => start_over()
     :next_web => open_level(@level_number + 1)
   }
 }
+
+pub fn pause() { @is_running = false }
 
 pub fn rewind() {
   @game = @timeline.last_turn_before(@game.tick) else return
@@ -116,7 +118,12 @@ task run_winch {
 }
 
 fn play_tick() {
+  fates_before = @game.ants.map(walker => walker.fate)
   @game.step()
+  for which, walker in @game.ants {
+    if walker.fate != fates_before[which] { saved.log_trip(@level.title, @trips[which]) }
+  }
+
   if @game.is_over() { finish() }
   if @pauses_at_knots and not @game.ants_at_knots().is_empty() { @is_running = false }
 }

@@ -15,7 +15,14 @@ pub data Trip {
   stops: List<Int>,  // The knots on the route, starting with the nest.
   samples: List<Sample>,
   ending: Ending,
-} where samples.size >= 2
+} where is_chartable(stops, samples)
+
+// Trips are saved, so one that's read back may have been written by hand.
+fn is_chartable(stops: [Int], samples: [Sample]) -> Bool {
+  samples.size >= 2
+    and samples.all(sample => sample.knots.size + 1 == stops.size)
+    and stops.all(knot => 0 <= knot < 26)
+}
 
 // How far the ant is from the end of its route.
 pub fn Sample.gap(self) -> Int { @end() - @ant }
@@ -35,7 +42,7 @@ pub fn Trip.walked(self) -> Int { min(@ticks() * ant.stride, @last().ant) }
 
 pub fn Trip.carried(self) -> Int { @last().ant - @walked() }
 
-// Whether the ant arrived even though its crumb got at least half as far away again as it began.
+// Whether the ant arrived even though the gap to its crumb grew by half or more on the way.
 pub fn Trip.beat_the_odds(self) -> Bool {
   @ending == :arrived and 2 * @widest().gap() >= 3 * @first_gap()
 }

@@ -1,0 +1,12 @@
+.logbook { display: grid; grid-template-columns: minmax(0, 1fr) minmax(0, 31rem); gap: 0.75rem 1.25rem; align-items: start; }
+.logbook > header { grid-column: 1 / -1; display: flex; flex-wrap: wrap; align-items: center; justify-content: space-between; gap: 0.5rem 1.5rem; }
+.logbook > header p { margin: 0; }
+.empty { grid-column: 1 / -1; padding: 4rem 1rem; }
+.trips { --background: var(--card); max-height: 75vh; margin-inline: 0; border: 1px solid var(--border); border-radius: 12px; background: var(--card); }
+.row-link { display: flex; align-items: center; gap: 0.6rem; }
+.ending { margin: 0 0 0.5rem; }
+
+@media (max-width: 62rem) {
+  .logbook { grid-template-columns: minmax(0, 1fr); }
+  .panel { grid-row: 2; }
+}

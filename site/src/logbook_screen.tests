@@ -1,0 +1,96 @@
+import test_tabs { BrowserTab, css, open_tab, role, wait }
+import ./helpers { clock, figures, play_out }
+
+with test_tabs
+
+fn cells(tab: BrowserTab) -> List<Text> { tab.texts(css(".trips tbody td")) }
+
+// Pip falls short on the first web, and then beats the odds on the second.
+fn make_two_trips(tab: BrowserTab) {
+  play_out(tab)
+  tab.click("2. The old paradox")
+  play_out(tab)
+  tab.click("Logbook")
+}
+
+// The first trip's gap goes from 61 cm to 303, and the second's from 20 cm to 49.6. That's a
+// little over the textbook's 49.3, since in each tick the pull comes before the stride.
+test "the logbook lists each trip, newest first, and charts the one that's chosen" {
+  set_time_limit(120s)
+  tab = open_tab("/")
+  make_two_trips(tab)
+  newer: List<Text> = ["2", "Pip", "The old paradox", "Against the odds", "25.6 s", "×2.5"]
+  older: List<Text> = ["1", "Pip", "First crumb", "Fell short", "30.0 s", "×5.0"]
+  expect cells(tab) == newer + older
+  expect figures(tab)[..2] == ["20 cm", "50 cm"]
+
+  tab.click("Chart of trip 1")
+  expect tab.is_visible("Fell 303 cm short. Needed 3 minutes.")
+  expect figures(tab)[..3] == ["61 cm", "303 cm", "150 cm"]
+
+  tab.click("Only against the odds")
+  expect cells(tab) == newer and figures(tab)[0] == "20 cm"
+
+  tab.reload()
+  tab.click("Logbook")
+  tab.click(role(:button, "Time"))
+  tab.click(role(:button, "Time"))
+  expect cells(tab) == older + newer
+}
+
+test "an empty logbook says how to fill it" {
+  set_time_limit(120s)
+  tab = open_tab("/")
+  tab.click("Logbook")
+  expect tab.is_visible("No ant has finished a trip yet. Start the winch, and come back.")
+  tab.click("Play")
+  play_out(tab)
+  tab.click("Logbook")
+  tab.click("Only against the odds")
+  expect tab.is_visible("No ant has beaten the odds yet. Try The old paradox.")
+}
+
+test "a trip is logged even if the game is then given up, and the logbook pauses the winch" {
+  set_time_limit(120s)
+  tab = open_tab("/")
+  tab.set_frame_rate(5)
+  tab.click("6. One must give")
+  tab.click("Pause at knots")
+  tab.click("Start the winch")
+  wait(11s)
+  stopped_at = clock(tab)
+  tab.click("Logbook")
+  expect cells(tab) == ["1", "Pip", "One must give", "Arrived", "10.0 s", "×1.0"]
+  wait(10s)
+  tab.click("Play")
+  expect clock(tab) == stopped_at and tab.is_visible("Carry on")
+}
+
+test "two tabs that finish together both keep their trips and their wins" {
+  set_time_limit(120s)
+  (one, other) = (open_tab("/"), open_tab("/"))
+  one.click("Clamp BD")
+  other.click("2. The old paradox")
+  for tab in [one, other] {
+    tab.set_frame_rate(5)
+    tab.click("Pause at knots")
+    tab.click("Start the winch")
+  }
+
+  wait(27s)
+  expect one.count(css(".medal")) == 2
+  other.click("Logbook")
+  expect other.count(css(".trips .row-link")) == 2
+}
+
+test "a saved trip that makes no sense is set aside" {
+  tab = open_tab("/")
+  play_out(tab)
+  text = tab.stored(:local, "ants-on-elastic.logbook") else panic("nothing was saved")
+  expect text.contains(`"stops":[0,1,3]`)
+  broken = text.replace(`"stops":[0,1,3]`, each(`"stops":[0]`, `"stops":[0,1,999]`))
+  tab.store(:local, "ants-on-elastic.logbook", broken)
+  tab.reload()
+  tab.click("Logbook")
+  expect tab.count(css(".empty")) == 1
+}

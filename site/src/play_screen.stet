@@ -1,0 +1,49 @@
+// The screen on which a level is played.
+import ./board
+import ./chart
+import ./controls
+import ./roster
+import ./saved
+import ./session
+import ./words
+
+pub view PlayScreen() {
+  <div class="play">
+    <Briefing/>
+    <section class="stage" aria-label="The game">
+      <board.Board/>
+      <controls.Controls/>
+    </section>
+    <section class="side" aria-label="The ants">
+      <roster.Roster/>
+      <FollowedTrip/>
+    </section>
+  </div>
+}
+
+view Briefing() {
+  live level = session.level
+
+  <header class="briefing">
+    <h2>"{session.level_number + 1}. {@level.title}"</h2>
+    <p class="times">
+      "Par {@level.par_seconds} s"
+      if saved.records.best_ticks.get(@level.id) is some(best) { " · Best {words.clock(best)}" }
+    </p>
+    <p class="brief">{@level.brief}</p>
+  </header>
+}
+
+view FollowedTrip() {
+  live trip = session.trips[session.followed]
+  live walked = session.game.tick - session.level.errands[session.followed].sets_out
+
+  <div class="panel">
+    <h3>
+      "{@trip.name.label}'s trip"
+      if @walked < @trip.ticks() { <small>" if you change nothing"</small> }
+      if @trip.beat_the_odds() { <span class="badge warning">"Against the odds"</span> }
+    </h3>
+    <chart.Chart trip={@trip} walked={@walked}/>
+  </div>
+}
