@@ -1,5 +1,5 @@
 import test_tabs { css, open_tab, wait }
-import ./helpers { clock, position, span_tags }
+import ./helpers { advice, clamped, clock, position, span_tags }
 
 with test_tabs
 
@@ -66,4 +66,28 @@ test "Back a knot undoes all that came after an ant last stood at one" {
   expect clock(tab) == "5.8 s" and span_tags(tab) == at_knot
   tab.click("Back a knot")
   expect clock(tab) == "0.0 s" and span_tags(tab)[0] == "29 cm"
+}
+
+test "Show me feeds the ants by itself, takes no moves meanwhile, and counts for nothing" {
+  tab = open_tab("/")
+  tab.set_frame_rate(5)
+  tab.click("3. Leapfrog")
+  tab.click("Show me")
+  wait(1s)
+  tab.press_in("Clamp AB", "enter")
+  expect clamped(tab, "AB BC CD DE") == ["BC"]
+
+  // It runs straight through, though Pause at knots is on, and a step back doesn't put it off.
+  wait(12s)
+  expect clamped(tab, "AB BC CD DE") == ["DE"]
+  tab.click("Back a knot")
+  tab.click("Back a knot")
+  tab.click("Carry on")
+  wait(45s)
+  expect advice(tab) == "That's one way to do it, in 47.6 s."
+  expect tab.stored_keys(:local).is_empty()
+
+  tab.click("Your turn")
+  tab.click("Clamp CD")
+  expect clock(tab) == "0.0 s" and clamped(tab, "AB BC CD DE") == ["CD"]
 }

@@ -21,6 +21,14 @@ fn next_turn(walker: Ant, now: Game) -> Text {
   "{walker.errand.name.label} is at {level.letter(here)}, and will head for {level.letter(there)}."
 }
 
+pub fn showing(now: Game) -> Text {
+  if now.is_over() {
+    return "That's one way to do it, in {words.clock(now.tick)}."
+  }
+
+  "Watch the clamps and the arrows. This run doesn't count, and Start over ends it."
+}
+
 pub fn verdict(end: Game, played: Level) -> Text {
   if not end.is_won() {
     hungry = end.ants.filter(it => it.fate != :fed).map(it => Text(it.errand.name.label))

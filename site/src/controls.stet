@@ -20,6 +20,10 @@ pub view Controls() {
       <Icon name={icons.rotate_ccw}/>
       "Start over"
     </button>
+    <button class="ghost" on.click={session.show_solution()}>
+      <Icon name={icons.lightbulb}/>
+      "Show me"
+    </button>
     <label class="option">
       <input
         type="checkbox"
@@ -37,7 +41,9 @@ view Commentary() {
   live game = session.game
 
   <p class="advice" class.over={@game.is_over()} class.won={@game.is_won()} role="status">
-    if @game.is_over() {
+    if session.is_showing {
+      {commentary.showing(@game)}
+    } else if @game.is_over() {
       {commentary.verdict(@game, session.level)}
     } else {
       {commentary.advice(@game, session.is_running)}
@@ -64,6 +70,10 @@ view MainButton() {
       :try_again => {
         <Icon name={icons.rotate_ccw}/>
         "Try again"
+      }
+      :take_over => {
+        <Icon name={icons.hand}/>
+        "Your turn"
       }
       :next_web => {
         <Icon name={icons.arrow_right}/>

@@ -41,7 +41,7 @@ view FollowedTrip() {
   <div class="panel">
     <h3>
       "{@trip.name.label}'s trip"
-      if @walked < @trip.ticks() { <small>" if you change nothing"</small> }
+      if @walked < @trip.ticks() { <small>" if nothing changes"</small> }
       if @trip.beat_the_odds() { <span class="badge warning">"Against the odds"</span> }
     </h3>
     <chart.Chart trip={@trip} walked={@walked}/>

@@ -1,4 +1,5 @@
 // The game that's being played, and the loop that runs its winch.
+import ./ant { Fate }
 import ./game { Game, Move }
 import ./levels
 import ./saved
@@ -10,7 +11,7 @@ const tick_ms = 1000.0 / F64(units.ticks_per_second)
 const fast_speed = 3.0
 
 // What the main button does.
-pub type Step = start | pause | carry_on | try_again | next_web
+pub type Step = start | pause | carry_on | try_again | take_over | next_web
 
 pub var level_number = 0
 pub var game = levels.all[0].start()
@@ -18,7 +19,8 @@ pub var timeline = Timeline(levels.all[0].start())
 pub var is_running = false
 pub var is_fast = false
 pub var pauses_at_knots = true
-pub var followed = 0  // The ant whose route is shown.
+pub var is_showing = false  // Whether the level's own solution is making the moves.
+pub var followed = 0        // The ant whose route is shown.
 
 // Pressing a free span moves the first of these clamps, which then goes to the back.
 var clamp_queue = clamps_in_order(levels.all[0].start())
@@ -26,9 +28,11 @@ var clamp_queue = clamps_in_order(levels.all[0].start())
 pub live level = levels.all[@level_number]
 pub live trips = List.filled_by(@level.errands.size, which => Trip(@timeline.frames, which))
 pub live next_clamp = @clamp_queue.first()
-pub live can_move = not @game.is_over()
+pub live can_move = not @game.is_over() and not @is_showing
 
-pub live next_step: Step = if @game.is_won() and @level_number + 1 < levels.all.size {
+pub live next_step: Step = if @game.is_over() and @is_showing {
+  :take_over
+} else if @game.is_won() and @level_number + 1 < levels.all.size {
   :next_web
 } else if @game.is_over() {
   :try_again
@@ -57,6 +61,18 @@ pub fn start_over() {
   @timeline = Timeline(@game)
   @clamp_queue = clamps_in_order(@game)
   @is_running = false
+  @is_showing = false
+}
+
+pub fn show_solution() {
+  start_over()
+  @is_showing = true
+  @is_running = true
+  make_solution_moves()
+}
+
+fn make_solution_moves() {
+  for move in @level.moves_due(@game) { _ = make(move) }
 }
 
 pub fn follow(which: Int) { @followed = which }
@@ -65,7 +81,7 @@ pub fn go_on() {
   match @next_step {
     :start | :carry_on => @is_running = true
     :pause => pause()
-    :try_again => start_over()
+    :try_again | :take_over => start_over()
     :next_web => open_level(@level_number + 1)
   }
 }
@@ -75,7 +91,7 @@ pub fn pause() { @is_running = false }
 pub fn rewind() {
   @game = @timeline.last_turn_before(@game.tick) else return
   @timeline.branch(@game)
-  @is_running = false
+  pause()
 }
 
 pub fn toggle_fast() { @is_fast = not @is_fast }
@@ -87,15 +103,17 @@ pub fn choose_clamp(clamp: Int) {
 }
 
 pub fn move_clamp(clamp: Int, span: Int) {
-  if make(:clamp(clamp, span)) {
+  if @can_move and make(:clamp(clamp, span)) {
     @clamp_queue = @clamp_queue.filter(other => other != clamp) + [clamp]
   }
 }
 
-pub fn point_arrow(knot: Int, span: Int) { _ = make(:arrow(knot, span)) }
+pub fn point_arrow(knot: Int, span: Int) {
+  if @can_move { _ = make(:arrow(knot, span)) }
+}
 
 fn make(move: Move) -> Bool {
-  is_made = @can_move and @game.make(move)
+  is_made = @game.make(move)
   if is_made { @timeline.branch(@game) }
   is_made
 }
@@ -120,15 +138,20 @@ task run_winch {
 fn play_tick() {
   fates_before = @game.ants.map(walker => walker.fate)
   @game.step()
+  if @game.is_over() { pause() }
+
+  if @is_showing {
+    make_solution_moves()
+  } else {
+    save_what_ended(fates_before)
+    if @pauses_at_knots and not @game.ants_at_knots().is_empty() { pause() }
+  }
+}
+
+fn save_what_ended(fates_before: [Fate]) {
   for which, walker in @game.ants {
     if walker.fate != fates_before[which] { saved.log_trip(@level.title, @trips[which]) }
   }
 
-  if @game.is_over() { finish() }
-  if @pauses_at_knots and not @game.ants_at_knots().is_empty() { @is_running = false }
-}
-
-fn finish() {
-  @is_running = false
   if @game.is_won() { saved.note_win(@level.id, @game.tick) }
 }
