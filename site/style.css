@@ -15,10 +15,11 @@
   --crumb: light-dark(#a8650f, #f0b65c);
   --band: light-dark(#fbe7c2, #3a2e1e);
   --odd-band: light-dark(#f6d29c, #544023);
-  --soft: #ffd257;
-  --firm: #ee8a3c;
-  --stiff: #8d4a2f;
 }
+
+.soft { --rubber: #f9c116; }
+.firm { --rubber: #ea7a2a; }
+.stiff { --rubber: #8d4a2f; }
 
 html, body { background: var(--paper); }
 
@@ -56,3 +57,8 @@ html, body { background: var(--paper); }
 .panel h3 { display: flex; flex-wrap: wrap; align-items: baseline; gap: 0 0.35rem; margin: 0 0 0.4rem; font-size: 1rem; }
 .panel h3 small { color: var(--muted-foreground); font-weight: 400; }
 .panel h3 .badge { margin-inline-start: auto; }
+
+.rubber-key { display: flex; flex-wrap: wrap; gap: 0.1rem 1.5rem; margin: 0; padding: 0.45rem 1rem; border-top: 1px solid var(--border); color: var(--muted-foreground); font-size: 0.85rem; list-style: none; }
+.rubber-key li { margin: 0; }
+.rubber-key li::before { content: ""; display: inline-block; width: 1.6rem; height: 0.55rem; margin-inline-end: 0.45rem; border-radius: 3px; background: var(--rubber); }
+.rubber-key strong { color: var(--foreground); text-transform: capitalize; }

@@ -1,4 +1,4 @@
-import test_tabs { css, open_tab, wait }
+import test_tabs { css, open_tab, role, wait }
 import ./helpers { advice, clamped, clock, position, span_tags }
 
 with test_tabs
@@ -90,4 +90,57 @@ test "Show me feeds the ants by itself, takes no moves meanwhile, and counts for
   tab.click("Your turn")
   tab.click("Clamp CD")
   expect clock(tab) == "0.0 s" and clamped(tab, "AB BC CD DE") == ["CD"]
+}
+
+test "the keys do what the help says" {
+  tab = open_tab("/")
+  tab.press("f")
+  tab.press("p")
+  wait(1s)
+  tab.press("p")
+  wait(1s)
+  expect clock(tab) == "3.0 s"
+
+  tab.click("Clamp BD")
+  tab.press("b")
+  expect clock(tab) == "0.0 s" and clamped(tab, "AC BD") == ["AC"]
+  tab.click("Clamp BD")
+  tab.press("r")
+  expect clamped(tab, "AC BD") == ["AC"]
+}
+
+test "the help pauses the winch, and keeps the keys from the game behind it" {
+  tab = open_tab("/")
+  tab.click("Start the winch")
+  wait(1s)
+  tab.press("?")
+  expect tab.is_visible(role(:dialog, "How to play"))
+  tab.press("r")
+  wait(1s)
+  tab.click("Got it")
+  expect clock(tab) == "1.0 s" and tab.count(role(:dialog)) == 0
+}
+
+test "the game's keys do nothing in the logbook" {
+  tab = open_tab("/")
+  tab.click("Logbook")
+  tab.press("p")
+  wait(1s)
+  tab.click("Play")
+  expect clock(tab) == "0.0 s"
+}
+
+test "the key to the rubber gives each kind's part of a pull" {
+  expect open_tab("/").texts(css(".rubber-key li")).map(line => line.lower_ascii()) == [
+    "soft takes 4 parts of a pull",
+    "firm takes 2 parts of a pull",
+    "stiff takes 1 part of a pull",
+  ]
+}
+
+test "no run of presses breaks the page" {
+  set_time_limit(120s)
+  tab = open_tab("/")
+  tab.set_frame_rate(5)
+  tab.run_random_steps(80)
 }

@@ -3,12 +3,9 @@
 .cable { stroke: #7d7468; stroke-width: 2.5; stroke-dasharray: 7 2; }
 
 .span path { fill: none; }
-.soft { --rubber: var(--soft); }
-.firm { --rubber: var(--firm); }
-.stiff { --rubber: var(--stiff); }
 .edge { stroke: color-mix(in srgb, var(--rubber) 62%, black); }
 .rubber { stroke: var(--rubber); }
-.stripes { stroke: white; stroke-dasharray: 1 1; opacity: 0.38; }
+.stripes { stroke: white; stroke-dasharray: 1 1; opacity: 0.45; }
 
 .tag {
   fill: var(--ink);

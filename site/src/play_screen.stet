@@ -5,6 +5,7 @@ import ./controls
 import ./roster
 import ./saved
 import ./session
+import ./sharing { Stiffness }
 import ./words
 
 pub view PlayScreen() {
@@ -13,6 +14,7 @@ pub view PlayScreen() {
     <section class="stage" aria-label="The game">
       <board.Board/>
       <controls.Controls/>
+      <RubberKey/>
     </section>
     <section class="side" aria-label="The ants">
       <roster.Roster/>
@@ -32,6 +34,17 @@ view Briefing() {
     </p>
     <p class="brief">{@level.brief}</p>
   </header>
+}
+
+view RubberKey() {
+  <ul class="rubber-key" aria-label="Kinds of rubber">
+    for stiffness in Stiffness.all {
+      <li class={stiffness.name}>
+        <strong>{stiffness.name}</strong>
+        " takes {stiffness.give.with_noun("part", "parts")} of a pull"
+      </li>
+    }
+  </ul>
 }
 
 view FollowedTrip() {

@@ -1,0 +1,49 @@
+// How to play, and the keys.
+import widgets/dialog
+import widgets/shortcuts { Command }
+import ./ant
+
+pub type Shortcut = go_on | fast | rewind | start_over | help
+
+pub const commands: List<Command<Shortcut>> = [
+  Command { id: :go_on, label: "Start, pause or carry on", keys: "p" },
+  Command { id: :fast, label: "Fast, or back to normal", keys: "f" },
+  Command { id: :rewind, label: "Back a knot", keys: "b" },
+  Command { id: :start_over, label: "Start over", keys: "r" },
+  Command { id: :help, label: "How to play", keys: "?" },
+]
+
+pub view Help(on.close) {
+  <dialog.Dialog class="help" aria-label="How to play" on.close={on.close()}>
+    <h2 tabindex="-1" autofocus>"How to play"</h2>
+    <p>
+      "Get every ant to the crumb of its own color before its strength runs out. "
+      "Ants walk at {ant.cm_per_second} cm a second, and the winch pulls far faster than that."
+    </p>
+    <ul>
+      <li>
+        <strong>"Press a span to clamp it,"</strong>
+        " or drag a clamp there. A clamped span keeps its length, and the free ones share the "
+        "whole pull. You never get more clamps, and one span always stays free."
+      </li>
+      <li>
+        <strong>"Press a knot to turn its arrow."</strong>
+        " Every ant leaves a knot by its arrow, even back the way it came."
+      </li>
+      <li>
+        <strong>"Take your time."</strong>
+        " Moves work during a pause, and the cards and the chart show at once what will come of them."
+      </li>
+    </ul>
+    <h3>"Why an ant can catch a crumb that outruns it"</h3>
+    <p>
+      "Stretching carries the ant along with the rubber under its feet, so the fraction of the "
+      "span that it has covered never falls. Each step adds a little to that fraction. The more "
+      "of the rope is behind the ant, the more of the growth is behind it too, and in the end "
+      "the gap starts to close."
+    </p>
+    <h3>"Keys"</h3>
+    <shortcuts.Sheet commands={commands}/>
+    <footer><button class="primary" on.click={on.close()}>"Got it"</button></footer>
+  </dialog.Dialog>
+}
