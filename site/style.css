@@ -23,7 +23,8 @@
 
 html, body { background: var(--paper); }
 
-.page { max-width: 84rem; margin: 0 auto; padding: 0.75rem 1.25rem 1.5rem; }
+/* The board's height follows its width, so a short window gets a narrower page. */
+.page { max-width: clamp(70rem, 173vh + 3.5rem, 104rem); margin: 0 auto; padding: 0.75rem 1.25rem 1rem; }
 
 .masthead { display: flex; flex-wrap: wrap; align-items: center; gap: 0.5rem 1.5rem; margin-bottom: 0.75rem; }
 .masthead h1 { margin: 0; font-size: 1.7rem; letter-spacing: -0.01em; }
@@ -62,3 +63,14 @@ html, body { background: var(--paper); }
 .rubber-key li { margin: 0; }
 .rubber-key li::before { content: ""; display: inline-block; width: 1.6rem; height: 0.55rem; margin-inline-end: 0.45rem; border-radius: 3px; background: var(--rubber); }
 .rubber-key strong { color: var(--foreground); text-transform: capitalize; }
+
+@media (max-width: 62rem) {
+  .play { grid-template: "briefing" "stage" "side" / minmax(0, 1fr); }
+  .side { grid-template-columns: repeat(auto-fit, minmax(min(20rem, 100%), 1fr)); align-items: start; }
+}
+
+@media (max-width: 599px) {
+  .page { padding-inline: 0.7rem; }
+  .masthead { gap: 0.5rem; }
+  .masthead h1 { font-size: 1.35rem; }
+}

@@ -1,5 +1,5 @@
 import test_tabs { css, open_tab, role, wait }
-import ./helpers { advice, clamped, clock, position, span_tags }
+import ./helpers { advice, clamped, clock, play_out, position, span_tags }
 
 with test_tabs
 
@@ -143,4 +143,21 @@ test "no run of presses breaks the page" {
   tab = open_tab("/")
   tab.set_frame_rate(5)
   tab.run_random_steps(80)
+}
+
+test "on a phone the board stands upright, both screens fit, and a tap or a drag moves the clamp" {
+  set_time_limit(120s)
+  tab = open_tab("/")
+  tab.resize(360, 800)
+  expect position(tab, css(".knot", text: "D")).y > position(tab, css(".knot", text: "A")).y + 300.0
+  expect not tab.overflows_horizontally(css("html"))
+
+  tab.tap("Clamp AB")
+  expect clamped(tab, "AB BD AC") == ["AB"]
+  tab.drag(css(".clamp"), "Clamp BD")
+  expect clamped(tab, "AB BD AC") == ["BD"]
+
+  play_out(tab)
+  tab.click("Logbook")
+  expect tab.count(css(".chart")) == 1 and not tab.overflows_horizontally(css("html"))
 }

@@ -39,3 +39,5 @@
   .board:not(.locked) :hover > .halo { fill: rgb(18 110 107 / 0.14); }
 }
 .board:not(.locked) .halo.next { fill: rgb(255 255 255 / 0.7); stroke: #33414d; stroke-width: 2; stroke-dasharray: 4 4; }
+
+.upright .tag { font-size: 16px; }

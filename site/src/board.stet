@@ -1,7 +1,7 @@
 // The board: the web on its picnic cloth, between the peg and the winch.
 import widgets/toasts
 import ./ants_layer
-import ./layout { Layout, Tether }
+import ./layout { Layout, Shape, Tether }
 import ./level
 import ./pieces
 import ./point { Point }
@@ -13,11 +13,24 @@ import ./words
 data Drag { clamp: Int, pointer: Int, at: Point? = none }
 
 var drag: Drag? = none
+var shape = shape_for_window()
 
-live picture = Layout(session.level.knots, session.game.web.spans)
+live picture = Layout(session.level.knots, session.game.web.spans, shape: @shape)
 live shares = session.game.web.shares(session.game.pull)
 
 live drop_target = if @drag?.at is some(spot) { @picture.span_near(spot) } else { none }
+
+fn shape_for_window() -> Shape {
+  (width, _) = Window.size()
+  if width < 600 { :upright } else { :wide }
+}
+
+task follow_window {
+  loop {
+    await Window.wait_for(["resize"])
+    @shape = shape_for_window()
+  }
+}
 
 fn press_span(span: Int) {
   if session.game.web.clamps.find(span) is some(clamp) {
@@ -37,7 +50,7 @@ fn grab(clamp: Int, event: PointerEvent) {
 
 fn carry(event: PointerEvent) {
   if edit @drag is some(held) and held.pointer == event.id {
-    held.at = Point { x: event.x, y: event.y } * (layout.width / event.width)
+    held.at = Point { x: event.x, y: event.y } * (@shape.size().x / event.width)
   }
 }
 
@@ -59,9 +72,9 @@ pub view Board() {
 
   // A press on the board leaves the focus on the winch's button, so that Space goes on working it.
   <svg
-    class="board"
+    class="board {@shape.name}"
     class.locked={not session.can_move}
-    viewBox="0 0 {layout.width} {layout.height}"
+    viewBox="0 0 {@shape.size().x} {@shape.size().y}"
     role="group"
     aria-label="The web"
     on.mousedown={event.prevent_default()}
@@ -110,13 +123,14 @@ view Cloth() {
 
 view Rigging() {
   live pulled_cm = units.in_cm(session.game.pull * session.game.tick)
+  live rate_at = if @shape == :wide { Point { y: 56.0 } } else { Point { x: 86.0, y: 6.0 } }
 
   <Cable tether={@picture.peg}/>
   <Cable tether={@picture.winch}/>
   <g transform={@picture.peg.end.transform()}><pieces.Peg/></g>
   <g transform={@picture.winch.end.transform()}>
     <pieces.Winch degrees={@pulled_cm * 6.0 - 50.0}/>
-    <text class="tag winch-rate" y="56">"+{session.level.winch} cm/s"</text>
+    <text class="tag winch-rate" x={@rate_at.x} y={@rate_at.y}>"+{session.level.winch} cm/s"</text>
   </g>
 }
 

@@ -5,3 +5,12 @@
 .option { margin-inline-start: auto; }
 .over { margin-bottom: 0.6rem; background: color-mix(in srgb, var(--bad) 12%, transparent); color: var(--bad); font-size: 1.1rem; font-weight: 600; }
 .won { background: color-mix(in srgb, var(--good) 14%, transparent); color: var(--good); }
+
+@media (max-width: 599px) {
+  .advice { min-height: 3.9rem; }
+  .controls { display: grid; grid-template-columns: repeat(4, 1fr); gap: 0.3rem 0; }
+  .winch-button { grid-area: 1 / 1 / 2 / 4; }
+  .clock { grid-area: 1 / 4; }
+  .ghost { flex-direction: column; gap: 0.15rem; height: auto; padding: 0.4rem 0; font-size: 0.8rem; }
+  .option { grid-column: 1 / -1; margin: 0; }
+}

@@ -4,12 +4,22 @@ import ./point { Point }
 import ./units
 import ./web { Span }
 
-pub const width = 900.0
-pub const height = 520.0
+// The board's length runs from the peg to the winch. On a phone, that's from top to bottom.
+pub table Shape | length: F64 | breadth: F64 {
+  wide          | 900.0       | 520.0
+  upright       | 760.0       | 500.0
+}
+
+// Turns a position along and across the board into one on the screen.
+fn Shape.place(self, spot: Point) -> Point {
+  if self == :upright { Point { x: spot.y, y: spot.x } } else { spot }
+}
+
+pub fn Shape.size(self) -> Point { @place(Point { x: @length, y: @breadth }) }
 
 // The room that's kept around the knots, for the peg, the winch and the crumbs.
 const room_before = 84.0
-const room_after = 160.0
+const room_after = 150.0
 const room_beside = 62.0
 
 const relaxing_rounds = 30
@@ -30,7 +40,7 @@ pub data Layout {
 }
 
 // `homes` has the knots' positions before any stretching, in centimeters.
-pub fn Layout.new(homes: [Point], spans: [Span]) -> Layout {
+pub fn Layout.new(homes: [Point], spans: [Span], shape: Shape = :wide) -> Layout {
   first_lengths = spans.map(span => (homes[span.to] - homes[span.from]).length())
   stretches = List.filled_by(spans.size, i => units.in_cm(spans[i].length) / first_lengths[i])
   overall = spans.sum(span => units.in_cm(span.length)) / first_lengths.sum()
@@ -38,13 +48,17 @@ pub fn Layout.new(homes: [Point], spans: [Span]) -> Layout {
 
   // The web starts a little small, so that it's seen to grow before the zoom has caught up.
   fill = 1.0 - 0.14 / overall
+  midline = shape.breadth / 2.0
   Layout {
-    knots: fit(relax(homes, spans, wanted), fill),
+    knots: fit(relax(homes, spans, wanted), fill, shape).map(knot => shape.place(knot)),
     spans,
     stretches,
     zoom: 1.0 / overall.sqrt(),
-    peg: Tether { knot: farthest(homes, -1.0), end: Point { x: 24.0, y: height / 2.0 } },
-    winch: Tether { knot: farthest(homes, 1.0), end: Point { x: width - 56.0, y: height / 2.0 } },
+    peg: Tether { knot: farthest(homes, -1.0), end: shape.place(Point { x: 24.0, y: midline }) },
+    winch: Tether {
+      knot: farthest(homes, 1.0),
+      end: shape.place(Point { x: shape.length - 52.0, y: midline }),
+    },
   }
 }
 
@@ -76,13 +90,13 @@ fn relax(homes: [Point], spans: [Span], wanted: [F64]) -> List<Point> {
 fn extent(values: [F64]) -> (F64, F64) { (values.min() else 0.0, values.max() else 0.0) }
 
 // Centers the knots, and scales them to take up this fraction of the room that there is.
-fn fit(knots: [Point], fill: F64) -> List<Point> {
+fn fit(knots: [Point], fill: F64, shape: Shape) -> List<Point> {
   (left, right) = extent(knots.map(knot => knot.x))
   (top, bottom) = extent(knots.map(knot => knot.y))
-  room = Point { x: width - room_before - room_after, y: height - 2.0 * room_beside }
+  room = Point { x: shape.length - room_before - room_after, y: shape.breadth - 2.0 * room_beside }
   scale = fill * min(room.x / (right - left), room.y / max(bottom - top, 1.0))
   middle = Point { x: (left + right) / 2.0, y: (top + bottom) / 2.0 }
-  center = Point { x: room_before + room.x / 2.0, y: height / 2.0 }
+  center = Point { x: room_before + room.x / 2.0, y: shape.breadth / 2.0 }
   knots.map(knot => center + (knot - middle) * scale)
 }
 

@@ -24,9 +24,10 @@ test "knots stay on the board and apart, wherever the clamps are left" {
   for clamp in 0..now.web.clamps.size { _ = now.make(:clamp(clamp, first_span + clamp)) }
   for _ in 0..2000 { now.step() }
 
-  knots = Layout(chosen.knots, now.web.spans).knots
+  shape = each(Shape.wide, Shape.upright)
+  knots = Layout(chosen.knots, now.web.spans, shape: shape).knots
   for i, knot in knots {
-    expect 60.0 < knot.x < width - 60.0 and 60.0 < knot.y < height - 60.0
+    expect 60.0 < knot.x < shape.size().x - 60.0 and 60.0 < knot.y < shape.size().y - 60.0
     for other in knots[..i] { expect (other - knot).length() > 80.0 }
   }
 }

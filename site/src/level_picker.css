@@ -1,5 +1,9 @@
 .levels { display: flex; gap: 0.4rem; }
 
+@media (max-width: 47rem) {
+  .levels { order: 1; justify-content: space-between; gap: 0; width: 100%; }
+}
+
 .level {
   position: relative;
   width: 2.4rem;
