@@ -1,86 +1,31 @@
 // The board: the web on its picnic cloth, between the peg and the winch.
-import widgets/toasts
 import ./ants_layer
-import ./layout { Layout, Shape, Tether }
+import ./layout { Tether }
 import ./level
 import ./pieces
 import ./point { Point }
+import ./scene
 import ./session
 import ./units
 import ./words
 
-// A clamp that a pointer is holding. `at` is none until the pointer has moved.
-data Drag { clamp: Int, pointer: Int, at: Point? = none }
-
-var drag: Drag? = none
-var shape = shape_for_window()
-
-live picture = Layout(session.level.knots, session.game.web.spans, shape: @shape)
+live picture = scene.picture
 live shares = session.game.web.shares(session.game.pull)
-
-live drop_target = if @drag?.at is some(spot) { @picture.span_near(spot) } else { none }
-
-fn shape_for_window() -> Shape {
-  (width, _) = Window.size()
-  if width < 600 { :upright } else { :wide }
-}
-
-task follow_window {
-  loop {
-    await Window.wait_for(["resize"])
-    @shape = shape_for_window()
-  }
-}
-
-fn press_span(span: Int) {
-  if session.game.web.clamps.find(span) is some(clamp) {
-    session.choose_clamp(clamp)
-  } else if session.next_clamp is some(clamp) {
-    session.move_clamp(clamp, span)
-  } else {
-    toasts.show("There's no clamp for this rope, since one span must always stay free.")
-  }
-}
-
-fn grab(clamp: Int, event: PointerEvent) {
-  if not session.can_move or event.button != 0 { return }
-  session.choose_clamp(clamp)
-  @drag = Drag { clamp, pointer: event.id }
-}
-
-fn carry(event: PointerEvent) {
-  if edit @drag is some(held) and held.pointer == event.id {
-    held.at = Point { x: event.x, y: event.y } * (@shape.size().x / event.width)
-  }
-}
-
-fn let_go(event: PointerEvent) {
-  held = @drag else return
-  if held.pointer != event.id { return }
-  if @drop_target is some(span) { session.move_clamp(held.clamp, span) }
-  @drag = none
-}
 
 pub view Board() {
   live game = session.game
 
-  task drop_clamp_with_its_web {
-    restart on session.level_number
-
-    @drag = none
-  }
-
   // A press on the board leaves the focus on the winch's button, so that Space goes on working it.
   <svg
-    class="board {@shape.name}"
+    class="board {scene.shape.name}"
     class.locked={not session.can_move}
-    viewBox="0 0 {@shape.size().x} {@shape.size().y}"
+    viewBox="0 0 {scene.shape.size().x} {scene.shape.size().y}"
     role="group"
     aria-label="The web"
     on.mousedown={event.prevent_default()}
-    on.pointermove={carry(event)}
-    on.pointerup={let_go(event)}
-    on.pointercancel={@drag = none}
+    on.pointermove={scene.carry(event)}
+    on.pointerup={scene.let_go(event)}
+    on.pointercancel={scene.cancel_drag()}
   >
     <Cloth/>
     for walker in @game.ants key walker.errand.name {
@@ -123,7 +68,7 @@ view Cloth() {
 
 view Rigging() {
   live pulled_cm = units.in_cm(session.game.pull * session.game.tick)
-  live rate_at = if @shape == :wide { Point { y: 56.0 } } else { Point { x: 86.0, y: 6.0 } }
+  live rate_at = if scene.shape == :wide { Point { y: 56.0 } } else { Point { x: 86.0, y: 6.0 } }
 
   <Cable tether={@picture.peg}/>
   <Cable tether={@picture.winch}/>
@@ -157,11 +102,11 @@ view Rope(span: Int) {
 
   <Pressable
     class="span {@rope.stiffness.name}"
-    class.target={@drop_target == span and not @is_clamped}
+    class.target={scene.drop_target == span and not @is_clamped}
     aria-label="Clamp {level.span_name(@rope)}"
     aria-description="{@rope.stiffness.name} rubber"
     aria-pressed={@is_clamped}
-    on.press={press_span(span)}
+    on.press={scene.press_span(span)}
   >
     <path class="reach" d={@outline}/>
     <path class="edge" d={@outline} stroke-width={@thickness + 2.5}/>
@@ -177,7 +122,7 @@ view Rope(span: Int) {
 }
 
 view Clamp(clamp: Int, span: Int) {
-  live carried_to = if @drag is some(held) and held.clamp == clamp { held.at } else { none }
+  live carried_to = scene.carried_to(clamp)
   live has_rivals = session.game.web.clamps.size > 1
 
   // The empty handlers make the clamp follow the pointer, whose moves then bubble to the board,
@@ -185,7 +130,7 @@ view Clamp(clamp: Int, span: Int) {
   <g
     class="clamp"
     transform={@carried_to?.transform() else midway(span)}
-    on.pointerdown={grab(clamp, event)}
+    on.pointerdown={scene.grab(clamp, event)}
     on.pointermove={}
     on.touchstart.prevent={}
   >
