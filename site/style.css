@@ -44,6 +44,7 @@ html, body { background: var(--paper); }
 .brief { width: 100%; margin: 0; line-height: 1.45; }
 
 .stage {
+  position: relative;
   grid-area: stage;
   overflow: clip;
   border: 1px solid var(--border);

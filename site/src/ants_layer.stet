@@ -1,6 +1,7 @@
 // The ants on the board, with their crumbs.
 import ./ant { Ant }
 import ./layout { Layout }
+import ./level
 import ./pieces
 import ./point { Point }
 
@@ -43,6 +44,9 @@ pub view Ants(ants: [Ant], picture: Layout, arrows: [Int], tick: Int) {
   for walker in ants key walker.errand.name {
     <g class="crumb" transform={beside(picture, walker.errand.crumb, 0).at.transform()}>
       <pieces.Crumb name={walker.errand.name}/>
+      if walker.fate == :fed {
+        <circle class="cheer" r="24" stroke={walker.errand.name.color}/>
+      }
     </g>
   }
   for walker in ants key walker.errand.name {
@@ -52,6 +56,17 @@ pub view Ants(ants: [Ant], picture: Layout, arrows: [Int], tick: Int) {
     <g class="ant {name.name} {walker.fate.name}" transform={pose.at.transform(pose.heading)}>
       <pieces.AntBody name={name} gait={gait}/>
     </g>
+
+    // An ant on a knot hides its letter, so that's written beside it.
+    if walker.is_walking(tick) and walker.is_on_knot() {
+      <g
+        class="stand-in"
+        transform={(pose.at + Point.at_angle(pose.heading - 90.0) * 30.0).transform()}
+      >
+        <circle r="11"/>
+        <text y="5">{level.letter(walker.knot())}</text>
+      </g>
+    }
   }
 }
 

@@ -24,7 +24,7 @@
 .letter { fill: var(--ink); font-size: 17px; font-weight: 700; text-anchor: middle; }
 .arrow { fill: #126e6b; stroke: white; stroke-width: 2; stroke-linejoin: round; }
 
-[role=button] { outline: none; cursor: pointer; }
+[role=button] { outline: none; opacity: 1; cursor: pointer; }
 .clamp { cursor: grab; }
 .clamp:active { cursor: grabbing; }
 .locked [role=button], .locked .clamp { cursor: default; }

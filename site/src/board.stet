@@ -85,12 +85,6 @@ view Cable(tether: Tether) {
   <line class="cable" x1={@knot.x} y1={@knot.y} x2={tether.end.x} y2={tether.end.y}/>
 }
 
-// The transform for something in the middle of a span, turned to lie along it the right way up.
-fn midway(span: Int) -> Text {
-  (from, to) = @picture.ends(span)
-  from.toward(to, 0.5).transform(((to - from).angle() + 90.0).floor_mod(180.0) - 90.0)
-}
-
 // The stripes are painted on, at every tenth of the span, so they stretch with it.
 view Rope(span: Int) {
   live rope = @picture.spans[span]
@@ -112,7 +106,11 @@ view Rope(span: Int) {
     <path class="edge" d={@outline} stroke-width={@thickness + 2.5}/>
     <path class="rubber" d={@outline} stroke-width={@thickness}/>
     <path class="stripes" d={@outline} stroke-width={@thickness} pathLength="10"/>
-    <text class="tag" transform={midway(span)} y="-23">
+    <text
+      class="tag"
+      transform={@picture.midway(span)}
+      y={if @picture.is_top_outside(span) { -26 } else { 36 }}
+    >
       {words.length(@rope.length)}
       if not @is_clamped {
         <tspan class="growth">" +{@growth.to_fixed(1)}/s"</tspan>
@@ -129,7 +127,7 @@ view Clamp(clamp: Int, span: Int) {
   // and stop a finger on it from scrolling the page.
   <g
     class="clamp"
-    transform={@carried_to?.transform() else midway(span)}
+    transform={@carried_to?.transform() else @picture.midway(span)}
     on.pointerdown={scene.grab(clamp, event)}
     on.pointermove={}
     on.touchstart.prevent={}

@@ -32,10 +32,12 @@ test "spans and knots work from the keyboard" {
 
 test "the winch pauses when an ant reaches a knot, and the ant takes the turn that's set then" {
   tab = open_tab("/")
+  tab.set_frame_rate(5)
   tab.click("Clamp AB")
   tab.click("Start the winch")
   wait(8s)
   expect clock(tab) == "5.8 s" and advice(tab) == "Pip is at B, and will head for D."
+  expect tab.texts(css(".stand-in")) == ["B"]
 
   tab.click("Turn B, which points to D")
   tab.click("Clamp BC")

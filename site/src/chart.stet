@@ -103,6 +103,8 @@ view Figures(trip: Trip) {
       </div>
     }
     <div><dt>"Walked"</dt><dd>{words.length(trip.walked())}</dd></div>
-    <div><dt>"Carried"</dt><dd>{words.length(trip.carried())}</dd></div>
+    <div data-tip="How far the stretch behind the ant carried it">
+      <dt>"Free ride"</dt><dd>{words.length(trip.carried())}</dd>
+    </div>
   </dl>
 }

@@ -1,7 +1,17 @@
 .advice { margin: 0; padding: 0.6rem 1rem; border-top: 1px solid var(--border); font-weight: 500; }
 .controls { display: flex; flex-wrap: wrap; align-items: center; gap: 0.4rem; padding: 0 0.9rem 0.7rem; }
 .winch-button { min-width: 10rem; }
-.clock { min-width: 4.2rem; margin: 0; font-size: 1.2rem; font-weight: 600; font-variant-numeric: tabular-nums; text-align: end; }
+.clock {
+  position: absolute;
+  top: 0.6rem;
+  right: 0.9rem;
+  margin: 0;
+  color: var(--ink);
+  font-size: 1.4rem;
+  font-weight: 700;
+  font-variant-numeric: tabular-nums;
+  pointer-events: none;
+}
 .option { margin-inline-start: auto; }
 .over { margin-bottom: 0.6rem; background: color-mix(in srgb, var(--bad) 12%, transparent); color: var(--bad); font-size: 1.1rem; font-weight: 600; }
 .won { background: color-mix(in srgb, var(--good) 14%, transparent); color: var(--good); }
@@ -9,8 +19,8 @@
 @media (max-width: 599px) {
   .advice { min-height: 3.9rem; }
   .controls { display: grid; grid-template-columns: repeat(4, 1fr); gap: 0.3rem 0; }
-  .winch-button { grid-area: 1 / 1 / 2 / 4; }
-  .clock { grid-area: 1 / 4; }
+  .winch-button { grid-column: 1 / -1; }
+  .clock { top: 0.3rem; right: 0.6rem; font-size: 1.1rem; }
   .ghost { flex-direction: column; gap: 0.15rem; height: auto; padding: 0.4rem 0; font-size: 0.8rem; }
   .option { grid-column: 1 / -1; margin: 0; }
 }

@@ -32,7 +32,7 @@ pub view Help(on.close) {
       </li>
       <li>
         <strong>"Take your time."</strong>
-        " Moves work during a pause, and the cards and the chart show at once what will come of them."
+        " You can move during a pause, and the chart shows at once what will come of it."
       </li>
     </ul>
     <h3>"Why an ant can catch a crumb that outruns it"</h3>

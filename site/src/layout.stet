@@ -104,6 +104,27 @@ pub fn Layout.ends(self, span: Int) -> (Point, Point) {
   (@knots[@spans[span].from], @knots[@spans[span].to])
 }
 
+// The angle at which writing lies along a span without being upside down.
+fn Layout.slant(self, span: Int) -> F64 {
+  (from, to) = @ends(span)
+  ((to - from).angle() + 90.0).floor_mod(180.0) - 90.0
+}
+
+// The transform for something that lies along the middle of a span.
+pub fn Layout.midway(self, span: Int) -> Text {
+  (from, to) = @ends(span)
+  from.toward(to, 0.5).transform(@slant(span))
+}
+
+// Whether a span's upper side faces away from the rest of the web, and so has more room for a
+// label. A span near the middle counts as facing up, so that its label doesn't hop from side to
+// side.
+pub fn Layout.is_top_outside(self, span: Int) -> Bool {
+  var outward = Point {}
+  for knot in @knots { outward += (@ends(span).0 - knot) / F64(@knots.size) }
+  outward.dot(Point.at_angle(@slant(span) - 90.0)) > -60.0
+}
+
 // The direction in which a span leaves one of its knots.
 pub fn Layout.bearing(self, knot: Int, span: Int) -> F64 {
   (@knots[@spans[span].other_end(knot)] - @knots[knot]).angle()

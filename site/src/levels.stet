@@ -112,7 +112,7 @@ const parting_ways = Level {
 const one_must_give = Level {
   id: "one-must-give",
   title: "One must give",
-  brief: "Three clamps, four spans, and an ant needs every one of them. Whichever you leave free takes the whole pull, however stiff it is.",
+  brief: "Three clamps, four spans, and every span is on somebody's way. Whichever you leave free takes the whole pull, however stiff it is.",
   knots: [at(2, 12), at(22, 16), at(45, -3), at(8, 45), at(49, 29)],
   spans: [("AB", :firm), ("BC", :soft), ("BD", :firm), ("BE", :stiff)],
   clamps: "AB BC BD",

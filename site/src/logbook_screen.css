@@ -8,5 +8,7 @@
 
 @media (max-width: 62rem) {
   .logbook { grid-template-columns: minmax(0, 1fr); }
+  .trips { padding-inline: 0; }
+  .trips :global(tr) { padding-inline: 0.7rem; }
   .panel { grid-row: 2; }
 }
