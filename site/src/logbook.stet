@@ -12,7 +12,7 @@ pub Logbook is Json
 // A trip that repeats an earlier one exactly takes its place. When the book is full, the oldest
 // ordinary trip makes room, so that those against the odds are kept for longest.
 pub fn Logbook.add(edit self, level_title: Str, take trip: Trip) {
-  claim @entries.last()?.trip == trip
+  claim @entries.size > 0 and identical(@entries[@entries.size - 1].trip, trip)
   claim @entries.size <= max(capacity, old @entries.size)
 
   number = (@entries.last()?.number else 0) + 1
