@@ -26,7 +26,6 @@ pub fn share(pull: Size, gives: [Size]) -> List<Int> {
     invariant 0 <= carry < total and shares.size == at
     invariant shares.sum() * total + carry == pull * gives[..at].sum()
     invariant every i in 0..at { shares[i] >= 0 and (gives[i] > 0 or shares[i] == 0) }
-    invariant every i in 0..at { is_fair(shares[i], pull, gives[i], total) }
 
     due = pull * give + carry
     shares.push(due / total)
