@@ -1,5 +1,5 @@
 import test_tabs { css, open_tab, role, wait }
-import ./helpers { advice, clamped, clock, play_out, position, span_tags }
+import ./helpers { advice, clamped, clock, knot_at, play_out, position, span_tags }
 
 with test_tabs
 
@@ -21,7 +21,7 @@ test "an ant is drawn at the fraction of its span that it has covered" {
   tab = open_tab("/")
   tab.click("Start the winch")
   wait(3030ms)
-  (a, b) = (position(tab, css(".knot", text: "A")), position(tab, css(".knot", text: "B")))
+  (a, b) = (knot_at(tab, "A"), knot_at(tab, "B"))
   expect (position(tab, css(".ant.pip")) - a.toward(b, 0.393)).length() < 1.0
 }
 
@@ -149,7 +149,7 @@ test "on a phone the board stands upright, both screens fit, and a tap or a drag
   set_time_limit(120s)
   tab = open_tab("/")
   tab.resize(360, 800)
-  expect position(tab, css(".knot", text: "D")).y > position(tab, css(".knot", text: "A")).y + 300.0
+  expect knot_at(tab, "D").y > knot_at(tab, "A").y + 300.0
   expect not tab.overflows_horizontally(css("html"))
 
   tab.tap("Clamp AB")

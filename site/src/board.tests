@@ -1,5 +1,5 @@
 import test_tabs { BrowserTab, css, open_tab, wait }
-import ./helpers { advice, clamped, clock, position, span_tags }
+import ./helpers { advice, clamped, clock, knot_at, position, span_tags }
 
 with test_tabs
 
@@ -104,7 +104,7 @@ test "with several clamps, presses move them in turn, unless one is chosen" {
 
   tab.press_in("Clamp BD", "enter")
   ringed = position(tab, css(".clamp:has(.next)"))
-  (b, d) = (position(tab, css(".knot", text: "B")), position(tab, css(".knot", text: "D")))
+  (b, d) = (knot_at(tab, "B"), knot_at(tab, "D"))
   expect (ringed - b.toward(d, 0.5)).length() < 0.1
   tab.click("Clamp DF")
   expect clamped(tab, spans) == ["BC", "DF"]
@@ -141,4 +141,18 @@ test "a clamp that's held while the web changes doesn't land on the new one" {
   tab.hover("Clamp CD")
   tab.pointer_up()
   expect clamped(tab, "AB BC CD DE") == ["AB"]
+}
+
+test "an arrow is drawn along the span that it points to" {
+  tab = open_tab("/")
+  tab.click("Turn B, which points to D")
+  angle = (knot_at(tab, "C") - knot_at(tab, "B")).angle()
+  expect tab.attribute(css("[aria-label^='Turn B'] .arrow"), "transform")
+    == "rotate({angle.to_fixed(1)})"
+}
+
+test "an ant starts at its nest, and its crumb lies beside the right knot" {
+  tab = open_tab("/")
+  expect position(tab, css(".ant")) == knot_at(tab, "A")
+  expect (position(tab, css(".crumb")) - knot_at(tab, "D")).length() < 50.0
 }

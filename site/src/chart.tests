@@ -70,3 +70,22 @@ test "a lost ant's chart has no crumb to chase" {
   tab.click("Turn B, which points to C")
   expect tab.count(css(".crumb-line")) == 0 and figures(tab).size == 2
 }
+
+// A band's outline ends with the two corners on the time axis.
+test "each band reaches up to the far end of its span" {
+  tab = open_tab("/")
+  tab.click("Clamp BD")
+  for (band, first_cm) in [(".chart .band:not(.odd)", 29.0), (".chart .band.odd", 61.0)] {
+    outline = read_line(tab, band, clamped_corner)
+    for at in outline[..outline.size - 2] { expect at.y.is_near(first_cm + growth * at.x, 0.05) }
+  }
+}
+
+test "only a trip that's against the odds is marked so" {
+  tab = open_tab("/")
+  expect not tab.is_visible("Against the odds")
+  tab.click("Clamp BD")
+  expect not tab.is_visible("Against the odds")
+  tab.click("2. The old paradox")
+  expect tab.is_visible("Against the odds")
+}

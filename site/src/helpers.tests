@@ -37,3 +37,5 @@ pub fn play_out(tab: BrowserTab) {
   tab.click(css(".winch-button"))
   expect becomes_true(30s, () => tab.count(css(".advice.over")) == 1)
 }
+
+pub fn knot_at(tab: BrowserTab, letter: Str) -> Point { position(tab, css(".knot", text: letter)) }

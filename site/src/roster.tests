@@ -1,5 +1,6 @@
 import test_tabs { css, open_tab, wait }
-import ./helpers { clock, figures, outlooks, position }
+import ./helpers { clock, figures, knot_at, outlooks, position }
+import ./point
 
 with test_tabs
 
@@ -32,10 +33,9 @@ test "what's forecast comes true, and the ant's strength runs down on the way" {
 test "the route on the board follows the arrows" {
   tab = open_tab("/")
   tab.click("Turn A, which points to B")
-  knots = ["A", "C", "D"].map(letter => position(tab, css(".knot", text: letter)))
+  knots = ["A", "C", "D"].map(letter => knot_at(tab, letter))
   corners = [position(tab, css(".ant"))] + knots
-  expect tab.attribute(css(".route"), "points")
-    == corners.map(corner => "{corner.x.to_fixed(2)},{corner.y.to_fixed(2)}").join(" ")
+  expect tab.attribute(css(".route"), "points") == point.listed(corners)
 }
 
 test "each ant has its own card, and pressing one shows that ant's trip" {
@@ -51,4 +51,44 @@ test "each ant has its own card, and pressing one shows that ant's trip" {
 
   tab.click("1. First crumb")
   expect tab.texts(css(".key-ant")) == ["Pip"]
+}
+
+test "the route leaves out the knots that the ant has passed" {
+  tab = open_tab("/")
+  tab.set_frame_rate(5)
+  tab.click("Start the winch")
+  wait(3s)
+  corners = [position(tab, css(".ant")), knot_at(tab, "B"), knot_at(tab, "D")]
+  expect tab.attribute(css(".route"), "points") == point.listed(corners)
+}
+
+// Pip gets to B after 4.4 s, which is 0.4 s after Moss has left.
+test "an ant that leaves late has its strength and its chart counted from then" {
+  tab = open_tab("/")
+  tab.set_frame_rate(5)
+  tab.click("5. Parting ways")
+  tab.click(css(".roster li:nth-child(2) button"))
+  tab.click("Start the winch")
+  wait(5s)
+  expect clock(tab) == "4.0 s" and tab.texts(css(".strength")) == ["34 s left", "38 s left"]
+  expect (tab.attribute(css(".roster li:nth-child(2) .meter span"), "style") else "").contains(
+    "100"
+  )
+  expect tab.attribute(css(".tip"), "cx") == "38"
+
+  tab.click("Carry on")
+  wait(1s)
+  expect clock(tab) == "4.4 s" and tab.texts(css(".strength")) == ["34 s left", "38 s left"]
+}
+
+test "going back a knot takes the forecast back too" {
+  tab = open_tab("/")
+  tab.set_frame_rate(5)
+  before = outlooks(tab)
+  tab.click("Start the winch")
+  wait(1s)
+  tab.click("Clamp BD")
+  expect outlooks(tab) != before
+  tab.click("Back a knot")
+  expect outlooks(tab) == before
 }
