@@ -52,6 +52,12 @@ pub fn Ant.is_walking(self, tick: Int) -> Bool { @fate == :hungry and tick >= @e
 
 // The leg that an ant takes from a knot.
 pub fn leg_from(knot: Int, web: Web) -> Leg {
+  claim result.span == web.arrows[knot]
+  claim {
+    taken = web.spans[result.span]
+    (taken.from, taken.to) == (knot, result.to) or (taken.to, taken.from) == (knot, result.to)
+  }
+
   span = web.arrows[knot]
   Leg { span, to: web.spans[span].other_end(knot) }
 }
