@@ -18,7 +18,11 @@ pub fn Game.new(take web: Web, errands: [Errand], pull: Size) -> Game {
 
 pub fn Game.hungry_count(self) -> Int { @ants.count(walker => walker.fate == :hungry) }
 
-pub fn Game.is_over(self) -> Bool { @hungry_count() == 0 }
+pub fn Game.is_over(self) -> Bool {
+  claim result == every walker in @ants { walker.fate == :fed or walker.fate == :gave_up }
+
+  @hungry_count() == 0
+}
 
 pub fn Game.fed_count(self) -> Int { @ants.count(walker => walker.fate == :fed) }
 
@@ -48,14 +52,44 @@ pub fn Game.step(edit self) {
   @tick += 1
 }
 
+// Until the game is over, any clamp can go to any free span, and any arrow can point along any of
+// its knot's spans.
+pub spec fn Game.allows(self, move: Move) -> Bool {
+  not @is_over() and match move {
+    :clamp(clamp, span) =>
+      0 <= clamp < @web.clamps.size and 0 <= span < @web.spans.size and not @web.clamps.has(span)
+    :arrow(knot, span) => 0 <= knot < @web.arrows.size
+      and 0 <= span < @web.spans.size
+      and (@web.spans[span].from == knot or @web.spans[span].to == knot)
+  }
+}
+
+// Whether two games differ only in where their clamps and arrows are. No move adds or removes a
+// clamp, shortens a span, shifts an ant or holds back the winch.
+pub spec fn is_rearranged(before: Game, after: Game) -> Bool {
+  after.web.clamps.size == before.web.clamps.size
+    and after.web.arrows.size == before.web.arrows.size
+    and after.web.spans == before.web.spans
+    and after.ants == before.ants
+    and after.pull == before.pull
+    and after.tick == before.tick
+}
+
+// Whether `after` is `before` with this move made, and nothing else.
+pub spec fn is_moved(before: Game, after: Game, move: Move) -> Bool {
+  is_rearranged(before, after)
+    and every clamp, held in before.web.clamps {
+      after.web.clamps[clamp] == if move is :clamp(it, span) and it == clamp { span } else { held }
+    }
+    and every knot, exit in before.web.arrows {
+      after.web.arrows[knot] == if move is :arrow(it, span) and it == knot { span } else { exit }
+    }
+}
+
 // Returns false, and changes nothing, if the move isn't allowed.
 pub fn Game.make(edit self, move: Move) -> Bool {
-  claim result or identical(self, old self)
-  claim @web.clamps.size == old @web.clamps.size
-
-  // No move shortens a span, shifts an ant or holds back the winch.
-  claim @web.spans == old @web.spans and @ants == old @ants
-  claim @pull == old @pull and @tick == old @tick
+  claim result == old @allows(move)
+  claim if result { is_moved(old self, self, move) } else { identical(self, old self) }
 
   if @is_over() { return false }
   match move {

@@ -78,3 +78,12 @@ test "no move is allowed once the game is over" {
   _ = play_out(edit game)
   expect not game.make(:clamp(0, 1))
 }
+
+test "a move changes just the clamp or the arrow that it names" {
+  var game = row(4, [0, 1], 0, pip(4))
+  expect game.make(:clamp(1, 3))
+  expect game.web.clamps == [0, 3] and game.web.arrows == [0, 1, 2, 3, 3]
+  expect game.make(:arrow(2, 1))
+  expect game.web.clamps == [0, 3] and game.web.arrows == [0, 1, 1, 3, 3]
+  expect not game.make(:clamp(0, 3)) and not game.make(:arrow(2, 0))
+}

@@ -37,6 +37,14 @@ fn are_along_spans(arrows: [Int], spans: [Span]) -> Bool {
 
 // Returns none for a web that would break a rule, such as one with a clamp on every span.
 pub fn Web.of(take spans: List<Span>, take clamps: List<Int>, take arrows: List<Int>) -> Web? {
+  claim (result is not none)
+    == (are_on_separate_spans(clamps, spans.size)
+      and leaves_a_span_free(clamps, spans.size)
+      and are_along_spans(arrows, spans))
+  claim if result is some(made) {
+    made.spans == spans and made.clamps == clamps and made.arrows == arrows
+  }
+
   if not are_on_separate_spans(clamps, spans.size) { return none }
   if not leaves_a_span_free(clamps, spans.size) { return none }
   if not are_along_spans(arrows, spans) { return none }
