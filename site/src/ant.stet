@@ -22,7 +22,7 @@ pub table Name | label: Str | color: Literal {
 }
 
 // The ant leaves its nest at the tick `sets_out`, and can then walk for `stamina` ticks.
-pub data Errand { name: Name, nest: Int, crumb: Int, sets_out: Int, stamina: Stamina }
+pub data Errand { name: Name, nest: Int, crumb: Int, sets_out: Size, stamina: Stamina }
 
 pub fn Errand.deadline(self) -> Int { @sets_out + @stamina }
 
@@ -74,14 +74,11 @@ fn gain(length: Length) -> Int {
 // Whether all that's happened to an ant is one stride of its own, along the span that it was on or
 // the one that its knot's arrow points to.
 pub spec fn has_taken_a_stride(before: Ant, after: Ant, web: Web) -> Bool {
-  if before.is_on_knot() and not (0 <= before.knot() < web.arrows.size) { return false }
-  legs = if before.is_on_knot() {
-    before.legs + [leg_from(before.knot(), web)]
-  } else {
-    before.legs
-  }
-
-  start = if before.is_on_knot() { 0 } else { before.covered }
+  is_leaving = before.covered == whole
+  knot = before.legs.last()?.to else before.errand.nest
+  if is_leaving and not (0 <= knot < web.arrows.size) { return false }
+  legs = if is_leaving { before.legs + [leg_from(knot, web)] } else { before.legs }
+  start = if is_leaving { 0 } else { before.covered }
   leg = legs.last() else return false
   span = web.spans.get(leg.span) else return false
 
@@ -90,15 +87,21 @@ pub spec fn has_taken_a_stride(before: Ant, after: Ant, web: Web) -> Bool {
     and after.covered == min(whole, start + gain(span.length))
 }
 
+// All that happens to an ant in the tick that begins at `tick`. It's fed if its stride ends on its
+// crumb's knot, and otherwise gives up if that was the last stride that it had the strength for.
+pub spec fn has_played_a_tick(before: Ant, after: Ant, web: Web, tick: Int) -> Bool {
+  errand = before.errand
+  if before.fate != :hungry or tick < errand.sets_out { return after == before }
+
+  is_at_crumb = after.covered == whole and after.legs.last()?.to == errand.crumb
+  is_spent = tick + 1 - errand.sets_out >= errand.stamina
+  has_taken_a_stride(before, after, web)
+    and after.fate == if is_at_crumb { :fed } else if is_spent { :gave_up } else { :hungry }
+}
+
 // Plays the tick that begins at `tick`.
 pub fn Ant.walk(edit self, web: Web, tick: Int) {
-  claim if old @is_walking(tick) {
-    has_taken_a_stride(old self, self, web)
-      and (@fate == :fed) == (@is_on_knot() and @knot() == @errand.crumb)
-      and (@fate == :gave_up) == (@fate != :fed and tick + 1 >= @errand.deadline())
-  } else {
-    identical(self, old self)
-  }
+  claim has_played_a_tick(old self, self, web, tick)
 
   // It never slips back along its span, or gets stuck there.
   claim if old @is_walking(tick) and not old @is_on_knot() { @covered > old @covered }

@@ -11,8 +11,26 @@ pub type Game {
   pub readonly pull: Size,  // How much longer the winch makes the web at each tick.
   pub readonly tick: Int = 0,
 }
+  claim @tick >= 0
+
+  // No ant walks on after its strength has run out, and none gives up while it has some left.
+  claim every walker in @ants {
+    is_spent = @tick >= walker.errand.sets_out + walker.errand.stamina
+    walker.fate != if is_spent { :hungry } else { :gave_up }
+  }
 
 pub fn Game.new(take web: Web, errands: [Errand], pull: Size) -> Game {
+  claim result.web == web and result.pull == pull and result.tick == 0
+  claim result.ants.size == errands.size
+
+  // Each ant starts hungry, at its nest.
+  claim every i, walker in result.ants {
+    walker.errand == errands[i]
+      and walker.fate == :hungry
+      and walker.legs.is_empty()
+      and walker.covered == ant.whole
+  }
+
   Game { web, ants: errands.map(errand => Ant(errand)), pull }
 }
 
@@ -26,26 +44,39 @@ pub fn Game.is_over(self) -> Bool {
 
 pub fn Game.fed_count(self) -> Int { @ants.count(walker => walker.fate == :fed) }
 
-pub fn Game.is_won(self) -> Bool { @fed_count() == @ants.size }
+pub fn Game.is_won(self) -> Bool {
+  claim result == every walker in @ants { walker.fate == :fed }
+
+  // No game is won while an ant is anywhere but on its own crumb's knot.
+  claim if result {
+    every walker in @ants {
+      walker.covered == ant.whole and walker.knot() == walker.errand.crumb
+    }
+  }
+
+  @fed_count() == @ants.size
+}
 
 // The ants that are about to follow an arrow, from their nest or from a knot on the way.
 pub fn Game.ants_at_knots(self) -> List<Ant> {
   @ants.filter(walker => walker.is_walking(@tick) and walker.is_on_knot())
 }
 
+// Whether `after` is one tick on from `before`, with no move between. The stretch changes no ant's
+// fraction. Only its own stride does, if it takes one.
+pub spec fn is_next_tick(before: Game, after: Game) -> Bool {
+  web.is_stretched(before.web, after.web, before.pull)
+    and after.pull == before.pull
+    and after.tick == before.tick + 1
+    and after.ants.size == before.ants.size
+    and every i, walker in before.ants {
+      ant.has_played_a_tick(walker, after.ants[i], after.web, before.tick)
+    }
+}
+
 // Plays one tick: the winch pulls, and then each ant takes a stride.
 pub fn Game.step(edit self) {
-  claim web.is_stretched(old @web, @web, @pull)
-  claim @pull == old @pull and @tick == old @tick + 1 and @ants.size == old @ants.size
-
-  // The stretch changes no ant's fraction. Only its own stride does, if it takes one.
-  claim every i, before in old @ants {
-    if before.is_walking(old @tick) {
-      ant.has_taken_a_stride(before, @ants[i], @web)
-    } else {
-      @ants[i] == before
-    }
-  }
+  claim is_next_tick(old self, self)
 
   @web.stretch(@pull)
   for edit walker in @ants { walker.walk(@web, @tick) }

@@ -1,7 +1,7 @@
 import ./units { per_cm, ticks_per_second }
 import ./web { Span }
 
-fn pip(crumb: Int, stamina_seconds: Int = 60, sets_out_seconds: Int = 0) -> Errand {
+fn pip(crumb: Int, stamina_seconds: Int = 60, sets_out_seconds: Size = 0) -> Errand {
   sets_out = sets_out_seconds * ticks_per_second
   Errand { name: :pip, nest: 0, crumb, sets_out, stamina: stamina_seconds * ticks_per_second }
 }
@@ -86,4 +86,16 @@ test "a move changes just the clamp or the arrow that it names" {
   expect game.make(:arrow(2, 1))
   expect game.web.clamps == [0, 3] and game.web.arrows == [0, 1, 1, 3, 3]
   expect not game.make(:clamp(0, 3)) and not game.make(:arrow(2, 0))
+}
+
+test "a game goes on until its last ant has ended, and one hungry ant loses it" {
+  errands = [pip(1), Errand { ..pip(2, stamina_seconds: 5), name: :moss }]
+  var game = Game(row(2, [], 0, pip(1)).web, errands, 0)
+  for _ in 0..249 { game.step() }
+  expect game.ants.map(walker => walker.fate) == [:fed, :hungry]
+  expect not game.is_over() and not game.is_won()
+
+  game.step()
+  expect game.ants.map(walker => walker.fate) == [:fed, :gave_up]
+  expect game.is_over() and not game.is_won()
 }

@@ -32,7 +32,7 @@ pub fn span_name(span: Span) -> Text { letter(span.from) + letter(span.to) }
 fn knot_of(letter: u8) -> Int { Int(letter) - Int('A') }
 
 // `ends` is the ant's nest and then its crumb, as in "AD". The times are in seconds.
-pub fn errand(name: Name, ends: Str, stamina: Int, sets_out: Int = 0) -> Errand {
+pub fn errand(name: Name, ends: Str, stamina: Int, sets_out: Size = 0) -> Errand {
   Errand {
     name,
     nest: knot_of(ends[0]),
