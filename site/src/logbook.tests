@@ -32,3 +32,17 @@ test "a book that's full of long odds still takes a new trip" {
   book.add("Leapfrog", trip_of(2, 100))
   expect book.entries[0].number == 2 and book.entries.last()?.number == capacity + 1
 }
+
+test "the same trip on another web isn't a repeat" {
+  var book = Logbook {}
+  for title in ["Leapfrog", "Rush hour"] { book.add(title, trip_of(5, 100)) }
+  expect book.entries.map(entry => entry.level_title) == ["Leapfrog", "Rush hour"]
+}
+
+test "a repeat in a full book costs no other trip its place" {
+  var book = Logbook {}
+  for i in 0..capacity { book.add("Leapfrog", trip_of(10 + i, 100)) }
+  book.add("Leapfrog", trip_of(12, 100))
+  expect book.entries.size == 60
+  expect book.entries[..3].map(entry => entry.number) == [1, 2, 4]
+}

@@ -44,6 +44,10 @@ pub fn Trip.carried(self) -> Int { @last().ant - @walked() }
 
 // Whether the ant arrived even though the gap to its crumb grew by half or more on the way.
 pub fn Trip.beat_the_odds(self) -> Bool {
+  claim result
+    == (@ending == :arrived
+      and any sample in @samples { 2 * sample.gap() >= 3 * @samples[0].gap() })
+
   @ending == :arrived and 2 * @widest().gap() >= 3 * @first_gap()
 }
 
