@@ -29,6 +29,8 @@ Node 22.15 or later.
   other and the clamps freely.
 - Time moves in ticks of 1/50 s, each a pull and then a stride. So a trip can take a little longer
   than the textbook's formula says: 25.6 s for The old paradox, where that gives 25.4.
+- A win in par or less earns a star. Times are shown in tenths of a second, but a win that misses par
+  by too little for that to show is given in hundredths, as in "23.04 s".
 - The board isn't to scale, since spans that grow unevenly soon can't lie flat. The labels and the
   chart have the true lengths, and an ant is drawn at its true fraction of its span.
 - Best times and the logbook are kept in the browser. The logbook holds 60 trips, lists an exact

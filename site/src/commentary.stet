@@ -42,5 +42,5 @@ pub fn verdict(end: Game, played: Level) -> Text {
     "Make it {played.par_seconds} s for a star."
   }
 
-  "{who} is fed, in {words.clock(end.tick)}! {against_par}"
+  "{who} is fed, in {words.winning_time(end.tick, played)}! {against_par}"
 }

@@ -64,3 +64,27 @@ test "choosing another web stops the winch, and choosing the same one changes no
   wait(1s)
   expect clock(tab) == "0.0 s" and tab.count(css(".ant")) == 4
 }
+
+// At 50 frames a second, each frame plays one tick, and the first only starts the clock.
+fn clamp_bd_after(tab: BrowserTab, ticks: Int) {
+  tab.set_frame_rate(50)
+  tab.click("Start the winch")
+  wait(20ms * ticks + 10ms)
+  tab.click("Pause")
+  tab.click("Clamp BD")
+  play_out(tab)
+}
+
+test "a win that's just over par shows why it has no star, and one in exactly par has one" {
+  tab = open_tab("/")
+  clamp_bd_after(tab, 33)
+  expect advice(tab) == "Pip is fed, in 23.04 s! Make it 23 s for a star."
+  expect times(tab) == "Par 23 s · Best 23.04 s" and tab.is_visible("1. First crumb, solved")
+
+  tab.reload()
+  tab.click("1. First crumb, solved")
+  clamp_bd_after(tab, 32)
+  expect advice(tab) == "Pip is fed, in 23.0 s! That's within par, and earns a star."
+  expect times(tab) == "Par 23 s · Best 23.0 s"
+  expect tab.is_visible("1. First crumb, solved within par")
+}

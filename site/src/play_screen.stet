@@ -30,7 +30,9 @@ view Briefing() {
     <h2>"{session.level_number + 1}. {@level.title}"</h2>
     <p class="times">
       "Par {@level.par_seconds} s"
-      if saved.records.best_ticks.get(@level.id) is some(best) { " · Best {words.clock(best)}" }
+      if saved.records.best_ticks.get(@level.id) is some(best) {
+        " · Best {words.winning_time(best, @level)}"
+      }
     </p>
     <p class="brief">{@level.brief}</p>
   </header>

@@ -11,10 +11,19 @@ pub fn Records.note_win(edit self, level_id: Str, ticks: Int) {
   claim @best_ticks.get(level_id) == min(ticks, (old @best_ticks).get(level_id) else ticks)
   claim every id, best in old @best_ticks { id == level_id or @best_ticks.get(id) == best }
 
+  // A win on one web never counts for another.
+  claim every id, _ in @best_ticks { id == level_id or (old @best_ticks).has(id) }
+
   @best_ticks[level_id] = min(ticks, @best_ticks.get(level_id) else ticks)
 }
 
 pub fn Records.standing(self, played: Level) -> Standing {
+  // A star is for a best time of par or less, at 50 ticks a second.
+  claim result == match @best_ticks.get(played.id) {
+    none => :unsolved
+    some(best) => if best <= 50 * played.par_seconds { :within_par } else { :solved }
+  }
+
   best = @best_ticks.get(played.id) else return :unsolved
   if played.is_within_par(best) { :within_par } else { :solved }
 }

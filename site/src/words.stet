@@ -1,4 +1,5 @@
 // How figures are written on the page.
+import ./level { Level }
 import ./trip { Trip }
 import ./units
 
@@ -8,6 +9,13 @@ pub fn length(micrometers: Int) -> Text {
 }
 
 pub fn clock(ticks: Int) -> Text { "{units.in_seconds(ticks).to_fixed(1)} s" }
+
+// A win that misses par by a whisker mustn't be rounded down to par, so it's given in hundredths.
+pub fn winning_time(ticks: Int, played: Level) -> Text {
+  looks_like_par = clock(ticks) == clock(played.par_seconds * units.ticks_per_second)
+  if played.is_within_par(ticks) or not looks_like_par { return clock(ticks) }
+  "{units.in_seconds(ticks).to_fixed(2)} s"
+}
 
 // A rough time, in a unit that suits it.
 pub fn duration(seconds: F64) -> Text {
