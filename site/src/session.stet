@@ -1,9 +1,9 @@
 // The game that's being played, and the loop that runs its winch.
 import ./ant { Fate }
-import ./game { Game, Move }
+import ./attempt { Attempt }
+import ./game { Game }
 import ./levels
 import ./saved
-import ./timeline { Timeline }
 import ./trip { Trip }
 import ./units
 
@@ -13,20 +13,21 @@ const fast_speed = 3.0
 // What the main button does.
 pub type Step = start | pause | carry_on | try_again | take_over | next_web
 
-pub var level_number = 0
-pub var game = levels.all[0].start()
-pub var timeline = Timeline(levels.all[0].start())
+var current = Attempt(0)
 pub var is_running = false
 pub var is_fast = false
 pub var pauses_at_knots = true
-pub var is_showing = false  // Whether the level's own solution is making the moves.
-pub var followed = 0        // The ant whose route is shown.
+pub var followed = 0  // The ant whose route is shown.
 
 // Pressing a free span moves the first of these clamps, which then goes to the back.
 var clamp_queue = clamps_in_order(levels.all[0].start())
 
+pub live level_number = @current.level_number
+pub live is_showing = @current.is_shown
+pub live game = @current.timeline.now
+live frames = @current.timeline.frames
 pub live level = levels.all[@level_number]
-pub live trips = List.filled_by(@level.errands.size, which => Trip(@timeline.frames, which))
+pub live trips = List.filled_by(@level.errands.size, which => Trip(@frames, which))
 pub live next_clamp = @clamp_queue.first()
 pub live can_move = not @game.is_over() and not @is_showing
 
@@ -51,28 +52,18 @@ task open_first_unsolved_level {
 fn clamps_in_order(start: Game) -> List<Int> { List.filled_by(start.web.clamps.size, i => Int(i)) }
 
 pub fn open_level(number: Int) {
-  @level_number = number
   @followed = 0
-  start_over()
+  begin(Attempt(number))
 }
 
-pub fn start_over() {
-  @game = @level.start()
-  @timeline = Timeline(@game)
+pub fn start_over() { begin(Attempt(@level_number)) }
+
+pub fn show_solution() { begin(Attempt(@level_number, is_shown: true)) }
+
+fn begin(take fresh: Attempt) {
+  @current = fresh
   @clamp_queue = clamps_in_order(@game)
-  @is_running = false
-  @is_showing = false
-}
-
-pub fn show_solution() {
-  start_over()
-  @is_showing = true
-  @is_running = true
-  make_solution_moves()
-}
-
-fn make_solution_moves() {
-  for move in @level.moves_due(@game) { _ = make(move) }
+  @is_running = @is_showing  // Show me starts the winch by itself.
 }
 
 pub fn follow(which: Int) { @followed = which }
@@ -89,9 +80,7 @@ pub fn go_on() {
 pub fn pause() { @is_running = false }
 
 pub fn rewind() {
-  @game = @timeline.last_turn_before(@game.tick) else return
-  @timeline.branch(@game)
-  pause()
+  if @current.rewind() { pause() }
 }
 
 pub fn toggle_fast() { @is_fast = not @is_fast }
@@ -103,20 +92,12 @@ pub fn choose_clamp(clamp: Int) {
 }
 
 pub fn move_clamp(clamp: Int, span: Int) {
-  if @can_move and make(:clamp(clamp, span)) {
+  if @current.make(:clamp(clamp, span)) {
     @clamp_queue = @clamp_queue.filter(other => other != clamp) + [clamp]
   }
 }
 
-pub fn point_arrow(knot: Int, span: Int) {
-  if @can_move { _ = make(:arrow(knot, span)) }
-}
-
-fn make(move: Move) -> Bool {
-  is_made = @game.make(move)
-  if is_made { @timeline.branch(@game) }
-  is_made
-}
+pub fn point_arrow(knot: Int, span: Int) { _ = @current.make(:arrow(knot, span)) }
 
 task run_winch {
   run while @is_running
@@ -137,15 +118,12 @@ task run_winch {
 
 fn play_tick() {
   fates_before = @game.ants.map(walker => walker.fate)
-  @game.step()
+  @current.step()
   if @game.is_over() { pause() }
 
-  if @is_showing {
-    make_solution_moves()
-  } else {
-    save_what_ended(fates_before)
-    if @pauses_at_knots and not @game.ants_at_knots().is_empty() { pause() }
-  }
+  if @is_showing { return }
+  save_what_ended(fates_before)
+  if @pauses_at_knots and not @game.ants_at_knots().is_empty() { pause() }
 }
 
 fn save_what_ended(fates_before: [Fate]) {

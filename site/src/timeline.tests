@@ -4,8 +4,13 @@ test "the forecast is just what happens, after any moves" (moves: List<(u8, u8, 
   var now = levels.all[4].start()
   var timeline = Timeline(now)
   for (delay, clamp, span) in moves[..min(moves.size, 3)] {
-    for _ in 0..delay { now.step() }
-    if now.make(:clamp(Int(clamp % 2), Int(span % 6))) { timeline.branch(now) }
+    for _ in 0..delay {
+      now.step()
+      timeline.step()
+    }
+
+    move = Move.clamp(Int(clamp % 2), Int(span % 6))
+    expect timeline.make(move) == now.make(move)
   }
 
   while not now.is_over() { now.step() }
@@ -14,11 +19,9 @@ test "the forecast is just what happens, after any moves" (moves: List<(u8, u8, 
 }
 
 test "a branch keeps the past as it was" {
-  var now = levels.all[0].start()
-  var timeline = Timeline(now)
-  for _ in 0..110 { now.step() }
-  expect now.make(:clamp(0, 1))
-  timeline.branch(now)
+  var timeline = Timeline(levels.all[0].start())
+  for _ in 0..110 { timeline.step() }
+  expect timeline.make(:clamp(0, 1))
 
   opening = timeline.frames[..7]
   expect opening.map(frame => frame.tick) == [0, 25, 50, 75, 100, 110, 125]
