@@ -57,8 +57,16 @@ pub fn Game.is_won(self) -> Bool {
   @fed_count() == @ants.size
 }
 
+pub spec fn Game.has_ant_at_knot(self) -> Bool {
+  any walker in @ants {
+    walker.fate == :hungry and walker.errand.sets_out <= @tick and walker.covered == ant.whole
+  }
+}
+
 // The ants that are about to follow an arrow, from their nest or from a knot on the way.
 pub fn Game.ants_at_knots(self) -> List<Ant> {
+  claim result.is_empty() == not @has_ant_at_knot()
+
   @ants.filter(walker => walker.is_walking(@tick) and walker.is_on_knot())
 }
 
@@ -72,6 +80,12 @@ pub spec fn is_next_tick(before: Game, after: Game) -> Bool {
     and every i, walker in before.ants {
       ant.has_played_a_tick(walker, after.ants[i], after.web, before.tick)
     }
+}
+
+// The rules have no chance in them.
+pub proof fn has_one_next_tick(before: Game, one: Game, other: Game) {
+  require is_next_tick(before, one) and is_next_tick(before, other)
+  claim one == other
 }
 
 // Plays one tick: the winch pulls, and then each ant takes a stride.
@@ -126,5 +140,12 @@ pub fn Game.make(edit self, move: Move) -> Bool {
   match move {
     :clamp(clamp, span) => @web.move_clamp(clamp, span)
     :arrow(knot, span) => @web.point_arrow(knot, span)
+  }
+}
+
+// Whether `after` comes from `before` by one tick, and then any moves.
+pub spec fn follows(before: Game, after: Game) -> Bool {
+  any ticked: Game {
+    is_next_tick(before, ticked) and is_rearranged(ticked, after)
   }
 }

@@ -6,17 +6,75 @@ import ./units
 
 const ticks_between_frames = units.ticks_per_second / 2
 
-pub type Timeline { pub readonly now: Game, pub readonly frames: List<Game> }
+// The game at every tick, once that tick's moves have been made. Only the proofs keep this.
+type Moments = ProofOnly<List<Game>>
 
-pub fn Timeline.new(start: Game) -> Timeline { Timeline { now: start, frames: forecast(start) } }
+pub type Timeline {
+  pub readonly now: Game,
+  pub readonly frames: List<Game>,
+  pub readonly moments: Moments,
+}
+  // Nothing but ticks and moves leads from the first moment to the last.
+  claim is_played_by_the_rules(@moments)
+  claim is_one_of(@moments, @now)
+
+  // After this moment there are only ticks, and the frames are true to them.
+  claim is_played_out(@moments, @now.tick)
+  claim are_frames_of(@moments, @frames)
+
+pub spec fn is_played_by_the_rules(moments: [Game]) -> Bool {
+  every tick in 0..moments.size { moments[tick].tick == tick }
+    and every tick in 1..moments.size { game.follows(moments[tick - 1], moments[tick]) }
+}
+
+spec fn is_one_of(moments: [Game], moment: Game) -> Bool {
+  0 <= moment.tick < moments.size and moments[moment.tick] == moment
+}
+
+// Whether no move is made after this tick, and the moments stop when the game is over.
+spec fn is_played_out(moments: [Game], from: Int) -> Bool {
+  0 <= from < moments.size
+    and every tick in from + 1..moments.size { game.is_next_tick(moments[tick - 1], moments[tick]) }
+    and every tick in 0..moments.size { moments[tick].is_over() == (tick == moments.size - 1) }
+}
+
+// The frames are moments, in order, and include every one at which an ant stands at a knot.
+spec fn are_frames_of(moments: [Game], frames: [Game]) -> Bool {
+  every frame in frames { is_one_of(moments, frame) }
+    and every later in 0..frames.size {
+      every earlier in 0..later { frames[earlier].tick < frames[later].tick }
+    }
+    and every moment in moments { not moment.has_ant_at_knot() or frames.has(moment) }
+}
+
+pub fn Timeline.new(start: Game) -> Timeline {
+  proved require start.tick == 0
+  claim result.now == start
+
+  played_out(proof_only([]), [], start)
+}
 
 // Plays one tick, unless the game is over.
 pub fn Timeline.step(edit self) {
-  if not @now.is_over() { @now.step() }
+  claim if old @now.is_over() { @now == old @now } else { game.is_next_tick(old @now, @now) }
+
+  // What was forecast is what happens.
+  claim @moments == old @moments and @frames == old @frames
+
+  if @now.is_over() { return }
+  spec before = @now
+  @now.step()
+  proof game.has_one_next_tick(before, @now, @moments[@now.tick])
 }
 
 // Returns false, and changes nothing, if the move isn't allowed.
 pub fn Timeline.make(edit self, move: Move) -> Bool {
+  claim result == old @now.allows(move)
+  claim if result { game.is_moved(old @now, @now, move) } else { identical(self, old self) }
+
+  // No move changes the past.
+  claim @moments[..@now.tick] == (old @moments)[..@now.tick]
+
   var moved = @now
   if not moved.make(move) { return false }
   @branch(moved)
@@ -25,6 +83,9 @@ pub fn Timeline.make(edit self, move: Move) -> Bool {
 
 // Goes back to the last earlier moment at which an ant stood at a knot, if there's one.
 pub fn Timeline.rewind(edit self) -> Bool {
+  claim result == any tick in 0..old @now.tick { (old @moments)[tick].has_ant_at_knot() }
+  claim if result { is_rewound(old self, self) } else { identical(self, old self) }
+
   turn = @frames.last_where(
     frame => frame.tick < @now.tick and not frame.ants_at_knots().is_empty()
   ) else return false
@@ -32,22 +93,51 @@ pub fn Timeline.rewind(edit self) -> Bool {
   true
 }
 
-// Keeps what happened before this moment, and plays the rest out afresh from it.
-fn Timeline.branch(edit self, take now: Game) {
-  @frames.retain(frame => frame.tick < now.tick)
-  @frames.append(forecast(now))
-  @now = now
+// Whether `after` is just as `before` was when an ant last stood at a knot, with the same past.
+pub spec fn is_rewound(before: Timeline, after: Timeline) -> Bool {
+  turn = after.now.tick
+  turn < before.now.tick
+    and after.moments[..turn + 1] == before.moments[..turn + 1]
+    and after.now == before.moments[turn]
+    and after.now.has_ant_at_knot()
+    and every tick in turn + 1..before.now.tick { not before.moments[tick].has_ant_at_knot() }
 }
 
-// The frames from this moment to the end of the game, if no move is made.
-fn forecast(now: Game) -> List<Game> {
-  var frames: List<Game> = [now], future = now
+// Keeps what happened before this moment, and plays the rest out afresh from it.
+fn Timeline.branch(edit self, take now: Game) {
+  proved require 0 <= now.tick <= @now.tick and game.is_rearranged(@moments[now.tick], now)
+  claim @now == old now
+  claim @moments[..@now.tick] == (old @moments)[..@now.tick]
+
+  past = @frames.filter(frame => frame.tick < now.tick)
+  self = played_out(proof_only(@moments[..now.tick]), past, now)
+}
+
+// Adds this moment to a past that leads up to it, and then the rest of the game, with no moves.
+fn played_out(past: Moments, past_frames: [Game], now: Game) -> Timeline {
+  proved require is_played_by_the_rules(past + [now]) and are_frames_of(past, past_frames)
+  proved require every moment in past { not moment.is_over() }
+  claim result.now == now and result.moments[..now.tick] == past
+
+  var frames: List<Game> = past_frames + [now], future = now
+  var moments: Moments = proof_only(past + [now])
   while not future.is_over() {
+    invariant future.tick >= now.tick and moments.size == future.tick + 1
+    invariant moments[future.tick] == future and moments[now.tick] == now
+    invariant moments[..now.tick] == past
+    invariant is_played_by_the_rules(moments)
+    invariant are_frames_of(moments, frames)
+    invariant every tick in 0..future.tick { not moments[tick].is_over() }
+    invariant every tick in now.tick + 1..moments.size {
+      game.is_next_tick(moments[tick - 1], moments[tick])
+    }
+
     hungry_before = future.hungry_count()
     future.step()
+    moments = proof_only(moments + [future])
     is_eventful = future.hungry_count() < hungry_before or not future.ants_at_knots().is_empty()
     if is_eventful or future.tick % ticks_between_frames == 0 { frames.push(future) }
   }
 
-  frames
+  Timeline { now, frames, moments }
 }

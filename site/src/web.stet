@@ -77,6 +77,7 @@ pub spec fn is_stretched(before: Web, after: Web, pull: Int) -> Bool {
     and every i, span in before.spans {
       growth = after.spans[i].length - span.length
       after.spans[i] == Span { ..span, length: after.spans[i].length }
+        and growth == before.shares(pull)[i]
         and growth >= 0
         and if before.clamps.has(i) {
           growth == 0
