@@ -10,14 +10,53 @@ pub type Attempt {
   pub readonly is_shown: Bool,  // Whether the level's own solution is making the moves.
   pub readonly timeline: Timeline,
 }
+  // Its first moment is the start of its own level, apart from any moves that were made then.
+  claim 0 <= @level_number < levels.all.size
+  claim game.is_rearranged(levels.all[@level_number].start(), @timeline.moments[0])
+
+// The brief's three rules, of whatever game the page has, however it came by it.
+pub proof fn keeps_the_rules(tried: Attempt) {
+  spec first = levels.all[tried.level_number].start()
+  spec now = tried.timeline.now
+  spec moments = tried.timeline.moments
+
+  // Every change to an ant or a length has come from a tick, and so from a stride or a fair share.
+  claim game.is_rearranged(first, moments[0]) and moments[now.tick] == now
+  claim every tick in 0..now.tick { game.follows(moments[tick], moments[tick + 1]) }
+
+  // None of the pull has been lost or taken twice.
+  claim now.web.total_length() == first.web.total_length() + now.tick * first.pull
+
+  // It has just the clamps that its level gives, each on a span of its own, and a span is free.
+  claim now.web.clamps.size == first.web.clamps.size
+  claim every clamp, span in now.web.clamps {
+    0 <= span < now.web.spans.size and not now.web.clamps[..clamp].has(span)
+  }
+
+  claim any span in 0..now.web.spans.size { not now.web.clamps.has(span) }
+
+  timeline.adds_up(moments, now.tick)
+}
 
 pub fn Attempt.new(level_number: Int, is_shown: Bool = false) -> Attempt {
-  var timeline = Timeline(levels.all[level_number].start())
-  if is_shown { make_solution_moves(edit timeline, levels.all[level_number]) }
-  Attempt { level_number, is_shown, timeline }
+  claim result.level_number == level_number and result.is_shown == is_shown
+  claim result.timeline.now.tick == 0
+  claim is_shown or result.timeline.now == levels.all[level_number].start()
+
+  var played = Timeline(levels.all[level_number].start())
+  if is_shown { make_solution_moves(edit played, levels.all[level_number]) }
+  Attempt { level_number, is_shown, timeline: played }
 }
 
 pub fn Attempt.step(edit self) {
+  spec before = old @timeline.now
+  claim @level_number == old @level_number and @is_shown == old @is_shown
+  claim @timeline.moments[..@timeline.now.tick] == (old @timeline.moments)[..@timeline.now.tick]
+  claim @timeline.now.tick == if before.is_over() { before.tick } else { before.tick + 1 }
+
+  // Only Show me makes moves by itself.
+  claim @is_shown or before.is_over() or game.is_next_tick(before, @timeline.now)
+
   @timeline.step()
   if @is_shown {
     make_solution_moves(edit @timeline, levels.all[@level_number])
@@ -25,11 +64,39 @@ pub fn Attempt.step(edit self) {
 }
 
 // A move of the player's. Returns false, and changes nothing, if it isn't allowed.
-pub fn Attempt.make(edit self, move: Move) -> Bool { not @is_shown and @timeline.make(move) }
+pub fn Attempt.make(edit self, move: Move) -> Bool {
+  claim @level_number == old @level_number and @is_shown == old @is_shown
+  claim result == (not @is_shown and old @timeline.now.allows(move))
+  claim if result {
+    game.is_moved(old @timeline.now, @timeline.now, move)
+  } else {
+    identical(self, old self)
+  }
+
+  not @is_shown and @timeline.make(move)
+}
 
 // Back a knot. Returns false, and changes nothing, if there's no knot to go back to.
-pub fn Attempt.rewind(edit self) -> Bool { @timeline.rewind() }
+pub fn Attempt.rewind(edit self) -> Bool {
+  claim @level_number == old @level_number and @is_shown == old @is_shown
+  claim result == old @timeline.has_passed_a_knot()
+  claim if result {
+    timeline.is_rewound(old @timeline, @timeline)
+  } else {
+    identical(self, old self)
+  }
+
+  @timeline.rewind()
+}
 
 fn make_solution_moves(edit played: Timeline, chosen: Level) {
-  for move in chosen.moves_due(played.now) { _ = played.make(move) }
+  claim game.is_rearranged(old played.now, played.now)
+  claim played.moments[..played.now.tick] == (old played.moments)[..played.now.tick]
+
+  for move in chosen.moves_due(played.now) {
+    invariant game.is_rearranged(old played.now, played.now)
+    invariant played.moments[..played.now.tick] == (old played.moments)[..played.now.tick]
+
+    _ = played.make(move)
+  }
 }

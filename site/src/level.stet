@@ -58,6 +58,10 @@ fn Level.span(self, name: Str, stiffness: Stiffness) -> Span {
 }
 
 pub fn Level.start(self) -> Game {
+  // Fifty pulls make just the centimeters a second that the winch's label shows.
+  claim result.tick == 0 and 50 * result.pull == 10_000 * @winch
+  claim result.ants.map(walker => walker.errand) == @errands
+
   spans = @spans.map(((name, stiffness)) => @span(name, stiffness))
   clamps = spans_named(spans, @clamps)
   arrows = List.filled_by(@knots.size, knot => span_between(spans, knot, knot_of(@arrows[knot])))

@@ -27,6 +27,18 @@ pub spec fn is_played_by_the_rules(moments: [Game]) -> Bool {
     and every tick in 1..moments.size { game.follows(moments[tick - 1], moments[tick]) }
 }
 
+// Over any number of ticks and moves, the web grows by just what the winch has pulled, and keeps
+// its clamps.
+pub proof fn adds_up(moments: [Game], tick: Int) {
+  require is_played_by_the_rules(moments) and 0 <= tick < moments.size
+
+  spec (first, later) = (moments[0], moments[tick])
+  claim later.pull == first.pull and later.web.clamps.size == first.web.clamps.size
+  claim later.web.total_length() == first.web.total_length() + tick * first.pull
+
+  if tick > 0 { adds_up(moments, tick - 1) }
+}
+
 spec fn is_one_of(moments: [Game], moment: Game) -> Bool {
   0 <= moment.tick < moments.size and moments[moment.tick] == moment
 }
@@ -83,7 +95,7 @@ pub fn Timeline.make(edit self, move: Move) -> Bool {
 
 // Goes back to the last earlier moment at which an ant stood at a knot, if there's one.
 pub fn Timeline.rewind(edit self) -> Bool {
-  claim result == any tick in 0..old @now.tick { (old @moments)[tick].has_ant_at_knot() }
+  claim result == old @has_passed_a_knot()
   claim if result { is_rewound(old self, self) } else { identical(self, old self) }
 
   turn = @frames.last_where(
@@ -91,6 +103,10 @@ pub fn Timeline.rewind(edit self) -> Bool {
   ) else return false
   @branch(turn)
   true
+}
+
+pub spec fn Timeline.has_passed_a_knot(self) -> Bool {
+  any tick in 0..@now.tick { @moments[tick].has_ant_at_knot() }
 }
 
 // Whether `after` is just as `before` was when an ant last stood at a knot, with the same past.
