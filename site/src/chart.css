@@ -21,7 +21,7 @@ polyline { fill: none; stroke-linecap: round; stroke-linejoin: round; }
 .thumbnail { flex: none; width: 64px; height: 36px; }
 .thumbnail .so-far { stroke-width: 2; }
 
-figcaption { display: flex; justify-content: center; gap: 1rem; margin: 0; color: var(--muted-foreground); font-size: 0.8rem; }
+figcaption { display: flex; flex-wrap: wrap; justify-content: center; gap: 0 0.7rem; margin: 0; color: var(--muted-foreground); font-size: 0.8rem; }
 figcaption span::before { content: ""; display: inline-block; width: 1.1rem; margin-inline-end: 0.35rem; border-top: 3px solid; vertical-align: middle; }
 figcaption .key-ant::before { color: var(--line); }
 figcaption .key-crumb::before { color: var(--crumb); }

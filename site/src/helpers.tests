@@ -1,5 +1,5 @@
 // Ways to read the page back, for the page tests.
-import test_tabs { BrowserTab, becomes_true, css }
+import test_tabs { BoundingBox, BrowserTab, becomes_true, css }
 import ./point { Point }
 
 // Where a piece is on the board. Its transform begins "translate(X Y)".
@@ -39,3 +39,37 @@ pub fn play_out(tab: BrowserTab) {
 }
 
 pub fn knot_at(tab: BrowserTab, letter: Str) -> Point { position(tab, css(".knot", text: letter)) }
+
+// Common windows, and the widths on either side of each point at which the layout changes.
+const windows: List<(Int, Int)> = [
+  (320, 640), (360, 800), (599, 900), (600, 900), (752, 1024), (753, 1024), (767, 1024),
+  (768, 1024), (769, 1024), (844, 390), (992, 768), (993, 768), (1023, 768), (1024, 768),
+  (1280, 600), (1280, 800), (1440, 900), (1920, 1080),
+]
+
+// All that `look` finds wrong, given each window's width in turn.
+pub fn faults_in_any_window(tab: BrowserTab, look: fn(Int) -> List<Text>) -> List<Text> {
+  var faults = List<Text>()
+  for (width, height) in windows {
+    tab.resize(width, height)
+    for fault in look(width) { faults.push("{width} by {height}: {fault}") }
+  }
+
+  faults
+}
+
+// The targets that hold something wider than themselves, so that it's cut off or has to be scrolled
+// to.
+pub fn cut_off(tab: BrowserTab, targets: [Str]) -> List<Text> {
+  var found = List<Text>()
+  for target in targets {
+    if tab.overflows_horizontally(css(target)) { found.push("{target} is cut off") }
+  }
+
+  found
+}
+
+// Whether each of the parts lies between the left and right edges of the whole.
+pub fn fit_across(parts: [BoundingBox], whole: BoundingBox) -> Bool {
+  parts.all(part => part.x >= whole.x and part.x + part.width <= whole.x + whole.width)
+}

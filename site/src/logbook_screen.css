@@ -1,4 +1,4 @@
-.logbook { display: grid; grid-template-columns: minmax(0, 1fr) minmax(0, 31rem); gap: 0.75rem 1.25rem; align-items: start; }
+.logbook { display: grid; grid-template-columns: minmax(42.5rem, 1fr) minmax(0, 31rem); gap: 0.75rem 1.25rem; align-items: start; }
 .logbook > header { grid-column: 1 / -1; display: flex; flex-wrap: wrap; align-items: center; justify-content: space-between; gap: 0.5rem 1.5rem; }
 .logbook > header p { margin: 0; }
 .empty { grid-column: 1 / -1; padding: 4rem 1rem; }
@@ -6,9 +6,18 @@
 .row-link { display: flex; align-items: center; gap: 0.6rem; }
 .ending { margin: 0 0 0.5rem; }
 
-@media (max-width: 62rem) {
+@media (max-width: 1023px) {
   .logbook { grid-template-columns: minmax(0, 1fr); }
+  .panel { grid-row: 2; }
+}
+
+/* Here the table's rows become cards. */
+@media (max-width: 48rem) {
   .trips { padding-inline: 0; }
   .trips :global(tr) { padding-inline: 0.7rem; }
-  .panel { grid-row: 2; }
+}
+
+@media not (max-width: 48rem) {
+  .trips :global(tr > :nth-child(2)) { padding-inline-start: 0.75rem; }
+  .trips :global(tr > :last-child) { padding-inline-end: 0.5rem; }
 }

@@ -70,13 +70,14 @@ pub view LogbookScreen() {
 }
 
 view Trips(entries: [Entry], shown: Int, on.choose: Int) {
+  // The style sheet keeps room beside the chart for these widths and the longest title.
   live columns = [
-    data_table.column("number", "Trip"),
-    data_table.column("ant", "Ant"),
+    data_table.column("number", "Trip", width: 120),
+    data_table.column("ant", "Ant", width: 68),
     data_table.column("web", "Web"),
-    data_table.column("ending", "Ending"),
-    data_table.column("ticks", "Time", numeric: true),
-    data_table.column("gap_growth", "Gap grew", numeric: true),
+    data_table.column("ending", "Ending", width: 132),
+    data_table.column("ticks", "Time", width: 72, numeric: true),
+    data_table.column("gap_growth", "Gap grew", width: 104, numeric: true),
   ]
   live table = data_table.table(
     entries.map(row_of),

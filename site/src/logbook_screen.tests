@@ -1,5 +1,10 @@
+import json
 import test_tabs { BrowserTab, css, open_tab, role, wait }
-import ./helpers { clock, figures, play_out }
+import ./attempt { Attempt }
+import ./helpers { clock, cut_off, faults_in_any_window, figures, fit_across, play_out }
+import ./levels
+import ./logbook { Logbook }
+import ./trip { Trip }
 
 with test_tabs
 
@@ -93,4 +98,47 @@ test "a saved trip that makes no sense is set aside" {
   tab.reload()
   tab.click("Logbook")
   expect tab.count(css(".empty")) == 1
+}
+
+// Every ant's trip on every web, with no moves made. That's enough to make the table scroll, and
+// puts the longest title and the widest ending near its top, where they're drawn.
+fn open_well_used_logbook() -> BrowserTab {
+  var book = Logbook {}
+  for number, played in reverse levels.all {
+    frames = Attempt(number).timeline.frames
+    for which in 0..played.errands.size { book.add(played.title, Trip(frames, which)) }
+  }
+
+  for edit entry in book.entries { entry.number += 9000 }
+  tab = open_tab("/")
+  tab.store(:local, "ants-on-elastic.logbook", json.encode(book))
+  tab.click("Logbook")
+  tab
+}
+
+test "no part of the logbook is cut off or out of sight, in any window" {
+  set_time_limit(120s)
+  tab = open_well_used_logbook()
+  expect faults_in_any_window(tab, width => {
+    var faults = cut_off(tab, ["html", ".trips", ".trips td", ".panel", ".figures div"])
+    has_headings = width > 768  // In a narrower window, the rows are cards.
+    if has_headings { faults.append(cut_off(tab, [".trips th", ".trips th *"])) }
+
+    (table, chart) = (tab.bounding_box(css(".trips")), tab.bounding_box(css(".panel")))
+    if not fit_across(tab.bounding_boxes(css(".trips td")), table) {
+      faults.push("a cell is outside")
+    }
+
+    if table.overlaps(chart) or chart.width < 280.0 { faults.push("the chart has no room") }
+    if width >= 1024 and table.y != chart.y { faults.push("the chart isn't beside the table") }
+    faults
+  }) == []
+}
+
+test "a lost ant has no gap to show, and isn't counted as against the odds" {
+  set_time_limit(120s)
+  tab = open_well_used_logbook()
+  expect cells(tab)[24..30] == ["9011", "Moss", "Parting ways", "Lost", "38.0 s", "–"]
+  tab.click("Only against the odds")
+  expect tab.texts(css(".row-link")) == ["9014"]
 }
