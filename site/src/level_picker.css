@@ -6,8 +6,8 @@
 
 .level {
   position: relative;
-  width: 2.4rem;
-  height: 2.4rem;
+  width: min(2.4rem, 11vw);
+  height: min(2.4rem, 11vw);
   padding: 0;
   border: 1px solid var(--border);
   border-radius: 50%;
