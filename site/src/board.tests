@@ -93,6 +93,26 @@ test "a drag that the browser cancels moves nothing" {
   expect position(tab, css(".clamp")) == before and clamped(tab, first_spans) == ["AC"]
 }
 
+test "a second finger doesn't drop the clamp that the first is holding" {
+  tab = open_tab("/")
+  box = tab.bounding_box("Clamp BD")
+  tab.finger_down(css(".clamp"), 20.0, 20.0)
+  tab.finger_move("Clamp BD", box.width / 2.0, box.height / 2.0)
+  tab.finger_down(css(".board"), 20.0, 20.0, finger: 2)
+  tab.finger_up(finger: 2)
+  expect clamped(tab, first_spans) == ["AC"]
+  tab.finger_up()
+  expect clamped(tab, first_spans) == ["BD"]
+}
+
+test "a right click on a clamp doesn't choose it" {
+  tab = open_tab("/")
+  tab.click("5. Parting ways")
+  tab.right_click(css(".clamp:not(:has(.next))"))
+  tab.click("Clamp BC")
+  expect clamped(tab, "AB BC BD CE DF CD") == ["BC", "CD"]
+}
+
 test "with several clamps, presses move them in turn, unless one is chosen" {
   spans = "AB BC BD CE DF CD"
   tab = open_tab("/")

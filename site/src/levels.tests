@@ -58,3 +58,16 @@ test "whatever is tried, the web grows by all that the winch pulls" (tries: List
 
   expect now.web.spans.sum(span => Int(span.length)) == before + now.tick * 12_800
 }
+
+test "the last level's errands start as they're written" {
+  errands = orb_web.start().ants.map(walker => walker.errand)
+  expect errands.map(job => (job.nest, job.crumb)) == [(0, 3), (4, 1), (2, 5), (3, 0)]
+  expect errands.map(job => Int(job.sets_out)) == [0, 100, 200, 300]
+  expect errands.all(job => job.stamina == 1300)
+}
+
+test "every level starts with the clamps that it names" {
+  chosen = all[each(0..all.size)]
+  ropes = chosen.start().web
+  expect ropes.clamps.map(span => level.span_name(ropes.spans[span])).join(" ") == chosen.clamps
+}

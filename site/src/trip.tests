@@ -1,3 +1,4 @@
+import ./attempt { Attempt }
 import ./game { Move }
 import ./level { Level }
 import ./levels
@@ -50,4 +51,18 @@ test "a trip's time runs from when its own ant set out" {
   late = trip_after(levels.all[4], [], which: 1)
   expect late.name == :moss and late.samples[0].ticks == 0 and late.samples[0].ant == 0
   expect in_seconds(late.ticks()) == 38.0
+}
+
+test "each trip ends at the very tick that its own ant does, on every web" {
+  var tried = Attempt(each(0..levels.all.size), is_shown: each(false, true))
+  var walked = List.filled(tried.timeline.now.ants.size, 0)
+  while not tried.timeline.now.is_over() {
+    for which, walker in tried.timeline.now.ants {
+      if walker.is_walking(tried.timeline.now.tick) { walked[which] += 1 }
+    }
+
+    tried.step()
+  }
+
+  expect List.filled_by(walked.size, which => Trip(tried.timeline.frames, which).ticks()) == walked
 }

@@ -1,0 +1,119 @@
+import json
+import test_tabs { BrowserTab, becomes_true, css, open_tab, wait }
+import ./game { Move }
+import ./helpers { advice, clamped, clock }
+import ./level { Level }
+import ./logbook { Logbook }
+import ./records { Records }
+import ./words
+
+with test_tabs
+
+fn title(tab: BrowserTab) -> Text { tab.texts(css(".briefing h2")).join("") }
+
+fn press_span(tab: BrowserTab, now: Game, span: Int) {
+  tab.press_in("Clamp {level.span_name(now.web.spans[span])}", "enter")
+}
+
+// Makes a move as a player would: by choosing the clamp and then a span, or by turning the arrow.
+fn make_by_hand(tab: BrowserTab, now: Game, move: Move) {
+  match move {
+    :clamp(clamp, span) => {
+      press_span(tab, now, now.web.clamps[clamp])
+      press_span(tab, now, span)
+    }
+    :arrow(knot, span) => {
+      (from, to) = (level.letter(knot), level.letter(now.web.spans[span].other_end(knot)))
+      if now.web.arrows[knot] == span { return }
+      for _ in now.web.spans {
+        if tab.is_visible("Turn {from}, which points to {to}") { return }
+        tab.press_in(css("[aria-label^='Turn {from}']"), "enter")
+      }
+    }
+  }
+}
+
+// Plays a level's solution on the page, pausing at each knot, and returns how the game should end.
+fn solve_by_hand(tab: BrowserTab, chosen: Level) -> Game {
+  tab.set_frame_rate(4)
+  tab.click("Fast")
+  var now = chosen.start()
+  while not now.is_over() {
+    for move in chosen.moves_due(now) {
+      make_by_hand(tab, now, move)
+      expect now.make(move)
+    }
+
+    now.step()
+    while not now.is_over() and now.ants_at_knots().is_empty() { now.step() }
+    tab.click(css(".winch-button"))
+    expect becomes_true(20s, () => tab.texts(css(".winch-button")) != ["Pause"])
+    expect clock(tab) == words.clock(now.tick)
+  }
+
+  now
+}
+
+test "a player can earn each web's star, and each ant's own trip is logged once" {
+  set_time_limit(120s)
+  number = each(0..levels.all.size)
+  chosen = levels.all[number]
+  tab = open_tab("/")
+  tab.click("{number + 1}. {chosen.title}")
+  end = solve_by_hand(tab, chosen)
+
+  who = if chosen.errands.size == 1 { "Pip" } else { "Every ant" }
+  expect advice(tab)
+    == "{who} is fed, in {words.clock(end.tick)}! That's within par, and earns a star."
+  expect tab.texts(css(".winch-button")) == [if number == 7 { "Try again" } else { "Next web" }]
+
+  book = json.decode<Logbook>(tab.stored(:local, "ants-on-elastic.logbook") else "")
+  expect book.entries.map(it => Int(it.trip.name)).sorted()
+    == chosen.errands.map(it => Int(it.name))
+  expect book.entries.all(it => it.level_title == chosen.title and it.trip.ending == :arrived)
+}
+
+test "the page opens on the first web that hasn't been won, or on the first if all have" {
+  (won, opened) = each((3, "4. The long way round"), (8, "1. First crumb"))
+  var slow_wins = Records {}
+  for played in levels.all[..won] { slow_wins.note_win(played.id, 9000) }
+
+  tab = open_tab("/")
+  tab.store(:local, "ants-on-elastic.records", json.encode(slow_wins))
+  tab.reload()
+  expect title(tab) == opened
+}
+
+test "time in a hidden tab costs the ants no more than a quarter of a second" {
+  tab = open_tab("/")
+  tab.set_frame_rate(50)
+  tab.click("Start the winch")
+  wait(1010ms)
+  tab.hide()
+  wait(20s)
+  tab.show()
+  wait(50ms)
+  expect clock(tab) == "1.3 s"
+}
+
+test "Show me starts afresh each time, and Start over or another web hands the game back" {
+  tab = open_tab("/")
+  tab.click("Clamp CD")
+  for _ in 0..2 {
+    tab.click("Show me")
+    wait(1s)
+    expect clock(tab) == "1.0 s" and clamped(tab, "AB BD AC CD BC") == ["BD"]
+  }
+
+  tab.click(each("Start over", "3. Leapfrog"))
+  wait(1s)
+  tab.click("Clamp BC")
+  expect clock(tab) == "0.0 s" and clamped(tab, "AB BC CD") == ["BC"]
+}
+
+test "going back before the winch has started keeps the moves that were made" {
+  tab = open_tab("/")
+  tab.click("Clamp BD")
+  tab.press("b")
+  expect clock(tab) == "0.0 s" and clamped(tab, "AC BD") == ["BD"]
+}
