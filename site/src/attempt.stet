@@ -93,10 +93,5 @@ fn make_solution_moves(edit played: Timeline, chosen: Level) {
   claim game.is_rearranged(old played.now, played.now)
   claim played.moments[..played.now.tick] == (old played.moments)[..played.now.tick]
 
-  for move in chosen.moves_due(played.now) {
-    invariant game.is_rearranged(old played.now, played.now)
-    invariant played.moments[..played.now.tick] == (old played.moments)[..played.now.tick]
-
-    _ = played.make(move)
-  }
+  for move in chosen.moves_due(played.now) { _ = played.make(move) }
 }

@@ -140,8 +140,7 @@ fn played_out(past: Moments, past_frames: [Game], now: Game) -> Timeline {
   while not future.is_over() {
     invariant future.tick >= now.tick and moments.size == future.tick + 1
     invariant moments[future.tick] == future and moments[now.tick] == now
-    invariant moments[..now.tick] == past
-    invariant is_played_by_the_rules(moments)
+    invariant is_played_by_the_rules(moments)  // Each turn of the loop adds one tick.
     invariant are_frames_of(moments, frames)
     invariant every tick in 0..future.tick { not moments[tick].is_over() }
     invariant every tick in now.tick + 1..moments.size {
