@@ -135,9 +135,18 @@ fn played_out(past: Moments, past_frames: [Game], now: Game) -> Timeline {
   proved require every moment in past { not moment.is_over() }
   claim result.now == now and result.moments[..now.tick] == past
 
+  // Every game comes to an end, so a forecast can't hang the page.
+  claim terminates
+
   var frames: List<Game> = past_frames + [now], future = now
   var moments: Moments = proof_only(past + [now])
+  spec limit = now.ants.sum(walker => walker.errand.sets_out + walker.errand.stamina)
   while not future.is_over() {
+    decreases max(0, limit - future.tick)
+    invariant every walker in future.ants {
+      walker.errand.sets_out + walker.errand.stamina <= limit
+    }
+
     invariant future.tick >= now.tick and moments.size == future.tick + 1
     invariant moments[future.tick] == future and moments[now.tick] == now
     invariant is_played_by_the_rules(moments)  // Each turn of the loop adds one tick.
