@@ -142,3 +142,12 @@ test "a lost ant has no gap to show, and isn't counted as against the odds" {
   tab.click("Only against the odds")
   expect tab.texts(css(".row-link")) == ["9014"]
 }
+
+test "the same trip, made again after a reload, is logged once" {
+  tab = open_tab("/")
+  play_out(tab)
+  tab.reload()
+  play_out(tab)
+  book = json.decode<Logbook>(tab.stored(:local, "ants-on-elastic.logbook") else "")
+  expect book.entries.map(entry => entry.number) == [2]
+}
