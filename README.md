@@ -38,8 +38,7 @@ Node 22.15 or later.
 
 ## The rules, and what's proved
 
-These are proved for every web and every move, of the code that plays a tick or makes a move
-(`sharing`, `web`, `ant` and `game` in site/src). Lengths are whole micrometers.
+These are proved of each tick and each move, for any web. Lengths are whole micrometers.
 
 1. **Stretching alone never changes the fraction of a span that an ant has covered.** In a tick, an
    ant that's waiting, fed or worn out doesn't change at all. A walking ant gains just one stride's
@@ -51,17 +50,53 @@ These are proved for every web and every move, of the code that plays a tick or 
 3. **The number of clamps is fixed, and one span always remains free.** No tick or move changes how
    many clamps there are. No web can have two on one span, or one on every span.
 
-It's also proved that an ant leaves a knot by its arrow, that it's fed just when it reaches its
-crumb's knot, and that noting a win never makes a best time worse.
+They're also proved of the page's own game, across Back a knot, Start over, Show me and a change of
+web. The page keeps its game in an `Attempt`, and every `Attempt` is its level's start followed by
+nothing but ticks and moves. So it has as many clamps as it began with, and has grown by just what
+the winch has pulled (`keeps_the_rules` in attempt.stet).
+
+These are proved too:
+
+- **Moves.** Until the game is over, any clamp can go to any free span, and any arrow can point along
+  any of its knot's spans. Just the move that was asked for is made. Any other is refused and changes
+  nothing, as are the player's moves during Show me.
+- **Ants.** An ant leaves a knot by its arrow. It's fed just when it reaches its crumb's knot, even
+  with its last stride, and otherwise gives up just when its strength runs out.
+- **The end.** A game is over just when every ant is fed or worn out, and won just when every ant is
+  fed. If no more moves are made, it always gets to its end.
+- **Back a knot** returns to the last earlier tick at which an ant stood at a knot, exactly as that
+  was once its moves had been made.
+- **The forecast's frames** are exactly what then happens, if no move is made. Measuring a trip from
+  them is only tested.
+- **Best times.** Noting a win keeps the better time, and changes no other web's. A web has its star
+  just when its best time is par or less.
+- **The logbook** adds a trip as its newest, and keeps the others in order. It drops only an exact
+  repeat or, when it's full, the oldest ordinary trip, or the oldest of all if none is ordinary. A
+  trip is against the odds just when it arrived and one of its measured gaps is at least half as
+  large again as the first.
+
+### Where the proofs stop
+
+- They cover calls that return, and don't rule out a panic. Indexes and sums that aren't proved safe
+  are checked as the page runs. So is each level's web when it's opened, and the shape of a saved
+  trip when it's read.
+- A level's start is proved to have its own winch and errands. Reading its spans, clamps, arrows and
+  errands from the way that they're written in levels.stet is only tested.
+- They say nothing about which of these functions a button calls, what's passed to it, or what's drawn.
 
 ## What's only tested
 
-- Every level can be won within par, and only The old paradox by doing nothing.
-- The forecast is what then happens, and trips agree with the textbook's formula. The time that a
-  failed trip "needs" is an estimate from that formula.
-- All that the page shows and does: the labels, the board, the cards, the charts, the logbook, saving,
-  dragging, the keys, and the layout on a phone. That includes running one tick for each 1/50 s, and
-  turning a press into the right move.
+- Every level can be won within par, by Show me and by a player's presses, and only The old paradox
+  by doing nothing.
+- Measuring a trip, with its times and gaps, and that trips agree with the textbook's formula. The
+  time that a failed trip "needs" is an estimate from that formula.
+- That each win and each trip is saved, and that nothing is saved from Show me.
+- All that the page shows and does: the labels, the board, the cards, the charts, the logbook,
+  dragging and the keys. That includes running one tick for each 1/50 s, turning a press into the
+  right move, and the words on either side of par.
+- The layout, in 18 windows from 320 to 1920 pixels wide. Nothing is cut off at the side in the
+  logbook, the help or the fullest web, and no two panels overlap. Labels on the board
+  may touch each other.
 
 Nobody has tried it with a screen reader, though spans and knots are labeled buttons.
 
@@ -73,7 +108,8 @@ All of it is in site/src.
 |-|-|
 | `sharing`, `web`, `ant`, `game`, `units` | The rules, with their claims |
 | `level`, `levels` | The eight webs, each with a solution |
-| `timeline`, `trip`, `logbook`, `records` | A game's past and forecast, and what's measured and kept from it |
+| `attempt`, `timeline` | The page's game, with its past and its forecast, and their claims |
+| `trip`, `logbook`, `records` | What's measured and kept from a game |
 | `layout`, `plot`, `point`, `words`, `commentary` | Geometry and wording, as plain functions |
 | `session`, `scene`, `saved` | The page's state |
 | `app` and the rest | The views |
