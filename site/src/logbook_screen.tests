@@ -151,3 +151,18 @@ test "the same trip, made again after a reload, is logged once" {
   book = json.decode<Logbook>(tab.stored(:local, "ants-on-elastic.logbook") else "")
   expect book.entries.map(entry => entry.number) == [2]
 }
+
+// With the clamp moved after 2 s, the gap goes from 61 cm to 89.7, which is short of 91.5.
+test "a gap that grew by just under half isn't listed as having grown by half" {
+  set_time_limit(120s)
+  tab = open_tab("/")
+  tab.set_frame_rate(50)
+  tab.click("Start the winch")
+  wait(2010ms)
+  tab.click("Pause")
+  tab.click("Clamp BD")
+  play_out(tab)
+  tab.click("Logbook")
+  expect cells(tab)[3] == "Arrived" and figures(tab)[..2] == ["61 cm", "90 cm"]
+  expect cells(tab)[5] == "×1.47"
+}
