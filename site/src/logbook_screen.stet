@@ -109,7 +109,7 @@ view Trips(entries: [Entry], shown: Int, on.choose: Int) {
           </button>
         }
         "ticks" => "{words.clock(row.ticks)}"
-        "gap_growth" => if row.gap_growth == 0.0 { "–" } else { "×{row.gap_growth.to_fixed(1)}" }
+        "gap_growth" => if row.gap_growth == 0.0 { "–" } else { "{words.growth(row.gap_growth)}" }
         "ending" if row.ending == long_odds => <span class="badge warning">{row.ending}</span>
         else => "{@table.cell_text(row, field)}"
       }

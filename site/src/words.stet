@@ -17,6 +17,9 @@ pub fn winning_time(ticks: Int, played: Level) -> Text {
   "{units.in_seconds(ticks).to_fixed(2)} s"
 }
 
+// How many times its first size a gap has been.
+pub fn growth(factor: F64) -> Text { "×{factor.to_fixed(1)}" }
+
 // A rough time, in a unit that suits it.
 pub fn duration(seconds: F64) -> Text {
   (minutes, hours, days) = (seconds / 60.0, seconds / 3600.0, seconds / 86_400.0)
