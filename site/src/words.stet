@@ -17,8 +17,13 @@ pub fn winning_time(ticks: Int, played: Level) -> Text {
   "{units.in_seconds(ticks).to_fixed(2)} s"
 }
 
-// How many times its first size a gap has been.
-pub fn growth(factor: F64) -> Text { "×{factor.to_fixed(1)}" }
+// How many times its first size a gap has been. One that grew by a little less than half mustn't
+// be rounded up to look as if it was against the odds, so it's given in hundredths, rounded down.
+pub fn growth(factor: F64) -> Text {
+  tenths = factor.to_fixed(1)
+  if factor >= 1.5 or tenths != "1.5" { return "×{tenths}" }
+  "×{((factor * 100.0).floor() / 100.0).to_fixed(2)}"
+}
 
 // A rough time, in a unit that suits it.
 pub fn duration(seconds: F64) -> Text {
