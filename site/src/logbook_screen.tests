@@ -1,7 +1,7 @@
 import json
 import test_tabs { BrowserTab, css, open_tab, role, wait }
 import ./attempt { Attempt }
-import ./helpers { clock, cut_off, faults_in_any_window, figures, fit_across, play_out }
+import ./helpers { advice, clock, cut_off, faults_in_any_window, figures, fit_across, play_out }
 import ./levels
 import ./logbook { Logbook }
 import ./trip { Trip }
@@ -165,4 +165,26 @@ test "a gap that grew by just under half isn't listed as having grown by half" {
   tab.click("Logbook")
   expect cells(tab)[3] == "Arrived" and figures(tab)[..2] == ["61 cm", "90 cm"]
   expect cells(tab)[5] == "×1.47"
+}
+
+// Pip has passed B by the third pause, so turning its arrow then changes only Moss's trip.
+test "an ant's trip is logged once, though another ant went a different way meanwhile" {
+  set_time_limit(120s)
+  tab = open_tab("/")
+  tab.click("5. Parting ways")
+  play_out(tab)
+
+  tab.click("Try again")
+  tab.click("Pause at knots")
+  for _ in 0..3 {
+    tab.click(css(".winch-button"))
+    wait(2s)
+  }
+
+  expect advice(tab) == "Moss is at B, and will head for C."
+  tab.click("Turn B, which points to C")
+  play_out(tab)
+  book = json.decode<Logbook>(tab.stored(:local, "ants-on-elastic.logbook") else "")
+  expect book.entries.count(entry => entry.trip.name == :moss) == 2
+  expect book.entries.count(entry => entry.trip.name == :pip) == 1
 }
