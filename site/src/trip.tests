@@ -66,3 +66,81 @@ test "each trip ends at the very tick that its own ant does, on every web" {
 
   expect List.filled_by(walked.size, which => Trip(tried.timeline.frames, which).ticks()) == walked
 }
+
+type Small = Int where 0 <= it < 12
+
+// The winch runs for a while, and then a clamp or an arrow is sent to a span.
+data Play { ticks: u8, piece: Small, span: Small }
+type Plays = List<Play> where it.size <= 6
+
+fn Play.of_clamp(self, now: Game) -> Move {
+  :clamp(@piece % max(now.web.clamps.size, 1), @span % now.web.spans.size)
+}
+
+fn Play.of_arrow(self, now: Game) -> Move {
+  span = @span % now.web.spans.size
+  :arrow(if @piece % 2 == 0 { now.web.spans[span].from } else { now.web.spans[span].to }, span)
+}
+
+fn run(edit played: Timeline, ticks: Int) {
+  for _ in 0..ticks { played.step() }
+}
+
+test "moves that don't change an ant's walk don't change its trip" (web: Small, plays: Plays) {
+  set_time_limit(120s)
+  start = levels.all[web % levels.all.size].start()
+  var fiddled = Timeline(start)
+  for play in plays {
+    run(edit fiddled, play.ticks)
+    _ = fiddled.make(play.of_arrow(start))
+
+    // A clamp that's put straight back changes nothing either.
+    _ = fiddled.make(play.of_clamp(start))
+    for clamp, span in start.web.clamps { _ = fiddled.make(:clamp(clamp, span)) }
+  }
+
+  left_alone = Timeline(start)
+  for which in 0..start.ants.size {
+    (one, other) = (Trip(left_alone.frames, which), Trip(fiddled.frames, which))
+    expect one.stops != other.stops or one == other
+  }
+}
+
+// How far an ant is from the last of these knots, worked out from one moment alone.
+fn gap_along(stops: [Int], walker: Ant, now: Game) -> F64 {
+  var cm = 0.0
+  for leg in max(walker.legs.size, 1)..stops.size {
+    span = now.web.spans.first_where(it => it.touches(stops[leg - 1]) and it.touches(stops[leg]))
+      else panic("no span joins two of the stops")
+    cm += in_cm(span.length) * if leg == walker.legs.size { 1.0 - walker.fraction() } else { 1.0 }
+  }
+
+  cm
+}
+
+test "a trip's widest gap is within a millimeter of every tick's" (web: Small, plays: Plays) {
+  set_time_limit(120s)
+  var played = Timeline(levels.all[web % levels.all.size].start()), moments = List<Game>()
+  for play in plays {
+    for _ in 0..play.ticks {
+      moments.push(played.now)
+      played.step()
+    }
+
+    _ = played.make(play.of_clamp(played.now))
+  }
+
+  while not played.now.is_over() {
+    moments.push(played.now)
+    played.step()
+  }
+
+  moments.push(played.now)
+  for which, walker in played.now.ants {
+    measured = Trip(played.frames, which)
+    gaps = moments
+      .filter(now => 0 <= now.tick - walker.errand.sets_out <= measured.ticks())
+      .map(now => gap_along(measured.stops, now.ants[which], now))
+    expect in_cm(measured.widest().gap()).is_near(gaps.max() else panic("it never set out"), 0.1)
+  }
+}
