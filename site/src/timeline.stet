@@ -4,7 +4,7 @@
 import ./game { Game, Move }
 import ./units
 
-const ticks_between_frames = units.ticks_per_second / 2
+pub const ticks_between_frames = units.ticks_per_second / 2
 
 // The game at every tick, once that tick's moves have been made. Only the proofs keep this.
 type Moments = ProofOnly<List<Game>>

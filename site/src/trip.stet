@@ -1,6 +1,7 @@
 // One ant's trip, measured along its route as if that were laid out straight from the nest.
 import ./ant { Ant, Leg, Name }
 import ./game { Game }
+import ./timeline { ticks_between_frames }
 import ./units
 
 // How far from the nest the ant is, and the far end of each leg, this many ticks after it set out.
@@ -63,9 +64,7 @@ pub fn Trip.new(frames: [Game], which: Int) -> Trip {
   Trip {
     name: walker.errand.name,
     stops: [walker.errand.nest] + route.map(leg => leg.to),
-    samples: frames[..ended_at + 1]
-      .filter(frame => frame.tick >= walker.errand.sets_out)
-      .map(frame => measure(frame.ants[which], route, frame)),
+    samples: samples_of(frames[..ended_at + 1], which, route),
     ending: if walker.fate == :fed {
       :arrived
     } else if onward is some(legs) {
@@ -87,6 +86,28 @@ fn legs_onward(walker: Ant, now: Game) -> List<Leg>? {
   }
 
   legs
+}
+
+// There are frames for every move and for the other ants too. Those that make no difference to this
+// ant are left out, so that the same trip always has the same samples, and is seen to be a repeat.
+fn samples_of(frames: [Game], which: Int, route: [Leg]) -> List<Sample> {
+  var samples = List<Sample>()
+  for at, frame in frames {
+    walker = frame.ants[which]
+    if frame.tick < walker.errand.sets_out { continue }
+    is_wanted = frame.tick % ticks_between_frames == 0
+      or walker.is_on_knot()
+      or walker.fate != :hungry
+      or growth_along(route, frame) != growth_along(route, frames[at - 1])
+    if is_wanted { samples.push(measure(walker, route, frame)) }
+  }
+
+  samples
+}
+
+fn growth_along(route: [Leg], now: Game) -> List<Int> {
+  shares = now.web.shares(now.pull)
+  route.map(leg => shares[leg.span])
 }
 
 fn measure(walker: Ant, route: [Leg], now: Game) -> Sample {
