@@ -1,4 +1,4 @@
-import test_tabs { css, open_tab, wait }
+import test_tabs { becomes_true, css, open_tab, wait }
 import ./helpers { clock, figures, knot_at, outlooks, position }
 import ./point
 
@@ -91,4 +91,21 @@ test "going back a knot takes the forecast back too" {
   expect outlooks(tab) != before
   tab.click("Back a knot")
   expect outlooks(tab) == before
+}
+
+// AB takes the whole pull, so Pip needs 13 s for that and 6 s for BC. Moss walks on until 17 s.
+test "a move that's made just as an ant gives up doesn't change how its trip ended" {
+  tab = open_tab("/")
+  tab.set_frame_rate(5)
+  tab.click("6. One must give")
+  tab.click("Clamp BE")
+  tab.click("Pause at knots")
+  tab.click("Start the winch")
+  expect becomes_true(20s, () => clock(tab) == "16.0 s")
+  tab.click("Pause")
+  ended = outlooks(tab)[0]
+  expect clock(tab) == "16.0 s" and ended == "Fell 14 cm short. Needed 19 s."
+
+  tab.click("Clamp AB")
+  expect outlooks(tab)[0] == ended
 }
