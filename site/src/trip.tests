@@ -144,3 +144,19 @@ test "a trip's widest gap is within a millimeter of every tick's" (web: Small, p
     expect in_cm(measured.widest().gap()).is_near(gaps.max() else panic("it never set out"), 0.1)
   }
 }
+
+test "once an ant's trip has ended, no later move changes it" (web: Small, plays: Plays) {
+  set_time_limit(120s)
+  start = levels.all[web % levels.all.size].start()
+  which = each(0..start.ants.size)
+  var played = Timeline(start)
+  while played.now.ants[which].fate == :hungry { played.step() }
+
+  ended = Trip(played.frames, which)
+  for play in plays {
+    _ = played.make(play.of_clamp(start))
+    _ = played.make(play.of_arrow(start))
+    expect Trip(played.frames, which) == ended
+    run(edit played, play.ticks)
+  }
+}
