@@ -3,6 +3,7 @@ import ./ant { Ant, Leg, Name }
 import ./game { Game }
 import ./timeline { ticks_between_frames }
 import ./units
+import ./web { Web }
 
 // How far from the nest the ant is, and the far end of each leg, this many ticks after it set out.
 pub data Sample { ticks: Int, ant: Int, knots: List<Int> } where knots.size > 0
@@ -52,13 +53,17 @@ pub fn Trip.beat_the_odds(self) -> Bool {
   @ending == :arrived and 2 * @widest().gap() >= 3 * @first_gap()
 }
 
-// `frames` has to cover a whole game, with a frame for when the ant set out and for when it ended.
+// `frames` has to cover a whole game, as a timeline's do.
 pub fn Trip.new(frames: [Game], which: Int) -> Trip {
   ended_at = frames.find_where(frame => frame.ants[which].fate != :hungry)
     else panic("the ant is still walking in the last frame")
   end = frames[ended_at]
   walker = end.ants[which]
-  onward = legs_onward(walker, end)
+
+  // The frame at the end has any moves that were made after the ant's last stride. Every move has a
+  // frame, so the one before it has the clamps and arrows as the ant left them.
+  as_left = frames[ended_at - 1].web
+  onward = legs_onward(walker, as_left)
   route = walker.legs + (onward else [])
 
   Trip {
@@ -68,7 +73,8 @@ pub fn Trip.new(frames: [Game], which: Int) -> Trip {
     ending: if walker.fate == :fed {
       :arrived
     } else if onward is some(legs) {
-      :fell_short(units.in_seconds(walker.errand.stamina) + seconds_to_finish(walker, legs, end))
+      extra = seconds_to_finish(walker, legs, end.web, as_left.shares(end.pull))
+      :fell_short(units.in_seconds(walker.errand.stamina) + extra)
     } else {
       :lost
     },
@@ -76,11 +82,11 @@ pub fn Trip.new(frames: [Game], which: Int) -> Trip {
 }
 
 // The legs by which the arrows lead on to the crumb, or none if they go round in circles.
-fn legs_onward(walker: Ant, now: Game) -> List<Leg>? {
+fn legs_onward(walker: Ant, ropes: Web) -> List<Leg>? {
   var legs = List<Leg>(), knot = walker.knot()
   while knot != walker.errand.crumb {
-    if legs.size == now.web.arrows.size { return none }
-    leg = ant.leg_from(knot, now.web)
+    if legs.size == ropes.arrows.size { return none }
+    leg = ant.leg_from(knot, ropes)
     legs.push(leg)
     knot = leg.to
   }
@@ -124,16 +130,15 @@ fn measure(walker: Ant, route: [Leg], now: Game) -> Sample {
 
 // How much longer a tireless ant would need, if no clamp were moved again. This can be days, so it
 // comes from the formula for a rope that grows steadily, and not from playing it out.
-fn seconds_to_finish(walker: Ant, onward: [Leg], now: Game) -> F64 {
+fn seconds_to_finish(walker: Ant, onward: [Leg], ropes: Web, shares: [Int]) -> F64 {
   current = walker.legs.last() else panic("an ant gave up without taking a stride")
-  shares = now.web.shares(now.pull)
   speed = F64(ant.cm_per_second)
 
   var seconds = 0.0
   for i, leg in [current] + onward {
     left = if i == 0 { 1.0 - walker.fraction() } else { 1.0 }
     growth = units.in_cm(shares[leg.span] * units.ticks_per_second)
-    length = units.in_cm(now.web.spans[leg.span].length) + growth * seconds
+    length = units.in_cm(ropes.spans[leg.span].length) + growth * seconds
     seconds += if growth == 0.0 {
       length * left / speed
     } else {

@@ -160,3 +160,12 @@ test "once an ant's trip has ended, no later move changes it" (web: Small, plays
     run(edit played, play.ticks)
   }
 }
+
+// Left alone, Pip is on BD when it gives up, at 30 s, and that's then 432 cm with 303 to go.
+test "a move that's made just before an ant's last stride still counts" {
+  var played = Timeline(levels.all[0].start())
+  run(edit played, 1499)
+  expect played.make(:clamp(0, 1))
+  :fell_short(seconds) = Trip(played.frames, 0).ending else panic("it didn't fall short")
+  expect seconds.is_near(30.0 + 303.0 / 5.0, 0.2)
+}
