@@ -163,6 +163,21 @@ test "a clamp that's held while the web changes doesn't land on the new one" {
   expect clamped(tab, "AB BC CD DE") == ["AB"]
 }
 
+test "a clamp that's let go while the logbook is open goes back" {
+  tab = open_tab("/")
+  before = position(tab, css(".clamp"))
+  pick_up_clamp(tab)
+  tab.hover("Clamp BC")
+  tab.press_in("Logbook", "enter")
+  tab.pointer_up()
+  tab.click("Play")
+  tab.hover("Turn A, which points to B")
+  expect position(tab, css(".clamp")) == before
+
+  tab.click("Turn A, which points to B")
+  expect clamped(tab, first_spans) == ["AC"]
+}
+
 test "an arrow is drawn along the span that it points to" {
   tab = open_tab("/")
   tab.click("Turn B, which points to D")
