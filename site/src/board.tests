@@ -178,6 +178,22 @@ test "a clamp that's let go while the logbook is open goes back" {
   expect clamped(tab, first_spans) == ["AC"]
 }
 
+test "whatever is pressed during a drag, no clamp follows the pointer once it's been let go" {
+  set_time_limit(120s)
+  tab = open_tab("/")
+  pick_up_clamp(tab)
+  tab.hover("Clamp BC")
+  pressed =
+    each("Start the winch", "Start over", "Show me", "3. Leapfrog", "How to play", "Logbook")
+  tab.press_in(pressed, "enter")
+  tab.pointer_up()
+  tab.press("escape")
+  tab.click("Play")
+
+  tab.point_at(css(".board"), 20.0, 20.0)
+  expect (position(tab, css(".clamp")) - Point { x: 20.0, y: 20.0 }).length() > 100.0
+}
+
 test "an arrow is drawn along the span that it points to" {
   tab = open_tab("/")
   tab.click("Turn B, which points to D")
