@@ -15,6 +15,13 @@ live shares = session.game.web.shares(session.game.pull)
 pub view Board() {
   live game = session.game
 
+  // A drag belongs to one web, and a board that's off the page can't hear it end.
+  task start_empty_handed {
+    restart on session.level_number
+
+    scene.cancel_drag()
+  }
+
   // A press on the board leaves the focus on the winch's button, so that Space goes on working it.
   <svg
     class="board {scene.shape.name}"

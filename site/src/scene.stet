@@ -56,12 +56,6 @@ pub fn let_go(event: PointerEvent) {
 
 pub fn cancel_drag() { @drag = none }
 
-task cancel_drag_when_the_web_changes {
-  restart on session.level_number
-
-  cancel_drag()
-}
-
 // Where a clamp has been dragged to, if it's being dragged.
 pub fn carried_to(clamp: Int) -> Point? {
   if @drag is some(held) and held.clamp == clamp { held.at } else { none }
