@@ -1,4 +1,4 @@
-import test_tabs { BrowserTab, css, open_tab, wait }
+import test_tabs { BrowserTab, css, open_tab, role, wait }
 import ./helpers { figures }
 
 with test_tabs
@@ -88,4 +88,11 @@ test "only a trip that's against the odds is marked so" {
   expect not tab.is_visible("Against the odds")
   tab.click("2. The old paradox")
   expect tab.is_visible("Against the odds")
+}
+
+test "the keyboard can find out what a free ride is" {
+  tab = open_tab("/")
+  tab.press_in(css(".ant-card"), "tab")
+  wait(1s)
+  expect tab.texts(role(:tooltip)) == ["How far the stretch behind the ant carried it"]
 }
