@@ -138,6 +138,17 @@ test "the key to the rubber gives each kind's part of a pull" {
   ]
 }
 
+test "everything that has a tooltip can be reached by the keyboard, on either screen" {
+  set_time_limit(120s)
+  tab = open_tab("/")
+  play_out(tab)
+  for screen_title in ["Play", "Logbook"] {
+    tab.click(screen_title)
+    expect tab.count(css("[data-tip]")) > 0
+    expect tab.texts(css("[data-tip]:not(button, [tabindex='0'])")) == []
+  }
+}
+
 test "no run of presses breaks the page" {
   set_time_limit(120s)
   tab = open_tab("/")
