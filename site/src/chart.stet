@@ -103,7 +103,7 @@ view Figures(trip: Trip) {
       </div>
     }
     <div><dt>"Walked"</dt><dd>{words.length(trip.walked())}</dd></div>
-    <div data-tip="How far the stretch behind the ant carried it">
+    <div tabindex="0" data-tip="How far the stretch behind the ant carried it">
       <dt>"Free ride"</dt><dd>{words.length(trip.carried())}</dd>
     </div>
   </dl>
