@@ -129,6 +129,10 @@ test "no part of the logbook is cut off or out of sight, in any window" {
       faults.push("a cell is outside")
     }
 
+    if not has_headings and tab.bounding_box(css(".trips > label")).x < table.x + 8.0 {
+      faults.push("Sort by touches the border")
+    }
+
     if table.overlaps(chart) or chart.width < 280.0 { faults.push("the chart has no room") }
     if width >= 1024 and table.y != chart.y { faults.push("the chart isn't beside the table") }
     faults
