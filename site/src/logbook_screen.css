@@ -14,6 +14,7 @@
 /* Here the table's rows become cards. */
 @media (max-width: 48rem) {
   .trips { padding-inline: 0; }
+  .trips > :global(label) { margin-inline: 0.7rem; }
   .trips :global(tr) { padding-inline: 0.7rem; }
 }
 
