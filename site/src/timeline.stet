@@ -50,13 +50,25 @@ spec fn is_played_out(moments: [Game], from: Int) -> Bool {
     and every tick in 0..moments.size { moments[tick].is_over() == (tick == moments.size - 1) }
 }
 
-// The frames are moments, in order, and include every one at which an ant stands at a knot.
+// Whether a trip's chart needs this moment: on each half second, after a move, or as an ant ends.
+spec fn is_to_be_charted(before: Game, moment: Game) -> Bool {
+  moment.tick % 25 == 0
+    or moment.web.clamps != before.web.clamps
+    or moment.web.arrows != before.web.arrows
+    or moment.hungry_count() < before.hungry_count()
+}
+
+// The frames are moments, in order. They include every one at which an ant stands at a knot, and
+// every one that a chart needs.
 spec fn are_frames_of(moments: [Game], frames: [Game]) -> Bool {
   every frame in frames { is_one_of(moments, frame) }
     and every later in 0..frames.size {
       every earlier in 0..later { frames[earlier].tick < frames[later].tick }
     }
     and every moment in moments { not moment.has_ant_at_knot() or frames.has(moment) }
+    and every tick in 1..moments.size {
+      not is_to_be_charted(moments[tick - 1], moments[tick]) or frames.has(moments[tick])
+    }
 }
 
 pub fn Timeline.new(start: Game) -> Timeline {
