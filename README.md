@@ -19,6 +19,18 @@ Node 22.15 or later.
     stet prove          # proves the claims
     stet release        # writes the site to site/dist
 
+## Questions for the owner
+
+- **Should The orb web's labels be shorter?** They can cover each other, a rope or a crumb, most of
+  all on a phone, where "129 cm" can read as "29 cm". Showing the growth only for the span under the
+  pointer would make room, but would hide how the pull is shared.
+- **Should an ant's card warn of a near miss?** It can say "Will arrive after 23.0 s" under "Par 23 s"
+  for a win in 23.04 s, which earns no star. It could show hundredths, or say if a star is coming.
+- **Should a logbook with 60 trips against the odds still take ordinary ones?** It gives up its oldest
+  trip for the first, and from then on keeps only the latest ordinary one. It could be larger instead.
+- **Should Back a knot put the ring back too?** It restores the clamps but not which of them moves
+  next, so the same press can then move a different clamp.
+
 ## Where the brief was open
 
 - **"According to their stiffness"** is read as it is for springs in a row: a span that's twice as
@@ -35,7 +47,8 @@ Node 22.15 or later.
 - The board isn't to scale, since spans that grow unevenly soon can't lie flat. The labels and the
   chart have the true lengths, and an ant is drawn at its true fraction of its span.
 - Best times and the logbook are kept in the browser. The logbook holds 60 trips, lists an exact
-  repeat once, and drops ordinary trips first. Nothing is kept from Show me.
+  repeat once, and drops ordinary trips first. A repeat is the same ant making the same trip on the
+  same web, whatever the other ants did. Nothing is kept from Show me.
 
 ## The rules, and what's proved
 
@@ -67,8 +80,9 @@ These are proved too:
   fed. If no more moves are made, it always gets to its end.
 - **Back a knot** returns to the last earlier tick at which an ant stood at a knot, exactly as that
   was once its moves had been made.
-- **The forecast's frames** are exactly what then happens, if no move is made. Measuring a trip from
-  them is only tested.
+- **The forecast** is exactly what then happens, if no move is made. It keeps a frame for each half
+  second, each move, each ant at a knot and each ant's end. Measuring a trip from those frames is only
+  tested.
 - **Best times.** Noting a win keeps the better time, and changes no other web's. A web has its star
   just when its best time is par or less.
 - **The logbook** adds a trip as its newest, and keeps the others in order. It drops only an exact
@@ -83,6 +97,8 @@ These are proved too:
   trip when it's read.
 - A level's start is proved to have its own winch and errands. Reading its spans, clamps, arrows and
   errands from the way that they're written in levels.stet is only tested.
+- They take the size of a stride and each rubber's part of a pull as given. That those are 5 cm a
+  second, and 4, 2 and 1, is only tested.
 - They say nothing about which of these functions a button calls, what's passed to it, or what's drawn.
 
 ## What's only tested
@@ -91,13 +107,15 @@ These are proved too:
   by doing nothing.
 - Measuring a trip, with its times and gaps, and that trips agree with the textbook's formula. The
   time that a failed trip "needs" is an estimate from that formula.
+- That a repeated trip measures the same, so that the logbook lists it once, and that no move changes
+  a trip that has ended.
 - That each win and each trip is saved, and that nothing is saved from Show me.
 - All that the page shows and does: the labels, the board, the cards, the charts, the logbook,
   dragging and the keys. That includes running one tick for each 1/50 s, turning a press into the
   right move, and the words on either side of par.
 - The layout, in 18 windows from 320 to 1920 pixels wide. Nothing is cut off at the side in the
-  logbook, the help or the fullest web, and no two panels overlap. Labels on the board
-  may touch each other.
+  logbook, the help or the fullest web, and no two panels overlap. That leaves out the labels on
+  the board.
 
 Nobody has tried it with a screen reader, though spans and knots are labeled buttons.
 
