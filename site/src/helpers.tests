@@ -40,6 +40,20 @@ pub fn play_out(tab: BrowserTab) {
 
 pub fn knot_at(tab: BrowserTab, letter: Str) -> Point { position(tab, css(".knot", text: letter)) }
 
+// Which of these spans has the ringed clamp on its middle.
+pub fn ringed(tab: BrowserTab, spans: Str) -> Text {
+  ring = position(tab, css(".clamp:has(.next)"))
+  clamped(tab, spans).first_where(span => {
+    (knot_at(tab, span[..1]).toward(knot_at(tab, span[1..]), 0.5) - ring).length() < 0.1
+  }) else panic("the ring isn't on a clamped span")
+}
+
+// Runs the winch until it pauses at a knot, or the game ends.
+pub fn run_to_a_stop(tab: BrowserTab) {
+  tab.click(css(".winch-button"))
+  expect becomes_true(60s, () => tab.texts(css(".winch-button")) != ["Pause"])
+}
+
 // Common windows, and the widths on either side of each point at which the layout changes.
 const windows: List<(Int, Int)> = [
   (320, 640), (360, 800), (599, 900), (600, 900), (752, 1024), (753, 1024), (767, 1024),

@@ -1,7 +1,7 @@
 import json
 import test_tabs { BrowserTab, becomes_true, css, open_tab, wait }
 import ./game { Move }
-import ./helpers { advice, clamped, clock }
+import ./helpers { advice, clamped, clock, ringed, run_to_a_stop }
 import ./level { Level }
 import ./logbook { Logbook }
 import ./records { Records }
@@ -116,4 +116,53 @@ test "going back before the winch has started keeps the moves that were made" {
   tab.click("Clamp BD")
   tab.press("b")
   expect clock(tab) == "0.0 s" and clamped(tab, "AC BD") == ["BD"]
+}
+
+const parting_spans = "AB BC BD CE DF CD"
+const orb_spans = "AB BC CD DE EF FA AG BG CG DG EG FG"
+
+fn open_web(name: Str) -> BrowserTab {
+  tab = open_tab("/")
+  tab.set_frame_rate(4)
+  tab.click(name)
+  tab
+}
+
+test "after Back a knot, the same press moves the same clamp" {
+  tab = open_web("5. Parting ways")
+  for _ in 0..2 { run_to_a_stop(tab) }
+  tab.click("Clamp BC")
+  expect clock(tab) == "4.4 s" and clamped(tab, parting_spans) == ["BC", "CD"]
+
+  tab.click("Back a knot")
+  expect clock(tab) == "4.0 s" and clamped(tab, parting_spans) == ["AB", "CD"]
+  expect ringed(tab, parting_spans) == "AB"
+  tab.click("Clamp BC")
+  expect clamped(tab, parting_spans) == ["BC", "CD"]
+}
+
+test "Back a knot rings a clamp that was chosen and not moved" {
+  tab = open_web("5. Parting ways")
+  run_to_a_stop(tab)
+  tab.press_in("Clamp CD", "enter")
+  run_to_a_stop(tab)
+  tab.press_in("Clamp AB", "enter")
+  expect clock(tab) == "4.4 s" and ringed(tab, parting_spans) == "AB"
+
+  tab.click("Back a knot")
+  expect clock(tab) == "4.0 s" and ringed(tab, parting_spans) == "CD"
+}
+
+test "Back a knot restores the order in which the other clamps follow the ringed one" {
+  tab = open_web("8. The orb web")
+  run_to_a_stop(tab)
+  expect clock(tab) == "2.0 s"
+  tab.click("Clamp AG")
+  tab.click("Back a knot")
+  expect clock(tab) == "0.0 s" and clamped(tab, orb_spans) == ["AB", "CD", "EF"]
+
+  tab.click("Clamp AG")
+  expect clamped(tab, orb_spans) == ["CD", "EF", "AG"]
+  tab.click("Clamp BG")
+  expect clamped(tab, orb_spans) == ["EF", "AG", "BG"]
 }
