@@ -166,3 +166,60 @@ test "Back a knot restores the order in which the other clamps follow the ringed
   tab.click("Clamp BG")
   expect clamped(tab, orb_spans) == ["EF", "AG", "BG"]
 }
+
+type Onward = to_a_stop | a_little | back_a_knot
+type Presses = List<u8> where it.size <= 3
+type Turns = List<(Presses, Onward)> where 2 <= it.size <= 6
+
+// `order` has the clamped spans, starting with the ringed one.
+fn press_and_compare(tab: BrowserTab, spans: Str, edit order: List<Text>, span: Text) {
+  tab.press_in("Clamp {span}", "enter")
+  order = if order.has(span) {
+    [span] + order.filter(it => it != span)
+  } else {
+    order[1..] + [span]
+  }
+
+  expect clamped(tab, spans).sorted() == order.sorted() and ringed(tab, spans) == order[0]
+}
+
+test "Back a knot puts the clamps, the ring and their order back as they were left" (turns: Turns) {
+  set_time_limit(120s)
+  (name, spans) = each(("5. Parting ways", parting_spans), ("8. The orb web", orb_spans))
+  names = spans.words().list().map(span => Text(span))
+  tab = open_web(name)
+  tab.click("Fast")
+
+  var order = clamped(tab, spans), left = List<(Text, List<Text>)>()
+  for (presses, onward) in turns + [([], :back_a_knot)] {
+    is_over = tab.count(css(".advice.over")) == 1
+    for pick in presses {
+      if not is_over {
+        press_and_compare(tab, spans, edit order, names[Int(pick) % names.size])
+      }
+    }
+
+    if onward == :back_a_knot {
+      tab.press("b")
+      (time, as_left) = left.pop() else continue
+      order = as_left
+      expect clock(tab) == time
+      expect clamped(tab, spans).sorted() == order.sorted() and ringed(tab, spans) == order[0]
+    } else if not is_over {
+      if tab.count(css(".stand-in")) > 0 { left.push((clock(tab), order)) }
+      if onward == :to_a_stop {
+        run_to_a_stop(tab)
+      } else {
+        tab.click(css(".winch-button"))
+        wait(600ms)
+        if tab.texts(css(".winch-button")) == ["Pause"] { tab.click("Pause") }
+      }
+    }
+  }
+
+  // Moving each clamp in turn shows the order behind the ringed one.
+  for _ in 0..order.size {
+    free = names.first_where(span => not order.has(span)) else panic("no span is free")
+    press_and_compare(tab, spans, edit order, free)
+  }
+}
