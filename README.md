@@ -28,8 +28,6 @@ Node 22.15 or later.
   for a win in 23.04 s, which earns no star. It could show hundredths, or say if a star is coming.
 - **Should a logbook with 60 trips against the odds still take ordinary ones?** It gives up its oldest
   trip for the first, and from then on keeps only the latest ordinary one. It could be larger instead.
-- **Should Back a knot put the ring back too?** It restores the clamps but not which of them moves
-  next, so the same press can then move a different clamp.
 
 ## Where the brief was open
 
@@ -44,6 +42,8 @@ Node 22.15 or later.
   than the textbook's formula says: 25.6 s for The old paradox, where that gives 25.4.
 - A win in par or less earns a star. Times are shown in tenths of a second, but a win that misses par
   by too little for that to show is given in hundredths, as in "23.04 s".
+- Back a knot restores the clamps, which one is ringed and the order in which the others follow it, as
+  they were when the winch last left that moment. A clamp that was chosen and not moved counts too.
 - The board isn't to scale, since spans that grow unevenly soon can't lie flat. The labels and the
   chart have the true lengths, and an ant is drawn at its true fraction of its span.
 - Best times and the logbook are kept in the browser. The logbook holds 60 trips, lists an exact
@@ -71,15 +71,17 @@ the winch has pulled (`keeps_the_rules` in attempt.stet).
 
 These are proved too:
 
-- **Moves.** Until the game is over, any clamp can go to any free span, and any arrow can point along
-  any of its knot's spans. Just the move that was asked for is made. Any other is refused and changes
-  nothing, as are the player's moves during Show me.
+- **Moves.** Until the game is over, any clamp can be chosen or go to any free span, and any arrow can
+  point along any of its knot's spans. Just the move that was asked for is made. Any other is refused
+  and changes nothing, as are the player's moves during Show me.
+- **The ring.** A chosen clamp goes to the front of the order, and a moved one to the back. The rest
+  keep their order, none drops out, and no tick changes it. Ringing the first is only tested.
 - **Ants.** An ant leaves a knot by its arrow. It's fed just when it reaches its crumb's knot, even
   with its last stride, and otherwise gives up just when its strength runs out.
 - **The end.** A game is over just when every ant is fed or worn out, and won just when every ant is
   fed. If no more moves are made, it always gets to its end.
 - **Back a knot** returns to the last earlier tick at which an ant stood at a knot, exactly as that
-  was once its moves had been made.
+  was once its moves had been made. That includes the clamps and their order.
 - **The forecast** is exactly what then happens, if no move is made. It keeps a frame for each half
   second, each move, each ant at a knot and each ant's end. Measuring a trip from those frames is only
   tested.

@@ -6,6 +6,7 @@ type Press =
   | run(ticks: u8)
   | clamp(clamp: Small, span: Small)
   | arrow(knot: Small, span: Small)
+  | choose(clamp: Small)
   | back_a_knot
   | start_over
   | show_me
@@ -61,6 +62,7 @@ fn press(edit tried: Attempt, edit model: Model, pressed: Press) {
       expect tried.make(move) == model.make(move)
     }
     :arrow(knot, span) => expect tried.make(:arrow(knot, span)) == model.make(:arrow(knot, span))
+    :choose(clamp) => expect tried.make(:choose(clamp % 4)) == model.make(:choose(clamp % 4))
     :back_a_knot => expect tried.rewind() == model.rewind()
     :start_over | :show_me => {
       tried = Attempt(tried.level_number, is_shown: pressed == :show_me)

@@ -3,15 +3,22 @@ import ./ant { Ant, Errand }
 import ./web { Web }
 
 // What the player can do.
-pub type Move = clamp(clamp: Int, span: Int) | arrow(knot: Int, span: Int)
+pub type Move = clamp(clamp: Int, span: Int) | arrow(knot: Int, span: Int) | choose(clamp: Int)
 
 pub type Game {
   pub readonly web: Web,
   pub readonly ants: List<Ant>,
   pub readonly pull: Size,  // How much longer the winch makes the web at each tick.
   pub readonly tick: Int = 0,
+
+  // The first of these clamps is ringed, and it's the one that a press on a free span moves.
+  pub readonly clamp_queue: List<Int>,
 }
   claim @tick >= 0
+
+  // No clamp ever drops out of the queue, and the ring is never on a clamp that isn't there.
+  claim every clamp in 0..@web.clamps.size { @clamp_queue.has(clamp) }
+  claim every clamp in @clamp_queue { 0 <= clamp < @web.clamps.size }
 
   // No ant walks on after its strength has run out, and none gives up while it has some left.
   claim every walker in @ants {
@@ -31,7 +38,8 @@ pub fn Game.new(take web: Web, errands: [Errand], pull: Size) -> Game {
       and walker.covered == ant.whole
   }
 
-  Game { web, ants: errands.map(errand => Ant(errand)), pull }
+  clamp_queue = List.filled_by(web.clamps.size, clamp => Int(clamp))
+  Game { web, ants: errands.map(errand => Ant(errand)), pull, clamp_queue }
 }
 
 pub fn Game.hungry_count(self) -> Int { @ants.count(walker => walker.fate == :hungry) }
@@ -76,6 +84,7 @@ pub spec fn is_next_tick(before: Game, after: Game) -> Bool {
   web.is_stretched(before.web, after.web, before.pull)
     and after.pull == before.pull
     and after.tick == before.tick + 1
+    and after.clamp_queue == before.clamp_queue
     and after.ants.size == before.ants.size
     and every i, walker in before.ants {
       ant.has_played_a_tick(walker, after.ants[i], after.web, before.tick)
@@ -97,8 +106,8 @@ pub fn Game.step(edit self) {
   @tick += 1
 }
 
-// Until the game is over, any clamp can go to any free span, and any arrow can point along any of
-// its knot's spans.
+// Until the game is over, any clamp can be chosen or go to any free span, and any arrow can point
+// along any of its knot's spans.
 pub spec fn Game.allows(self, move: Move) -> Bool {
   not @is_over() and match move {
     :clamp(clamp, span) =>
@@ -106,10 +115,11 @@ pub spec fn Game.allows(self, move: Move) -> Bool {
     :arrow(knot, span) => 0 <= knot < @web.arrows.size
       and 0 <= span < @web.spans.size
       and (@web.spans[span].from == knot or @web.spans[span].to == knot)
+    :choose(clamp) => 0 <= clamp < @web.clamps.size
   }
 }
 
-// Whether two games differ only in where their clamps and arrows are. No move adds or removes a
+// Whether two games differ only in their clamps, ring and arrows. No move adds or removes a
 // clamp, shortens a span, shifts an ant or holds back the winch.
 pub spec fn is_rearranged(before: Game, after: Game) -> Bool {
   after.web.clamps.size == before.web.clamps.size
@@ -129,6 +139,11 @@ pub spec fn is_moved(before: Game, after: Game, move: Move) -> Bool {
     and every knot, exit in before.web.arrows {
       after.web.arrows[knot] == if move is :arrow(it, span) and it == knot { span } else { exit }
     }
+    and after.clamp_queue == match move {
+      :clamp(moved, _) => before.clamp_queue.filter(other => other != moved) + [moved]
+      :arrow(_, _) => before.clamp_queue
+      :choose(chosen) => [chosen] + before.clamp_queue.filter(other => other != chosen)
+    }
 }
 
 // Returns false, and changes nothing, if the move isn't allowed.
@@ -138,8 +153,17 @@ pub fn Game.make(edit self, move: Move) -> Bool {
 
   if @is_over() { return false }
   match move {
-    :clamp(clamp, span) => @web.move_clamp(clamp, span)
+    :clamp(clamp, span) => {
+      if not @web.move_clamp(clamp, span) { return false }
+      @clamp_queue = @clamp_queue.filter(other => other != clamp) + [clamp]
+      true
+    }
     :arrow(knot, span) => @web.point_arrow(knot, span)
+    :choose(clamp) => {
+      if not (0 <= clamp < @web.clamps.size) { return false }
+      @clamp_queue = [clamp] + @clamp_queue.filter(other => other != clamp)
+      true
+    }
   }
 }
 

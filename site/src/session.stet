@@ -1,7 +1,6 @@
 // The game that's being played, and the loop that runs its winch.
 import ./ant { Fate }
 import ./attempt { Attempt }
-import ./game { Game }
 import ./levels
 import ./saved
 import ./trip { Trip }
@@ -19,16 +18,13 @@ pub var is_fast = false
 pub var pauses_at_knots = true
 pub var followed = 0  // The ant whose route is shown.
 
-// Pressing a free span moves the first of these clamps, which then goes to the back.
-var clamp_queue = clamps_in_order(levels.all[0].start())
-
 pub live level_number = @current.level_number
 pub live is_showing = @current.is_shown
 pub live game = @current.timeline.now
 live frames = @current.timeline.frames
 pub live level = levels.all[@level_number]
 pub live trips = List.filled_by(@level.errands.size, which => Trip(@frames, which))
-pub live next_clamp = @clamp_queue.first()
+pub live next_clamp = @game.clamp_queue.first()
 pub live can_move = not @game.is_over() and not @is_showing
 
 pub live next_step: Step = if @game.is_over() and @is_showing {
@@ -49,8 +45,6 @@ task open_first_unsolved_level {
   open_level(levels.all.find_where(it => saved.records.standing(it) == :unsolved) else 0)
 }
 
-fn clamps_in_order(start: Game) -> List<Int> { List.filled_by(start.web.clamps.size, i => Int(i)) }
-
 pub fn open_level(number: Int) {
   @followed = 0
   begin(Attempt(number))
@@ -62,7 +56,6 @@ pub fn show_solution() { begin(Attempt(@level_number, is_shown: true)) }
 
 fn begin(take fresh: Attempt) {
   @current = fresh
-  @clamp_queue = clamps_in_order(@game)
   @is_running = @is_showing  // Show me starts the winch by itself.
 }
 
@@ -87,15 +80,9 @@ pub fn toggle_fast() { @is_fast = not @is_fast }
 
 pub fn set_pauses_at_knots(pauses: Bool) { @pauses_at_knots = pauses }
 
-pub fn choose_clamp(clamp: Int) {
-  @clamp_queue = [clamp] + @clamp_queue.filter(other => other != clamp)
-}
+pub fn choose_clamp(clamp: Int) { _ = @current.make(:choose(clamp)) }
 
-pub fn move_clamp(clamp: Int, span: Int) {
-  if @current.make(:clamp(clamp, span)) {
-    @clamp_queue = @clamp_queue.filter(other => other != clamp) + [clamp]
-  }
-}
+pub fn move_clamp(clamp: Int, span: Int) { _ = @current.make(:clamp(clamp, span)) }
 
 pub fn point_arrow(knot: Int, span: Int) { _ = @current.make(:arrow(knot, span)) }
 

@@ -1,6 +1,7 @@
 import json
+import random
 import test_tabs { BrowserTab, becomes_true, css, open_tab, wait }
-import ./game { Move }
+import ./game { Game, Move }
 import ./helpers { advice, clamped, clock, ringed, run_to_a_stop }
 import ./level { Level }
 import ./logbook { Logbook }
@@ -30,6 +31,7 @@ fn make_by_hand(tab: BrowserTab, now: Game, move: Move) {
         tab.press_in(css("[aria-label^='Turn {from}']"), "enter")
       }
     }
+    :choose(clamp) => press_span(tab, now, now.web.clamps[clamp])
   }
 }
 
@@ -168,8 +170,6 @@ test "Back a knot restores the order in which the other clamps follow the ringed
 }
 
 type Onward = to_a_stop | a_little | back_a_knot
-type Presses = List<u8> where it.size <= 3
-type Turns = List<(Presses, Onward)> where 2 <= it.size <= 6
 
 // `order` has the clamped spans, starting with the ringed one.
 fn press_and_compare(tab: BrowserTab, spans: Str, edit order: List<Text>, span: Text) {
@@ -183,7 +183,7 @@ fn press_and_compare(tab: BrowserTab, spans: Str, edit order: List<Text>, span: 
   expect clamped(tab, spans).sorted() == order.sorted() and ringed(tab, spans) == order[0]
 }
 
-test "Back a knot puts the clamps, the ring and their order back as they were left" (turns: Turns) {
+test "Back a knot puts the clamps, the ring and their order back as they were left" {
   set_time_limit(120s)
   (name, spans) = each(("5. Parting ways", parting_spans), ("8. The orb web", orb_spans))
   names = spans.words().list().map(span => Text(span))
@@ -191,14 +191,16 @@ test "Back a knot puts the clamps, the ring and their order back as they were le
   tab.click("Fast")
 
   var order = clamped(tab, spans), left = List<(Text, List<Text>)>()
-  for (presses, onward) in turns + [([], :back_a_knot)] {
+  var rng = random.new(each(1, 2, 3, 4, 5, 6))
+  for turn in 1..=20 {
     is_over = tab.count(css(".advice.over")) == 1
-    for pick in presses {
+    for _ in 0..rng.below(3) {
       if not is_over {
-        press_and_compare(tab, spans, edit order, names[Int(pick) % names.size])
+        press_and_compare(tab, spans, edit order, names[rng.below(names.size)])
       }
     }
 
+    onward = if turn == 20 { Onward.back_a_knot } else { Onward.all[rng.below(3)] }
     if onward == :back_a_knot {
       tab.press("b")
       (time, as_left) = left.pop() else continue
