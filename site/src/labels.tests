@@ -1,5 +1,6 @@
-import test_tabs { BoundingBox, BrowserTab, css, open_tab }
-import ./helpers { play_out }
+import random
+import test_tabs { BoundingBox, BrowserTab, becomes_true, css, open_tab, wait }
+import ./helpers { clock, play_out }
 import ./level { Level }
 import ./levels
 import ./point { Point }
@@ -158,4 +159,53 @@ test "The orb web's labels can be read whole, before the start and at the end" w
   expect read_board(tab, levels.all[7]).faults() + at_first == []
 
   expect tab.has_text("Clamp EG", "129 cm") and tab.has_text("Clamp AG", "135 cm")
+}
+
+fn open_web(number: Int, width: Int) -> BrowserTab {
+  tab = open_tab("/")
+  tab.resize(width, 800)
+  tab.set_frame_rate(4)
+  tab.click("{number + 1}. {levels.all[number].title}")
+  tab.click("Pause at knots")
+  tab.click("Fast")
+  tab
+}
+
+fn is_over(tab: BrowserTab) -> Bool { tab.count(css(".advice.over")) == 1 }
+
+test "no label touches anything, on any web, left alone or by Show me" with test_tabs {
+  set_time_limit(120s)
+  number = each(0..levels.all.size)
+  tab = open_web(number, each(390, 1280))
+  tab.click(each("Start the winch", "Show me"))
+  expect becomes_true(30s, () => is_over(tab))
+
+  // Back a knot visits each moment at which an ant stood at one, down to the start.
+  loop {
+    expect (clock(tab), read_board(tab, levels.all[number]).faults()) == (clock(tab), [])
+    if tab.is_disabled("Back a knot") { break }
+    tab.press("b")
+  }
+}
+
+test "no label touches anything, whatever the player presses" with test_tabs {
+  set_time_limit(120s)
+  number = each(0..levels.all.size)
+  width = each(390, 1280)
+  chosen = levels.all[number]
+  tab = open_web(number, width)
+
+  var rng = random.new(number + width)
+  while not is_over(tab) {
+    for _ in 0..3 {
+      tab.press_in("Clamp {chosen.spans[rng.below(chosen.spans.size)].0}", "enter")
+      knot = css("[aria-label^='Turn {level.letter(rng.below(chosen.knots.size))}']")
+      if tab.count(knot) == 1 { tab.press_in(knot, "enter") }
+    }
+
+    expect (clock(tab), read_board(tab, chosen).faults()) == (clock(tab), [])
+    tab.press("p")
+    wait(3s)
+    if not is_over(tab) { tab.press("p") }
+  }
 }
