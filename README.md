@@ -21,9 +21,6 @@ Node 22.15 or later.
 
 ## Questions for the owner
 
-- **Should The orb web's labels be shorter?** They can cover each other, a rope or a crumb, most of
-  all on a phone, where "129 cm" can read as "29 cm". Showing the growth only for the span under the
-  pointer would make room, but would hide how the pull is shared.
 - **Should an ant's card warn of a near miss?** It can say "Will arrive after 23.0 s" under "Par 23 s"
   for a win in 23.04 s, which earns no star. It could show hundredths, or say if a star is coming.
 - **Should a logbook with 60 trips against the odds still take ordinary ones?** It gives up its oldest
@@ -46,6 +43,12 @@ Node 22.15 or later.
   they were when the winch last left that moment. A clamp that was chosen and not moved counts too.
 - The board isn't to scale, since spans that grow unevenly soon can't lie flat. The labels and the
   chart have the true lengths, and an ant is drawn at its true fraction of its span.
+- No span's label touches another label, another span's rope, a knot, an arrow, a clamp, a clamp's
+  ring or a crumb. Ants may pass over it, and so may a clamp while it's being dragged. A label slides
+  along its span or changes sides to find room, and never shrinks. In a tight corner it may turn.
+- On a crowded board the labels give only the lengths, and each span's growth is listed under the
+  buttons, where the list can come and go without moving them. The orb web always counts as crowded.
+  Another web does while any label has no room for its growth, as Rush hour can on a phone.
 - Best times and the logbook are kept in the browser. The logbook holds 60 trips, lists an exact
   repeat once, and drops ordinary trips first. A repeat is the same ant making the same trip on the
   same web, whatever the other ants did. Nothing is kept from Show me.
@@ -116,8 +119,14 @@ These are proved too:
   dragging and the keys. That includes running one tick for each 1/50 s, turning a press into the
   right move, and the words on either side of par.
 - The layout, in 18 windows from 320 to 1920 pixels wide. Nothing is cut off at the side in the
-  logbook, the help or the fullest web, and no two panels overlap. That leaves out the labels on
-  the board.
+  logbook, the help or the fullest web, and no two panels overlap.
+- That no label touches anything, and that every span's growth is shown. What Chromium draws is
+  measured at 390 by 800 and 1280 by 800, on all eight webs. That's done at the start, at each knot
+  and at the end, both left alone and by Show me, and also during 16 games of random presses.
+- That the search for the labels' places finds room for them all. That's tried without a browser, at
+  every tick of each web left alone and by Show me, and in generated games. It isn't proved for every
+  board, and a label with no room would lie on the middle of its span. It counts on a font as narrow
+  as Arial, and has only been seen in Liberation Sans, which has the same widths.
 
 Nobody has tried it with a screen reader, though spans and knots are labeled buttons.
 
@@ -131,7 +140,7 @@ All of it is in site/src.
 | `level`, `levels` | The eight webs, each with a solution |
 | `attempt`, `timeline` | The page's game, with its past and its forecast, and their claims |
 | `trip`, `logbook`, `records` | What's measured and kept from a game |
-| `layout`, `plot`, `point`, `words`, `commentary` | Geometry and wording, as plain functions |
+| `layout`, `labels`, `patch`, `plot`, `point`, `words`, `commentary` | Geometry and wording, as plain functions |
 | `session`, `scene`, `saved` | The page's state |
 | `app` and the rest | The views |
 

@@ -1,28 +1,15 @@
 // The ants on the board, with their crumbs.
 import ./ant { Ant }
-import ./layout { Layout }
+import ./layout { Layout, Pose }
 import ./level
 import ./pieces
 import ./point { Point }
 
-// How far from its knot a crumb lies, or an ant waits.
-const aside = 47.0
-
-data Pose { at: Point, heading: F64 }
-
-// A place beside a knot, facing away from it. Crumbs get the widest gap between the ropes, and
-// ants that are waiting get the next.
-fn beside(picture: Layout, knot: Int, rank: Int) -> Pose {
-  gaps = picture.gaps_at(knot)
-  heading = gaps[min(rank, gaps.size - 1)]
-  Pose { at: picture.knots[knot] + Point.at_angle(heading) * aside, heading }
-}
-
 fn pose_of(walker: Ant, picture: Layout, arrows: [Int], tick: Int) -> Pose {
   knot = walker.knot()
-  if walker.fate == :fed { return beside(picture, knot, 0) }
+  if walker.fate == :fed { return picture.beside(knot, 0) }
   if tick < walker.errand.sets_out {
-    spot = beside(picture, knot, 1)
+    spot = picture.beside(knot, 1)
     return Pose { ..spot, heading: spot.heading + 180.0 }
   }
 
@@ -42,7 +29,7 @@ fn position_of(walker: Ant, picture: Layout) -> Point {
 
 pub view Ants(ants: [Ant], picture: Layout, arrows: [Int], tick: Int) {
   for walker in ants key walker.errand.name {
-    <g class="crumb" transform={beside(picture, walker.errand.crumb, 0).at.transform()}>
+    <g class="crumb" transform={picture.beside(walker.errand.crumb, 0).at.transform()}>
       <pieces.Crumb name={walker.errand.name}/>
       if walker.fate == :fed {
         <circle class="cheer" r="24" stroke={walker.errand.name.color}/>
@@ -61,7 +48,7 @@ pub view Ants(ants: [Ant], picture: Layout, arrows: [Int], tick: Int) {
     if walker.is_walking(tick) and walker.is_on_knot() {
       <g
         class="stand-in"
-        transform={(pose.at + Point.at_angle(pose.heading - 90.0) * 30.0).transform()}
+        transform={picture.stand_in(walker.knot(), arrows[walker.knot()]).transform()}
       >
         <circle r="11"/>
         <text y="5">{level.letter(walker.knot())}</text>

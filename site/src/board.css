@@ -9,7 +9,7 @@
 
 .tag {
   fill: var(--ink);
-  font-size: 14px;
+  font-family: Arial, "Liberation Sans", Helvetica, Roboto, sans-serif; /* labels.stet counts on these widths. */
   font-weight: 600;
   font-variant-numeric: tabular-nums;
   text-anchor: middle;
@@ -40,4 +40,7 @@
 }
 .board:not(.locked) .halo.next { fill: rgb(255 255 255 / 0.7); stroke: #33414d; stroke-width: 2; stroke-dasharray: 4 4; }
 
-.upright .tag { font-size: 16px; }
+.growth-list { display: grid; grid-template-columns: repeat(auto-fill, minmax(6.5rem, 1fr)); gap: 0 0.5rem; margin: 0; padding: 0.45rem 1rem; border-top: 1px solid var(--border); color: var(--muted-foreground); font-size: 0.85rem; font-variant-numeric: tabular-nums; list-style: none; }
+.growth-list li { margin: 0; white-space: nowrap; }
+.growth-list strong { color: var(--foreground); }
+.growth-list span { color: var(--bad); font-weight: 600; }

@@ -24,9 +24,10 @@ pub view Board() {
 
   // A press on the board leaves the focus on the winch's button, so that Space goes on working it.
   <svg
-    class="board {scene.shape.name}"
+    class="board"
     class.locked={not session.can_move}
     viewBox="0 0 {scene.shape.size().x} {scene.shape.size().y}"
+    font-size={scene.shape.lettering}
     role="group"
     aria-label="The web"
     on.mousedown={event.prevent_default()}
@@ -54,6 +55,24 @@ pub view Board() {
       tick={@game.tick}
     />
   </svg>
+}
+
+// The growth figures, when the board has no room for them.
+pub view GrowthList() {
+  if scene.span_labels.is_crowded {
+    <ul class="growth-list" aria-label="Each span's growth">
+      for span, rope in @picture.spans key span {
+        <li>
+          <strong>{level.span_name(rope)}</strong>
+          if session.game.web.is_clamped(span) {
+            " clamped"
+          } else {
+            <span>" {words.rate(@shares[span])} cm/s"</span>
+          }
+        </li>
+      }
+    </ul>
+  }
 }
 
 // The checks shrink as the view zooms out.
@@ -97,8 +116,8 @@ view Rope(span: Int) {
   live rope = @picture.spans[span]
   live ends = @picture.ends(span)
   live outline = "M{@ends.0.x} {@ends.0.y}L{@ends.1.x} {@ends.1.y}"
-  live thickness = (10.0 + F64(@rope.stiffness.value) * 1.5) / @picture.stretches[span].pow(0.3)
-  live growth = units.in_cm(@shares[span] * units.ticks_per_second)
+  live thickness = @picture.thickness(span)
+  live place = scene.span_labels.places[span]
   live is_clamped = session.game.web.is_clamped(span)
 
   <Pressable
@@ -113,14 +132,10 @@ view Rope(span: Int) {
     <path class="edge" d={@outline} stroke-width={@thickness + 2.5}/>
     <path class="rubber" d={@outline} stroke-width={@thickness}/>
     <path class="stripes" d={@outline} stroke-width={@thickness} pathLength="10"/>
-    <text
-      class="tag"
-      transform={@picture.midway(span)}
-      y={if @picture.is_top_outside(span) { -26 } else { 36 }}
-    >
+    <text class="tag" transform={@place.center.transform(@place.slant)} y="0.35em">
       {words.length(@rope.length)}
-      if not @is_clamped {
-        <tspan class="growth">" +{@growth.to_fixed(1)}/s"</tspan>
+      if not @is_clamped and not scene.span_labels.is_crowded {
+        <tspan class="growth">" {words.rate(@shares[span])}/s"</tspan>
       }
     </text>
   </Pressable>

@@ -1,9 +1,10 @@
 import random
 import test_tabs { BoundingBox, BrowserTab, becomes_true, css, open_tab, wait }
-import ./helpers { clock, play_out }
+import ./attempt { Attempt }
+import ./helpers { clock, play_out, span_tags }
+import ./layout { Shape }
 import ./level { Level }
 import ./levels
-import ./point { Point }
 
 // All that's within `radius` of a point, a line or a convex polygon, in the board's own units.
 data Outline { name: Text, corners: List<Point>, radius: F64 = 0.0 }
@@ -92,7 +93,9 @@ fn slanted(name: Str, box: BoundingBox, angle: F64, height: F64) -> Outline {
   rectangle(name, center(box), angle, width, height)
 }
 
-fn read_board(tab: BrowserTab, chosen: Level) -> Drawing {
+// Any clamp can be ringed by a press, so each is taken to have a ring unless `rings` says
+// otherwise.
+fn read_board(tab: BrowserTab, chosen: Level, rings: Str = ".clamp .halo") -> Drawing {
   [_, _, width, height] = numbers_in(tab, ".board", "viewBox") else panic("not a view box")
   var seen = Drawing { size: Point { x: width, y: height }, labels: [], ropes: [], pieces: [] }
   line_height = if width < height { 19.0 } else { 17.0 }
@@ -109,10 +112,17 @@ fn read_board(tab: BrowserTab, chosen: Level) -> Drawing {
     seen.ropes.push(Outline { name: "the rope {name}", corners, radius })
   }
 
-  // Any clamp can be ringed by a press, and its ring goes round its corners.
-  for target in [".disc", ".clamp .halo", ".plate", ".stand-in circle"] {
+  // A clamp's corners are 18.2 from its bolt.
+  for target in [".disc", rings, ".bolt", ".plate", ".stand-in circle"] {
     for box in boxes(tab, target, width) {
-      radius = if target == ".clamp .halo" { 24.0 } else { box.width / 2.0 + 2.0 }
+      radius = if target == rings {
+        24.0
+      } else if target == ".bolt" {
+        18.2
+      } else {
+        box.width / 2.0 + 2.0
+      }
+
       seen.pieces.push(Outline { name: target, corners: [center(box)], radius })
     }
   }
@@ -158,7 +168,13 @@ test "The orb web's labels can be read whole, before the start and at the end" w
   play_out(tab)
   expect read_board(tab, levels.all[7]).faults() + at_first == []
 
-  expect tab.has_text("Clamp EG", "129 cm") and tab.has_text("Clamp AG", "135 cm")
+  expect tab.texts(css("[aria-label='Clamp EG'] .tag")) == ["129 cm"]
+  expect tab.texts(css("[aria-label='Clamp AG'] .tag")) == ["135 cm"]
+  expect tab.texts(css(".growth-list li")) == [
+    "AB clamped", "BC +6.4 cm/s", "CD clamped", "DE +6.4 cm/s", "EF clamped", "FA +6.4 cm/s",
+    "AG +3.2 cm/s", "BG +6.4 cm/s", "CG +12.8 cm/s", "DG +6.4 cm/s", "EG +3.2 cm/s",
+    "FG +12.8 cm/s",
+  ]
 }
 
 fn open_web(number: Int, width: Int) -> BrowserTab {
@@ -169,6 +185,15 @@ fn open_web(number: Int, width: Int) -> BrowserTab {
   tab.click("Pause at knots")
   tab.click("Fast")
   tab
+}
+
+// Either every free span's label has its growth, or there's a list with every span's.
+fn shows_all_growth(tab: BrowserTab) -> Bool {
+  tags = span_tags(tab)
+  (labeled, listed) =
+    (tags.count(tag => tag.ends_with("/s")), tab.texts(css(".growth-list li")).size)
+  (labeled, listed) == (tags.size - tab.count(css(".clamp")), 0)
+    or (labeled, listed) == (0, tags.size)
 }
 
 fn is_over(tab: BrowserTab) -> Bool { tab.count(css(".advice.over")) == 1 }
@@ -183,6 +208,7 @@ test "no label touches anything, on any web, left alone or by Show me" with test
   // Back a knot visits each moment at which an ant stood at one, down to the start.
   loop {
     expect (clock(tab), read_board(tab, levels.all[number]).faults()) == (clock(tab), [])
+    expect shows_all_growth(tab)
     if tab.is_disabled("Back a knot") { break }
     tab.press("b")
   }
@@ -204,8 +230,86 @@ test "no label touches anything, whatever the player presses" with test_tabs {
     }
 
     expect (clock(tab), read_board(tab, chosen).faults()) == (clock(tab), [])
+    expect shows_all_growth(tab)
     tab.press("p")
     wait(3s)
     if not is_over(tab) { tab.press("p") }
   }
+}
+
+// This is the tightest board that a search has found. It has no room to keep for what isn't drawn.
+test "the labels fit a phone's orb web with BC, BG and EF clamped throughout" with test_tabs {
+  set_time_limit(120s)
+  tab = open_web(7, 390)
+  tab.press_in("Clamp BC", "enter")
+  tab.press_in("Clamp BG", "enter")
+  tab.click("Start the winch")
+  expect becomes_true(30s, () => (clock(tab).strip_suffix(" s")?.to_float() else 0.0) >= 26.0)
+  tab.press("p")
+  for (knot, target) in [("A", "B"), ("E", "G"), ("G", "F")] {
+    while tab.count(css("[aria-label='Turn {knot}, which points to {target}']")) == 0 {
+      tab.press_in(css("[aria-label^='Turn {knot}']"), "enter")
+    }
+  }
+
+  expect read_board(tab, levels.all[7], rings: ".halo.next").faults() == []
+}
+
+// The old paradox's one span lies square to the screen, so its label's box is a line high.
+test "the lettering is 14 units high, and 16 on a phone" with test_tabs {
+  (width, board_width, lettering) = each((1280, 900.0, 14.0), (390, 500.0, 16.0))
+  label = boxes(open_web(1, width), ".span .tag", board_width)[0]
+
+  // "20 cm +15.0/s" is 6.48 ems wide in bold Arial.
+  expect (max(label.width, label.height) / 6.48).is_near(lettering, 0.2)
+}
+
+fn do_all_fit(chosen: Level, now: Game) -> Bool {
+  Shape.all.all(shape => Labels(Layout(chosen.knots, now.web.spans, shape: shape), now).do_all_fit)
+}
+
+test "every label finds room at every tick, left alone or by Show me" {
+  set_time_limit(120s)
+  var played = Attempt(each(0..levels.all.size), is_shown: each(false, true))
+  loop {
+    expect do_all_fit(levels.all[played.level_number], played.timeline.now)
+    if played.timeline.now.is_over() { break }
+    played.step()
+  }
+}
+
+// Long waits between a few moves pull a web furthest out of shape.
+test "every label finds room, whatever moves are made" (seed: u32) {
+  set_time_limit(120s)
+  var rng = random.new(seed)
+  for chosen in levels.all {
+    var now = chosen.start()
+    spans = copy now.web.spans
+    while not now.is_over() {
+      for clamp in 0..now.web.clamps.size { _ = now.make(:clamp(clamp, rng.below(spans.size))) }
+      for _ in spans {
+        _ = now.make(:arrow(rng.below(chosen.knots.size), rng.below(spans.size)))
+        expect do_all_fit(chosen, now)
+      }
+
+      for _ in 0..rng.below(1500) {
+        if not now.is_over() { now.step() }
+      }
+    }
+
+    expect do_all_fit(chosen, now)
+  }
+}
+
+test "patches touch just when their outlines do" (numbers: [i8; 8], radius: u8) {
+  // The nudges keep the ends off the other line, and the gap off 0.
+  [a, b, c, d] = List.filled_by(4, i => Point {
+    x: F64(numbers[2 * i]) + 0.013 * F64(i * i),
+    y: F64(numbers[2 * i + 1]) + 0.007 * F64(i),
+  }) else panic("not four points")
+
+  reach = F64(radius % 32) + 0.37
+  apart =
+    gap(Outline { name: "", corners: [a, b], radius: reach }, Outline { name: "", corners: [c, d] })
+  expect Patch { from: a, to: b, radius: reach }.touches(Patch { from: c, to: d }) == (apart <= 0.0)
 }

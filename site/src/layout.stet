@@ -5,9 +5,10 @@ import ./units
 import ./web { Span }
 
 // The board's length runs from the peg to the winch. On a phone, that's from top to bottom.
-pub table Shape | length: F64 | breadth: F64 {
-  wide          | 900.0       | 520.0
-  upright       | 760.0       | 500.0
+// `lettering` is the font size of its labels.
+pub table Shape | length: F64 | breadth: F64 | lettering: F64 {
+  wide          | 900.0       | 520.0        | 14.0
+  upright       | 760.0       | 500.0        | 16.0
 }
 
 // Turns a position along and across the board into one on the screen.
@@ -27,10 +28,16 @@ const relaxing_rounds = 30
 // How near to a span a clamp has to be dropped.
 const reach = 45.0
 
+// How far from its knot a crumb lies, or an ant waits.
+const aside = 47.0
+
+pub data Pose { at: Point, heading: F64 }
+
 // A rope from a knot to something that's fixed to the ground.
 pub data Tether { knot: Int, end: Point }
 
 pub data Layout {
+  shape: Shape,
   knots: List<Point>,
   spans: List<Span>,
   stretches: List<F64>,  // How many times its first length each span is.
@@ -50,6 +57,7 @@ pub fn Layout.new(homes: [Point], spans: [Span], shape: Shape = :wide) -> Layout
   fill = 1.0 - 0.14 / overall
   midline = shape.breadth / 2.0
   Layout {
+    shape,
     knots: fit(relax(homes, spans, wanted), fill, shape).map(knot => shape.place(knot)),
     spans,
     stretches,
@@ -104,17 +112,24 @@ pub fn Layout.ends(self, span: Int) -> (Point, Point) {
   (@knots[@spans[span].from], @knots[@spans[span].to])
 }
 
+// Stiffer rubber is thicker, and any rubber thins as it stretches.
+pub fn Layout.thickness(self, span: Int) -> F64 {
+  (10.0 + F64(@spans[span].stiffness.value) * 1.5) / @stretches[span].pow(0.3)
+}
+
 // The angle at which writing lies along a span without being upside down.
-fn Layout.slant(self, span: Int) -> F64 {
+pub fn Layout.slant(self, span: Int) -> F64 {
   (from, to) = @ends(span)
   ((to - from).angle() + 90.0).floor_mod(180.0) - 90.0
 }
 
-// The transform for something that lies along the middle of a span.
-pub fn Layout.midway(self, span: Int) -> Text {
+pub fn Layout.middle(self, span: Int) -> Point {
   (from, to) = @ends(span)
-  from.toward(to, 0.5).transform(@slant(span))
+  from.toward(to, 0.5)
 }
+
+// The transform for something that lies along the middle of a span.
+pub fn Layout.midway(self, span: Int) -> Text { @middle(span).transform(@slant(span)) }
 
 // Whether a span's upper side faces away from the rest of the web, and so has more room for a
 // label. A span near the middle counts as facing up, so that its label doesn't hop from side to
@@ -152,12 +167,11 @@ pub fn Layout.span_near(self, spot: Point) -> Int? {
 
 fn Layout.distance_to(self, span: Int, spot: Point) -> F64 {
   (from, to) = @ends(span)
-  fraction = (spot - from).dot(to - from) / (to - from).dot(to - from)
-  (spot - from.toward(to, fraction.clamp(0.0, 1.0))).length()
+  spot.distance_to(from, to)
 }
 
 // The middle of each gap between the ropes at a knot, the widest first.
-pub fn Layout.gaps_at(self, knot: Int) -> List<F64> {
+fn Layout.gaps_at(self, knot: Int) -> List<F64> {
   var angles = @spans_at(knot).map(span => @bearing(knot, span))
   for tether in [@peg, @winch] {
     if tether.knot == knot { angles.push((tether.end - @knots[knot]).angle()) }
@@ -166,4 +180,17 @@ pub fn Layout.gaps_at(self, knot: Int) -> List<F64> {
   angles.sort()
   gaps = List.filled_by(angles.size, i => (angles[i], angles.get(i + 1) else (angles[0] + 360.0)))
   gaps.sorted_by(((from, to)) => from - to).map(((from, to)) => (from + to) / 2.0)
+}
+
+// A place beside a knot, facing away from it. Crumbs get the widest gap between the ropes, and
+// ants that are waiting get the next.
+pub fn Layout.beside(self, knot: Int, rank: Int) -> Pose {
+  gaps = @gaps_at(knot)
+  heading = gaps[min(rank, gaps.size - 1)]
+  Pose { at: @knots[knot] + Point.at_angle(heading) * aside, heading }
+}
+
+// Where a knot's letter is written while an ant stands on it, about to leave by this span.
+pub fn Layout.stand_in(self, knot: Int, exit: Int) -> Point {
+  @knots[knot] + Point.at_angle(@bearing(knot, exit) - 90.0) * 30.0
 }

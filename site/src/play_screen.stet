@@ -14,6 +14,7 @@ pub view PlayScreen() {
     <section class="stage" aria-label="The game">
       <board.Board/>
       <controls.Controls/>
+      <board.GrowthList/>
       <RubberKey/>
     </section>
     <section class="side" aria-label="The ants">

@@ -17,7 +17,9 @@ fn overlaps(tab: BrowserTab, target: Str) -> List<Text> {
 }
 
 fn faults(tab: BrowserTab) -> List<Text> {
-  var found = cut_off(tab, ["html", ".masthead", ".stage", ".controls > *", ".ant-card", ".panel"])
+  var found = cut_off(tab, [
+    "html", ".masthead", ".stage", ".growth-list li", ".controls > *", ".ant-card", ".panel",
+  ])
   for target in [".masthead > *", ".level", ".play > *", ".controls > *", ".ant-card, .panel"] {
     found.append(overlaps(tab, target))
   }

@@ -15,6 +15,13 @@ pub fn Point.at_angle(angle: F64) -> Point {
 
 pub fn Point.toward(self, other: Point, fraction: F64) -> Point { self + (other - self) * fraction }
 
+// How far this is from the nearest point on the line between two others, which may be the same.
+pub fn Point.distance_to(self, from: Point, to: Point) -> F64 {
+  if from == to { return (self - from).length() }
+  fraction = (self - from).dot(to - from) / (to - from).dot(to - from)
+  (self - from.toward(to, fraction.clamp(0.0, 1.0))).length()
+}
+
 // An SVG transform that moves the origin here, and turns it.
 pub fn Point.transform(self, angle: F64 = 0.0) -> Text {
   "translate({@x.to_fixed(2)} {@y.to_fixed(2)}) rotate({angle.to_fixed(1)})"

@@ -1,5 +1,6 @@
 // Where things are on the board just now, and what a pointer is doing with them.
 import widgets/toasts
+import ./labels { Labels }
 import ./layout { Layout, Shape }
 import ./point { Point }
 import ./session
@@ -11,6 +12,7 @@ var drag: Drag? = none
 pub var shape = shape_for_window()
 
 pub live picture = Layout(session.level.knots, session.game.web.spans, shape: @shape)
+pub live span_labels = Labels(@picture, session.game)
 pub live drop_target = if @drag?.at is some(spot) { @picture.span_near(spot) } else { none }
 
 fn shape_for_window() -> Shape {

@@ -8,6 +8,9 @@ pub fn length(micrometers: Int) -> Text {
   if cm < 999.5 { "{cm.to_fixed(0)} cm" } else { "{(cm / 100.0).to_fixed(1)} m" }
 }
 
+// The centimeters a second that a span grows by, if it takes this share of each pull.
+pub fn rate(share: Int) -> Text { "+{units.in_cm(share * units.ticks_per_second).to_fixed(1)}" }
+
 pub fn clock(ticks: Int) -> Text { "{units.in_seconds(ticks).to_fixed(1)} s" }
 
 // A win that misses par by a whisker mustn't be rounded down to par, so it's given in hundredths.

@@ -1,0 +1,191 @@
+// Where each span's label goes, so that nothing else on the board touches it.
+import ./game { Game }
+import ./layout { Layout }
+import ./patch { Patch, disc }
+import ./point { Point }
+import ./words
+
+// A web with more spans than this has room for its growth figures only now and then, so it always
+// counts as crowded.
+const most_spans_with_room = 8
+
+// How often to start again, with a label that found no room going first.
+const most_tries = 6
+
+pub data Place { center: Point, slant: F64 }
+
+// There's a place for each span's label. On a crowded board, that only has room for its length.
+// Any label that found no room at all is left on the middle of its span.
+pub data Labels { places: List<Place>, is_crowded: Bool, do_all_fit: Bool }
+
+// Room is kept for every ring and stand-in letter that could appear, so that labels don't hop about
+// as those come and go. That's only given up as a last resort.
+pub fn Labels.new(picture: Layout, now: Game) -> Labels {
+  pieces = pieces_of(picture, now, keeps_room: true)
+  if picture.spans.size <= most_spans_with_room {
+    with_growth = arrange(picture, now, pieces, is_crowded: false)
+    if with_growth.do_all_fit { return with_growth }
+  }
+
+  lengths_alone = arrange(picture, now, pieces, is_crowded: true)
+  if lengths_alone.do_all_fit { return lengths_alone }
+  arrange(picture, now, pieces_of(picture, now, keeps_room: false), is_crowded: true)
+}
+
+// A label's center is this fraction of the way along its span, and this far out from it.
+data Spot { fraction: F64, offset: F64 }
+
+// The best spot is beside the middle of the span, on its outer side. The rest are in order of how
+// far they are from that.
+const spots = List
+  .filled_by(15, step => 0.15 + 0.05 * F64(step))
+  .flat_map(fraction => List.filled_by(12, step => Spot {
+    fraction,
+    offset: 21.0 + 3.0 * F64(step),
+  }))
+  .flat_map(spot => [spot, Spot { ..spot, offset: -spot.offset }])
+  .sorted_by(spot => {
+    inner_side = if spot.offset < 0.0 { 10.0 } else { 0.0 }
+    150.0 * (spot.fraction - 0.5).abs() + (spot.offset.abs() - 27.0).abs() + inner_side
+  })
+
+// A label should lie along its span, within `reach` of it, and nearer to it than to any other.
+data Liberty { reach: F64 = 42.0, turn: F64 = 0.0, leeway: F64 = 0.0 }
+
+// A length that can't do that may go further out, turn by some degrees, or at worst be a little
+// nearer to another span.
+const liberties = [Liberty {}] + [0.0, 15.0].flat_map(leeway => {
+  turns = [0.0, -15.0, 15.0, -30.0, 30.0, -45.0, 45.0, -60.0, 60.0, -75.0, 75.0, 90.0]
+  turns.map(turn => Liberty { reach: 54.0, turn, leeway })
+})
+
+fn arrange(picture: Layout, now: Game, pieces: [Patch], is_crowded: Bool) -> Labels {
+  shares = now.web.shares(now.pull)
+  widths = List.filled_by(picture.spans.size, span => {
+    growth = if is_crowded or now.web.is_clamped(span) {
+      ""
+    } else {
+      " {words.rate(shares[span])}/s"
+    }
+
+    width_in_ems(words.length(picture.spans[span].length) + growth)
+  })
+
+  ropes = ropes_of(picture)
+  allowed = liberties[..if is_crowded { liberties.size } else { 1 }]
+  var order = List.filled_by(ropes.size, span => Int(span)), tries = 0
+  loop {
+    var places = List.filled_by(ropes.size, span => Place {
+      center: picture.middle(span),
+      slant: picture.slant(span),
+    })
+
+    var taken: List<Patch> = copy pieces, stuck: Int? = none
+    for span in order {
+      other_ropes = ropes[..span] + ropes[span + 1..]
+      if find_room(picture, span, widths[span], allowed, other_ropes, taken) is some(place) {
+        places[span] = place
+        taken.push(place.patch(widths[span], picture.shape.lettering))
+      } else {
+        stuck = span
+      }
+    }
+
+    tries += 1
+    if stuck is some(first) and first != order[0] and tries < most_tries {
+      order = [first] + order.filter(span => span != first)
+    } else {
+      return Labels { places, is_crowded, do_all_fit: stuck is none }
+    }
+  }
+}
+
+// The best of the spots that need the least liberty.
+fn find_room(
+  picture: Layout,
+  span: Int,
+  ems: F64,
+  allowed: [Liberty],
+  other_ropes: [Patch],
+  taken: [Patch],
+) -> Place? {
+  (from, to) = picture.ends(span)
+  (slant, lettering) = (picture.slant(span), picture.shape.lettering)
+  outward = Point.at_angle(slant + if picture.is_top_outside(span) { -90.0 } else { 90.0 })
+  obstacles = other_ropes + taken
+
+  var found: Place? = none, worth_trying = allowed.size
+  for spot in spots {
+    if worth_trying == 0 { break }
+    center = from.toward(to, spot.fraction) + outward * spot.offset
+
+    // No turn can help a label whose very middle is covered.
+    if obstacles.any(it => it.touches(disc(center, lettering * half_height))) { continue }
+    for rank, liberty in allowed[..worth_trying] {
+      if spot.offset.abs() > liberty.reach { continue }
+      own_ground = spot.offset.abs() - liberty.leeway
+      if other_ropes.any(it => center.distance_to(it.from, it.to) <= own_ground) { continue }
+
+      place = Place { center, slant: slant + liberty.turn }
+      room = place.patch(ems, lettering)
+      if obstacles.any(it => it.touches(room)) { continue }
+      found = place
+      worth_trying = rank
+      break
+    }
+  }
+
+  found
+}
+
+// These are the widths of bold Arial, which board.css asks for, with a little to spare.
+fn width_in_ems(text: Str) -> F64 {
+  text.bytes.sum(letter => match letter {
+    ' ' | '.' | '/' => 0.28
+    'm' => 0.89
+    else => 0.58
+  })
+}
+
+// In ems. It's enough for a patch's round ends to take in the corners of a line that's 1.2 high.
+const half_height = 0.68
+
+fn Place.patch(self, ems: F64, lettering: F64) -> Patch {
+  half = Point.at_angle(@slant) * (lettering * (ems / 2.0 - 0.3))
+  Patch { from: @center - half, to: @center + half, radius: lettering * half_height }
+}
+
+fn ropes_of(picture: Layout) -> List<Patch> {
+  List.filled_by(picture.spans.size, span => {
+    (from, to) = picture.ends(span)
+    Patch { from, to, radius: picture.thickness(span) / 2.0 + 1.25 }
+  })
+}
+
+// The sizes are those in board.stet, pieces.stet and ants_layer.stet, with their outlines.
+fn pieces_of(picture: Layout, now: Game, keeps_room: Bool) -> List<Patch> {
+  var found = List<Patch>()
+  for knot, exit in now.web.arrows {
+    arrowhead = picture.knots[knot] + Point.at_angle(picture.bearing(knot, exit)) * 32.5
+    found.push(disc(picture.knots[knot], 20.0))
+    found.push(disc(arrowhead, 16.0))
+    if keeps_room or now.ants_at_knots().any(walker => walker.knot() == knot) {
+      found.push(disc(picture.stand_in(knot, exit), 13.0))
+    }
+  }
+
+  for clamp, span in now.web.clamps {
+    has_ring = keeps_room or now.clamp_queue.first() == clamp
+    found.push(disc(picture.middle(span), if has_ring { 24.0 } else { 19.0 }))
+  }
+
+  for walker in now.ants {
+    found.push(disc(picture.beside(walker.errand.crumb, 0).at, 21.0))
+  }
+
+  // The board's edges.
+  size = picture.shape.size()
+  corners = [Point {}, Point { x: size.x }, size, Point { y: size.y }]
+  for i, from in corners { found.push(Patch { from, to: corners[(i + 1) % 4] }) }
+  found
+}
