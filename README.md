@@ -6,7 +6,8 @@ runs out, on each of eight webs.
 
 - **Press a span** to move a clamp there, or drag a clamp. The free spans share the whole pull.
 - **Press a knot** to turn its arrow. Every ant leaves a knot by its arrow.
-- **Watch the chart,** which shows the trip so far and how it will end if nothing changes.
+- **Watch the line under the board,** which says how the game will end if nothing changes. The chart
+  shows one ant's trip so far, and how that will end.
 - The winch pauses when an ant gets to a knot, unless you turn that off. **Back a knot** undoes a
   mistake, and **Show me** plays a solution. Press `?` for the keys.
 - The **Logbook** keeps a chart of each trip, and picks out the ones that looked hopeless and arrived.
@@ -19,26 +20,26 @@ Node 22.15 or later.
     stet prove          # proves the claims
     stet release        # writes the site to site/dist
 
-## Questions for the owner
-
-- **Should an ant's card warn of a near miss?** It can say "Will arrive after 23.0 s" under "Par 23 s"
-  for a win in 23.04 s, which earns no star. It could show hundredths, or say if a star is coming.
-- **Should a logbook with 60 trips against the odds still take ordinary ones?** It gives up its oldest
-  trip for the first, and from then on keeps only the latest ordinary one. It could be larger instead.
-
 ## Where the brief was open
 
 - **"According to their stiffness"** is read as it is for springs in a row: a span that's twice as
   stiff takes half as much. Soft, firm and stiff spans take 4, 2 and 1 parts, whatever their lengths.
 - **"Hopeless-looking"** means that the gap to the crumb, along the ant's route, grew by half or more.
   The page calls such a trip "against the odds" if the ant arrived. The logbook gives a near miss in
-  hundredths, as in "×1.47".
+  hundredths, as in "×1.47". First gap and Widest gap are in whole centimeters.
 - Each ant has its own crumb, walks at 5 cm a second, and gives up after a set time. Ants pass each
   other and the clamps freely.
 - Time moves in ticks of 1/50 s, each a pull and then a stride. So a trip can take a little longer
   than the textbook's formula says: 25.6 s for The old paradox, where that gives 25.4.
 - A win in par or less earns a star. Times are shown in tenths of a second, but a win that misses par
   by too little for that to show is given in hundredths, as in "23.04 s".
+- The line under the board gives the time of the coming win, just as the win will be written, and says
+  if this game earns a star, whatever the best time is. Or else it names every ant that won't be fed,
+  even one that's already worn out, in the order of the cards. It's absent during Show me and once
+  the game is over. In a window 390 by 800 it fits on the screen with the whole board and the winch's
+  button, once the page has been scrolled to the board.
+- An ant's card counts from when that ant set out, and rounds to tenths. Par counts from the start of
+  the game, so only the line under the board says whether a star is coming.
 - Back a knot restores the clamps, which one is ringed and the order in which the others follow it, as
   they were when the winch last left that moment. A clamp that was chosen and not moved counts too.
 - The board isn't to scale, since spans that grow unevenly soon can't lie flat. The labels and the
@@ -50,8 +51,9 @@ Node 22.15 or later.
   buttons, where the list can come and go without moving them. The orb web always counts as crowded.
   Another web does while any label has no room for its growth, as Rush hour can on a phone.
 - Best times and the logbook are kept in the browser. The logbook holds 60 trips, lists an exact
-  repeat once, and drops ordinary trips first. A repeat is the same ant making the same trip on the
-  same web, whatever the other ants did. Nothing is kept from Show me.
+  repeat once, and drops ordinary trips first. It always takes the newest, even if an old one against
+  the odds must go. A repeat is the same ant making the same trip on the same web, whatever the other
+  ants did. Nothing is kept from Show me.
 
 ## The rules, and what's proved
 
