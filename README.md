@@ -90,6 +90,10 @@ These are proved too:
 - **The forecast** is exactly what then happens, if no move is made. It keeps a frame for each half
   second, each move, each ant at a knot and each ant's end. Measuring a trip from those frames is only
   tested.
+- **How the game will end.** There's a forecast of that just while the game is the player's and isn't
+  over. No tick changes it, and the game then ends with the same time and star, or the same hungry
+  ants. It's a win just when every ant is fed, with a star just when the game's own time is par or
+  less. Otherwise it has every unfed ant, in order. Putting that into words is only tested.
 - **Best times.** Noting a win keeps the better time, and changes no other web's. A web has its star
   just when its best time is par or less.
 - **The logbook** adds a trip as its newest, and keeps the others in order. It drops only an exact
@@ -122,6 +126,7 @@ These are proved too:
   right move, and the words on either side of par.
 - The layout, in 18 windows from 320 to 1920 pixels wide. Nothing is cut off at the side in the
   logbook, the help or the fullest web, and no two panels overlap.
+- That the board, the line under it and the winch's button fit 390 by 800 together, on each web.
 - That no label touches anything, and that every span's growth is shown. What Chromium draws is
   measured at 390 by 800 and 1280 by 800, on all eight webs. That's done at the start, at each knot
   and at the end, both left alone and by Show me, and also during 16 games of random presses.
@@ -141,7 +146,7 @@ All of it is in site/src.
 | `sharing`, `web`, `ant`, `game`, `units` | The rules, with their claims |
 | `level`, `levels` | The eight webs, each with a solution |
 | `attempt`, `timeline` | The page's game, with its past and its forecast, and their claims |
-| `trip`, `logbook`, `records` | What's measured and kept from a game |
+| `outcome`, `trip`, `logbook`, `records` | What's measured and kept from a game |
 | `layout`, `labels`, `patch`, `plot`, `point`, `words`, `commentary` | Geometry and wording, as plain functions |
 | `session`, `scene`, `saved` | The page's state |
 | `app` and the rest | The views |

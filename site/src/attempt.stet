@@ -3,6 +3,7 @@
 import ./game { Move }
 import ./level { Level }
 import ./levels
+import ./outcome { Outcome }
 import ./timeline { Timeline }
 
 pub type Attempt {
@@ -48,6 +49,14 @@ pub fn Attempt.new(level_number: Int, is_shown: Bool = false) -> Attempt {
   Attempt { level_number, is_shown, timeline: played }
 }
 
+// How the player's game will end, if they make no more moves.
+pub fn Attempt.forecast(self) -> Outcome? {
+  claim (result is none) == (@is_shown or @timeline.now.is_over())
+
+  if @is_shown or @timeline.now.is_over() { return none }
+  outcome.of(@timeline.end(), levels.all[@level_number])
+}
+
 pub fn Attempt.step(edit self) {
   spec before = old @timeline.now
   claim @level_number == old @level_number and @is_shown == old @is_shown
@@ -56,6 +65,15 @@ pub fn Attempt.step(edit self) {
 
   // Only Show me makes moves by itself.
   claim @is_shown or before.is_over() or game.is_next_tick(before, @timeline.now)
+
+  // A tick never changes the forecast, and the one that ends the game makes it come true.
+  claim if old @forecast() is some(said) {
+    if @timeline.now.is_over() {
+      outcome.of(@timeline.now, levels.all[@level_number]) == said
+    } else {
+      @forecast() == said
+    }
+  }
 
   @timeline.step()
   if @is_shown {

@@ -1,7 +1,8 @@
-// The line under the board, which says what's happening and what the player can do about it.
-import ./ant { Ant }
+// The lines under the board, which say what's happening, how it will end, and what the player can do.
+import ./ant { Ant, Name }
 import ./game { Game }
 import ./level { Level }
+import ./outcome { Outcome }
 import ./words
 
 pub fn advice(now: Game, is_running: Bool) -> Text {
@@ -29,18 +30,30 @@ pub fn showing(now: Game) -> Text {
   "Watch the clamps and the arrows. This run doesn't count, and Start over ends it."
 }
 
+fn listed(names: [Name]) -> Text { words.listed(names.map(name => Text(name.label))) }
+
+pub fn forecast(coming: Outcome, played: Level) -> Text {
+  match coming {
+    :hungry(names) => "If nothing changes: {listed(names)} will go hungry."
+    :win(ticks, has_star) => {
+      star = if has_star { "a star" } else { "no star" }
+      "If nothing changes: a win in {words.winning_time(ticks, played)}, with {star}."
+    }
+  }
+}
+
 pub fn verdict(end: Game, played: Level) -> Text {
-  if not end.is_won() {
-    hungry = end.ants.filter(it => it.fate != :fed).map(it => Text(it.errand.name.label))
-    return "{words.listed(hungry)} went hungry. Go back a knot, or try again."
-  }
+  match outcome.of(end, played) {
+    :hungry(names) => "{listed(names)} went hungry. Go back a knot, or try again."
+    :win(ticks, has_star) => {
+      who = if end.ants is [only] { only.errand.name.label } else { "Every ant" }
+      against_par = if has_star {
+        "That's within par, and earns a star."
+      } else {
+        "Make it {played.par_seconds} s for a star."
+      }
 
-  who = if end.ants is [only] { only.errand.name.label } else { "Every ant" }
-  against_par = if played.is_within_par(end.tick) {
-    "That's within par, and earns a star."
-  } else {
-    "Make it {played.par_seconds} s for a star."
+      "{who} is fed, in {words.winning_time(ticks, played)}! {against_par}"
+    }
   }
-
-  "{who} is fed, in {words.winning_time(end.tick, played)}! {against_par}"
 }

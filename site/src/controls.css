@@ -1,4 +1,8 @@
-.advice { margin: 0; padding: 0.6rem 1rem; border-top: 1px solid var(--border); font-weight: 500; }
+/* There's room for both lines, so that the buttons stay put as the forecast comes and goes. */
+.remarks { display: flex; flex-direction: column; min-height: 4.1rem; border-top: 1px solid var(--border); }
+.prospect { margin: 0 0 -0.45rem; padding: 0.5rem 1rem 0; color: var(--bad); font-weight: 600; }
+.prospect.good { color: var(--good); }
+.advice { flex: 1; align-content: center; margin: 0; padding: 0.6rem 1rem; font-weight: 500; }
 .controls { display: flex; flex-wrap: wrap; align-items: center; gap: 0.4rem; padding: 0 0.9rem 0.7rem; }
 .winch-button { min-width: 10rem; }
 .clock {
@@ -17,7 +21,7 @@
 .won { background: color-mix(in srgb, var(--good) 14%, transparent); color: var(--good); }
 
 @media (max-width: 599px) {
-  .advice { min-height: 3.9rem; }
+  .remarks { min-height: 6.7rem; }
   .controls { display: grid; grid-template-columns: repeat(4, 1fr); gap: 0.3rem 0; }
   .winch-button { grid-column: 1 / -1; }
   .clock { top: 0.3rem; right: 0.6rem; font-size: 1.1rem; }

@@ -5,7 +5,10 @@ import ./session
 import ./words
 
 pub view Controls() {
-  <Commentary/>
+  <div class="remarks">
+    <Forecast/>
+    <Commentary/>
+  </div>
   <div class="controls">
     <MainButton/>
     <button class="ghost" aria-pressed={session.is_fast} on.click={session.toggle_fast()}>
@@ -35,6 +38,14 @@ pub view Controls() {
     </label>
     <p class="clock" role="timer">{words.clock(session.game.tick)}</p>
   </div>
+}
+
+view Forecast() {
+  if session.forecast is some(coming) {
+    <p class="prospect" class.good={coming is :win(_, _)} aria-live="polite">
+      {commentary.forecast(coming, session.level)}
+    </p>
+  }
 }
 
 view Commentary() {

@@ -21,6 +21,7 @@ pub type Timeline {
   // After this moment there are only ticks, and the frames are true to them.
   claim is_played_out(@moments, @now.tick)
   claim are_frames_of(@moments, @frames)
+  claim @frames.last() == @moments.last()
 
 pub spec fn is_played_by_the_rules(moments: [Game]) -> Bool {
   every tick in 0..moments.size { moments[tick].tick == tick }
@@ -76,6 +77,14 @@ pub fn Timeline.new(start: Game) -> Timeline {
   claim result.now == start
 
   played_out(proof_only([]), [], start)
+}
+
+// The game as it will end, if no more moves are made.
+pub fn Timeline.end(self) -> Game {
+  claim result == @moments[@moments.size - 1] and result.is_over()
+  claim if @now.is_over() { result == @now }
+
+  @frames[@frames.size - 1]
 }
 
 // Plays one tick, unless the game is over.
