@@ -93,6 +93,7 @@ test "moves that don't change an ant's walk don't change its trip" (web: Small, 
   for play in plays {
     run(edit fiddled, play.ticks)
     _ = fiddled.make(play.of_arrow(start))
+    _ = fiddled.make(:choose(play.piece % 3))
 
     // A clamp that's put straight back changes nothing either.
     _ = fiddled.make(play.of_clamp(start))
