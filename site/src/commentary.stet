@@ -1,4 +1,4 @@
-// The lines under the board, which say what's happening, how it will end, and what the player can do.
+// The lines under the board, which say how the game will end, and what the player can do now.
 import ./ant { Ant, Name }
 import ./game { Game }
 import ./level { Level }

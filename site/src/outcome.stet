@@ -7,7 +7,7 @@ pub type Outcome = win(ticks: Int, has_star: Bool) | hungry(names: List<Name>)
 
 pub fn of(end: Game, played: Level) -> Outcome {
   claim match result {
-    // The time is the game's and not one ant's, and a star is for par or less, at 50 ticks a second.
+    // The time is the whole game's. A star is for par or less, at 50 ticks a second.
     :win(ticks, has_star) => ticks == end.tick
       and has_star == (ticks <= 50 * played.par_seconds)
       and every walker in end.ants { walker.fate == :fed }
