@@ -11,6 +11,8 @@ runs out, on each of eight webs.
 - The winch pauses when an ant gets to a knot, unless you turn that off. **Back a knot** undoes a
   mistake, and **Show me** plays a solution. Press `?` for the keys.
 - The **Logbook** keeps a chart of each trip, and picks out the ones that looked hopeless and arrived.
+- In the **Workshop** you can make a web of your own, which **My webs** keeps. Win it, and **Copy link**
+  gives you a link to send to a friend.
 
 It's written in Stet, whose pages are experimental, and it has only been tried in Chromium. You need
 Node 22.15 or later.
@@ -47,13 +49,45 @@ Node 22.15 or later.
 - No span's label touches another label, another span's rope, a knot, an arrow, a clamp, a clamp's
   ring or a crumb. Ants may pass over it, and so may a clamp while it's being dragged. A label slides
   along its span or changes sides to find room, and never shrinks. In a tight corner it may turn.
+- Waiting ants and crumbs at one knot don't cover each other or its letter. A clamp stays visible
+  while an ant crosses it.
 - On a crowded board the labels give only the lengths, and each span's growth is listed under the
   buttons, where the list can come and go without moving them. The orb web always counts as crowded.
-  Another web does while any label has no room for its growth, as Rush hour can on a phone.
+  Another web does while any label has no room for its growth, as Rush hour can on a phone. A
+  length with no room on the board joins that list.
 - Best times and the logbook are kept in the browser. The logbook holds 60 trips, lists an exact
   repeat once, and drops ordinary trips first. It always takes the newest, even if an old one against
   the odds must go. A repeat is the same ant making the same trip on the same web, whatever the other
   ants did. Nothing is kept from Show me.
+
+## Webs of your own
+
+A web starts as a single rope or a copy of any web. It can be played when it has:
+
+- 2 to 8 knots that fit within 80 by 50 cm, each at least 20 cm from the others and 15 cm from any
+  span that isn't its own
+- 12 spans at most, all in one piece, none crossing or doubled, and at least one free
+- 1 to 4 ants, each with its crumb away from its nest, strength of 1 to 120 s and a start at 0 to 30 s
+- a winch of 1 to 100 cm/s, and a title of 1 to 30 characters.
+
+Otherwise it's a draft, which is kept too, and says what's wrong and where. Numbers are whole. A span
+starts as long as the distance between its knots, rounded. A removed knot takes its spans, and a cut
+span its clamp. Every edit can be undone, and deleting a web asks first.
+
+- **Par** is the maker's fastest win, rounded up to whole seconds, and Show me replays that win without
+  the moves that Back a knot undid. Until there's a win there's no par, star, Show me or link.
+- **Any edit but the title's** clears par, Show me and the best time, and undoing it restores them.
+  Trips stay in the logbook after an edit or a deletion. Webs with one title are still different webs.
+- **A link** holds the web, its title and that win. Opening it adds the web to My webs, once. Its par
+  and Show me stay the sender's, the best time is the receiver's, and editing it makes a copy.
+- **A link is refused,** with the reason and with nothing saved, if it's unreadable or breaks a limit,
+  or if its moves are refused or don't win.
+
+These must always hold, beside the three rules below:
+
+- A link opens exactly the web that was shared, and any link that opens is won within par by its
+  Show me.
+- A par, best time or star belongs only to the very web that it was earned on.
 
 ## The rules, and what's proved
 
