@@ -1,6 +1,7 @@
 // The ants on the board, with their crumbs.
 import ./ant { Ant }
 import ./layout { Layout, Pose }
+import ./design
 import ./level
 import ./pieces
 import ./point { Point }
@@ -51,7 +52,7 @@ pub view Ants(ants: [Ant], picture: Layout, arrows: [Int], tick: Int) {
         transform={picture.stand_in(walker.knot(), arrows[walker.knot()]).transform()}
       >
         <circle r="11"/>
-        <text y="5">{level.letter(walker.knot())}</text>
+        <text y="5">{design.letter(walker.knot())}</text>
       </g>
     }
   }

@@ -1,6 +1,7 @@
 // The board: the web on its picnic cloth, between the peg and the winch.
 import ./ants_layer
 import ./layout { Tether }
+import ./design
 import ./level
 import ./pieces
 import ./point { Point }
@@ -101,7 +102,9 @@ view Rigging() {
   <g transform={@picture.peg.end.transform()}><pieces.Peg/></g>
   <g transform={@picture.winch.end.transform()}>
     <pieces.Winch degrees={@pulled_cm * 6.0 - 50.0}/>
-    <text class="tag winch-rate" x={@rate_at.x} y={@rate_at.y}>"+{session.level.winch} cm/s"</text>
+    <text class="tag winch-rate" x={@rate_at.x} y={@rate_at.y}>
+      "+{session.level.design.winch} cm/s"
+    </text>
   </g>
 }
 
@@ -161,8 +164,8 @@ view Clamp(clamp: Int, span: Int) {
 
 // A knot at the end of a single span has only one way out, and so has no arrow to turn.
 view Knot(knot: Int, exit: Int) {
-  live letter = level.letter(knot)
-  live target = level.letter(@picture.spans[exit].other_end(knot))
+  live letter = design.letter(knot)
+  live target = design.letter(@picture.spans[exit].other_end(knot))
 
   <g class="knot" transform={@picture.knots[knot].transform()}>
     if @picture.spans_at(knot).size == 1 {

@@ -1,5 +1,6 @@
 // The chart of one trip. Each span of the route is a band, which thickens as the span stretches,
 // and the ant's line has to climb through them all to reach the crumb.
+import ./design
 import ./level
 import ./plot { Plot }
 import ./point { Point }
@@ -66,7 +67,7 @@ view Bands(trip: Trip, scales: Plot) {
     <polygon class="band" class.odd={leg % 2 == 1} points={point.listed(scales.under(curve))}/>
     if y - next_y >= letter_height {
       <text class="stop" x={scales.right + 7.0} y={y + 4.0}>
-        {level.letter(trip.stops[leg + 1])}
+        {design.letter(trip.stops[leg + 1])}
       </text>
     }
   }

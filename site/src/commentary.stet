@@ -1,6 +1,7 @@
 // The lines under the board, which say how the game will end, and what the player can do now.
 import ./ant { Ant, Name }
 import ./game { Game }
+import ./design
 import ./level { Level }
 import ./outcome { Outcome }
 import ./words
@@ -19,7 +20,7 @@ pub fn advice(now: Game, is_running: Bool) -> Text {
 
 fn next_turn(walker: Ant, now: Game) -> Text {
   (here, there) = (walker.knot(), ant.leg_from(walker.knot(), now.web).to)
-  "{walker.errand.name.label} is at {level.letter(here)}, and will head for {level.letter(there)}."
+  "{walker.errand.name.label} is at {design.letter(here)}, and will head for {design.letter(there)}."
 }
 
 pub fn showing(now: Game) -> Text {

@@ -1,7 +1,7 @@
 import random
 import test_tabs { BrowserTab, becomes_true, css, open_tab, wait }
 import ./helpers { advice, clock, outlooks, play_out, run_to_a_stop }
-import ./level
+import ./design
 import ./levels
 
 with test_tabs
@@ -110,8 +110,8 @@ test "after any presses, a game that's left alone ends just as the forecast said
 
   var rng = random.new(10 * number + each(1, 2, 3))
   for _ in 0..3 {
-    tab.press_in("Clamp {chosen.spans[rng.below(chosen.spans.size)].0}", "enter")
-    knot = css("[aria-label^='Turn {level.letter(rng.below(2 * chosen.knots.size))}']")
+    tab.press_in("Clamp {chosen.design.spans[rng.below(chosen.design.spans.size)].name()}", "enter")
+    knot = css("[aria-label^='Turn {design.letter(rng.below(2 * chosen.design.knots.size))}']")
     if tab.count(knot) == 1 { tab.press_in(knot, "enter") }
     tab.press("p")
     wait(1s)

@@ -3,6 +3,7 @@ import test_tabs { BoundingBox, BrowserTab, becomes_true, css, open_tab, wait }
 import ./attempt { Attempt }
 import ./helpers { clock, play_out, span_tags }
 import ./layout { Shape }
+import ./design
 import ./level { Level }
 import ./levels
 
@@ -101,7 +102,7 @@ fn read_board(tab: BrowserTab, chosen: Level, rings: Str = ".clamp .halo") -> Dr
   line_height = if width < height { 19.0 } else { 17.0 }
 
   for span, box in boxes(tab, ".span .tag", width) {
-    name = chosen.spans[span].0
+    name = chosen.design.spans[span].name()
     group = "[aria-label='Clamp {name}']"
     angle = numbers_in(tab, "{group} .tag", "transform")[2]
     seen.labels.push(slanted("{name}'s label", box, angle, line_height))
@@ -128,7 +129,7 @@ fn read_board(tab: BrowserTab, chosen: Level, rings: Str = ".clamp .halo") -> Dr
   }
 
   for knot, box in boxes(tab, ".disc", width) {
-    arrow = "[aria-label^='Turn {level.letter(knot)}'] .arrow"
+    arrow = "[aria-label^='Turn {design.letter(knot)}'] .arrow"
     if tab.count(css(arrow)) == 0 { continue }
     head = [(28.0, -14.0), (47.0, 0.0), (28.0, 14.0), (10.0, 7.0), (10.0, -7.0)]
     angle = numbers_in(tab, arrow, "transform")[0]
@@ -224,8 +225,11 @@ test "no label touches anything, whatever the player presses" with test_tabs {
   var rng = random.new(number + width)
   while not is_over(tab) {
     for _ in 0..3 {
-      tab.press_in("Clamp {chosen.spans[rng.below(chosen.spans.size)].0}", "enter")
-      knot = css("[aria-label^='Turn {level.letter(rng.below(chosen.knots.size))}']")
+      tab.press_in(
+        "Clamp {chosen.design.spans[rng.below(chosen.design.spans.size)].name()}",
+        "enter",
+      )
+      knot = css("[aria-label^='Turn {design.letter(rng.below(chosen.design.knots.size))}']")
       if tab.count(knot) == 1 { tab.press_in(knot, "enter") }
     }
 
@@ -265,7 +269,9 @@ test "the lettering is 14 units high, and 16 on a phone" with test_tabs {
 }
 
 fn do_all_fit(chosen: Level, now: Game) -> Bool {
-  Shape.all.all(shape => Labels(Layout(chosen.knots, now.web.spans, shape: shape), now).do_all_fit)
+  Shape.all.all(
+    shape => Labels(Layout(chosen.design.homes(), now.web.spans, shape: shape), now).do_all_fit
+  )
 }
 
 test "every label finds room at every tick, left alone or by Show me" {
@@ -288,7 +294,7 @@ test "every label finds room, whatever moves are made" (seed: u32) {
     while not now.is_over() {
       for clamp in 0..now.web.clamps.size { _ = now.make(:clamp(clamp, rng.below(spans.size))) }
       for _ in spans {
-        _ = now.make(:arrow(rng.below(chosen.knots.size), rng.below(spans.size)))
+        _ = now.make(:arrow(rng.below(chosen.design.knots.size), rng.below(spans.size)))
         expect do_all_fit(chosen, now)
       }
 

@@ -8,9 +8,9 @@ fn drawn_length(picture: Layout, span: Int) -> F64 {
 test "a span that has stretched more is drawn longer" {
   chosen = levels.all[0]
   var now = chosen.start()
-  before = Layout(chosen.knots, now.web.spans)
+  before = Layout(chosen.design.homes(), now.web.spans)
   for _ in 0..500 { now.step() }
-  after = Layout(chosen.knots, now.web.spans)
+  after = Layout(chosen.design.homes(), now.web.spans)
 
   // BD is soft and free, and AC is clamped.
   expect drawn_length(before, 1) < drawn_length(before, 2)
@@ -25,7 +25,7 @@ test "knots stay on the board and apart, wherever the clamps are left" {
   for _ in 0..2000 { now.step() }
 
   shape = each(Shape.wide, Shape.upright)
-  knots = Layout(chosen.knots, now.web.spans, shape: shape).knots
+  knots = Layout(chosen.design.homes(), now.web.spans, shape: shape).knots
   for i, knot in knots {
     expect 60.0 < knot.x < shape.size().x - 60.0 and 60.0 < knot.y < shape.size().y - 60.0
     for other in knots[..i] { expect (other - knot).length() > 80.0 }

@@ -1,6 +1,5 @@
 // The levels, in the order that they're played.
-import ./level { Cue, Level, errand }
-import ./point { Point }
+import ./level { Cue, Level, Sketch, errand }
 
 pub const all: List<Level> = [
   first_crumb,
@@ -13,18 +12,18 @@ pub const all: List<Level> = [
   orb_web,
 ]
 
-fn at(x: F64, y: F64) -> Point { Point { x, y } }
-
 const first_crumb = Level {
   id: "first-crumb",
   title: "First crumb",
   brief: "Pip is hungry, and the winch won't stop. Stretch ahead of an ant sets it back, so press a span on Pip's route to move the clamp there, and then start the winch.",
-  knots: [at(0, 17), at(24, 0), at(34, 34), at(54, 10)],
-  spans: [("AB", :firm), ("BD", :soft), ("AC", :firm), ("CD", :firm), ("BC", :stiff)],
-  clamps: "AC",
-  arrows: "BDDB",
-  winch: 30,
-  errands: [errand(:pip, "AD", stamina: 30)],
+  design: Sketch {
+    knots: [(0, 17), (24, 0), (34, 34), (54, 10)],
+    spans: [("AB", :firm), ("BD", :soft), ("AC", :firm), ("CD", :firm), ("BC", :stiff)],
+    clamps: "AC",
+    arrows: "BDDB",
+    winch: 30,
+    errands: [errand(:pip, "AD", stamina: 30)],
+  }.design(),
   par_seconds: 23,
   solution: [Cue { name: :pip, leg: "AB", clamps: "BD" }],
 }
@@ -33,12 +32,14 @@ const old_paradox = Level {
   id: "old-paradox",
   title: "The old paradox",
   brief: "One span must stay free, so this rope gets no clamp. The crumb runs away three times as fast as Pip can walk. Just watch: the stripes that Pip has passed stay passed.",
-  knots: [at(0, 0), at(20, 0)],
-  spans: [("AB", :soft)],
-  clamps: "",
-  arrows: "BA",
-  winch: 15,
-  errands: [errand(:pip, "AB", stamina: 30)],
+  design: Sketch {
+    knots: [(0, 0), (20, 0)],
+    spans: [("AB", :soft)],
+    clamps: "",
+    arrows: "BA",
+    winch: 15,
+    errands: [errand(:pip, "AB", stamina: 30)],
+  }.design(),
   par_seconds: 26,
   solution: [],
 }
@@ -47,12 +48,14 @@ const leapfrog = Level {
   id: "leapfrog",
   title: "Leapfrog",
   brief: "No one place for the clamp will do. Stretch behind an ant costs it nothing, so move the clamp on as Pip goes, and let the spans that are done with take the pull.",
-  knots: [at(0, 24), at(14, 4), at(30, 24), at(46, 4), at(60, 24)],
-  spans: [("AB", :firm), ("BC", :soft), ("CD", :firm), ("DE", :soft)],
-  clamps: "AB",
-  arrows: "BCDED",
-  winch: 12,
-  errands: [errand(:pip, "AE", stamina: 56)],
+  design: Sketch {
+    knots: [(0, 24), (14, 4), (30, 24), (46, 4), (60, 24)],
+    spans: [("AB", :firm), ("BC", :soft), ("CD", :firm), ("DE", :soft)],
+    clamps: "AB",
+    arrows: "BCDED",
+    winch: 12,
+    errands: [errand(:pip, "AE", stamina: 56)],
+  }.design(),
   par_seconds: 49,
   solution: [
     Cue { name: :pip, leg: "AB", clamps: "BC" },
@@ -64,21 +67,23 @@ const long_way_round = Level {
   id: "long-way-round",
   title: "The long way round",
   brief: "Soft rubber takes four times as much of a pull as stiff rubber does, so the short way won't stay short. Press a knot to turn its arrow.",
-  knots: [at(0, 8), at(20, 0), at(42, 0), at(62, 8), at(10, 33), at(31, 38), at(52, 33)],
-  spans: [
-    ("AB", :soft),
-    ("BC", :soft),
-    ("CD", :soft),
-    ("AE", :stiff),
-    ("EF", :stiff),
-    ("FG", :stiff),
-    ("GD", :stiff),
-    ("BF", :firm),
-  ],
-  clamps: "BC",
-  arrows: "BCDCFBD",
-  winch: 36,
-  errands: [errand(:pip, "AD", stamina: 42)],
+  design: Sketch {
+    knots: [(0, 8), (20, 0), (42, 0), (62, 8), (10, 33), (31, 38), (52, 33)],
+    spans: [
+      ("AB", :soft),
+      ("BC", :soft),
+      ("CD", :soft),
+      ("AE", :stiff),
+      ("EF", :stiff),
+      ("FG", :stiff),
+      ("GD", :stiff),
+      ("BF", :firm),
+    ],
+    clamps: "BC",
+    arrows: "BCDCFBD",
+    winch: 36,
+    errands: [errand(:pip, "AD", stamina: 42)],
+  }.design(),
   par_seconds: 33,
   solution: [
     Cue { name: :pip, leg: "AE", clamps: "EF" },
@@ -91,14 +96,16 @@ const parting_ways = Level {
   id: "parting-ways",
   title: "Parting ways",
   brief: "Each ant wants its own crumb, but they all obey the same arrows. Turn the one at B between Pip and Moss. Drag a clamp, or press it, to choose which one moves.",
-  knots: [at(0, 20), at(22, 20), at(42, 2), at(42, 38), at(68, 0), at(68, 40)],
-  spans: [
-    ("AB", :firm), ("BC", :firm), ("BD", :soft), ("CE", :soft), ("DF", :firm), ("CD", :stiff),
-  ],
-  clamps: "AB CD",
-  arrows: "BCEFCD",
-  winch: 16,
-  errands: [errand(:pip, "AE", stamina: 38), errand(:moss, "AF", stamina: 38, sets_out: 4)],
+  design: Sketch {
+    knots: [(0, 20), (22, 20), (42, 2), (42, 38), (68, 0), (68, 40)],
+    spans: [
+      ("AB", :firm), ("BC", :firm), ("BD", :soft), ("CE", :soft), ("DF", :firm), ("CD", :stiff),
+    ],
+    clamps: "AB CD",
+    arrows: "BCEFCD",
+    winch: 16,
+    errands: [errand(:pip, "AE", stamina: 38), errand(:moss, "AF", stamina: 38, sets_out: 4)],
+  }.design(),
   par_seconds: 34,
   solution: [
     Cue { name: :pip, leg: "AB", clamps: "AB BD" },
@@ -113,12 +120,14 @@ const one_must_give = Level {
   id: "one-must-give",
   title: "One must give",
   brief: "Three clamps, four spans, and every span is on somebody's way. Whichever you leave free takes the whole pull, however stiff it is.",
-  knots: [at(2, 12), at(22, 16), at(45, -3), at(8, 45), at(49, 29)],
-  spans: [("AB", :firm), ("BC", :soft), ("BD", :firm), ("BE", :stiff)],
-  clamps: "AB BC BD",
-  arrows: "BCBBB",
-  winch: 10,
-  errands: [errand(:pip, "AC", stamina: 16), errand(:moss, "DE", stamina: 16, sets_out: 1)],
+  design: Sketch {
+    knots: [(2, 12), (22, 16), (45, -3), (8, 45), (49, 29)],
+    spans: [("AB", :firm), ("BC", :soft), ("BD", :firm), ("BE", :stiff)],
+    clamps: "AB BC BD",
+    arrows: "BCBBB",
+    winch: 10,
+    errands: [errand(:pip, "AC", stamina: 16), errand(:moss, "DE", stamina: 16, sets_out: 1)],
+  }.design(),
   par_seconds: 16,
   solution: [
     Cue { name: :moss, leg: "DB", clamps: "BC BD BE" },
@@ -131,24 +140,26 @@ const rush_hour = Level {
   id: "rush-hour",
   title: "Rush hour",
   brief: "Three ants share one soft bridge, and Rue is coming the other way. What's behind one of them is still ahead of another.",
-  knots: [at(0, 2), at(0, 38), at(22, 20), at(50, 20), at(72, 2), at(72, 38)],
-  spans: [
-    ("AC", :firm),
-    ("BC", :stiff),
-    ("CD", :soft),
-    ("DE", :firm),
-    ("DF", :soft),
-    ("AB", :stiff),
-    ("EF", :stiff),
-  ],
-  clamps: "AB EF",
-  arrows: "CCDFDD",
-  winch: 22,
-  errands: [
-    errand(:pip, "AF", stamina: 48),
-    errand(:moss, "BE", stamina: 48, sets_out: 3),
-    errand(:rue, "FA", stamina: 48, sets_out: 6),
-  ],
+  design: Sketch {
+    knots: [(0, 2), (0, 38), (22, 20), (50, 20), (72, 2), (72, 38)],
+    spans: [
+      ("AC", :firm),
+      ("BC", :stiff),
+      ("CD", :soft),
+      ("DE", :firm),
+      ("DF", :soft),
+      ("AB", :stiff),
+      ("EF", :stiff),
+    ],
+    clamps: "AB EF",
+    arrows: "CCDFDD",
+    winch: 22,
+    errands: [
+      errand(:pip, "AF", stamina: 48),
+      errand(:moss, "BE", stamina: 48, sets_out: 3),
+      errand(:rue, "FA", stamina: 48, sets_out: 6),
+    ],
+  }.design(),
   par_seconds: 46,
   solution: [
     Cue { name: :pip, leg: "AC", clamps: "CD DF" },
@@ -165,30 +176,32 @@ const orb_web = Level {
   id: "orb-web",
   title: "The orb web",
   brief: "Four ants, twelve spans and a furious winch. Everyone wants the far side, and the hub has only one arrow.",
-  knots: [at(0, 22), at(17, 0), at(49, 0), at(66, 22), at(49, 44), at(17, 44), at(33, 22)],
-  spans: [
-    ("AB", :soft),
-    ("BC", :firm),
-    ("CD", :soft),
-    ("DE", :firm),
-    ("EF", :soft),
-    ("FA", :firm),
-    ("AG", :stiff),
-    ("BG", :firm),
-    ("CG", :soft),
-    ("DG", :firm),
-    ("EG", :stiff),
-    ("FG", :soft),
-  ],
-  clamps: "AB CD EF",
-  arrows: "GCGGGAD",
-  winch: 64,
-  errands: [
-    errand(:pip, "AD", stamina: 26),
-    errand(:moss, "EB", stamina: 26, sets_out: 2),
-    errand(:rue, "CF", stamina: 26, sets_out: 4),
-    errand(:tam, "DA", stamina: 26, sets_out: 6),
-  ],
+  design: Sketch {
+    knots: [(0, 22), (17, 0), (49, 0), (66, 22), (49, 44), (17, 44), (33, 22)],
+    spans: [
+      ("AB", :soft),
+      ("BC", :firm),
+      ("CD", :soft),
+      ("DE", :firm),
+      ("EF", :soft),
+      ("FA", :firm),
+      ("AG", :stiff),
+      ("BG", :firm),
+      ("CG", :soft),
+      ("DG", :firm),
+      ("EG", :stiff),
+      ("FG", :soft),
+    ],
+    clamps: "AB CD EF",
+    arrows: "GCGGGAD",
+    winch: 64,
+    errands: [
+      errand(:pip, "AD", stamina: 26),
+      errand(:moss, "EB", stamina: 26, sets_out: 2),
+      errand(:rue, "CF", stamina: 26, sets_out: 4),
+      errand(:tam, "DA", stamina: 26, sets_out: 6),
+    ],
+  }.design(),
   par_seconds: 27,
   solution: [
     Cue { name: :pip, leg: "AG", clamps: "BG CG DG" },

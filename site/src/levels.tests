@@ -35,7 +35,7 @@ test "no one place for the clamp wins Leapfrog" {
 test "levels have ids of their own, and their ants have names of their own" {
   expect Set.of(all.map(it => it.id)).size == all.size
   for it in all {
-    expect Set.of(it.errands.map(job => job.name)).size == it.errands.size
+    expect Set.of(it.design.ants.map(job => job.name)).size == it.design.ants.size
   }
 }
 
@@ -67,7 +67,10 @@ test "the last level's errands start as they're written" {
 }
 
 test "every level starts with the clamps that it names" {
-  chosen = all[each(0..all.size)]
-  ropes = chosen.start().web
-  expect ropes.clamps.map(span => level.span_name(ropes.spans[span])).join(" ") == chosen.clamps
+  clamped = all.map(chosen => {
+    ropes = chosen.start().web
+    ropes.clamps.map(span => level.span_name(ropes.spans[span])).join(" ")
+  })
+
+  expect clamped == ["AC", "", "AB", "BC", "AB CD", "AB BC BD", "AB EF", "AB CD EF"]
 }

@@ -106,7 +106,7 @@ fn open_well_used_logbook() -> BrowserTab {
   var book = Logbook {}
   for number, played in reverse levels.all {
     frames = Attempt(number).timeline.frames
-    for which in 0..played.errands.size { book.add(played.title, Trip(frames, which)) }
+    for which in 0..played.design.ants.size { book.add(played.title, Trip(frames, which)) }
   }
 
   for edit entry in book.entries { entry.number += 9000 }

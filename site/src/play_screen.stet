@@ -52,7 +52,7 @@ view RubberKey() {
 
 view FollowedTrip() {
   live trip = session.trips[session.followed]
-  live walked = session.game.tick - session.level.errands[session.followed].sets_out
+  live walked = session.game.tick - session.game.ants[session.followed].errand.sets_out
 
   <div class="panel">
     <h3>

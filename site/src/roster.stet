@@ -1,5 +1,6 @@
 // A card for each ant, with its strength and how its trip will end.
 import ./ant { Ant }
+import ./design
 import ./level
 import ./pieces
 import ./session
@@ -31,7 +32,7 @@ view Card(which: Int, walker: Ant, trip: Trip) {
     </svg>
     <span class="who">
       <strong>{@name.label}</strong>
-      " {level.letter(walker.errand.nest)} to {level.letter(walker.errand.crumb)}"
+      " {design.letter(walker.errand.nest)} to {design.letter(walker.errand.crumb)}"
     </span>
     <span class="strength">{strength(walker, session.game.tick, @ticks_left)}</span>
     <span class="meter">

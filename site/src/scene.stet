@@ -11,7 +11,7 @@ data Drag { clamp: Int, pointer: Int, at: Point? = none }
 var drag: Drag? = none
 pub var shape = shape_for_window()
 
-pub live picture = Layout(session.level.knots, session.game.web.spans, shape: @shape)
+pub live picture = Layout(session.level.design.homes(), session.game.web.spans, shape: @shape)
 pub live span_labels = Labels(@picture, session.game)
 pub live drop_target = if @drag?.at is some(spot) { @picture.span_near(spot) } else { none }
 

@@ -23,7 +23,7 @@ pub live is_showing = @current.is_shown
 pub live game = @current.timeline.now
 live frames = @current.timeline.frames
 pub live level = levels.all[@level_number]
-pub live trips = List.filled_by(@level.errands.size, which => Trip(@frames, which))
+pub live trips = List.filled_by(@level.design.ants.size, which => Trip(@frames, which))
 pub live forecast = @current.forecast()
 pub live next_clamp = @game.clamp_queue.first()
 pub live can_move = not @game.is_over() and not @is_showing

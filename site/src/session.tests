@@ -3,6 +3,7 @@ import random
 import test_tabs { BrowserTab, becomes_true, css, open_tab, wait }
 import ./game { Game, Move }
 import ./helpers { advice, clamped, clock, ringed, run_to_a_stop }
+import ./design
 import ./level { Level }
 import ./logbook { Logbook }
 import ./records { Records }
@@ -24,7 +25,7 @@ fn make_by_hand(tab: BrowserTab, now: Game, move: Move) {
       press_span(tab, now, span)
     }
     :arrow(knot, span) => {
-      (from, to) = (level.letter(knot), level.letter(now.web.spans[span].other_end(knot)))
+      (from, to) = (design.letter(knot), design.letter(now.web.spans[span].other_end(knot)))
       if now.web.arrows[knot] == span { return }
       for _ in now.web.spans {
         if tab.is_visible("Turn {from}, which points to {to}") { return }
@@ -64,14 +65,14 @@ test "a player can earn each web's star, and each ant's own trip is logged once"
   tab.click("{number + 1}. {chosen.title}")
   end = solve_by_hand(tab, chosen)
 
-  who = if chosen.errands.size == 1 { "Pip" } else { "Every ant" }
+  who = if chosen.design.ants.size == 1 { "Pip" } else { "Every ant" }
   expect advice(tab)
     == "{who} is fed, in {words.clock(end.tick)}! That's within par, and earns a star."
   expect tab.texts(css(".winch-button")) == [if number == 7 { "Try again" } else { "Next web" }]
 
   book = json.decode<Logbook>(tab.stored(:local, "ants-on-elastic.logbook") else "")
   expect book.entries.map(it => Int(it.trip.name)).sorted()
-    == chosen.errands.map(it => Int(it.name))
+    == chosen.design.ants.map(it => Int(it.name))
   expect book.entries.all(it => it.level_title == chosen.title and it.trip.ending == :arrived)
 }
 

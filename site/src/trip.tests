@@ -32,7 +32,8 @@ test "a trip that was never in doubt didn't beat the odds" {
 test "the time that an ant would have needed is what a tireless one takes" {
   moves: List<Move> = [:clamp(0, each(0, 3, 4))]
   :fell_short(seconds) = trip_after(levels.all[0], moves).ending else panic("it didn't fall short")
-  tireless = Level { ..levels.all[0], errands: [level.errand(:pip, "AD", stamina: 400)] }
+  var tireless = levels.all[0]
+  tireless.design.ants[0].strength = 400
   expect in_seconds(trip_after(tireless, moves).ticks()).is_near(seconds, seconds / 100.0)
 }
 

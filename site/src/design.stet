@@ -1,0 +1,101 @@
+// A web as its maker lays it out, before any game. It may be a draft that breaks the limits, but
+// its parts always refer to each other soundly. Knots and spans are known by their numbers, from 0.
+import ./ant { Errand, Name }
+import ./game { Game }
+import ./point { Point }
+import ./sharing { Stiffness }
+import ./units { per_cm, ticks_per_second }
+import ./web { Span, Web }
+
+// Knots are lettered from A to Z.
+pub const letter_count = 26
+
+// In centimeters. This is far more room than a web may take, and keeps the geometry's sums exact.
+pub type Coordinate = Int where -9999 <= it <= 9999, "A place is from -9999 to 9999 cm."
+
+// `arrow` is the span that ants leave by. It's none just when the knot has no spans.
+pub data Knot { x: Coordinate, y: Coordinate, arrow: Int? = none }
+
+pub data Rope { from: Int, to: Int, stiffness: Stiffness }
+
+// The times are in seconds. A nest or a crumb is none once its knot has been removed.
+pub data Walker { name: Name, nest: Int?, crumb: Int?, strength: Int, start: Int }
+
+pub data Design {
+  knots: List<Knot>,
+  spans: List<Rope>,
+  clamps: List<Int>,  // For each clamp, the span that it starts on.
+  winch: Int,         // This is in centimeters a second.
+  ants: List<Walker>,
+} where hangs_together(knots, spans, clamps, ants)
+
+// Designs are saved and sent, so one that's read back may have been written by hand.
+fn hangs_together(knots: [Knot], spans: [Rope], clamps: [Int], ants: [Walker]) -> Bool {
+  knots.size <= letter_count
+    and spans.all(it => 0 <= it.from < knots.size and 0 <= it.to < knots.size and it.from != it.to)
+    and every number, knot in knots { is_arrow_of(number, knot.arrow, spans) }
+    and every i, span in clamps { 0 <= span < spans.size and not clamps[..i].has(span) }
+    and every i, walker in ants {
+      not ants[..i].any(other => other.name == walker.name)
+        and [walker.nest, walker.crumb].all(end => end is not some(knot) or 0 <= knot < knots.size)
+    }
+}
+
+fn is_arrow_of(knot: Int, arrow: Int?, spans: [Rope]) -> Bool {
+  span = arrow else return not spans.any(it => it.touches(knot))
+  0 <= span < spans.size and spans[span].touches(knot)
+}
+
+pub fn letter(knot: Int) -> Text { "{Char(u8(Int('A') + knot))}" }
+
+pub fn Knot.place(self) -> Point { Point { x: F64(@x), y: F64(@y) } }
+
+pub fn Rope.touches(self, knot: Int) -> Bool { @from == knot or @to == knot }
+
+pub fn Rope.joins(self, one: Int, other: Int) -> Bool {
+  (@from, @to) == (one, other) or (@from, @to) == (other, one)
+}
+
+pub fn Rope.name(self) -> Text { letter(@from) + letter(@to) }
+
+// Where the knots are before any stretching, in centimeters.
+pub fn Design.homes(self) -> List<Point> { @knots.map(knot => knot.place()) }
+
+// A span starts as long as the distance between its knots, to the nearest centimeter.
+pub fn Design.cm(self, rope: Rope) -> Int {
+  (@knots[rope.to].place() - @knots[rope.from].place()).length().round().to_int()
+    else panic("a knot is too far away")
+}
+
+fn Walker.errand(self) -> Errand {
+  Errand {
+    name: @name,
+    nest: @nest else panic("the ant has no nest"),
+    crumb: @crumb else panic("the ant has no crumb"),
+    sets_out: @start * ticks_per_second,
+    stamina: @strength * ticks_per_second,
+  }
+}
+
+// A draft has no start, and this may panic for one.
+pub fn Design.start(self) -> Game {
+  // Fifty pulls make just the centimeters a second that the winch's label shows.
+  claim result.tick == 0 and 50 * result.pull == 10_000 * @winch
+  claim result.web.clamps == @clamps
+  claim result.ants.size == @ants.size and every i, walker in @ants {
+    errand = result.ants[i].errand
+    (errand.name, some(errand.nest), some(errand.crumb)) == (walker.name, walker.nest, walker.crumb)
+      and (errand.sets_out, errand.stamina) == (50 * walker.start, 50 * walker.strength)
+  }
+
+  spans = @spans.map(rope => Span {
+    from: rope.from,
+    to: rope.to,
+    stiffness: rope.stiffness,
+    length: @cm(rope) * per_cm,
+  })
+
+  arrows = @knots.map(knot => knot.arrow else panic("a knot has no spans"))
+  ropes = Web.of(spans, @clamps, arrows) else panic("the web breaks a rule")
+  Game(ropes, @ants.map(walker => walker.errand()), @winch * per_cm / ticks_per_second)
+}
