@@ -1,6 +1,9 @@
 // Webs that several tests use.
+import random
 import ./ant { Name }
-import ./design { Design }
+import ./design { Design, Walker }
+import ./edits { Edit }
+import ./sharing { Stiffness }
 import ./level { Sketch, errand }
 
 pub const corner: Design = Sketch {
@@ -20,3 +23,32 @@ pub const largest: Design = Sketch {
   winch: 100,
   errands: Name.all.map(name => errand(name, "AH", stamina: 120, sets_out: 30)),
 }.design()
+
+// An edit of any kind, which is as likely as not to break a limit.
+pub fn random_edit(edit rng: random.Rng, before: Design) -> Edit {
+  (knots, spans, ants) = (before.knots.size, before.spans.size, before.ants.size)
+  (x, y) = (rng.below(86) - 3, rng.below(56) - 3)
+  (knot, other) = (rng.below(max(knots, 1)), rng.below(max(knots, 1)))
+  (span, which) = (rng.below(max(spans, 1)), rng.below(max(ants, 1)))
+  unused = Name.all.first_where(name => not before.ants.any(it => it.name == name))
+  match rng.below(16) {
+    0 | 1 if knots < 10 => :add_knot(x, y)
+    2 | 3 if knots > 0 => :move_knot(knot, x, y)
+    4 if knots > 0 => :remove_knot(knot)
+    5 if spans > 0 => :point_arrow(before.spans[span].to, span)
+    6 | 7 | 8 if knot != other => :join(knot, other)
+    9 if spans > 0 => :cut(span)
+    10 if spans > 0 => :set_rubber(span, Stiffness.all[rng.below(3)])
+    11 if spans > 0 => :set_clamp(span, rng.below(3) > 0)
+    12 if unused is some(name) => :add_ant(name)
+    13 if ants > 0 and knots > 0 => :change_ant(which, Walker {
+      name: before.ants[which].name,
+      nest: knot,
+      crumb: other,
+      strength: rng.below(123),
+      start: rng.below(34) - 1,
+    })
+    14 if ants > 0 => :remove_ant(which)
+    else => :set_winch(rng.below(103))
+  }
+}
