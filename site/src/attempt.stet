@@ -1,23 +1,23 @@
-// One go at one of the levels, by the player or by Show me. The page keeps its game in one of
+// One go at a web, by the player or by Show me. The page keeps its game in one of
 // these, so a game can't be parted from its level or its timeline.
 import ./game { Move }
 import ./level { Level }
-import ./levels
 import ./outcome { Outcome }
+import ./replay { TimedMove }
 import ./timeline { Timeline }
 
 pub type Attempt {
-  pub readonly level_number: Int,
+  pub readonly level: Level,    // As it was when the attempt began.
   pub readonly is_shown: Bool,  // Whether the level's own solution is making the moves.
   pub readonly timeline: Timeline,
+  pub readonly moves: List<TimedMove> = [],  // The player's, apart from those that were undone.
 }
   // Its first moment is the start of its own level, apart from any moves that were made then.
-  claim 0 <= @level_number < levels.all.size
-  claim game.is_rearranged(levels.all[@level_number].start(), @timeline.moments[0])
+  claim game.is_rearranged(@level.start(), @timeline.moments[0])
 
 // The brief's three rules, of whatever game the page has, however it came by it.
 pub proof fn keeps_the_rules(tried: Attempt) {
-  spec first = levels.all[tried.level_number].start()
+  spec first = tried.level.start()
   spec now = tried.timeline.now
   spec moments = tried.timeline.moments
 
@@ -39,51 +39,53 @@ pub proof fn keeps_the_rules(tried: Attempt) {
   timeline.adds_up(moments, now.tick)
 }
 
-pub fn Attempt.new(level_number: Int, is_shown: Bool = false) -> Attempt {
-  claim result.level_number == level_number and result.is_shown == is_shown
+pub fn Attempt.new(chosen: Level, is_shown: Bool = false) -> Attempt {
+  claim result.level == chosen and result.is_shown == is_shown
   claim result.timeline.now.tick == 0
-  claim is_shown or result.timeline.now == levels.all[level_number].start()
+  claim is_shown or result.timeline.now == chosen.start()
 
-  var played = Timeline(levels.all[level_number].start())
-  if is_shown { make_solution_moves(edit played, levels.all[level_number]) }
-  Attempt { level_number, is_shown, timeline: played }
+  var played = Timeline(chosen.start())
+  if is_shown { played.make_all(chosen.moves_due(played.now)) }
+  Attempt { level: chosen, is_shown, timeline: played }
 }
 
 // How the player's game will end, if they make no more moves.
-pub fn Attempt.forecast(self) -> Outcome? {
+// Par is taken from `played`, since a maker's win changes it during the attempt.
+pub fn Attempt.forecast(self, played: Level) -> Outcome? {
   claim (result is none) == (@is_shown or @timeline.now.is_over())
 
   if @is_shown or @timeline.now.is_over() { return none }
-  outcome.of(@timeline.end(), levels.all[@level_number])
+  outcome.of(@timeline.end(), played)
 }
 
 pub fn Attempt.step(edit self) {
   spec before = old @timeline.now
-  claim @level_number == old @level_number and @is_shown == old @is_shown
+  claim @level == old @level and @is_shown == old @is_shown
   claim @timeline.moments[..@timeline.now.tick] == (old @timeline.moments)[..@timeline.now.tick]
+  claim @moves == old @moves
   claim @timeline.now.tick == if before.is_over() { before.tick } else { before.tick + 1 }
 
   // Only Show me makes moves by itself.
   claim @is_shown or before.is_over() or game.is_next_tick(before, @timeline.now)
 
   // A tick never changes the forecast, and the one that ends the game makes it come true.
-  claim if old @forecast() is some(said) {
-    if @timeline.now.is_over() {
-      outcome.of(@timeline.now, levels.all[@level_number]) == said
-    } else {
-      @forecast() == said
+  claim every played: Level {
+    if (old self).forecast(played) is some(said) {
+      if @timeline.now.is_over() {
+        outcome.of(@timeline.now, played) == said
+      } else {
+        @forecast(played) == said
+      }
     }
   }
 
   @timeline.step()
-  if @is_shown {
-    make_solution_moves(edit @timeline, levels.all[@level_number])
-  }
+  if @is_shown { @timeline.make_all(@level.moves_due(@timeline.now)) }
 }
 
 // A move of the player's. Returns false, and changes nothing, if it isn't allowed.
 pub fn Attempt.make(edit self, move: Move) -> Bool {
-  claim @level_number == old @level_number and @is_shown == old @is_shown
+  claim @level == old @level and @is_shown == old @is_shown
   claim result == (not @is_shown and old @timeline.now.allows(move))
   claim if result {
     game.is_moved(old @timeline.now, @timeline.now, move)
@@ -91,12 +93,18 @@ pub fn Attempt.make(edit self, move: Move) -> Bool {
     identical(self, old self)
   }
 
-  not @is_shown and @timeline.make(move)
+  claim if result {
+    @moves == old @moves + [TimedMove { tick: @timeline.now.tick, move }]
+  }
+
+  if @is_shown or not @timeline.make(move) { return false }
+  @moves.push(TimedMove { tick: @timeline.now.tick, move })
+  true
 }
 
 // Back a knot. Returns false, and changes nothing, if there's no knot to go back to.
 pub fn Attempt.rewind(edit self) -> Bool {
-  claim @level_number == old @level_number and @is_shown == old @is_shown
+  claim @level == old @level and @is_shown == old @is_shown
   claim result == old @timeline.has_passed_a_knot()
   claim if result {
     timeline.is_rewound(old @timeline, @timeline)
@@ -104,12 +112,12 @@ pub fn Attempt.rewind(edit self) -> Bool {
     identical(self, old self)
   }
 
-  @timeline.rewind()
-}
+  claim if result {
+    @moves == (old @moves).filter(it => it.tick <= @timeline.now.tick)
+  }
 
-fn make_solution_moves(edit played: Timeline, chosen: Level) {
-  claim game.is_rearranged(old played.now, played.now)
-  claim played.moments[..played.now.tick] == (old played.moments)[..played.now.tick]
-
-  for move in chosen.moves_due(played.now) { _ = played.make(move) }
+  if not @timeline.rewind() { return false }
+  turn = @timeline.now.tick
+  @moves = @moves.filter(it => it.tick <= turn)
+  true
 }

@@ -1,4 +1,5 @@
 import ./game { Game }
+import ./levels
 
 type Small = Int where 0 <= it < 12
 
@@ -65,11 +66,11 @@ fn press(edit tried: Attempt, edit model: Model, pressed: Press) {
     :choose(clamp) => expect tried.make(:choose(clamp % 4)) == model.make(:choose(clamp % 4))
     :back_a_knot => expect tried.rewind() == model.rewind()
     :start_over | :show_me => {
-      tried = Attempt(tried.level_number, is_shown: pressed == :show_me)
+      tried = Attempt(tried.level, is_shown: pressed == :show_me)
       model = Model(model.chosen, pressed == :show_me)
     }
     :open_web(number) => {
-      tried = Attempt(number % levels.all.size)
+      tried = Attempt(levels.all[number % levels.all.size])
       model = Model(levels.all[number % levels.all.size], false)
     }
   }
@@ -77,7 +78,7 @@ fn press(edit tried: Attempt, edit model: Model, pressed: Press) {
 
 test "an attempt agrees with a plain list of every tick" (first: Small, presses: Presses) {
   set_time_limit(120s)
-  var tried = Attempt(0), model = Model(levels.all[0], false)
+  var tried = Attempt(levels.all[0]), model = Model(levels.all[0], false)
   press(edit tried, edit model, :open_web(first))
   for pressed in presses {
     press(edit tried, edit model, pressed)
@@ -88,12 +89,32 @@ test "an attempt agrees with a plain list of every tick" (first: Small, presses:
 }
 
 test "Show me wins each web within par, and Back a knot then retraces it to the start" {
-  var shown = Attempt(each(0..levels.all.size), is_shown: true)
+  var shown = Attempt(levels.all[each(0..levels.all.size)], is_shown: true)
   opening = copy shown.timeline.now
   while not shown.timeline.now.is_over() { shown.step() }
   expect shown.timeline.now.is_won()
-  expect levels.all[shown.level_number].is_within_par(shown.timeline.now.tick)
+  expect shown.level.is_within_par(shown.timeline.now.tick)
 
   while shown.rewind() { expect not shown.make(:arrow(0, 0)) }
   expect shown.timeline.now == opening
+}
+
+test "the player's moves, replayed by Show me, give the very same game" (
+  first: Small,
+  presses: Presses,
+) {
+  set_time_limit(120s)
+  chosen = levels.all[first % levels.all.size]
+  var tried = Attempt(chosen), model = Model(chosen, false)
+  for pressed in presses {
+    if pressed is not :show_me | :open_web(_) { press(edit tried, edit model, pressed) }
+  }
+
+  var shown = Attempt(Level { ..chosen, solution: :replay(tried.moves) }, is_shown: true)
+  for moment in model.moments {
+    expect shown.timeline.now == moment
+    shown.step()
+  }
+
+  expect shown.timeline.end() == tried.timeline.end()
 }

@@ -36,6 +36,8 @@ fn listed(names: [Name]) -> Text { words.listed(names.map(name => Text(name.labe
 pub fn forecast(coming: Outcome, played: Level) -> Text {
   match coming {
     :hungry(names) => "If nothing changes: {listed(names)} will go hungry."
+    :win(ticks, _) if played.par_seconds is none =>
+      "If nothing changes: a win in {words.clock(ticks)}."
     :win(ticks, has_star) => {
       star = if has_star { "a star" } else { "no star" }
       "If nothing changes: a win in {words.winning_time(ticks, played)}, with {star}."
@@ -48,13 +50,15 @@ pub fn verdict(end: Game, played: Level) -> Text {
     :hungry(names) => "{listed(names)} went hungry. Go back a knot, or try again."
     :win(ticks, has_star) => {
       who = if end.ants is [only] { only.errand.name.label } else { "Every ant" }
+      fed = "{who} is fed, in {words.winning_time(ticks, played)}!"
+      par = played.par_seconds else return fed
       against_par = if has_star {
         "That's within par, and earns a star."
       } else {
-        "Make it {played.par_seconds} s for a star."
+        "Make it {par} s for a star."
       }
 
-      "{who} is fed, in {words.winning_time(ticks, played)}! {against_par}"
+      "{fed} {against_par}"
     }
   }
 }

@@ -167,6 +167,18 @@ pub fn Game.make(edit self, move: Move) -> Bool {
   }
 }
 
+// Makes those of the moves that are allowed, in order. Returns false if any wasn't.
+pub fn Game.make_all(edit self, moves: [Move]) -> Bool {
+  claim is_rearranged(old self, self)
+
+  var are_allowed = true
+  for move in moves {
+    if not @make(move) { are_allowed = false }
+  }
+
+  are_allowed
+}
+
 // Whether `after` comes from `before` by one tick, and then any moves.
 pub spec fn follows(before: Game, after: Game) -> Bool {
   any ticked: Game {

@@ -276,9 +276,9 @@ fn do_all_fit(chosen: Level, now: Game) -> Bool {
 
 test "every label finds room at every tick, left alone or by Show me" {
   set_time_limit(120s)
-  var played = Attempt(each(0..levels.all.size), is_shown: each(false, true))
+  var played = Attempt(levels.all[each(0..levels.all.size)], is_shown: each(false, true))
   loop {
-    expect do_all_fit(levels.all[played.level_number], played.timeline.now)
+    expect do_all_fit(played.level, played.timeline.now)
     if played.timeline.now.is_over() { break }
     played.step()
   }

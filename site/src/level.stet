@@ -3,6 +3,7 @@
 import ./ant { Name }
 import ./design { Design, Knot, Rope, Walker, letter }
 import ./game { Game, Move }
+import ./replay { TimedMove }
 import ./sharing { Stiffness }
 import ./units { ticks_per_second }
 import ./web { Span }
@@ -12,9 +13,12 @@ pub data Level {
   title: Text,
   brief: Text,
   design: Design,
-  par_seconds: Int,
-  solution: List<Cue>,
+  par_seconds: Int?,  // A web of the player's own has none until it's been won.
+  solution: Solution,
 }
+
+// What Show me does.
+pub type Solution = cues(List<Cue>) | replay(List<TimedMove>)
 
 // A design, in a form that's easy to write by hand.
 pub data Sketch {
@@ -71,14 +75,21 @@ pub fn Sketch.design(self) -> Design {
 
 pub fn Level.start(self) -> Game { @design.start() }
 
-pub fn Level.is_within_par(self, ticks: Int) -> Bool { ticks <= @par_seconds * ticks_per_second }
+pub fn Level.is_within_par(self, ticks: Int) -> Bool {
+  @par_seconds is some(par) and ticks <= par * ticks_per_second
+}
 
 // The moves that the level's solution makes at this moment.
 pub fn Level.moves_due(self, now: Game) -> List<Move> {
-  waiting = now.ants_at_knots()
-  @solution
-    .filter(cue => waiting.any(walker => cue.is_for(walker.errand.name, walker.knot())))
-    .flat_map(cue => cue.moves(@design.spans, now.web.clamps))
+  match @solution {
+    :replay(moves) => replay.due(moves, now.tick)
+    :cues(cues) => {
+      waiting = now.ants_at_knots()
+      cues
+        .filter(cue => waiting.any(walker => cue.is_for(walker.errand.name, walker.knot())))
+        .flat_map(cue => cue.moves(@design.spans, now.web.clamps))
+    }
+  }
 }
 
 fn Cue.is_for(self, name: Name, knot: Int) -> Bool { @name == name and knot_of(@leg[0]) == knot }

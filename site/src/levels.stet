@@ -25,7 +25,7 @@ const first_crumb = Level {
     errands: [errand(:pip, "AD", stamina: 30)],
   }.design(),
   par_seconds: 23,
-  solution: [Cue { name: :pip, leg: "AB", clamps: "BD" }],
+  solution: :cues([Cue { name: :pip, leg: "AB", clamps: "BD" }]),
 }
 
 const old_paradox = Level {
@@ -41,7 +41,7 @@ const old_paradox = Level {
     errands: [errand(:pip, "AB", stamina: 30)],
   }.design(),
   par_seconds: 26,
-  solution: [],
+  solution: :cues([]),
 }
 
 const leapfrog = Level {
@@ -57,10 +57,10 @@ const leapfrog = Level {
     errands: [errand(:pip, "AE", stamina: 56)],
   }.design(),
   par_seconds: 49,
-  solution: [
+  solution: :cues([
     Cue { name: :pip, leg: "AB", clamps: "BC" },
     Cue { name: :pip, leg: "CD", clamps: "DE" },
-  ],
+  ]),
 }
 
 const long_way_round = Level {
@@ -85,11 +85,11 @@ const long_way_round = Level {
     errands: [errand(:pip, "AD", stamina: 42)],
   }.design(),
   par_seconds: 33,
-  solution: [
+  solution: :cues([
     Cue { name: :pip, leg: "AE", clamps: "EF" },
     Cue { name: :pip, leg: "EF", clamps: "FG" },
     Cue { name: :pip, leg: "FG", clamps: "GD" },
-  ],
+  ]),
 }
 
 const parting_ways = Level {
@@ -107,13 +107,13 @@ const parting_ways = Level {
     errands: [errand(:pip, "AE", stamina: 38), errand(:moss, "AF", stamina: 38, sets_out: 4)],
   }.design(),
   par_seconds: 34,
-  solution: [
+  solution: :cues([
     Cue { name: :pip, leg: "AB", clamps: "AB BD" },
     Cue { name: :moss, leg: "AB", clamps: "AB BC" },
     Cue { name: :pip, leg: "BC", clamps: "BC BD" },
     Cue { name: :moss, leg: "BD", clamps: "BD CE" },
     Cue { name: :pip, leg: "CE", clamps: "CE DF" },
-  ],
+  ]),
 }
 
 const one_must_give = Level {
@@ -129,11 +129,11 @@ const one_must_give = Level {
     errands: [errand(:pip, "AC", stamina: 16), errand(:moss, "DE", stamina: 16, sets_out: 1)],
   }.design(),
   par_seconds: 16,
-  solution: [
+  solution: :cues([
     Cue { name: :moss, leg: "DB", clamps: "BC BD BE" },
     Cue { name: :moss, leg: "BE" },
     Cue { name: :pip, leg: "BC" },
-  ],
+  ]),
 }
 
 const rush_hour = Level {
@@ -161,7 +161,7 @@ const rush_hour = Level {
     ],
   }.design(),
   par_seconds: 46,
-  solution: [
+  solution: :cues([
     Cue { name: :pip, leg: "AC", clamps: "CD DF" },
     Cue { name: :pip, leg: "CD", clamps: "CD DE" },
     Cue { name: :rue, leg: "DC" },
@@ -169,7 +169,7 @@ const rush_hour = Level {
     Cue { name: :pip, leg: "DF", clamps: "DE DF" },
     Cue { name: :rue, leg: "CA", clamps: "AC DE" },
     Cue { name: :moss, leg: "DE" },
-  ],
+  ]),
 }
 
 const orb_web = Level {
@@ -203,12 +203,12 @@ const orb_web = Level {
     ],
   }.design(),
   par_seconds: 27,
-  solution: [
+  solution: :cues([
     Cue { name: :pip, leg: "AG", clamps: "BG CG DG" },
     Cue { name: :moss, leg: "EG", clamps: "CG DG FG" },
     Cue { name: :pip, leg: "GD", clamps: "AG DG FG" },
     Cue { name: :rue, leg: "GF", clamps: "AG BG FG" },
     Cue { name: :moss, leg: "GB" },
     Cue { name: :tam, leg: "GA" },
-  ],
+  ]),
 }

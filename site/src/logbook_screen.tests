@@ -104,8 +104,8 @@ test "a saved trip that makes no sense is set aside" {
 // puts the longest title and the widest ending near its top, where they're drawn.
 fn open_well_used_logbook() -> BrowserTab {
   var book = Logbook {}
-  for number, played in reverse levels.all {
-    frames = Attempt(number).timeline.frames
+  for played in reverse levels.all {
+    frames = Attempt(played).timeline.frames
     for which in 0..played.design.ants.size { book.add(played.title, Trip(frames, which)) }
   }
 

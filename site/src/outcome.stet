@@ -9,7 +9,7 @@ pub fn of(end: Game, played: Level) -> Outcome {
   claim match result {
     // The time is the whole game's. A star is for par or less, at 50 ticks a second.
     :win(ticks, has_star) => ticks == end.tick
-      and has_star == (ticks <= 50 * played.par_seconds)
+      and has_star == (played.par_seconds is some(par) and ticks <= 50 * par)
       and every walker in end.ants { walker.fate == :fed }
     :hungry(names) => not names.is_empty()
       and names == end.ants.filter(it => it.fate != :fed).map(it => it.errand.name)

@@ -30,7 +30,7 @@ view Briefing() {
   <header class="briefing">
     <h2>"{session.level_number + 1}. {@level.title}"</h2>
     <p class="times">
-      "Par {@level.par_seconds} s"
+      if @level.par_seconds is some(par) { "Par {par} s" }
       if saved.records.best_ticks.get(@level.id) is some(best) {
         " · Best {words.winning_time(best, @level)}"
       }

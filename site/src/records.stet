@@ -21,7 +21,11 @@ pub fn Records.standing(self, played: Level) -> Standing {
   // A star is for a best time of par or less, at 50 ticks a second.
   claim result == match @best_ticks.get(played.id) {
     none => :unsolved
-    some(best) => if best <= 50 * played.par_seconds { :within_par } else { :solved }
+    some(best) => if played.par_seconds is some(par) and best <= 50 * par {
+      :within_par
+    } else {
+      :solved
+    }
   }
 
   best = @best_ticks.get(played.id) else return :unsolved

@@ -41,10 +41,11 @@ test "a star is kept after a slower win, and can be earned after one" {
 
 test "one tick over par loses the star on every web, and a win counts only on its own" {
   played = levels.all[each(0..levels.all.size)]
+  par = played.par_seconds else panic("one of the eight has no par")
   var records = Records {}
-  records.note_win(played.id, played.par_seconds * 50 + 1)
+  records.note_win(played.id, par * 50 + 1)
   expect records.standing(played) == :solved
-  records.note_win(played.id, played.par_seconds * 50)
+  records.note_win(played.id, par * 50)
   expect records.standing(played) == :within_par
   expect levels.all.count(it => records.standing(it) != :unsolved) == 1
 }

@@ -12,19 +12,19 @@ const fast_speed = 3.0
 // What the main button does.
 pub type Step = start | pause | carry_on | try_again | take_over | next_web
 
-var current = Attempt(0)
+pub var level_number = 0
+var current = Attempt(levels.all[0])
 pub var is_running = false
 pub var is_fast = false
 pub var pauses_at_knots = true
 pub var followed = 0  // The ant whose route is shown.
 
-pub live level_number = @current.level_number
 pub live is_showing = @current.is_shown
 pub live game = @current.timeline.now
 live frames = @current.timeline.frames
-pub live level = levels.all[@level_number]
+pub live level = @current.level
 pub live trips = List.filled_by(@level.design.ants.size, which => Trip(@frames, which))
-pub live forecast = @current.forecast()
+pub live forecast = @current.forecast(@level)
 pub live next_clamp = @game.clamp_queue.first()
 pub live can_move = not @game.is_over() and not @is_showing
 
@@ -48,12 +48,13 @@ task open_first_unsolved_level {
 
 pub fn open_level(number: Int) {
   @followed = 0
-  begin(Attempt(number))
+  @level_number = number
+  begin(Attempt(levels.all[number]))
 }
 
-pub fn start_over() { begin(Attempt(@level_number)) }
+pub fn start_over() { begin(Attempt(@level)) }
 
-pub fn show_solution() { begin(Attempt(@level_number, is_shown: true)) }
+pub fn show_solution() { begin(Attempt(@level, is_shown: true)) }
 
 fn begin(take fresh: Attempt) {
   @current = fresh

@@ -114,6 +114,17 @@ pub fn Timeline.make(edit self, move: Move) -> Bool {
   true
 }
 
+// Makes those of the moves that are allowed, and works out the forecast once for them all.
+pub fn Timeline.make_all(edit self, moves: [Move]) {
+  claim game.is_rearranged(old @now, @now)
+  claim @moments[..@now.tick] == (old @moments)[..@now.tick]
+
+  if moves.is_empty() { return }
+  var moved = @now
+  _ = moved.make_all(moves)
+  @branch(moved)
+}
+
 // Goes back to the last earlier moment at which an ant stood at a knot, if there's one.
 pub fn Timeline.rewind(edit self) -> Bool {
   claim result == old @has_passed_a_knot()

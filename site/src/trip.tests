@@ -55,7 +55,7 @@ test "a trip's time runs from when its own ant set out" {
 }
 
 test "each trip ends at the very tick that its own ant does, on every web" {
-  var tried = Attempt(each(0..levels.all.size), is_shown: each(false, true))
+  var tried = Attempt(levels.all[each(0..levels.all.size)], is_shown: each(false, true))
   var walked = List.filled(tried.timeline.now.ants.size, 0)
   while not tried.timeline.now.is_over() {
     for which, walker in tried.timeline.now.ants {

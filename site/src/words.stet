@@ -15,7 +15,8 @@ pub fn clock(ticks: Int) -> Text { "{units.in_seconds(ticks).to_fixed(1)} s" }
 
 // A win that misses par by a whisker mustn't be rounded down to par, so it's given in hundredths.
 pub fn winning_time(ticks: Int, played: Level) -> Text {
-  looks_like_par = clock(ticks) == clock(played.par_seconds * units.ticks_per_second)
+  par = played.par_seconds else return clock(ticks)
+  looks_like_par = clock(ticks) == clock(par * units.ticks_per_second)
   if played.is_within_par(ticks) or not looks_like_par { return clock(ticks) }
   "{units.in_seconds(ticks).to_fixed(2)} s"
 }
