@@ -9,7 +9,7 @@ import ./units { ticks_per_second }
 import ./web { Span }
 
 pub data Level {
-  id: Text,  // Best times are saved under this.
+  id: Text = "",  // The best times on the eight are saved under this.
   title: Text,
   brief: Text,
   design: Design,

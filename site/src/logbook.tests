@@ -46,3 +46,12 @@ test "a repeat in a full book costs no other trip its place" {
   expect book.entries.size == 60
   expect book.entries[..3].map(entry => entry.number) == [1, 2, 4]
 }
+
+test "webs with the same title are different webs, and one with a new title is the same web" {
+  var book = Logbook {}
+  book.add("Leapfrog", trip_of(5, 100))
+  for id in [1, 2] { book.add("Leapfrog", trip_of(5, 100), own_web: id) }
+  book.add("Corner", trip_of(5, 100), own_web: 1)
+  expect book.entries.map(entry => (entry.level_title, entry.own_web))
+    == [("Leapfrog", none), ("Leapfrog", 2), ("Corner", 1)]
+}
