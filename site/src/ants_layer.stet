@@ -1,22 +1,28 @@
 // The ants on the board, with their crumbs.
 import ./ant { Ant }
+import ./game { Game }
 import ./layout { Layout, Pose }
 import ./design
 import ./level
+import ./perches { Perches }
 import ./pieces
 import ./point { Point }
 
-fn pose_of(walker: Ant, picture: Layout, arrows: [Int], tick: Int) -> Pose {
+fn crumb_of(seats: Perches, which: Int) -> Pose {
+  seats.crumbs[which] else panic("an ant in play has no crumb")
+}
+
+fn pose_of(now: Game, which: Int, picture: Layout, seats: Perches) -> Pose {
+  walker = now.ants[which]
   knot = walker.knot()
-  if walker.fate == :fed { return picture.beside(knot, 0) }
-  if tick < walker.errand.sets_out {
-    spot = picture.beside(knot, 1)
+  if walker.fate == :fed { return crumb_of(seats, which) }
+  if seats.waiting_place(now, which) is some(spot) {
     return Pose { ..spot, heading: spot.heading + 180.0 }
   }
 
   at = position_of(walker, picture)
   if walker.is_on_knot() {
-    return Pose { at, heading: picture.bearing(knot, arrows[knot]) }
+    return Pose { at, heading: picture.bearing(knot, now.web.arrows[knot]) }
   }
 
   Pose { at, heading: (picture.knots[knot] - at).angle() }
@@ -28,31 +34,30 @@ fn position_of(walker: Ant, picture: Layout) -> Point {
   picture.knots[behind].toward(picture.knots[leg.to], walker.fraction())
 }
 
-pub view Ants(ants: [Ant], picture: Layout, arrows: [Int], tick: Int) {
-  for walker in ants key walker.errand.name {
-    <g class="crumb" transform={picture.beside(walker.errand.crumb, 0).at.transform()}>
+pub view Ants(now: Game, picture: Layout, seats: Perches) {
+  for which, walker in now.ants key walker.errand.name {
+    <g class="crumb" transform={crumb_of(seats, which).at.transform()}>
       <pieces.Crumb name={walker.errand.name}/>
       if walker.fate == :fed {
         <circle class="cheer" r="24" stroke={walker.errand.name.color}/>
       }
     </g>
   }
-  for walker in ants key walker.errand.name {
+  for which, walker in now.ants key walker.errand.name {
     name = walker.errand.name
-    pose = pose_of(walker, picture, arrows, tick)
-    gait = if walker.is_walking(tick) { (F64(tick) * 0.45).sin() } else { 0.0 }
+    pose = pose_of(now, which, picture, seats)
+    gait = if walker.is_walking(now.tick) { (F64(now.tick) * 0.45).sin() } else { 0.0 }
     <g class="ant {name.name} {walker.fate.name}" transform={pose.at.transform(pose.heading)}>
       <pieces.AntBody name={name} gait={gait}/>
     </g>
+  }
 
-    // An ant on a knot hides its letter, so that's written beside it.
-    if walker.is_walking(tick) and walker.is_on_knot() {
-      <g
-        class="stand-in"
-        transform={picture.stand_in(walker.knot(), arrows[walker.knot()]).transform()}
-      >
+  // An ant on a knot hides its letter, so that's written beside it.
+  for knot, exit in now.web.arrows key knot {
+    if now.ants_at_knots().any(walker => walker.knot() == knot) {
+      <g class="stand-in" transform={picture.stand_in(knot, exit).transform()}>
         <circle r="11"/>
-        <text y="5">{design.letter(walker.knot())}</text>
+        <text y="5">{design.letter(knot)}</text>
       </g>
     }
   }

@@ -49,12 +49,7 @@ pub view Board() {
     for span in 0..@game.web.spans.size { <Rope span={span}/> }
     for clamp, span in @game.web.clamps key clamp { <Clamp clamp={clamp} span={span}/> }
     for knot, span in @game.web.arrows key knot { <Knot knot={knot} exit={span}/> }
-    <ants_layer.Ants
-      ants={@game.ants}
-      picture={@picture}
-      arrows={@game.web.arrows}
-      tick={@game.tick}
-    />
+    <ants_layer.Ants now={@game} picture={@picture} seats={scene.seats}/>
   </svg>
 }
 
@@ -95,7 +90,7 @@ view Cloth() {
 
 view Rigging() {
   live pulled_cm = units.in_cm(session.game.pull * session.game.tick)
-  live rate_at = if scene.shape == :wide { Point { y: 56.0 } } else { Point { x: 86.0, y: 6.0 } }
+  live rate_at = scene.shape.winch_figure()
 
   <Cable tether={@picture.peg}/>
   <Cable tether={@picture.winch}/>

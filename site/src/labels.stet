@@ -1,7 +1,9 @@
 // Where each span's label goes, so that nothing else on the board touches it.
+import ./footprints
 import ./game { Game }
 import ./layout { Layout }
 import ./patch { Patch, disc }
+import ./perches { Perches }
 import ./point { Point }
 import ./words
 
@@ -20,8 +22,8 @@ pub data Labels { places: List<Place>, is_crowded: Bool, do_all_fit: Bool }
 
 // Room is kept for every ring and stand-in letter that could appear, so that labels don't hop about
 // as those come and go. That's only given up as a last resort.
-pub fn Labels.new(picture: Layout, now: Game) -> Labels {
-  pieces = pieces_of(picture, now, keeps_room: true)
+pub fn Labels.new(picture: Layout, now: Game, seats: Perches) -> Labels {
+  pieces = pieces_of(picture, now, seats, keeps_room: true)
   if picture.spans.size <= most_spans_with_room {
     with_growth = arrange(picture, now, pieces, is_crowded: false)
     if with_growth.do_all_fit { return with_growth }
@@ -29,7 +31,7 @@ pub fn Labels.new(picture: Layout, now: Game) -> Labels {
 
   lengths_alone = arrange(picture, now, pieces, is_crowded: true)
   if lengths_alone.do_all_fit { return lengths_alone }
-  arrange(picture, now, pieces_of(picture, now, keeps_room: false), is_crowded: true)
+  arrange(picture, now, pieces_of(picture, now, seats, keeps_room: false), is_crowded: true)
 }
 
 // A label's center is this fraction of the way along its span, and this far out from it.
@@ -71,7 +73,7 @@ fn arrange(picture: Layout, now: Game, pieces: [Patch], is_crowded: Bool) -> Lab
     width_in_ems(words.length(picture.spans[span].length) + growth)
   })
 
-  ropes = ropes_of(picture)
+  ropes = footprints.ropes(picture)
   allowed = liberties[..if is_crowded { liberties.size } else { 1 }]
   var order = List.filled_by(ropes.size, span => Int(span)), tries = 0
   loop {
@@ -155,37 +157,20 @@ fn Place.patch(self, ems: F64, lettering: F64) -> Patch {
   Patch { from: @center - half, to: @center + half, radius: lettering * half_height }
 }
 
-fn ropes_of(picture: Layout) -> List<Patch> {
-  List.filled_by(picture.spans.size, span => {
-    (from, to) = picture.ends(span)
-    Patch { from, to, radius: picture.thickness(span) / 2.0 + 1.25 }
-  })
-}
-
-// The sizes are those in board.stet, pieces.stet and ants_layer.stet, with their outlines.
-fn pieces_of(picture: Layout, now: Game, keeps_room: Bool) -> List<Patch> {
-  var found = List<Patch>()
+fn pieces_of(picture: Layout, now: Game, seats: Perches, keeps_room: Bool) -> List<Patch> {
+  var found = footprints.knots(picture) + footprints.fixtures(picture)
   for knot, exit in now.web.arrows {
-    arrowhead = picture.knots[knot] + Point.at_angle(picture.bearing(knot, exit)) * 32.5
-    found.push(disc(picture.knots[knot], 20.0))
-    found.push(disc(arrowhead, 16.0))
+    found.push(footprints.arrowhead(picture, knot, exit))
     if keeps_room or now.ants_at_knots().any(walker => walker.knot() == knot) {
-      found.push(disc(picture.stand_in(knot, exit), 13.0))
+      found.push(footprints.stand_in(picture, knot, exit))
     }
   }
 
   for clamp, span in now.web.clamps {
-    has_ring = keeps_room or now.clamp_queue.first() == clamp
-    found.push(disc(picture.middle(span), if has_ring { 24.0 } else { 19.0 }))
+    found.push(footprints.clamp(picture, span, keeps_room or now.clamp_queue.first() == clamp))
   }
 
-  for walker in now.ants {
-    found.push(disc(picture.beside(walker.errand.crumb, 0).at, 21.0))
-  }
-
-  // The board's edges.
-  size = picture.shape.size()
-  corners = [Point {}, Point { x: size.x }, size, Point { y: size.y }]
-  for i, from in corners { found.push(Patch { from, to: corners[(i + 1) % 4] }) }
   found
+    + seats.crumbs.filter_map(it => it).map(footprints.crumb)
+    + seats.waiting(now).map(footprints.ant)
 }

@@ -269,9 +269,10 @@ test "the lettering is 14 units high, and 16 on a phone" with test_tabs {
 }
 
 fn do_all_fit(chosen: Level, now: Game) -> Bool {
-  Shape.all.all(
-    shape => Labels(Layout(chosen.design.homes(), now.web.spans, shape: shape), now).do_all_fit
-  )
+  Shape.all.all(shape => {
+    picture = Layout(chosen.design.homes(), now.web.spans, shape: shape)
+    Labels(picture, now, Perches(picture, chosen.design.ants)).do_all_fit
+  })
 }
 
 test "every label finds room at every tick, left alone or by Show me" {

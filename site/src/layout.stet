@@ -1,5 +1,6 @@
 // Where the knots are drawn. Spans that grow at different rates soon have lengths that no flat web
 // could have, so the picture only leans toward them, and zooms out to keep the web in view.
+import ./patch { Patch }
 import ./point { Point }
 import ./units
 import ./web { Span }
@@ -18,6 +19,11 @@ fn Shape.place(self, spot: Point) -> Point {
 
 pub fn Shape.size(self) -> Point { @place(Point { x: @length, y: @breadth }) }
 
+// Where the winch's centimeters a second are written, from its middle.
+pub fn Shape.winch_figure(self) -> Point {
+  if self == :wide { Point { y: 56.0 } } else { Point { x: 86.0, y: 6.0 } }
+}
+
 // The room that's kept around the knots, for the peg, the winch and the crumbs.
 const room_before = 84.0
 const room_after = 150.0
@@ -25,11 +31,12 @@ const room_beside = 62.0
 
 const relaxing_rounds = 30
 
+// How near a knot may be drawn to another, and to a span that isn't its own.
+const knot_clearance = 88.0
+const span_clearance = 52.0
+
 // How near to a span a clamp has to be dropped.
 const reach = 45.0
-
-// How far from its knot a crumb lies, or an ant waits.
-const aside = 47.0
 
 pub data Pose { at: Point, heading: F64 }
 
@@ -55,27 +62,32 @@ pub fn Layout.new(homes: [Point], spans: [Span], shape: Shape = :wide) -> Layout
 
   // The web starts a little small, so that it's seen to grow before the zoom has caught up.
   fill = 1.0 - 0.14 / overall
-  midline = shape.breadth / 2.0
+  (peg, winch) = tethers(homes, shape)
   Layout {
     shape,
-    knots: fit(relax(homes, spans, wanted), fill, shape).map(knot => shape.place(knot)),
+    knots: untangle(homes, relax(homes, spans, wanted), spans, fill, shape)
+      .map(knot => shape.place(knot)),
     spans,
     stretches,
     zoom: 1.0 / overall.sqrt(),
-    peg: Tether { knot: farthest(homes, -1.0), end: shape.place(Point { x: 24.0, y: midline }) },
-    winch: Tether {
-      knot: farthest(homes, 1.0),
-      end: shape.place(Point { x: shape.length - 52.0, y: midline }),
-    },
+    peg,
+    winch,
   }
 }
 
 // The limits keep every span long enough to read and to press.
 fn lean(relative_stretch: F64) -> F64 { relative_stretch.sqrt().clamp(0.66, 1.6) }
 
-fn farthest(homes: [Point], side: F64) -> Int {
-  List.filled_by(homes.size, knot => Int(knot)).max_by(knot => homes[knot].x * side)
-    else panic("a web has no knots")
+// The peg's and the winch's. They have different knots, even on a web that lies straight across.
+fn tethers(homes: [Point], shape: Shape) -> (Tether, Tether) {
+  knots = List.filled_by(homes.size, knot => Int(knot))
+  first = knots.max_by(knot => -homes[knot].x) else panic("a web has no knots")
+  last = knots.filter(knot => knot != first).max_by(knot => homes[knot].x) else first
+  midline = shape.breadth / 2.0
+  (
+    Tether { knot: first, end: shape.place(Point { x: 24.0, y: midline }) },
+    Tether { knot: last, end: shape.place(Point { x: shape.length - 52.0, y: midline }) },
+  )
 }
 
 // Nudges the spans toward their wanted lengths. A weak pull toward home stops the web from folding.
@@ -95,6 +107,48 @@ fn relax(homes: [Point], spans: [Span], wanted: [F64]) -> List<Point> {
   knots
 }
 
+// A tight web can fold over itself as it leans, so it only leans as far as it stays clear.
+fn untangle(
+  homes: [Point],
+  leaning: [Point],
+  spans: [Span],
+  fill: F64,
+  shape: Shape,
+) -> List<Point> {
+  all_the_way = fit(leaning, fill, shape)
+  if is_clear(all_the_way, spans) { return all_the_way }
+
+  var clear = fit(homes, fill, shape), so_far = 0.0, step = 0.5
+  while step > 0.005 {
+    further = List.filled_by(homes.size, i => homes[i].toward(leaning[i], so_far + step))
+    drawn = fit(further, fill, shape)
+    if is_clear(drawn, spans) {
+      clear = drawn
+      so_far += step
+    }
+
+    step /= 2.0
+  }
+
+  clear
+}
+
+fn is_clear(knots: [Point], spans: [Span]) -> Bool {
+  lines = spans.map(span => Patch { from: knots[span.from], to: knots[span.to] })
+  for i, span in spans {
+    for j, other in spans[..i] {
+      share_a_knot = span.touches(other.from) or span.touches(other.to)
+      if not share_a_knot and lines[i].touches(lines[j]) { return false }
+    }
+  }
+
+  every knot, at in knots {
+    knots[..knot].all(other => (other - at).length() >= knot_clearance) and every i, span in spans {
+      span.touches(knot) or not lines[i].touches(patch.disc(at, span_clearance))
+    }
+  }
+}
+
 fn extent(values: [F64]) -> (F64, F64) { (values.min() else 0.0, values.max() else 0.0) }
 
 // Centers the knots, and scales them to take up this fraction of the room that there is.
@@ -102,7 +156,7 @@ fn fit(knots: [Point], fill: F64, shape: Shape) -> List<Point> {
   (left, right) = extent(knots.map(knot => knot.x))
   (top, bottom) = extent(knots.map(knot => knot.y))
   room = Point { x: shape.length - room_before - room_after, y: shape.breadth - 2.0 * room_beside }
-  scale = fill * min(room.x / (right - left), room.y / max(bottom - top, 1.0))
+  scale = fill * min(room.x / max(right - left, 1.0), room.y / max(bottom - top, 1.0))
   middle = Point { x: (left + right) / 2.0, y: (top + bottom) / 2.0 }
   center = Point { x: room_before + room.x / 2.0, y: shape.breadth / 2.0 }
   knots.map(knot => center + (knot - middle) * scale)
@@ -171,7 +225,7 @@ fn Layout.distance_to(self, span: Int, spot: Point) -> F64 {
 }
 
 // The middle of each gap between the ropes at a knot, the widest first.
-fn Layout.gaps_at(self, knot: Int) -> List<F64> {
+pub fn Layout.gaps_at(self, knot: Int) -> List<F64> {
   var angles = @spans_at(knot).map(span => @bearing(knot, span))
   for tether in [@peg, @winch] {
     if tether.knot == knot { angles.push((tether.end - @knots[knot]).angle()) }
@@ -180,14 +234,6 @@ fn Layout.gaps_at(self, knot: Int) -> List<F64> {
   angles.sort()
   gaps = List.filled_by(angles.size, i => (angles[i], angles.get(i + 1) else (angles[0] + 360.0)))
   gaps.sorted_by(((from, to)) => from - to).map(((from, to)) => (from + to) / 2.0)
-}
-
-// A place beside a knot, facing away from it. Crumbs get the widest gap between the ropes, and
-// ants that are waiting get the next.
-pub fn Layout.beside(self, knot: Int, rank: Int) -> Pose {
-  gaps = @gaps_at(knot)
-  heading = gaps[min(rank, gaps.size - 1)]
-  Pose { at: @knots[knot] + Point.at_angle(heading) * aside, heading }
 }
 
 // Where a knot's letter is written while an ant stands on it, about to leave by this span.

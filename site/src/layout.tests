@@ -1,4 +1,6 @@
+import random
 import ./levels
+import ./samples { random_web }
 
 fn drawn_length(picture: Layout, span: Int) -> F64 {
   (from, to) = picture.ends(span)
@@ -29,5 +31,24 @@ test "knots stay on the board and apart, wherever the clamps are left" {
   for i, knot in knots {
     expect 60.0 < knot.x < shape.size().x - 60.0 and 60.0 < knot.y < shape.size().y - 60.0
     for other in knots[..i] { expect (other - knot).length() > 80.0 }
+  }
+}
+
+test "a web of any shape stays on the board, with its knots apart and off its spans" (seed: u32) {
+  var rng = random.new(seed)
+  made = random_web(edit rng)
+  var now = made.start()
+  while not now.is_over() { now.step() }
+
+  for shape in Shape.all {
+    picture = Layout(made.homes(), now.web.spans, shape: shape)
+    expect picture.peg.knot != picture.winch.knot
+    for i, knot in picture.knots {
+      expect 60.0 < knot.x < shape.size().x - 60.0 and 60.0 < knot.y < shape.size().y - 60.0
+      for other in picture.knots[..i] { expect (other - knot).length() > 80.0 }
+      for span, rope in picture.spans {
+        expect rope.touches(i) or picture.distance_to(span, knot) > 50.0
+      }
+    }
   }
 }

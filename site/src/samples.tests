@@ -3,6 +3,7 @@ import random
 import ./ant { Name }
 import ./design { Design, Walker }
 import ./edits { Edit }
+import ./limits
 import ./sharing { Stiffness }
 import ./level { Sketch, errand }
 
@@ -51,4 +52,37 @@ pub fn random_edit(edit rng: random.Rng, before: Design) -> Edit {
     14 if ants > 0 => :remove_ant(which)
     else => :set_winch(rng.below(103))
   }
+}
+
+// A playable web, which is likely to be tight and to have several ants at one knot.
+pub fn random_web(edit rng: random.Rng) -> Design {
+  var made = edits.edited(edits.single_rope, :move_knot(1, 20 + rng.below(10), rng.below(20)))
+  for _ in 0..rng.below(300) {
+    (knot, other) = (rng.below(made.knots.size), rng.below(made.knots.size + 1))
+    var next = made
+    if other == made.knots.size {
+      reach = if rng.below(4) == 0 { 80 } else { 24 }
+      x = made.knots[knot].x + rng.below(2 * reach + 1) - reach
+      next = edits.edited(next, :add_knot(x, made.knots[knot].y + rng.below(49) - 24))
+    }
+
+    if knot != other { next = edits.edited(next, :join(knot, other)) }
+    if limits.design_faults(next).is_empty() { made = next }
+  }
+
+  (free, clamped_share) = (rng.below(made.spans.size), rng.below(4))
+  for span in 0..made.spans.size {
+    made.spans[span].stiffness = Stiffness.all[rng.below(3)]
+    if span != free and rng.below(3) < clamped_share { made.clamps.push(span) }
+  }
+
+  (count, favorite) = (made.knots.size, rng.below(made.knots.size))
+  made.winch = 1 + rng.below(100)
+  made.ants = Name.all[..min(4, 1 + rng.below(6))].map(name => {
+    other = (favorite + 1 + rng.below(count - 1)) % count
+    (nest, crumb) = if rng.below(2) == 0 { (favorite, other) } else { (other, favorite) }
+    Walker { name, nest, crumb, strength: 1 + rng.below(120), start: max(0, rng.below(45) - 14) }
+  })
+
+  made
 }

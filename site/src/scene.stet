@@ -2,6 +2,7 @@
 import widgets/toasts
 import ./labels { Labels }
 import ./layout { Layout, Shape }
+import ./perches { Perches }
 import ./point { Point }
 import ./session
 
@@ -12,7 +13,8 @@ var drag: Drag? = none
 pub var shape = shape_for_window()
 
 pub live picture = Layout(session.level.design.homes(), session.game.web.spans, shape: @shape)
-pub live span_labels = Labels(@picture, session.game)
+pub live seats = Perches(@picture, session.level.design.ants)
+pub live span_labels = Labels(@picture, session.game, @seats)
 pub live drop_target = if @drag?.at is some(spot) { @picture.span_near(spot) } else { none }
 
 fn shape_for_window() -> Shape {

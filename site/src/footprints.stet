@@ -1,0 +1,53 @@
+// The room that each thing on the board takes up. The sizes are those in board.stet, pieces.stet
+// and ants_layer.stet, with their outlines.
+import ./layout { Layout, Pose }
+import ./patch { Patch, disc }
+import ./point { Point }
+
+pub fn knots(picture: Layout) -> List<Patch> { picture.knots.map(knot => disc(knot, 20.0)) }
+
+pub fn ropes(picture: Layout) -> List<Patch> {
+  List.filled_by(picture.spans.size, span => {
+    (from, to) = picture.ends(span)
+    Patch { from, to, radius: picture.thickness(span) / 2.0 + 1.25 }
+  })
+}
+
+pub fn arrowhead(picture: Layout, knot: Int, exit: Int) -> Patch {
+  disc(picture.knots[knot] + Point.at_angle(picture.bearing(knot, exit)) * 32.5, 16.0)
+}
+
+pub fn stand_in(picture: Layout, knot: Int, exit: Int) -> Patch {
+  disc(picture.stand_in(knot, exit), 13.0)
+}
+
+pub fn clamp(picture: Layout, span: Int, has_ring: Bool) -> Patch {
+  disc(picture.middle(span), if has_ring { 24.0 } else { 19.0 })
+}
+
+pub fn crumb(pose: Pose) -> Patch { disc(pose.at, 21.0) }
+
+pub fn ant(pose: Pose) -> Patch {
+  half = Point.at_angle(pose.heading) * 10.0
+  Patch { from: pose.at - half, to: pose.at + half, radius: 20.0 }
+}
+
+// An ant on a knot can face any way.
+pub fn standing_ant(picture: Layout, knot: Int) -> Patch { disc(picture.knots[knot], 30.0) }
+
+// The board's edges, the clock in its corner, and the peg and the winch with its figure.
+pub fn fixtures(picture: Layout) -> List<Patch> {
+  size = picture.shape.size()
+  corners = [Point {}, Point { x: size.x }, size, Point { y: size.y }]
+  figure = picture.winch.end + picture.shape.winch_figure() - Point { y: 5.0 }
+  List.filled_by(4, i => Patch { from: corners[i], to: corners[(i + 1) % 4] }) + [
+    Patch {
+      from: Point { x: size.x - 88.0, y: 20.0 },
+      to: Point { x: size.x, y: 20.0 },
+      radius: 24.0,
+    },
+    disc(picture.peg.end, 11.0),
+    disc(picture.winch.end, 51.0),
+    Patch { from: figure - Point { x: 36.0 }, to: figure + Point { x: 36.0 }, radius: 14.0 },
+  ]
+}
