@@ -34,6 +34,14 @@ fn position_of(walker: Ant, picture: Layout) -> Point {
   picture.knots[behind].toward(picture.knots[leg.to], walker.fraction())
 }
 
+// Whether an ant or a crumb reaches a clamp that's here.
+pub fn covers(now: Game, picture: Layout, seats: Perches, clamp: Point) -> Bool {
+  any which in 0..now.ants.size {
+    poses = [pose_of(now, which, picture, seats), crumb_of(seats, which)]
+    poses.any(pose => (pose.at - clamp).length() < 42.0)
+  }
+}
+
 pub view Ants(now: Game, picture: Layout, seats: Perches) {
   for which, walker in now.ants key walker.errand.name {
     <g class="crumb" transform={crumb_of(seats, which).at.transform()}>

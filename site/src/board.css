@@ -26,6 +26,7 @@
 
 [role=button] { outline: none; opacity: 1; cursor: pointer; }
 .clamp { cursor: grab; }
+.over-ants { opacity: 0.85; pointer-events: none; }
 .clamp:active { cursor: grabbing; }
 .locked [role=button], .locked .clamp { cursor: default; }
 
@@ -42,5 +43,6 @@
 
 .growth-list { display: grid; grid-template-columns: repeat(auto-fill, minmax(6.5rem, 1fr)); gap: 0 0.5rem; margin: 0; padding: 0.45rem 1rem; border-top: 1px solid var(--border); color: var(--muted-foreground); font-size: 0.85rem; font-variant-numeric: tabular-nums; list-style: none; }
 .growth-list li { margin: 0; white-space: nowrap; }
+.growth-list .with-length { grid-column: span 2; }
 .growth-list strong { color: var(--foreground); }
 .growth-list span { color: var(--bad); font-weight: 600; }

@@ -50,16 +50,26 @@ pub view Board() {
     for clamp, span in @game.web.clamps key clamp { <Clamp clamp={clamp} span={span}/> }
     for knot, span in @game.web.arrows key knot { <Knot knot={knot} exit={span}/> }
     <ants_layer.Ants now={@game} picture={@picture} seats={scene.seats}/>
+
+    // Ants are drawn over the knots, and knots over the clamps, so a covered clamp is drawn again.
+    for clamp, span in @game.web.clamps key clamp {
+      spot = scene.carried_to(clamp) else @picture.middle(span)
+      if ants_layer.covers(@game, @picture, scene.seats, spot) {
+        <g class="over-ants" transform={clamp_transform(clamp, span)}><pieces.Clamp/></g>
+      }
+    }
   </svg>
 }
 
-// The growth figures, when the board has no room for them.
+// The growth figures and the lengths that the board has no room for.
 pub view GrowthList() {
   if scene.span_labels.is_crowded {
     <ul class="growth-list" aria-label="Each span's growth">
       for span, rope in @picture.spans key span {
-        <li>
+        has_no_label = scene.span_labels.places[span] is none
+        <li class.with-length={has_no_label}>
           <strong>{level.span_name(rope)}</strong>
+          if has_no_label { " {words.length(rope.length)}" }
           if session.game.web.is_clamped(span) {
             " clamped"
           } else {
@@ -115,7 +125,6 @@ view Rope(span: Int) {
   live ends = @picture.ends(span)
   live outline = "M{@ends.0.x} {@ends.0.y}L{@ends.1.x} {@ends.1.y}"
   live thickness = @picture.thickness(span)
-  live place = scene.span_labels.places[span]
   live is_clamped = session.game.web.is_clamped(span)
 
   <Pressable
@@ -130,24 +139,29 @@ view Rope(span: Int) {
     <path class="edge" d={@outline} stroke-width={@thickness + 2.5}/>
     <path class="rubber" d={@outline} stroke-width={@thickness}/>
     <path class="stripes" d={@outline} stroke-width={@thickness} pathLength="10"/>
-    <text class="tag" transform={@place.center.transform(@place.slant)} y="0.35em">
-      {words.length(@rope.length)}
-      if not @is_clamped and not scene.span_labels.is_crowded {
-        <tspan class="growth">" {words.rate(@shares[span])}/s"</tspan>
-      }
-    </text>
+    if scene.span_labels.places[span] is some(place) {
+      <text class="tag" transform={place.center.transform(place.slant)} y="0.35em">
+        {words.length(@rope.length)}
+        if not @is_clamped and not scene.span_labels.is_crowded {
+          <tspan class="growth">" {words.rate(@shares[span])}/s"</tspan>
+        }
+      </text>
+    }
   </Pressable>
 }
 
+fn clamp_transform(clamp: Int, span: Int) -> Text {
+  scene.carried_to(clamp)?.transform() else @picture.midway(span)
+}
+
 view Clamp(clamp: Int, span: Int) {
-  live carried_to = scene.carried_to(clamp)
   live has_rivals = session.game.web.clamps.size > 1
 
   // The empty handlers make the clamp follow the pointer, whose moves then bubble to the board,
   // and stop a finger on it from scrolling the page.
   <g
     class="clamp"
-    transform={@carried_to?.transform() else @picture.midway(span)}
+    transform={clamp_transform(clamp, span)}
     on.pointerdown={scene.grab(clamp, event)}
     on.pointermove={}
     on.touchstart.prevent={}

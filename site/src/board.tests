@@ -217,3 +217,19 @@ test "Moss waits clear of A's letter and of Pip, in Parting ways" {
   expect not moss.overlaps(tab.bounding_box(css(".stand-in")))
   expect not moss.overlaps(tab.bounding_box(css(".ant.pip")))
 }
+
+// AB is 29 cm long, so Pip is at its middle after 2.9 s.
+test "a clamp stays visible while an ant crosses it" {
+  tab = open_tab("/")
+  tab.set_frame_rate(10)
+  tab.click("Clamp AB")
+  tab.click("Start the winch")
+  wait(2950ms)
+  tab.click("Pause")
+  expect (position(tab, css(".ant")) - position(tab, css(".clamp"))).length() < 4.0
+
+  // What comes later in the drawing is on top.
+  expect position(tab, css(".ant ~ g:has(> .jaw)")) == position(tab, css(".clamp"))
+  tab.click("Start over")
+  expect tab.count(css(".jaw")) == 1
+}

@@ -17,8 +17,10 @@ const most_tries = 6
 pub data Place { center: Point, slant: F64 }
 
 // There's a place for each span's label. On a crowded board, that only has room for its length.
-// Any label that found no room at all is left on the middle of its span.
-pub data Labels { places: List<Place>, is_crowded: Bool, do_all_fit: Bool }
+// A label that found no room at all has none, and its length is listed under the buttons.
+pub data Labels { places: List<Place?>, is_crowded: Bool }
+
+pub fn Labels.do_all_fit(self) -> Bool { @places.all(place => place is not none) }
 
 // Room is kept for every ring and stand-in letter that could appear, so that labels don't hop about
 // as those come and go. That's only given up as a last resort.
@@ -26,11 +28,11 @@ pub fn Labels.new(picture: Layout, now: Game, seats: Perches) -> Labels {
   pieces = pieces_of(picture, now, seats, keeps_room: true)
   if picture.spans.size <= most_spans_with_room {
     with_growth = arrange(picture, now, pieces, is_crowded: false)
-    if with_growth.do_all_fit { return with_growth }
+    if with_growth.do_all_fit() { return with_growth }
   }
 
   lengths_alone = arrange(picture, now, pieces, is_crowded: true)
-  if lengths_alone.do_all_fit { return lengths_alone }
+  if lengths_alone.do_all_fit() { return lengths_alone }
   arrange(picture, now, pieces_of(picture, now, seats, keeps_room: false), is_crowded: true)
 }
 
@@ -77,11 +79,7 @@ fn arrange(picture: Layout, now: Game, pieces: [Patch], is_crowded: Bool) -> Lab
   allowed = liberties[..if is_crowded { liberties.size } else { 1 }]
   var order = List.filled_by(ropes.size, span => Int(span)), tries = 0
   loop {
-    var places = List.filled_by(ropes.size, span => Place {
-      center: picture.middle(span),
-      slant: picture.slant(span),
-    })
-
+    var places: List<Place?> = List.filled(ropes.size, none)
     var taken: List<Patch> = copy pieces, stuck: Int? = none
     for span in order {
       other_ropes = ropes[..span] + ropes[span + 1..]
@@ -97,7 +95,7 @@ fn arrange(picture: Layout, now: Game, pieces: [Patch], is_crowded: Bool) -> Lab
     if stuck is some(first) and first != order[0] and tries < most_tries {
       order = [first] + order.filter(span => span != first)
     } else {
-      return Labels { places, is_crowded, do_all_fit: stuck is none }
+      return Labels { places, is_crowded }
     }
   }
 }

@@ -6,6 +6,7 @@ import ./layout { Shape }
 import ./design
 import ./level { Level }
 import ./levels
+import ./samples { random_web }
 
 // All that's within `radius` of a point, a line or a convex polygon, in the board's own units.
 data Outline { name: Text, corners: List<Point>, radius: F64 = 0.0 }
@@ -271,7 +272,7 @@ test "the lettering is 14 units high, and 16 on a phone" with test_tabs {
 fn do_all_fit(chosen: Level, now: Game) -> Bool {
   Shape.all.all(shape => {
     picture = Layout(chosen.design.homes(), now.web.spans, shape: shape)
-    Labels(picture, now, Perches(picture, chosen.design.ants)).do_all_fit
+    Labels(picture, now, Perches(picture, chosen.design.ants)).do_all_fit()
   })
 }
 
@@ -319,4 +320,28 @@ test "patches touch just when their outlines do" (numbers: [i8; 8], radius: u8) 
   apart =
     gap(Outline { name: "", corners: [a, b], radius: reach }, Outline { name: "", corners: [c, d] })
   expect Patch { from: a, to: b, radius: reach }.touches(Patch { from: c, to: d }) == (apart <= 0.0)
+}
+
+test "on a web of any shape, each label that's drawn is clear of the rest" (seed: u32) {
+  var rng = random.new(seed)
+  made = random_web(edit rng)
+  var now = made.start()
+  for _ in 0..rng.below(3000) {
+    if not now.is_over() { now.step() }
+  }
+
+  picture = Layout(made.homes(), now.web.spans, shape: Shape.all[rng.below(2)])
+  seats = Perches(picture, made.ants)
+  found = Labels(picture, now, seats)
+  expect found.is_crowded or found.do_all_fit()
+
+  ropes = footprints.ropes(picture)
+  var taken = pieces_of(picture, now, seats, keeps_room: false)
+  for span, spot in found.places {
+    place = spot else continue
+    ems = width_in_ems(words.length(picture.spans[span].length))
+    room = place.patch(ems, picture.shape.lettering)
+    expect not (taken + ropes[..span] + ropes[span + 1..]).any(it => it.touches(room))
+    taken.push(room)
+  }
 }
