@@ -57,7 +57,7 @@ html, body { background: var(--paper); }
 
 .panel { padding: 0.7rem 0.8rem; border: 1px solid var(--border); border-radius: 12px; background: var(--card); }
 .panel h3 { display: flex; flex-wrap: wrap; align-items: baseline; gap: 0 0.35rem; margin: 0 0 0.4rem; font-size: 1rem; }
-.panel h3 small { color: var(--muted-foreground); font-weight: 400; }
+.panel h3 small { overflow-wrap: anywhere; color: var(--muted-foreground); font-weight: 400; }
 .panel h3 .badge { margin-inline-start: auto; }
 
 .rubber-key { display: flex; flex-wrap: wrap; gap: 0.1rem 1.5rem; margin: 0; padding: 0.45rem 1rem; border-top: 1px solid var(--border); color: var(--muted-foreground); font-size: 0.85rem; list-style: none; }

@@ -70,13 +70,13 @@ pub view LogbookScreen() {
 }
 
 view Trips(entries: [Entry], shown: Int, on.choose: Int) {
-  // The style sheet keeps room beside the chart for these widths and the longest title.
+  // The style sheet keeps room beside the chart for these widths. A long title wraps.
   live columns = [
     data_table.column("number", "Trip", width: 120),
     data_table.column("ant", "Ant", width: 68),
     data_table.column("web", "Web"),
     data_table.column("ending", "Ending", width: 132),
-    data_table.column("ticks", "Time", width: 72, numeric: true),
+    data_table.column("ticks", "Time", width: 76, numeric: true),
     data_table.column("gap_growth", "Gap grew", width: 104, numeric: true),
   ]
   live table = data_table.table(
@@ -108,6 +108,7 @@ view Trips(entries: [Entry], shown: Int, on.choose: Int) {
             "{row.number}"
           </button>
         }
+        "web" => <span class="title">{row.web}</span>
         "ticks" => "{words.clock(row.ticks)}"
         "gap_growth" => if row.gap_growth == 0.0 { "–" } else { "{words.growth(row.gap_growth)}" }
         "ending" if row.ending == long_odds => <span class="badge warning">{row.ending}</span>

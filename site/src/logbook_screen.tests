@@ -102,7 +102,7 @@ test "a saved trip that makes no sense is set aside" {
 
 // Every ant's trip on every web, with no moves made. That's enough to make the table scroll, and
 // puts the longest title and the widest ending near its top, where they're drawn.
-fn open_well_used_logbook() -> BrowserTab {
+fn open_well_used_logbook(newest_title: Text? = none) -> BrowserTab {
   var book = Logbook {}
   for played in reverse levels.all {
     frames = Attempt(played).timeline.frames
@@ -110,6 +110,7 @@ fn open_well_used_logbook() -> BrowserTab {
   }
 
   for edit entry in book.entries { entry.number += 9000 }
+  if newest_title is some(title) { book.entries[book.entries.size - 1].level_title = title }
   tab = open_tab("/")
   tab.store(:local, "ants-on-elastic.logbook", json.encode(book))
   tab.click("Logbook")
@@ -118,7 +119,7 @@ fn open_well_used_logbook() -> BrowserTab {
 
 test "no part of the logbook is cut off or out of sight, in any window" {
   set_time_limit(120s)
-  tab = open_well_used_logbook()
+  tab = open_well_used_logbook(newest_title: each("First crumb", "W".repeat(30)))
   expect faults_in_any_window(tab, width => {
     var faults = cut_off(tab, ["html", ".trips", ".trips td", ".panel", ".figures div"])
     has_headings = width > 768  // In a narrower window, the rows are cards.
@@ -191,4 +192,32 @@ test "an ant's trip is logged once, though another ant went a different way mean
   book = json.decode<Logbook>(tab.stored(:local, "ants-on-elastic.logbook") else "")
   expect book.entries.count(entry => entry.trip.name == :moss) == 2
   expect book.entries.count(entry => entry.trip.name == :pip) == 1
+}
+
+test "at 1024 wide, the chart's lettering is as large as the play screen's at 1280" {
+  set_time_limit(120s)
+  tab = open_well_used_logbook()
+  tab.resize(1024, 768)
+  logged = tab.bounding_box(css(".chart .unit"))
+  tab.click("Play")
+  tab.resize(1280, 800)
+  in_play = tab.bounding_box(css(".chart .unit"))
+  expect logged.width >= in_play.width and logged.height >= in_play.height
+}
+
+test "a full logbook whose titles wrap can be scrolled to its oldest trip" {
+  set_time_limit(120s)
+  trip = Trip(Attempt(levels.all[0]).timeline.frames, 0)
+  var book = Logbook {}
+  for id in 0..60 { book.add("Zoë's web ".repeat(1 + id % 3), trip, own_web: id) }
+  tab = open_tab("/")
+  tab.store(:local, "ants-on-elastic.logbook", json.encode(book))
+  tab.resize(1024, 768)
+  tab.click("Logbook")
+  for _ in 0..3 {
+    tab.scroll_by(css(".trips"), 0.0, 5000.0)
+    wait(200ms)
+  }
+
+  expect tab.bounding_box("Chart of trip 1").overlaps(tab.bounding_box(css(".trips")))
 }

@@ -45,9 +45,9 @@ pub fn Plot.walked_by(self, trip: Trip, ticks: Int) -> List<Point> {
   curve[..next] + [curve[next - 1].toward(curve[next], fraction)]
 }
 
-// Round numbers from 0 up to a limit, with at most five steps between them.
+// Round whole numbers from 0 up to a limit, with at most five steps between them.
 pub fn marks(limit: F64) -> List<F64> {
-  power = F64(10).pow((limit / 5.0).log10().floor())
+  power = F64(10).pow(max(limit / 5.0, 1.0).log10().floor())
   step = power * ([1.0, 2.0, 5.0].first_where(factor => limit < 6.0 * power * factor) else 10.0)
   List.filled_by((limit / step).floor().to_int_clamped(0, 5) + 1, i => F64(i) * step)
 }

@@ -1,6 +1,7 @@
 expect marks(25.5) == [0.0, 5.0, 10.0, 15.0, 20.0, 25.0]
 expect marks(30.0) == [0.0, 10.0, 20.0, 30.0]
 expect marks(661.0) == [0.0, 200.0, 400.0, 600.0]
+expect marks(1.0) == [0.0, 1.0] and marks(2.0) == [0.0, 1.0, 2.0]
 expect marks(4.0) == [0.0, 1.0, 2.0, 3.0, 4.0]
 
 test "the walked part of a curve ends between two samples" {
