@@ -40,7 +40,7 @@ html, body { background: var(--paper); }
 
 .briefing { grid-area: briefing; display: flex; flex-wrap: wrap; align-items: baseline; justify-content: space-between; gap: 0.2rem 0.5rem; }
 .briefing h2 { margin: 0; font-family: var(--font-heading); font-size: 1.35rem; }
-.times { margin: 0; color: var(--muted-foreground); font-size: 0.85rem; }
+.own-title { min-width: 0; white-space: pre-wrap; overflow-wrap: anywhere; }
 .brief { width: 100%; margin: 0; line-height: 1.45; }
 
 .stage {

@@ -1,5 +1,6 @@
-// The page's frame, and its two screens.
+// The page's frame, and its screens.
 import icons { Icon }
+import widgets/dialog
 import widgets/shortcuts
 import widgets/tabs
 import widgets/toasts
@@ -7,24 +8,15 @@ import widgets/tooltips
 import ./help { Shortcut }
 import ./level_picker
 import ./logbook_screen
+import ./my_webs_screen
 import ./play_screen
+import ./screens { Screen }
 import ./session
 
-table Screen | title: Str {
-  play       | "Play"
-  logbook    | "Logbook"
-}
-
-var screen = Screen.play
 var is_help_open = false
 var listener = shortcuts.Listener()
 
-live commands = help.commands.filter(command => @screen == :play or command.id == :help)
-
-fn show(next: Screen) {
-  if next != :play { session.pause() }
-  @screen = next
-}
+live commands = help.commands.filter(command => screens.current == :play or command.id == :help)
 
 fn open_help() {
   session.pause()
@@ -48,14 +40,14 @@ view Page() {
   >
     <header class="masthead">
       <h1>"Ants on Elastic"</h1>
-      if @screen == :play { <level_picker.LevelPicker/> }
+      if screens.current == :play { <level_picker.LevelPicker/> }
       <tabs.Tabs
         id="screens"
         class="screens"
         aria-label="Screens"
         items={Screen.all}
-        selected={@screen}
-        on.select={show(value)}
+        selected={screens.current}
+        on.select={screens.show(value)}
       >
         view label(tab) { {tab.title} }
       </tabs.Tabs>
@@ -70,13 +62,15 @@ view Page() {
     </header>
     <main>
       <tabs.Panel id="screens">
-        match @screen {
+        match screens.current {
           :play => <play_screen.PlayScreen/>
+          :my_webs => <my_webs_screen.MyWebsScreen/>
           :logbook => <logbook_screen.LogbookScreen/>
         }
       </tabs.Panel>
     </main>
     if @is_help_open { <help.Help on.close={@is_help_open = false}/> }
+    <dialog.ConfirmDialog/>
     <toasts.ToastList/>
     <tooltips.Tooltips/>
   </div>

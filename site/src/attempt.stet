@@ -3,7 +3,7 @@
 import ./game { Move }
 import ./level { Level }
 import ./outcome { Outcome }
-import ./replay { TimedMove }
+import ./replay { TimedMove, Win }
 import ./timeline { Timeline }
 
 pub type Attempt {
@@ -56,6 +56,15 @@ pub fn Attempt.forecast(self, played: Level) -> Outcome? {
 
   if @is_shown or @timeline.now.is_over() { return none }
   outcome.of(@timeline.end(), played)
+}
+
+// The player's win, once they have one.
+pub fn Attempt.win(self) -> Win? {
+  claim (result is none) == (@is_shown or not @timeline.now.is_won())
+  claim if result is some(won) { won.ticks == @timeline.now.tick and won.moves == @moves }
+
+  if @is_shown or not @timeline.now.is_won() { return none }
+  Win { moves: @moves, ticks: @timeline.now.tick }
 }
 
 pub fn Attempt.step(edit self) {

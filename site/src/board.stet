@@ -18,7 +18,7 @@ pub view Board() {
 
   // A drag belongs to one web, and a board that's off the page can't hear it end.
   task start_empty_handed {
-    restart on session.level_number
+    restart on session.source
 
     scene.cancel_drag()
   }

@@ -7,11 +7,15 @@ import ./outcome { Outcome }
 import ./words
 
 pub fn advice(now: Game, is_running: Bool) -> Text {
-  if now.web.clamps.is_empty() { return "There's nothing to move here. Have faith." }
+  if now.web.spans.size == 1 { return "There's nothing to move here. Have faith." }
 
   at_knots = now.ants_at_knots()
   if now.tick > 0 and not is_running and not at_knots.is_empty() {
     return at_knots.map(walker => next_turn(walker, now)).join(" ")
+  }
+
+  if now.web.clamps.is_empty() {
+    return "This web has no clamps. Press a knot to turn its arrow."
   }
 
   clamp = if now.web.clamps.size == 1 { "clamp" } else { "ringed clamp" }
@@ -45,14 +49,16 @@ pub fn forecast(coming: Outcome, played: Level) -> Text {
   }
 }
 
-pub fn verdict(end: Game, played: Level) -> Text {
+pub fn verdict(end: Game, played: Level, has_set_par: Bool = false) -> Text {
   match outcome.of(end, played) {
     :hungry(names) => "{listed(names)} went hungry. Go back a knot, or try again."
     :win(ticks, has_star) => {
       who = if end.ants is [only] { only.errand.name.label } else { "Every ant" }
       fed = "{who} is fed, in {words.winning_time(ticks, played)}!"
       par = played.par_seconds else return fed
-      against_par = if has_star {
+      against_par = if has_set_par {
+        "That sets par at {par} s, and earns a star."
+      } else if has_star {
         "That's within par, and earns a star."
       } else {
         "Make it {par} s for a star."

@@ -23,10 +23,12 @@ pub view Controls() {
       <Icon name={icons.rotate_ccw}/>
       "Start over"
     </button>
-    <button class="ghost" on.click={session.show_solution()}>
-      <Icon name={icons.lightbulb}/>
-      "Show me"
-    </button>
+    if session.level.par_seconds is not none {
+      <button class="ghost" on.click={session.show_solution()}>
+        <Icon name={icons.lightbulb}/>
+        "Show me"
+      </button>
+    }
     <label class="option">
       <input
         type="checkbox"
@@ -55,7 +57,7 @@ view Commentary() {
     if session.is_showing {
       {commentary.showing(@game)}
     } else if @game.is_over() {
-      {commentary.verdict(@game, session.level)}
+      {commentary.verdict(@game, session.level, has_set_par: session.has_set_par)}
     } else {
       {commentary.advice(@game, session.is_running)}
     }

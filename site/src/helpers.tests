@@ -1,5 +1,9 @@
 // Ways to read the page back, for the page tests.
-import test_tabs { BoundingBox, BrowserTab, becomes_true, css }
+import json
+import test_tabs { BoundingBox, BrowserTab, becomes_true, css, open_tab, wait }
+import ./design { Design }
+import ./own_web { OwnWeb }
+import ./shelf { Shelf }
 import ./point { Point }
 
 // Where a piece is on the board. Its transform begins "translate(X Y)".
@@ -52,6 +56,43 @@ pub fn ringed(tab: BrowserTab, spans: Str) -> Text {
 pub fn run_to_a_stop(tab: BrowserTab) {
   tab.click(css(".winch-button"))
   expect becomes_true(60s, () => tab.texts(css(".winch-button")) != ["Pause"])
+}
+
+// Runs the winch for just this many ticks. At 50 frames a second, each frame plays one, and the
+// first only starts the clock.
+pub fn run_for(tab: BrowserTab, ticks: Int) {
+  tab.set_frame_rate(50)
+  if tab.is_checked("Pause at knots") { tab.click("Pause at knots") }
+  if tab.attribute("Fast", "aria-pressed") == "true" { tab.click("Fast") }
+  tab.click(css(".winch-button"))
+  wait(20ms * ticks + 10ms)
+  tab.click("Pause")
+}
+
+pub fn forecast_line(tab: BrowserTab) -> Text { tab.texts(css(".prospect")).join("") }
+
+// The par and the best time of each web that's on the screen.
+pub fn times_shown(tab: BrowserTab) -> List<Text> { tab.texts(css(".times")) }
+
+pub fn star_count(tab: BrowserTab) -> Int { tab.count(css(".times .star")) }
+
+// Opens My webs, with these in it. None has been won.
+pub fn open_my_webs(webs: [(Str, Design)]) -> BrowserTab {
+  var kept = Shelf()
+  for (title, laid_out) in webs { _ = kept.add(OwnWeb(title, laid_out)) }
+  tab = open_tab("/")
+  tab.store(:local, "ants-on-elastic.webs", json.encode(kept))
+  tab.click("My webs")
+  tab
+}
+
+// Corner's win in 37.04 s.
+pub fn win_corner_against_the_odds(tab: BrowserTab) {
+  tab.press_in("Clamp AB", "enter")
+  run_for(tab, 400)
+  expect clock(tab) == "8.0 s"
+  tab.press_in("Clamp BC", "enter")
+  play_out(tab)
 }
 
 // Common windows, and the widths on either side of each point at which the layout changes.

@@ -18,9 +18,9 @@ pub view LevelPicker() {
       <button
         class="plain level {standing.name}"
         aria-label="{number + 1}. {level.title}{remark(standing)}"
-        aria-current={number == session.level_number}
+        aria-current={session.source == :level(number)}
         data-tip={level.title}
-        on.click={if number != session.level_number { session.open_level(number) }}
+        on.click={if session.source != :level(number) { session.open_level(number) }}
       >
         "{number + 1}"
         if standing != :unsolved {

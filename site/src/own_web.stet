@@ -33,6 +33,13 @@ pub fn OwnWeb.received(title: Str, laid_out: Design, win: Win) -> OwnWeb {
 
 pub fn OwnWeb.is_playable(self) -> Bool { limits.faults(@title, @design).is_empty() }
 
+pub fn OwnWeb.has_star(self) -> Bool {
+  claim result
+    == (@best_ticks is some(best) and @win is some(win) and best <= 50 * win.par_seconds())
+
+  @best_ticks is some(best) and @level().is_within_par(best)
+}
+
 pub fn OwnWeb.retitled(self, title: Str) -> OwnWeb {
   claim result == OwnWeb { ..self, title }
 

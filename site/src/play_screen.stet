@@ -6,9 +6,15 @@ import ./roster
 import ./saved
 import ./session
 import ./sharing { Stiffness }
-import ./words
+import ./times
 
 pub view PlayScreen() {
+  task follow_edits {
+    restart on session.is_out_of_date
+
+    session.catch_up()
+  }
+
   <div class="play">
     <Briefing/>
     <section class="stage" aria-label="The game">
@@ -28,13 +34,13 @@ view Briefing() {
   live level = session.level
 
   <header class="briefing">
-    <h2>"{session.level_number + 1}. {@level.title}"</h2>
-    <p class="times">
-      if @level.par_seconds is some(par) { "Par {par} s" }
-      if saved.records.best_ticks.get(@level.id) is some(best) {
-        " · Best {words.winning_time(best, @level)}"
-      }
-    </p>
+    if session.source is :level(number) {
+      <h2>"{number + 1}. {@level.title}"</h2>
+      <times.Times played={@level} best_ticks={saved.records.best_ticks.get(@level.id)}/>
+    } else if session.own_web is some(kept) {
+      <h2 class="own-title">{kept.title}</h2>
+      <times.OwnTimes shown={kept}/>
+    }
     <p class="brief">{@level.brief}</p>
   </header>
 }

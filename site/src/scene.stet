@@ -34,6 +34,8 @@ pub fn press_span(span: Int) {
     session.choose_clamp(clamp)
   } else if session.next_clamp is some(clamp) {
     session.move_clamp(clamp, span)
+  } else if session.game.web.spans.size > 1 {
+    toasts.show("This web has no clamps.")
   } else {
     toasts.show("There's no clamp for this rope, since one span must always stay free.")
   }

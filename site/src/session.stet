@@ -1,7 +1,9 @@
 // The game that's being played, and the loop that runs its winch.
 import ./ant { Fate }
 import ./attempt { Attempt }
+import ./level { Level }
 import ./levels
+import ./own_web { OwnWeb }
 import ./saved
 import ./trip { Trip }
 import ./units
@@ -12,7 +14,10 @@ const fast_speed = 3.0
 // What the main button does.
 pub type Step = start | pause | carry_on | try_again | take_over | next_web
 
-pub var level_number = 0
+// One of the eight, or one of My webs.
+pub type Source = level(number: Int) | own(id: Int)
+
+pub var source = Source.level(0)
 var current = Attempt(levels.all[0])
 pub var is_running = false
 pub var is_fast = false
@@ -22,15 +27,41 @@ pub var followed = 0  // The ant whose route is shown.
 pub live is_showing = @current.is_shown
 pub live game = @current.timeline.now
 live frames = @current.timeline.frames
-pub live level = @current.level
+pub live own_id: Int? = if @source is :own(id) { id } else { none }
+live began_with = @current.level
+live playable = if @own_id is some(id) { saved.shelf.playable(id) } else { none }
+
+// This is none once the web has been edited or deleted, until `catch_up` has run.
+pub live own_web: OwnWeb? = if @playable is some(kept) and kept.design == @began_with.design {
+  kept
+} else {
+  none
+}
+
+// The title and par of one of My webs can change during a game.
+pub live level = @own_web?.level() else @began_with
+pub live is_out_of_date = @own_id is not none and @own_web is none
+
+live next_level: Int? = if @source is :level(number) and number + 1 < levels.all.size {
+  number + 1
+} else {
+  none
+}
+
 pub live trips = List.filled_by(@level.design.ants.size, which => Trip(@frames, which))
 pub live forecast = @current.forecast(@level)
+
+pub live has_set_par = @own_web is some(kept)
+  and not kept.is_received
+  and @current.win() is some(won)
+  and kept.win == won
+
 pub live next_clamp = @game.clamp_queue.first()
 pub live can_move = not @game.is_over() and not @is_showing
 
 pub live next_step: Step = if @game.is_over() and @is_showing {
   :take_over
-} else if @game.is_won() and @level_number + 1 < levels.all.size {
+} else if @game.is_won() and @next_level is not none {
   :next_web
 } else if @game.is_over() {
   :try_again
@@ -42,14 +73,32 @@ pub live next_step: Step = if @game.is_over() and @is_showing {
   :carry_on
 }
 
-task open_first_unsolved_level {
+task open_a_level { open_first_unsolved_level() }
+
+fn open_first_unsolved_level() {
   open_level(levels.all.find_where(it => saved.records.standing(it) == :unsolved) else 0)
 }
 
-pub fn open_level(number: Int) {
+pub fn open_level(number: Int) { open(:level(number), levels.all[number]) }
+
+// A draft can't be played, so one of the eight is opened instead, as it is for a deleted web.
+pub fn open_own_web(id: Int) {
+  if saved.shelf.playable(id) is some(kept) {
+    open(:own(id), kept.level())
+  } else {
+    open_first_unsolved_level()
+  }
+}
+
+// Gives up a game whose web has been edited or deleted, in this tab or another.
+pub fn catch_up() {
+  if @is_out_of_date and @own_id is some(id) { open_own_web(id) }
+}
+
+fn open(from: Source, chosen: Level) {
+  @source = from
   @followed = 0
-  @level_number = number
-  begin(Attempt(levels.all[number]))
+  begin(Attempt(chosen))
 }
 
 pub fn start_over() { begin(Attempt(@level)) }
@@ -68,7 +117,7 @@ pub fn go_on() {
     :start | :carry_on => @is_running = true
     :pause => pause()
     :try_again | :take_over => start_over()
-    :next_web => open_level(@level_number + 1)
+    :next_web => if @next_level is some(number) { open_level(number) }
   }
 }
 
@@ -117,8 +166,12 @@ fn play_tick() {
 
 fn save_what_ended(fates_before: [Fate]) {
   for which, walker in @game.ants {
-    if walker.fate != fates_before[which] { saved.log_trip(@level.title, @trips[which]) }
+    if walker.fate != fates_before[which] { saved.log_trip(@level.title, @trips[which], @own_id) }
   }
 
-  if @game.is_won() { saved.note_win(@level.id, @game.tick) }
+  won = @current.win() else return
+  match @source {
+    :level(_) => saved.note_win(@level.id, won.ticks)
+    :own(id) => saved.note_own_win(id, @current.level.design, won)
+  }
 }

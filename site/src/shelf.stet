@@ -11,6 +11,12 @@ pub Shelf is Json
 
 pub fn Shelf.new() -> Shelf { Shelf {} }
 
+// This is none for a draft, and for a web that's been deleted.
+pub fn Shelf.playable(self, id: Int) -> OwnWeb? {
+  kept = try @webs.get(id)
+  if kept.is_playable() { kept } else { none }
+}
+
 // Whether every web but this one is just as it was.
 spec fn differ_only_at(before: Shelf, after: Shelf, id: Int) -> Bool {
   after.next_id >= before.next_id and every other: Int {

@@ -1,4 +1,5 @@
 // How figures are written on the page.
+import ./design { Design }
 import ./level { Level }
 import ./trip { Trip }
 import ./units
@@ -36,6 +37,17 @@ pub fn duration(seconds: F64) -> Text {
   if hours < 2.0 { return "{minutes.to_fixed(0)} minutes" }
   if days < 2.0 { return "{hours.to_fixed(0)} hours" }
   "{days.to_fixed(0)} days"
+}
+
+// A draft may have no title.
+pub fn title(typed: Str) -> Text {
+  if typed.is_blank() { "Untitled" } else { typed }
+}
+
+pub fn summary(laid_out: Design) -> Text {
+  knots = laid_out.knots.size.with_noun("knot", "knots")
+  spans = laid_out.spans.size.with_noun("span", "spans")
+  "{knots}, {spans}, {laid_out.ants.size.with_noun("ant", "ants")}, winch {laid_out.winch} cm/s"
 }
 
 // As in "Pip, Moss and Rue".

@@ -1,0 +1,20 @@
+// Which screen is showing.
+import ./session
+
+pub table Screen | title: Str {
+  play           | "Play"
+  my_webs        | "My webs"
+  logbook        | "Logbook"
+}
+
+pub var current = Screen.play
+
+pub fn show(next: Screen) {
+  if next != :play { session.pause() }
+  @current = next
+}
+
+pub fn play_own_web(id: Int) {
+  session.open_own_web(id)
+  show(:play)
+}
