@@ -12,11 +12,17 @@ import ./my_webs_screen
 import ./play_screen
 import ./screens { Screen }
 import ./session
+import ./workshop
+import ./workshop_screen
 
 var is_help_open = false
 var listener = shortcuts.Listener()
 
-live commands = help.commands.filter(command => screens.current == :play or command.id == :help)
+live commands = help.commands.filter(command => match command.id {
+  :go_on | :fast | :rewind | :start_over => screens.current == :play
+  :undo | :redo => screens.current == :workshop
+  :help => true
+})
 
 fn open_help() {
   session.pause()
@@ -29,6 +35,8 @@ fn run(shortcut: Shortcut) {
     :fast => session.toggle_fast()
     :rewind => session.rewind()
     :start_over => session.start_over()
+    :undo => workshop.undo_edit()
+    :redo => workshop.redo_edit()
     :help => open_help()
   }
 }
@@ -64,6 +72,7 @@ view Page() {
       <tabs.Panel id="screens">
         match screens.current {
           :play => <play_screen.PlayScreen/>
+          :workshop => <workshop_screen.WorkshopScreen/>
           :my_webs => <my_webs_screen.MyWebsScreen/>
           :logbook => <logbook_screen.LogbookScreen/>
         }

@@ -11,7 +11,9 @@ import ./web { Span, Web }
 pub const letter_count = 26
 
 // In centimeters. This is far more room than a web may take, and keeps the geometry's sums exact.
-pub type Coordinate = Int where -9999 <= it <= 9999, "A place is from -9999 to 9999 cm."
+pub const farthest = 9999
+
+pub type Coordinate = Int where -farthest <= it <= farthest
 
 // `arrow` is the span that ants leave by. It's none just when the knot has no spans.
 pub data Knot { x: Coordinate, y: Coordinate, arrow: Int? = none }
@@ -67,6 +69,22 @@ pub fn Design.cm(self, rope: Rope) -> Int {
     else panic("a knot is too far away")
 }
 
+// Each span's share of the first pull. It's none for a clamped span, and for every span if the
+// winch's figure is out of all reason.
+pub fn Design.growths(self) -> List<Int?> {
+  gives = List.filled_by(@spans.size, i => if @clamps.has(i) {
+    Size(0)
+  } else {
+    @spans[i].stiffness.give
+  })
+
+  if gives.sum() == 0 or not (0 <= @winch <= 9999) { return List.filled(gives.size, none) }
+  shares = sharing.share(@pull(), gives)
+  List.filled_by(gives.size, i => if gives[i] == 0 { none } else { some(shares[i]) })
+}
+
+fn Design.pull(self) -> Size { @winch * per_cm / ticks_per_second }
+
 fn Walker.errand(self) -> Errand {
   Errand {
     name: @name,
@@ -97,5 +115,5 @@ pub fn Design.start(self) -> Game {
 
   arrows = @knots.map(knot => knot.arrow else panic("a knot has no spans"))
   ropes = Web.of(spans, @clamps, arrows) else panic("the web breaks a rule")
-  Game(ropes, @ants.map(walker => walker.errand()), @winch * per_cm / ticks_per_second)
+  Game(ropes, @ants.map(walker => walker.errand()), @pull())
 }

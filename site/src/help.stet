@@ -3,13 +3,15 @@ import widgets/dialog
 import widgets/shortcuts { Command }
 import ./ant
 
-pub type Shortcut = go_on | fast | rewind | start_over | help
+pub type Shortcut = go_on | fast | rewind | start_over | undo | redo | help
 
 pub const commands: List<Command<Shortcut>> = [
   Command { id: :go_on, label: "Start, pause or carry on", keys: "p" },
   Command { id: :fast, label: "Fast, or back to normal", keys: "f" },
   Command { id: :rewind, label: "Back a knot", keys: "b" },
   Command { id: :start_over, label: "Start over", keys: "r" },
+  Command { id: :undo, label: "Undo, in the Workshop", keys: "mod+z" },
+  Command { id: :redo, label: "Redo, in the Workshop", keys: "mod+shift+z" },
   Command { id: :help, label: "How to play", keys: "?" },
 ]
 
@@ -41,6 +43,11 @@ pub view Help(on.close) {
       "span that it has covered never falls. Each step adds a little to that fraction. The more "
       "of the rope is behind the ant, the more of the growth is behind it too, and in the end "
       "the gap starts to close."
+    </p>
+    <h3>"A web of your own"</h3>
+    <p>
+      "Make one in the Workshop, and My webs keeps it. Your fastest win sets its par, and then Copy "
+      "link gives you a link for a friend."
     </p>
     <h3>"Keys"</h3>
     <shortcuts.Sheet commands={commands}/>

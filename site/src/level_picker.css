@@ -1,7 +1,11 @@
 .levels { display: flex; gap: 0.4rem; }
 
+@media (max-width: 62rem) {
+  .levels { order: 2; width: 100%; }
+}
+
 @media (max-width: 47rem) {
-  .levels { order: 1; justify-content: space-between; gap: 0; width: 100%; }
+  .levels { justify-content: space-between; gap: 0; }
 }
 
 .level {

@@ -37,9 +37,10 @@ pub type Fault =
   | strength(Name)
   | start(Name)
 
+pub fn is_title(text: Str) -> Bool { not text.is_blank() and text.char_count() <= longest_title }
+
 pub fn faults(title: Str, draft: Design) -> List<Fault> {
-  has_title = not title.is_blank() and title.char_count() <= longest_title
-  if has_title { design_faults(draft) } else { [Fault.title] + design_faults(draft) }
+  if is_title(title) { design_faults(draft) } else { [Fault.title] + design_faults(draft) }
 }
 
 // A design with none of these has a start, whatever its title.

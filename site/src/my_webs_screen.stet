@@ -1,11 +1,13 @@
 // My webs: those that the player has made or been sent, newest first.
 import icons { Icon }
 import widgets/dialog
+import ./own_buttons
 import ./own_web { OwnWeb }
 import ./saved
 import ./screens
 import ./times
 import ./words
+import ./workshop
 
 pub view MyWebsScreen() {
   live ids = saved.shelf.webs.keys().reversed()
@@ -13,6 +15,9 @@ pub view MyWebsScreen() {
   <div class="my-webs">
     <header>
       <h2>"My webs"</h2>
+      <button class="primary" on.click={workshop.open(none)}>
+        <Icon name={icons.plus}/>"New web"
+      </button>
     </header>
     <ul tabindex="-1" aria-label="My webs">
       for id in @ids {
@@ -60,6 +65,7 @@ view Card(id: Int, kept: OwnWeb) {
         <Icon name={icons.play}/>
         "Play"
       </button>
+      <own_buttons.EditButton id={id} kept={kept}/>
       <button
         class="ghost icon end"
         aria-label="Delete {@title}"

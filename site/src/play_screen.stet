@@ -1,7 +1,7 @@
 // The screen on which a level is played.
 import ./board
-import ./chart
 import ./controls
+import ./own_buttons
 import ./roster
 import ./saved
 import ./session
@@ -24,8 +24,13 @@ pub view PlayScreen() {
       <RubberKey/>
     </section>
     <section class="side" aria-label="The ants">
-      <roster.Roster/>
-      <FollowedTrip/>
+      <roster.Roster
+        now={session.game}
+        trips={session.trips}
+        followed={session.followed}
+        on.follow={session.follow(value)}
+      />
+      <roster.FollowedTrip now={session.game} trips={session.trips} followed={session.followed}/>
     </section>
   </div>
 }
@@ -42,6 +47,11 @@ view Briefing() {
       <times.OwnTimes shown={kept}/>
     }
     <p class="brief">{@level.brief}</p>
+    if session.own_id is some(id) and session.own_web is some(kept) {
+      <div class="row">
+        <own_buttons.EditButton id={id} kept={kept}/>
+      </div>
+    }
   </header>
 }
 
@@ -54,18 +64,4 @@ view RubberKey() {
       </li>
     }
   </ul>
-}
-
-view FollowedTrip() {
-  live trip = session.trips[session.followed]
-  live walked = session.game.tick - session.game.ants[session.followed].errand.sets_out
-
-  <div class="panel">
-    <h3>
-      "{@trip.name.label}'s trip"
-      if @walked < @trip.ticks() { <small>" if nothing changes"</small> }
-      if @trip.beat_the_odds() { <span class="badge warning">"Against the odds"</span> }
-    </h3>
-    <chart.Chart trip={@trip} walked={@walked}/>
-  </div>
 }

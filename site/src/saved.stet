@@ -2,6 +2,7 @@
 import storage
 import ./design { Design }
 import ./logbook { Logbook }
+import ./own_web { OwnWeb }
 import ./records { Records }
 import ./replay { Win }
 import ./shelf { Shelf }
@@ -22,6 +23,10 @@ pub fn note_win(level_id: Str, ticks: Int) {
 pub fn log_trip(level_title: Str, trip: Trip, own_web: Int?) {
   @logbook_slot.change(it => it.add(level_title, trip, own_web: own_web))
 }
+
+pub fn add_web(added: OwnWeb) -> Int { @shelf_slot.change(it => it.add(added)) }
+
+pub fn revise_web(id: Int, version: OwnWeb) { @shelf_slot.change(it => it.revise(id, version)) }
 
 pub fn note_own_win(id: Int, played: Design, won: Win) {
   @shelf_slot.change(it => it.note_win(id, played, won))

@@ -3,6 +3,7 @@ import ./session
 
 pub table Screen | title: Str {
   play           | "Play"
+  workshop       | "Workshop"
   my_webs        | "My webs"
   logbook        | "Logbook"
 }

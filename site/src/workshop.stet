@@ -1,0 +1,112 @@
+// The web that's open in the workshop. Each edit is saved at once, and can be undone.
+import extra/undo { History }
+import ./design { Design }
+import ./edits { Edit }
+import ./limits
+import ./own_web { OwnWeb }
+import ./saved
+import ./screens
+
+// The steps only lead back from the web as this tab left it, and not from another tab's edit.
+data Trail { steps: History<OwnWeb>, title: Text, design: Design }
+
+// All that's typed in a field until the focus leaves it is one edit.
+data Typing { field: Text, before: OwnWeb }
+
+pub var open_id: Int? = none
+var trails = Map<Int, Trail>()
+var typing: Typing? = none
+
+pub live web = if @open_id is some(id) { saved.shelf.webs.get(id) } else { none }
+
+live has_trail = @open_id is some(id)
+  and @web is some(now)
+  and @trails.get(id) is some(trail)
+  and (trail.title, trail.design) == (now.title, now.design)
+
+live has_typed = @typing is some(typed) and typed.before != @web
+live steps = if @has_trail and @open_id is some(id) { @trails.get(id)?.steps } else { none }
+
+pub live can_undo = @has_typed or (@steps?.can_undo() else false)
+pub live can_redo = not @has_typed and (@steps?.can_redo() else false)
+
+// With none, the workshop offers the webs to start from.
+pub fn open(id: Int?) {
+  finish_typing()
+  @open_id = id
+  screens.show(:workshop)
+}
+
+pub fn start_from_a_rope() { open(saved.add_web(OwnWeb("My web", edits.single_rope))) }
+
+pub fn start_from_a_copy(title: Str, original: Design) {
+  marked = "Copy of {title}"
+  fits = marked.char_count() <= limits.longest_title
+  open(saved.add_web(OwnWeb(if fits { marked } else { title }, original)))
+}
+
+// A web that came by a link stays as it was sent.
+pub fn edit_web(id: Int, kept: OwnWeb) {
+  if kept.is_received { start_from_a_copy(kept.title, kept.design) } else { open(id) }
+}
+
+pub fn make(change: Edit) {
+  type_in("", change)
+  finish_typing()
+}
+
+pub fn type_in(field: Str, change: Edit) {
+  before = before_typing_in(field) else return
+  save(before.redesigned(edits.edited(before.design, change)))
+}
+
+pub fn type_title(title: Str) {
+  before = before_typing_in("title") else return
+  save(before.retitled(title))
+}
+
+// Each key starts again from the web as it was before the first, so that typing a number back as it
+// was doesn't cost the web its par.
+fn before_typing_in(field: Str) -> OwnWeb? {
+  if @typing?.field != field or not @has_trail {
+    finish_typing()
+    if not @has_trail { _ = @trails.swap_remove(try @open_id) }
+    @typing = Typing { field, before: try @web }
+  }
+
+  @typing?.before
+}
+
+pub fn finish_typing() {
+  if @has_typed and @typing is some(typed) and @open_id is some(id) {
+    if edit @trails.get(id) is some(trail) { trail.steps.record(typed.before) }
+  }
+
+  @typing = none
+}
+
+pub fn undo_edit() { retrace(is_undo: true) }
+
+pub fn redo_edit() { retrace(is_undo: false) }
+
+fn retrace(is_undo: Bool) {
+  finish_typing()
+  if not @has_trail { return }
+  id = @open_id else return
+  var version = copy @web else return
+  if edit @trails.get(id) is some(trail) {
+    if is_undo { trail.steps.undo(edit version) } else { trail.steps.redo(edit version) }
+  }
+
+  save(version)
+}
+
+fn save(version: OwnWeb) {
+  id = @open_id else return
+  (title, design) = (version.title, version.design)
+  edit trail =
+    @trails.get_or_insert(id, Trail { steps: History.new(max_steps: 1 << 40), title, design })
+  trail.title = title
+  trail.design = design
+  saved.revise_web(id, version)
+}

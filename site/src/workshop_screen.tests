@@ -1,0 +1,269 @@
+import test_tabs { BrowserTab, css, open_tab, wait }
+import ./helpers {
+  advice, clamped, clock, figures, forecast_line, open_my_webs, outlooks, play_out, run_for,
+  span_tags, times_shown, win_corner_against_the_odds,
+}
+import ./levels
+import ./samples { corner }
+
+with test_tabs
+
+fn open_workshop(starter: Str) -> BrowserTab {
+  tab = open_tab("/")
+  tab.click("Workshop")
+  tab.click(starter)
+  tab
+}
+
+fn edit_corner() -> BrowserTab {
+  tab = open_my_webs([("Corner", corner)])
+  tab.click("Edit Corner")
+  tab
+}
+
+fn faults(tab: BrowserTab) -> List<Text> { tab.texts(css(".faults li")) }
+
+fn measures(tab: BrowserTab) -> List<Text> { tab.texts(css(".measure")) }
+
+fn place(tab: BrowserTab, knot: Str, x: Int, y: Int) {
+  tab.type("{knot}'s x", "{x}")
+  tab.type("{knot}'s y", "{y}")
+}
+
+fn join(tab: BrowserTab, from: Str, to: Str) {
+  tab.type("Join from", from)
+  tab.type("Join to", to)
+  tab.click("Join")
+}
+
+test "the cards and the chart follow each edit, and nothing enters the logbook" {
+  tab = open_workshop("Copy The old paradox")
+  expect outlooks(tab) == ["Will arrive after 25.6 s."]
+  tab.type("Winch, cm/s", "20")
+  expect outlooks(tab) == ["Will fall 89 cm short. Needs 55 s."]
+  tab.type("Pip's strength", "60")
+  expect outlooks(tab) == ["Will arrive after 54.1 s."] and figures(tab)[..2] == ["20 cm", "101 cm"]
+  tab.type("Winch, cm/s", "25")
+  tab.type("Pip's strength", "120")
+  expect outlooks(tab) == ["Will arrive after 119.4 s."] and figures(tab)[1] == "221 cm"
+  expect tab.stored_keys(:local) == ["ants-on-elastic.webs"]
+}
+
+test "Corner can be made from a single rope, and is there after a reload" {
+  tab = open_workshop("Start from a single rope")
+  tab.type("Title", "Corner")
+  tab.click("Add a knot")
+  place(tab, "C", 40, 30)
+  join(tab, "B", "C")
+  join(tab, "A", "C")
+  tab.type("BC's rubber", "soft")
+  tab.type("AC's rubber", "stiff")
+  tab.click("Clamp on AC")
+  tab.type("B points to", "C")
+  tab.type("Winch, cm/s", "18")
+  tab.type("Pip's crumb", "C")
+  tab.type("Pip's strength", "40")
+  expect measures(tab) == ["AB 40 cm +6.0/s", "BC 30 cm +12.0/s", "AC 50 cm"]
+
+  tab.reload()
+  tab.click("My webs")
+  tab.click("Play Corner")
+  expect span_tags(tab) == ["40 cm +6.0/s", "30 cm +12.0/s", "50 cm"]
+  tab.click("Clamp BC")
+  expect forecast_line(tab) == "If nothing changes: a win in 39.5 s."
+}
+
+test "a copy of each of the eight is playable, has no par, and left alone ends as its original does" {
+  number = each(0..levels.all.size)
+  title = levels.all[number].title
+  tab = open_tab("/")
+  tab.click("{number + 1}. {title}")
+  original = (outlooks(tab), figures(tab), span_tags(tab))
+
+  tab.click("Workshop")
+  tab.click("Copy {title}")
+  expect outlooks(tab) == original.0
+  tab.click("Play this web")
+  expect (outlooks(tab), figures(tab), span_tags(tab)) == original
+  expect tab.texts(css(".briefing h2")) == ["Copy of {title}"] and times_shown(tab) == []
+}
+
+fn expect_draft(tab: BrowserTab, fault: Str) {
+  expect faults(tab) == [fault] and tab.is_disabled("Play this web") and outlooks(tab) == []
+  tab.reload()
+  tab.click("My webs")
+  expect tab.is_visible("Draft")
+  tab.click("Edit Corner")
+  expect faults(tab) == [fault]
+}
+
+fn expect_playable(tab: BrowserTab) {
+  expect faults(tab) == [] and tab.is_enabled("Play this web") and outlooks(tab).size == 1
+}
+
+test "a draft says what's wrong and where, and is still a draft after a reload" {
+  set_time_limit(120s)
+  tab = edit_corner()
+  place(tab, "B", 25, 0)
+  expect_playable(tab)
+  place(tab, "B", 24, 0)
+  expect_draft(tab, "B is too near AC. It must be 15 cm away.")
+  place(tab, "B", 40, 0)
+
+  tab.click("Add a knot")
+  place(tab, "D", 0, 30)
+  expect_draft(tab, "D isn't joined to the rest.")
+  join(tab, "B", "D")
+  expect_draft(tab, "BD crosses AC.")
+  tab.click("Cut BD")
+  join(tab, "C", "D")
+  expect_playable(tab)
+  tab.click("Remove D")
+
+  for pressed in ["Clamp on AB", "Clamp on BC", "Cut AC"] { tab.click(pressed) }
+  expect_draft(tab, "No span is free. Take a clamp off one.")
+  tab.click("Clamp on AB")
+  tab.click("Remove C")
+  expect_draft(tab, "Pip has no crumb. Choose a knot for it.")
+  tab.type("Pip's crumb", "B")
+
+  place(tab, "B", 20, 0)
+  expect_playable(tab)
+  place(tab, "B", 19, 0)
+  expect_draft(tab, "A is too near B. Knots must be 20 cm apart.")
+}
+
+fn stored_webs(tab: BrowserTab) -> Text {
+  tab.stored(:local, "ants-on-elastic.webs") else panic("none are saved")
+}
+
+test "every kind of edit can be undone and redone, one at a time" {
+  set_time_limit(120s)
+  tab = edit_corner()
+  expect tab.is_disabled("Undo")
+  var versions = [stored_webs(tab)].list()
+  for (control, text) in [
+    ("Title", "Bend"), ("Winch, cm/s", "7"), ("Add a knot", ""), ("D's x", "-5"), ("D's y", "44"),
+    ("Join", ""), ("CD's rubber", "soft"), ("Clamp on CD", ""), ("A points to", "C"),
+    ("Add an ant", ""), ("Moss's nest", "B"), ("Moss's crumb", "A"), ("Moss's strength", "9"),
+    ("Moss's start", "3"), ("Remove Pip", ""), ("Cut AB", ""), ("Remove A", ""), ("Remove A", ""),
+    ("Remove A", ""), ("Remove A", ""), ("Remove Moss", ""), ("Add an ant", ""), ("Add a knot", ""),
+  ] {
+    if text == "" { tab.click(control) } else { tab.type(control, text) }
+    expect (control, versions.last() == stored_webs(tab)) == (control, false)
+    versions.push(stored_webs(tab))
+  }
+
+  for earlier in reverse versions[..versions.size - 1] {
+    tab.click("Undo")
+    expect stored_webs(tab) == earlier
+  }
+
+  expect tab.is_disabled("Undo")
+  for later in versions[1..] {
+    tab.click("Redo")
+    expect stored_webs(tab) == later
+  }
+}
+
+fn edit_won_corner() -> BrowserTab {
+  tab = edit_corner()
+  tab.click("Play this web")
+  win_corner_against_the_odds(tab)
+  tab.click("Edit Corner")
+  tab
+}
+
+const won = "Par 38 s · Best 37.0 s"
+
+test "a new title keeps par and the best time, and any other edit clears them until it's undone" {
+  tab = edit_won_corner()
+  trips = tab.stored(:local, "ants-on-elastic.logbook")
+  tab.type("Title", "First crumb")
+  tab.click("Play")
+  expect tab.texts(css(".briefing h2")) == ["First crumb"] and times_shown(tab) == [won]
+  tab.click("1. First crumb")
+  expect times_shown(tab) == ["Par 23 s"]
+
+  tab.click("Workshop")
+  for typed in ["1", "19"] { tab.type("Winch, cm/s", typed) }
+  tab.click("Play this web")
+  expect times_shown(tab) == [] and not tab.is_visible("Show me")
+  expect trips is not none and tab.stored(:local, "ants-on-elastic.logbook") == trips
+
+  tab.click("Workshop")
+  tab.press("ctrl+z")
+  expect tab.value("Winch, cm/s") == "18"
+  tab.click("Play")
+  expect times_shown(tab) == [won] and tab.is_visible("Show me")
+}
+
+test "a number that's typed back as it was is no edit" {
+  tab = edit_won_corner()
+  for typed in ["1", "18"] { tab.type("Winch, cm/s", typed) }
+  expect times_shown(tab) == [won] and tab.is_disabled("Undo")
+}
+
+test "Show me replays the maker's win to the tick, without the moves that were undone" {
+  set_time_limit(120s)
+  tab = open_workshop("Copy First crumb")
+  tab.click("Play this web")
+  run_for(tab, 100)
+  tab.click("Clamp CD")
+  tab.click("Back a knot")
+  run_for(tab, 33)
+  tab.click("Clamp BD")
+  play_out(tab)
+  expect times_shown(tab) == ["Par 24 s · Best 23.0 s"]
+
+  tab.click("Fast")
+  tab.set_frame_rate(50)
+  tab.click("Show me")
+  wait(10ms)
+  for tick in 1..=110 {
+    wait(20ms)
+    expect (tick, clamped(tab, "AC BD CD")) == (tick, [if tick < 33 { "AC" } else { "BD" }])
+  }
+
+  tab.set_frame_rate(5)
+  wait(22s)
+  expect advice(tab) == "That's one way to do it, in 23.0 s."
+}
+
+test "a game starts over when another tab edits its web, and earns that web nothing" {
+  set_time_limit(120s)
+  player = edit_corner()
+  player.click("Play this web")
+  player.click("Clamp BC")
+  player.set_frame_rate(5)
+  player.click("Pause at knots")
+  player.click("Start the winch")
+
+  maker = open_tab("/")
+  maker.click("My webs")
+  maker.click("Edit Corner")
+  wait(39s)
+  maker.type("Winch, cm/s", "19")
+  wait(2s)
+  expect clock(player) == "0.0 s" and player.is_visible("+19 cm/s")
+  expect times_shown(player) == [] and times_shown(maker) == []
+}
+
+test "Undo never erases another tab's edit, and outlasts its work on another web" {
+  one = edit_corner()
+  one.type("Winch, cm/s", "19")
+  one.focus("Title")
+  other = open_tab("/")
+  other.click("Workshop")
+  other.click("Start from a single rope")
+  expect one.is_enabled("Undo")
+
+  other.click("My webs")
+  other.click("Edit Corner")
+  other.type("Pip's strength", "50")
+  expect one.value("Pip's strength") == "50" and one.is_disabled("Undo")
+  one.type("Winch, cm/s", "20")
+  one.click("Undo")
+  expect (one.value("Winch, cm/s"), one.value("Pip's strength")) == ("19", "50")
+  expect one.is_disabled("Undo")
+}
