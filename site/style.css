@@ -70,7 +70,10 @@ html, body { background: var(--paper); }
   .side { grid-template-columns: repeat(auto-fit, minmax(min(20rem, 100%), 1fr)); align-items: start; }
 }
 
+/* The title and the help share the first row, and the screens and the webs have one each. */
 @media (max-width: 599px) {
+  .screens { order: 1; justify-content: space-between; width: 100%; }
+  .masthead > button { margin-inline-start: auto; }
   .page { padding-inline: 0.7rem; }
   .masthead { gap: 0.5rem; }
   .masthead h1 { font-size: 1.35rem; }

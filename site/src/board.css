@@ -2,7 +2,7 @@
 .check { fill: #d9553b; opacity: 0.055; }
 .cable { stroke: #7d7468; stroke-width: 2.5; stroke-dasharray: 7 2; }
 
-.span path { fill: none; }
+.reach, .edge, .rubber, .stripes { fill: none; }
 .edge { stroke: color-mix(in srgb, var(--rubber) 62%, black); }
 .rubber { stroke: var(--rubber); }
 .stripes { stroke: white; stroke-dasharray: 1 1; opacity: 0.45; }

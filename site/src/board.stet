@@ -1,6 +1,7 @@
 // The board: the web on its picnic cloth, between the peg and the winch.
 import ./ants_layer
-import ./layout { Tether }
+import ./labels { Place }
+import ./layout { Layout, Tether }
 import ./design
 import ./level
 import ./pieces
@@ -40,7 +41,7 @@ pub view Board() {
     for walker in @game.ants key walker.errand.name {
       <g transform={@picture.knots[walker.errand.nest].transform()}><pieces.Nest/></g>
     }
-    <Rigging/>
+    <Rigging drawn={@picture} winch={session.level.design.winch} pulled={@game.pull * @game.tick}/>
     <ants_layer.Route
       walker={@game.ants[session.followed]}
       stops={session.trips[session.followed].stops}
@@ -98,33 +99,27 @@ view Cloth() {
   <rect width="100%" height="100%" fill="url(#checks)"/>
 }
 
-view Rigging() {
-  live pulled_cm = units.in_cm(session.game.pull * session.game.tick)
-  live rate_at = scene.shape.winch_figure()
+pub view Rigging(drawn: Layout, winch: Int, pulled: Int = 0) {
+  live pulled_cm = units.in_cm(pulled)
+  live rate_at = drawn.shape.winch_figure()
 
-  <Cable tether={@picture.peg}/>
-  <Cable tether={@picture.winch}/>
-  <g transform={@picture.peg.end.transform()}><pieces.Peg/></g>
-  <g transform={@picture.winch.end.transform()}>
+  <Cable drawn={drawn} tether={drawn.peg}/>
+  <Cable drawn={drawn} tether={drawn.winch}/>
+  <g transform={drawn.peg.end.transform()}><pieces.Peg/></g>
+  <g transform={drawn.winch.end.transform()}>
     <pieces.Winch degrees={@pulled_cm * 6.0 - 50.0}/>
-    <text class="tag winch-rate" x={@rate_at.x} y={@rate_at.y}>
-      "+{session.level.design.winch} cm/s"
-    </text>
+    <text class="tag winch-rate" x={@rate_at.x} y={@rate_at.y}>"+{winch} cm/s"</text>
   </g>
 }
 
-view Cable(tether: Tether) {
-  live knot = @picture.knots[tether.knot]
+view Cable(drawn: Layout, tether: Tether) {
+  live knot = drawn.knots[tether.knot]
 
   <line class="cable" x1={@knot.x} y1={@knot.y} x2={tether.end.x} y2={tether.end.y}/>
 }
 
-// The stripes are painted on, at every tenth of the span, so they stretch with it.
 view Rope(span: Int) {
   live rope = @picture.spans[span]
-  live ends = @picture.ends(span)
-  live outline = "M{@ends.0.x} {@ends.0.y}L{@ends.1.x} {@ends.1.y}"
-  live thickness = @picture.thickness(span)
   live is_clamped = session.game.web.is_clamped(span)
 
   <Pressable
@@ -135,19 +130,39 @@ view Rope(span: Int) {
     aria-pressed={@is_clamped}
     on.press={scene.press_span(span)}
   >
-    <path class="reach" d={@outline}/>
-    <path class="edge" d={@outline} stroke-width={@thickness + 2.5}/>
-    <path class="rubber" d={@outline} stroke-width={@thickness}/>
-    <path class="stripes" d={@outline} stroke-width={@thickness} pathLength="10"/>
+    <path class="reach" d={outline(@picture, span)}/>
+    <Strand drawn={@picture} span={span}/>
     if scene.span_labels.places[span] is some(place) {
-      <text class="tag" transform={place.center.transform(place.slant)} y="0.35em">
-        {words.length(@rope.length)}
-        if not @is_clamped and not scene.span_labels.is_crowded {
-          <tspan class="growth">" {words.rate(@shares[span])}/s"</tspan>
-        }
-      </text>
+      has_growth = not @is_clamped and not scene.span_labels.is_crowded
+      <Tag
+        place={place}
+        length={@rope.length}
+        share={if has_growth { @shares[span] } else { none }}
+      />
     }
   </Pressable>
+}
+
+fn outline(drawn: Layout, span: Int) -> Text {
+  (from, to) = drawn.ends(span)
+  "M{from.x} {from.y}L{to.x} {to.y}"
+}
+
+// The stripes are painted on, at every tenth of the span, so they stretch with it.
+pub view Strand(drawn: Layout, span: Int) {
+  live line = outline(drawn, span)
+  live thickness = drawn.thickness(span)
+
+  <path class="edge" d={@line} stroke-width={@thickness + 2.5}/>
+  <path class="rubber" d={@line} stroke-width={@thickness}/>
+  <path class="stripes" d={@line} stroke-width={@thickness} pathLength="10"/>
+}
+
+pub view Tag(place: Place, length: Int, share: Int?) {
+  <text class="tag" transform={place.center.transform(place.slant)} y="0.35em">
+    {words.length(length)}
+    if share is some(growth) { <tspan class="growth">" {words.rate(growth)}/s"</tspan> }
+  </text>
 }
 
 fn clamp_transform(clamp: Int, span: Int) -> Text {
@@ -185,18 +200,22 @@ view Knot(knot: Int, exit: Int) {
         on.press={session.point_arrow(knot, @picture.next_clockwise(knot, exit))}
       >
         <circle class="halo" r="32"/>
-        <path
-          class="arrow"
-          transform="rotate({@picture.bearing(knot, exit).to_fixed(1)})"
-          d="M10-7h18v-7l19 14-19 14v-7h-18z"
-        />
+        <Arrow degrees={@picture.bearing(knot, exit)}/>
         <Disc letter={@letter}/>
       </Pressable>
     }
   </g>
 }
 
-view Disc(letter: Str) {
+pub view Arrow(degrees: F64) {
+  <path
+    class="arrow"
+    transform="rotate({degrees.to_fixed(1)})"
+    d="M10-7h18v-7l19 14-19 14v-7h-18z"
+  />
+}
+
+pub view Disc(letter: Str) {
   <circle class="disc" r="18"/>
   <text class="letter" y="6">{letter}</text>
 }

@@ -1,7 +1,9 @@
 // Where each span's label goes, so that nothing else on the board touches it.
+import ./design { Design }
 import ./footprints
 import ./game { Game }
 import ./layout { Layout }
+import ./limits
 import ./patch { Patch, disc }
 import ./perches { Perches }
 import ./point { Point }
@@ -25,15 +27,37 @@ pub fn Labels.do_all_fit(self) -> Bool { @places.all(place => place is not none)
 // Room is kept for every ring and stand-in letter that could appear, so that labels don't hop about
 // as those come and go. That's only given up as a last resort.
 pub fn Labels.new(picture: Layout, now: Game, seats: Perches) -> Labels {
-  pieces = pieces_of(picture, now, seats, keeps_room: true)
+  shares = now.web.shares(now.pull)
+  growths =
+    List.filled_by(shares.size, i => if now.web.is_clamped(i) { none } else { some(shares[i]) })
+  roomy = fullest(picture, growths, pieces_of(picture, now, seats, keeps_room: true))
+  if roomy.do_all_fit() { return roomy }
+  arrange(picture, growths, pieces_of(picture, now, seats, keeps_room: false), is_crowded: true)
+}
+
+// The workshop lists every length anyway, so a draft with far too many spans isn't searched.
+pub fn Labels.of_draft(picture: Layout, draft: Design, seats: Perches) -> Labels {
+  if picture.spans.size > 2 * limits.most_spans { return Labels { places: [], is_crowded: true } }
+
+  var pieces = footprints.knots(picture) + footprints.fixtures(picture)
+  for number, knot in draft.knots {
+    if knot.arrow is some(exit) { pieces.push(footprints.arrowhead(picture, number, exit)) }
+  }
+
+  pieces.append(draft.clamps.map(span => footprints.clamp(picture, span, false)))
+  pieces.append(seats.crumbs.filter_map(it => it).map(footprints.crumb))
+  pieces.append(seats.waits.filter_map(it => it).map(footprints.ant))
+  fullest(picture, draft.growths(), pieces)
+}
+
+// Labels with their growth if they all fit, and otherwise lengths alone.
+fn fullest(picture: Layout, growths: [Int?], pieces: [Patch]) -> Labels {
   if picture.spans.size <= most_spans_with_room {
-    with_growth = arrange(picture, now, pieces, is_crowded: false)
+    with_growth = arrange(picture, growths, pieces, is_crowded: false)
     if with_growth.do_all_fit() { return with_growth }
   }
 
-  lengths_alone = arrange(picture, now, pieces, is_crowded: true)
-  if lengths_alone.do_all_fit() { return lengths_alone }
-  arrange(picture, now, pieces_of(picture, now, seats, keeps_room: false), is_crowded: true)
+  arrange(picture, growths, pieces, is_crowded: true)
 }
 
 // A label's center is this fraction of the way along its span, and this far out from it.
@@ -63,13 +87,12 @@ const liberties = [Liberty {}] + [0.0, 15.0].flat_map(leeway => {
   turns.map(turn => Liberty { reach: 54.0, turn, leeway })
 })
 
-fn arrange(picture: Layout, now: Game, pieces: [Patch], is_crowded: Bool) -> Labels {
-  shares = now.web.shares(now.pull)
+fn arrange(picture: Layout, growths: [Int?], pieces: [Patch], is_crowded: Bool) -> Labels {
   widths = List.filled_by(picture.spans.size, span => {
-    growth = if is_crowded or now.web.is_clamped(span) {
-      ""
+    growth = if not is_crowded and growths[span] is some(share) {
+      " {words.rate(share)}/s"
     } else {
-      " {words.rate(shares[span])}/s"
+      ""
     }
 
     width_in_ems(words.length(picture.spans[span].length) + growth)

@@ -12,8 +12,8 @@ pub table Shape | length: F64 | breadth: F64 | lettering: F64 {
   upright       | 760.0       | 500.0        | 16.0
 }
 
-// Turns a position along and across the board into one on the screen.
-fn Shape.place(self, spot: Point) -> Point {
+// Turns a position along and across the board into one on the screen, or back.
+pub fn Shape.place(self, spot: Point) -> Point {
   if self == :upright { Point { x: spot.y, y: spot.x } } else { spot }
 }
 
@@ -73,6 +73,13 @@ pub fn Layout.new(homes: [Point], spans: [Span], shape: Shape = :wide) -> Layout
     peg,
     winch,
   }
+}
+
+// A draft, with its knots just where they're put. `places` are along and across the board.
+pub fn Layout.unstretched(places: [Point], spans: [Span], shape: Shape) -> Layout {
+  (peg, winch) = tethers(places, shape)
+  knots = places.map(knot => shape.place(knot))
+  Layout { shape, knots, spans, stretches: List.filled(spans.size, 1.0), zoom: 1.0, peg, winch }
 }
 
 // The limits keep every span long enough to read and to press.
@@ -152,7 +159,7 @@ fn is_clear(knots: [Point], spans: [Span]) -> Bool {
 fn extent(values: [F64]) -> (F64, F64) { (values.min() else 0.0, values.max() else 0.0) }
 
 // Centers the knots, and scales them to take up this fraction of the room that there is.
-fn fit(knots: [Point], fill: F64, shape: Shape) -> List<Point> {
+pub fn fit(knots: [Point], fill: F64, shape: Shape) -> List<Point> {
   (left, right) = extent(knots.map(knot => knot.x))
   (top, bottom) = extent(knots.map(knot => knot.y))
   room = Point { x: shape.length - room_before - room_after, y: shape.breadth - 2.0 * room_beside }

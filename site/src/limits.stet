@@ -37,6 +37,24 @@ pub type Fault =
   | strength(Name)
   | start(Name)
 
+pub fn Fault.is_at_knot(self, knot: Int) -> Bool {
+  match self {
+    :too_wide(one, other) | :too_tall(one, other) | :near_knot(one, other) =>
+      knot == one or knot == other
+    :near_span(near, _) => knot == near
+    :unjoined(strays) => strays.has(knot)
+    else => false
+  }
+}
+
+pub fn Fault.is_at_span(self, span: Int) -> Bool {
+  match self {
+    :crossing(one, other) | :doubled(one, other) => span == one or span == other
+    :near_span(_, near) => span == near
+    else => false
+  }
+}
+
 pub fn is_title(text: Str) -> Bool { not text.is_blank() and text.char_count() <= longest_title }
 
 pub fn faults(title: Str, draft: Design) -> List<Fault> {

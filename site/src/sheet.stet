@@ -1,7 +1,10 @@
 // The part of the plane that the workshop's board shows, in centimeters.
-import ./design { Design }
+import ./design { Coordinate, Design, farthest }
+import ./layout { Layout, Shape }
 import ./limits
 import ./point { Point }
+import ./units
+import ./web { Span }
 
 pub data Sheet { left: Int, top: Int, right: Int, bottom: Int }
 
@@ -19,6 +22,59 @@ fn range_over(values: [Int], size: Int) -> (Int, Int) {
   (start, max(greatest, start + size))
 }
 
+// Where its top left corner is along and across the board, and how many units make a centimeter.
+fn Sheet.placing(self, shape: Shape) -> (Point, F64) {
+  corners = layout.fit([point_at(@left, @top), point_at(@right, @bottom)], 1.0, shape)
+  (corners[0], (corners[1].x - corners[0].x) / F64(@right - @left))
+}
+
+fn point_at(x: Int, y: Int) -> Point { Point { x: F64(x), y: F64(y) } }
+
+pub fn Sheet.on_board(self, x: Int, y: Int, shape: Shape) -> Point {
+  (corner, scale) = @placing(shape)
+  shape.place(corner + point_at(x - @left, y - @top) * scale)
+}
+
+pub fn Sheet.in_cm(self, on_board: Point, shape: Shape) -> Point {
+  (corner, scale) = @placing(shape)
+  point_at(@left, @top) + (shape.place(on_board) - corner) / scale
+}
+
+pub fn whole_place(cm: Point) -> (Coordinate, Coordinate) {
+  (
+    cm.x.round().to_int_clamped(-farthest, farthest),
+    cm.y.round().to_int_clamped(-farthest, farthest),
+  )
+}
+
+// A dragged knot can leave the sheet, but not the board.
+pub fn Sheet.nearest_place(self, cm: Point, shape: Shape) -> (Coordinate, Coordinate) {
+  margin = Point { x: 24.0, y: 24.0 }
+  (low, high) = (@in_cm(margin, shape), @in_cm(shape.size() - margin, shape))
+  whole_place(Point { x: cm.x.clamp(low.x, high.x), y: cm.y.clamp(low.y, high.y) })
+}
+
+// Where the lines between these two edges go: every 10 cm, or more on a sheet that has grown.
+pub fn Sheet.marks(self, from: Int, to: Int) -> List<Int> {
+  step = 10
+    * max((@right - @left).ceil_div(2 * limits.width), (@bottom - @top).ceil_div(2 * limits.height))
+  first = from.ceil_div(step)
+  List.filled_by(to.floor_div(step) - first + 1, i => (first + i) * step)
+}
+
+// The draft has to have a knot. Two that share a place are taken to be a micrometer apart.
+pub fn Sheet.picture(self, draft: Design, shape: Shape) -> Layout {
+  places = draft.knots.map(knot => shape.place(@on_board(knot.x, knot.y, shape)))
+  spans = draft.spans.map(rope => Span {
+    from: rope.from,
+    to: rope.to,
+    stiffness: rope.stiffness,
+    length: max(draft.cm(rope) * units.per_cm, 1),
+  })
+
+  Layout.unstretched(places, spans, shape)
+}
+
 // Where a new knot goes: near the last one if there's a clear spot, and else where there's most
 // room.
 pub fn free_spot(draft: Design) -> (Int, Int) {
@@ -26,7 +82,7 @@ pub fn free_spot(draft: Design) -> (Int, Int) {
   last = homes.last() else return (0, 0)
   spots = List.filled_by(17 * 11, i => (area.left + 5 * (i % 17), area.top + 5 * (i / 17)))
   spots.min_by(((x, y)) => {
-    at = Point { x: F64(x), y: F64(y) }
+    at = point_at(x, y)
     gaps = homes.map(home => (home - at).length())
       + draft.spans.map(rope => at.distance_to(homes[rope.from], homes[rope.to]))
     (-min(gaps.min() else 0.0, comfortable_gap), (at - last).length())

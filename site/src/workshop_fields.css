@@ -1,5 +1,6 @@
 .panel { outline: none; }
 input, select { width: 100%; min-width: 0; }
+input, select, button { scroll-margin-top: 9rem; } /* A draft's faults may be stuck there. */
 input:out-of-range { border-color: var(--bad); color: var(--bad); }
 
 .heading { display: grid; grid-template-columns: minmax(0, 1fr) 6rem; gap: 0.6rem; }
@@ -9,7 +10,7 @@ input:out-of-range { border-color: var(--bad); color: var(--bad); }
 .captions { align-items: end; color: var(--muted-foreground); font-size: 0.78rem; line-height: 1.2; }
 .knots { --columns: 1.2rem repeat(3, minmax(0, 1fr)); }
 .spans { --columns: minmax(0, 1fr) 5.2rem 2.5rem; }
-.ants { --columns: 2.6rem repeat(4, minmax(0, 1fr)); grid-column: 1 / -1; }
+.ants { --columns: 2.6rem repeat(4, minmax(0, 1fr)); }
 .part input[type=checkbox] { justify-self: center; width: 1.25rem; height: 1.25rem; margin: 0; }
 
 .name { color: color-mix(in srgb, var(--ant) 75%, var(--foreground)); }
@@ -21,5 +22,6 @@ footer select { width: 4rem; }
 
 @media (max-width: 599px) {
   .ants input { padding-inline: 0.3rem; }
-  .ants select { padding-inline: 0.4rem 1.3rem; background-position-x: right 0.2rem; }
+  .ants select { padding-inline: 0.35rem 1.5rem; }
+  .ants { --columns: 2.4rem repeat(2, minmax(0, 1fr)) minmax(0, 1.15fr) minmax(0, 0.85fr); }
 }

@@ -14,24 +14,26 @@
   align-items: start;
 }
 
-/* The forecast stays in sight while the fields below the board are changed. */
+/* The forecast stays in sight, as a draft's faults do, while the fields below the board are changed. */
 .aside { grid-area: aside; position: sticky; top: 0.75rem; display: grid; gap: 0.75rem; }
 .outlooks { display: grid; gap: 0.75rem; }
 .outlooks > p { margin: 0; }
-.parts { grid-area: parts; display: grid; grid-template-columns: repeat(auto-fit, minmax(min(21rem, 100%), 1fr)); gap: 0.75rem; align-items: start; }
+.parts { grid-area: parts; display: flex; flex-direction: column; gap: 0.75rem; }
+.pair { display: grid; grid-template-columns: repeat(auto-fit, minmax(min(21rem, 100%), 1fr)); gap: 0.75rem; align-items: start; }
 
 .tools { display: flex; flex-wrap: wrap; align-items: center; gap: 0.4rem; padding: 0.6rem 0.9rem; border-top: 1px solid var(--border); }
 .standing { margin-inline-start: auto; }
-.verdict { padding: 0.5rem 1rem; border-top: 1px solid var(--border); color: var(--good); }
-.verdict.draft { background: color-mix(in srgb, var(--bad) 8%, transparent); color: var(--bad); }
+.verdict { padding-block: 0.5rem; color: var(--good); }
+.verdict.draft { position: sticky; top: 0.25rem; z-index: 1; border-color: var(--bad); background: color-mix(in srgb, var(--bad) 8%, var(--card)); color: var(--bad); }
 .verdict p { margin: 0; font-weight: 600; }
-.faults { max-height: 9.5rem; margin: 0; overflow-y: auto; padding-inline-start: 1.2rem; }
+.faults { max-height: 6rem; margin: 0; overflow-y: auto; padding-inline-start: 1.2rem; }
 .faults li { margin: 0; }
 
 @media (max-width: 62rem) {
-  .bench { grid-template: "heading" "stage" "parts" "outlooks" / minmax(0, 1fr); }
-  .aside { display: contents; }
-  .outlooks { grid-area: outlooks; grid-template-columns: repeat(auto-fit, minmax(min(20rem, 100%), 1fr)); align-items: start; }
+  .bench { grid-template: "heading" "stage" "cards" "parts" "chart" / minmax(0, 1fr); }
+  .aside, .outlooks { display: contents; }
+  .outlooks > :global(:first-child) { grid-area: cards; }
+  .outlooks > :global(:nth-child(2)) { grid-area: chart; width: min(31rem, 100%); }
 }
 
 @media (max-width: 599px) {

@@ -2,6 +2,7 @@
 import icons { Icon }
 import ./complaints
 import ./design { Design }
+import ./draft_board
 import ./levels
 import ./limits
 import ./own_web { OwnWeb }
@@ -57,21 +58,29 @@ view Original(title: Str, laid_out: Design) {
 }
 
 view Bench(id: Int, made: OwnWeb) {
+  var dragged: Design? = none
+
   live draft = made.design
+
+  // The forecast takes too long to follow a drag, so it waits until the knot is let go.
+  live shown = @dragged else @draft
 
   <div class="bench" on.focusout={workshop.finish_typing()}>
     <section class="stage" aria-label="The draft">
+      <draft_board.DraftBoard draft={@draft} preview={edit @dragged}/>
       <Tools id={id} made={made}/>
-      <Faults title={made.title} draft={@draft}/>
     </section>
     <div class="aside">
       <workshop_fields.Heading title={made.title} winch={@draft.winch}/>
       <Forecast draft={@draft}/>
     </div>
     <div class="parts">
+      <Faults title={made.title} draft={@shown}/>
       <workshop_fields.Ants draft={@draft}/>
-      <workshop_fields.Knots draft={@draft}/>
-      <workshop_fields.Spans draft={@draft}/>
+      <div class="pair">
+        <workshop_fields.Knots draft={@shown}/>
+        <workshop_fields.Spans draft={@shown}/>
+      </div>
     </div>
   </div>
 }
@@ -101,7 +110,7 @@ view Tools(id: Int, made: OwnWeb) {
 view Faults(title: Str, draft: Design) {
   live faults = complaints.all(title, draft)
 
-  <div class="verdict" class.draft={not @faults.is_empty()} role="status">
+  <div class="panel verdict" class.draft={not @faults.is_empty()} role="status">
     if @faults.is_empty() {
       <p>"Ready to play."</p>
     } else {
