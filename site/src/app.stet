@@ -7,6 +7,7 @@ import widgets/toasts
 import widgets/tooltips
 import ./help { Shortcut }
 import ./level_picker
+import ./link_views
 import ./logbook_screen
 import ./my_webs_screen
 import ./play_screen
@@ -68,6 +69,7 @@ view Page() {
         <Icon name={icons.circle_help}/>
       </button>
     </header>
+    <link_views.Notices/>
     <main>
       <tabs.Panel id="screens">
         match screens.current {

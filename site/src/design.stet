@@ -7,8 +7,9 @@ import ./sharing { Stiffness }
 import ./units { per_cm, ticks_per_second }
 import ./web { Span, Web }
 
-// Knots are lettered from A to Z.
+// Knots are lettered from A to Z, and the workshop joins no pair of them twice.
 pub const letter_count = 26
+const pair_count = letter_count * (letter_count - 1) / 2
 
 // In centimeters. This is far more room than a web may take, and keeps the geometry's sums exact.
 pub const farthest = 9999
@@ -34,6 +35,7 @@ pub data Design {
 // Designs are saved and sent, so one that's read back may have been written by hand.
 fn hangs_together(knots: [Knot], spans: [Rope], clamps: [Int], ants: [Walker]) -> Bool {
   knots.size <= letter_count
+    and spans.size <= pair_count
     and spans.all(it => 0 <= it.from < knots.size and 0 <= it.to < knots.size and it.from != it.to)
     and every number, knot in knots { is_arrow_of(number, knot.arrow, spans) }
     and every i, span in clamps { 0 <= span < spans.size and not clamps[..i].has(span) }

@@ -86,6 +86,14 @@ pub fn open_my_webs(webs: [(Str, Design)]) -> BrowserTab {
   tab
 }
 
+// The link that was last copied, from its path on.
+pub fn copied_link(tab: BrowserTab) -> Text {
+  whole = tab.copied() else panic("nothing was copied")
+  (site, code) = whole.cut('#')
+  expect site.starts_with("http") and site.ends_with("/")
+  "/#{code else ""}"
+}
+
 // Corner's win in 37.04 s.
 pub fn win_corner_against_the_odds(tab: BrowserTab) {
   tab.press_in("Clamp AB", "enter")

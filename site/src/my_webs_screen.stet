@@ -1,6 +1,7 @@
 // My webs: those that the player has made or been sent, newest first.
 import icons { Icon }
 import widgets/dialog
+import ./link_views
 import ./own_buttons
 import ./own_web { OwnWeb }
 import ./saved
@@ -66,6 +67,7 @@ view Card(id: Int, kept: OwnWeb) {
         "Play"
       </button>
       <own_buttons.EditButton id={id} kept={kept}/>
+      <link_views.CopyButton shared={kept}/>
       <button
         class="ghost icon end"
         aria-label="Delete {@title}"

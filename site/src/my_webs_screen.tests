@@ -30,7 +30,9 @@ test "a web has no par until it's won, and then par is the fastest win, even aft
   set_time_limit(120s)
   tab = play_corner()
   expect span_tags(tab) == ["40 cm +6.0/s", "30 cm +12.0/s", "50 cm"]
-  expect times_shown(tab) == [] and not tab.is_visible("Show me")
+  expect times_shown(tab) == []
+    and not tab.is_visible("Show me")
+    and not tab.is_visible("Copy link")
   expect forecast_line(tab) == "If nothing changes: Pip will go hungry."
   tab.click("Clamp BC")
   expect forecast_line(tab) == "If nothing changes: a win in 39.5 s."

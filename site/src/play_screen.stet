@@ -1,6 +1,7 @@
 // The screen on which a level is played.
 import ./board
 import ./controls
+import ./link_views
 import ./own_buttons
 import ./roster
 import ./saved
@@ -50,6 +51,7 @@ view Briefing() {
     if session.own_id is some(id) and session.own_web is some(kept) {
       <div class="row">
         <own_buttons.EditButton id={id} kept={kept}/>
+        <link_views.CopyButton shared={kept}/>
       </div>
     }
   </header>

@@ -26,6 +26,8 @@ pub fn log_trip(level_title: Str, trip: Trip, own_web: Int?) {
 
 pub fn add_web(added: OwnWeb) -> Int { @shelf_slot.change(it => it.add(added)) }
 
+pub fn receive_web(sent: OwnWeb) -> Int { @shelf_slot.change(it => it.receive(sent)) }
+
 pub fn revise_web(id: Int, version: OwnWeb) { @shelf_slot.change(it => it.revise(id, version)) }
 
 pub fn note_own_win(id: Int, played: Design, won: Win) {

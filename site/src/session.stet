@@ -73,7 +73,10 @@ pub live next_step: Step = if @game.is_over() and @is_showing {
   :carry_on
 }
 
-task open_a_level { open_first_unsolved_level() }
+// A link may have opened its web already.
+task open_a_level {
+  if @own_id is none { open_first_unsolved_level() }
+}
 
 fn open_first_unsolved_level() {
   open_level(levels.all.find_where(it => saved.records.standing(it) == :unsolved) else 0)

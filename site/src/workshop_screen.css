@@ -39,6 +39,6 @@
 @media (max-width: 599px) {
   .tools { gap: 0.3rem 0; }
   .tools .primary { width: 100%; }
-  .tools .ghost { flex: 1; flex-direction: column; gap: 0.15rem; height: auto; padding: 0.4rem 0; font-size: 0.8rem; }
+  .tools :global(.ghost) { flex: 1; flex-direction: column; gap: 0.15rem; height: auto; padding: 0.4rem 0; font-size: 0.8rem; }
   .standing { width: 100%; text-align: center; }
 }

@@ -5,6 +5,7 @@ import ./design { Design }
 import ./draft_board
 import ./levels
 import ./limits
+import ./link_views
 import ./own_web { OwnWeb }
 import ./roster
 import ./saved
@@ -103,6 +104,7 @@ view Tools(id: Int, made: OwnWeb) {
       <Icon name={icons.plus}/>
       "New web"
     </button>
+    <link_views.CopyButton shared={made}/>
     <div class="standing"><times.OwnTimes shown={made}/></div>
   </div>
 }

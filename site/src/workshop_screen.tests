@@ -1,7 +1,7 @@
 import test_tabs { BrowserTab, css, open_tab, wait }
 import ./helpers {
-  advice, clamped, clock, figures, forecast_line, open_my_webs, outlooks, play_out, run_for,
-  span_tags, times_shown, win_corner_against_the_odds,
+  advice, clamped, clock, copied_link, figures, forecast_line, open_my_webs, outlooks, play_out,
+  run_for, span_tags, times_shown, win_corner_against_the_odds,
 }
 import ./levels
 import ./samples { corner }
@@ -188,14 +188,16 @@ test "a new title keeps par and the best time, and any other edit clears them un
   tab.click("Workshop")
   for typed in ["1", "19"] { tab.type("Winch, cm/s", typed) }
   tab.click("Play this web")
-  expect times_shown(tab) == [] and not tab.is_visible("Show me")
+  expect times_shown(tab) == []
+    and not tab.is_visible("Show me")
+    and not tab.is_visible("Copy link")
   expect trips is not none and tab.stored(:local, "ants-on-elastic.logbook") == trips
 
   tab.click("Workshop")
   tab.press("ctrl+z")
   expect tab.value("Winch, cm/s") == "18"
   tab.click("Play")
-  expect times_shown(tab) == [won] and tab.is_visible("Show me")
+  expect times_shown(tab) == [won] and tab.is_visible("Show me") and tab.is_visible("Copy link")
 }
 
 test "a number that's typed back as it was is no edit" {
@@ -217,6 +219,15 @@ test "Show me replays the maker's win to the tick, without the moves that were u
   expect times_shown(tab) == ["Par 24 s · Best 23.0 s"]
 
   tab.click("Fast")
+  tab.click("Copy link")
+  expect_move_at_tick_33(tab)
+
+  friend = open_tab(copied_link(tab), browser: "friend")
+  expect times_shown(friend) == ["Par 24 s"]
+  expect_move_at_tick_33(friend)
+}
+
+fn expect_move_at_tick_33(tab: BrowserTab) {
   tab.set_frame_rate(50)
   tab.click("Show me")
   wait(10ms)
