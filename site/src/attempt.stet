@@ -1,9 +1,9 @@
 // One go at a web, by the player or by Show me. The page keeps its game in one of
 // these, so a game can't be parted from its level or its timeline.
-import ./game { Move }
+import ./game { Game, Move }
 import ./level { Level }
 import ./outcome { Outcome }
-import ./replay { TimedMove, Win }
+import ./replay { Run, TimedMove, Win }
 import ./timeline { Timeline }
 
 pub type Attempt {
@@ -14,6 +14,31 @@ pub type Attempt {
 }
   // Its first moment is the start of its own level, apart from any moves that were made then.
   claim game.is_rearranged(@level.start(), @timeline.moments[0])
+
+  // Show me makes a list of timed moves just as a replay of them does.
+  claim if @is_shown and @level.solution is :replay(listed) {
+    replay.are_replayed(@timeline.moments[..@timeline.now.tick + 1], @level.start(), listed)
+  }
+
+// Show me ends in the very win that it was given, however it was paused or taken back on the way.
+pub proof fn shows_the_win(shown: Attempt, won: Win) {
+  require shown.is_shown and shown.level.solution == :replay(won.moves)
+  require won.is_true_of(shown.level.start())
+
+  spec now = shown.timeline.now
+  claim now.tick <= won.ticks and now.is_over() == (now.tick == won.ticks)
+  claim if now.is_over() { now.is_won() }
+
+  spec seen = shown.timeline.moments[..now.tick + 1]
+  spec (start, tick) = (shown.level.start(), min(now.tick, won.ticks))
+  prove every run: Run {
+    if won.is_run(run, start) { run.moments[tick] == seen[tick] }
+  } by {
+    if won.is_run(run, start) {
+      replay.replays_agree(run.moments, seen, start, won.moves, tick)
+    }
+  }
+}
 
 // The brief's three rules, of whatever game the page has, however it came by it.
 pub proof fn keeps_the_rules(tried: Attempt) {
@@ -88,6 +113,7 @@ pub fn Attempt.step(edit self) {
     }
   }
 
+  if @timeline.now.is_over() { return }
   @timeline.step()
   if @is_shown { @timeline.make_all(@level.moves_due(@timeline.now)) }
 }

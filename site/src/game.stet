@@ -179,6 +179,15 @@ pub fn Game.make_all(edit self, moves: [Move]) -> Bool {
   are_allowed
 }
 
+// The game once those of the moves that are allowed have been made.
+pub fn Game.after(self, moves: [Move]) -> Game {
+  claim is_rearranged(self, result)
+
+  var moved = self
+  _ = moved.make_all(moves)
+  moved
+}
+
 // Whether `after` comes from `before` by one tick, and then any moves.
 pub spec fn follows(before: Game, after: Game) -> Bool {
   any ticked: Game {

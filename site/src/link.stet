@@ -2,6 +2,7 @@
 // that's worked out by playing the moves.
 import codec
 import json { Json }
+import ./attempt { Attempt }
 import ./complaints
 import ./design { Design }
 import ./limits
@@ -29,6 +30,16 @@ pub fn write(shared: OwnWeb) -> Text? {
 }
 
 pub fn read(code: Str) -> OwnWeb {
+  claim if succeeds {
+    result.is_received
+      and result.is_playable()
+      and result.best_ticks is none
+      and result.win is some(won)
+      and won.is_true_of(result.design.start())
+      and contents_of(code)
+        == Contents { title: result.title, design: result.design, moves: won.moves }
+  }
+
   sent = contents_of(code) else fail Refusal.unreadable
   if limits.faults(sent.title, sent.design).first() is some(fault) {
     fail Refusal.breaks_a_limit(complaints.about(fault, sent.design))
@@ -39,6 +50,28 @@ pub fn read(code: Str) -> OwnWeb {
   }
 
   OwnWeb.received(sent.title, sent.design, won)
+}
+
+// A link opens just the web that was shared, with its title and its moves.
+pub proof fn opens_what_was_shared(shared: OwnWeb, code: Text) {
+  require write(shared) == code
+  claim if read(code) fails why { why == :move_refused or why == :not_a_win }
+  claim if read(code) returns opened {
+    opened.title == shared.title
+      and opened.design == shared.design
+      and opened.win?.moves == shared.win?.moves
+  }
+}
+
+// Any link that opens is won within par by its Show me.
+pub proof fn is_won_by_show_me(code: Text, shown: Attempt) {
+  require shown.is_shown and read(code) returns opened and shown.level == opened.level()
+
+  spec now = shown.timeline.now
+  claim shown.level.par_seconds is some(par) and now.tick <= 50 * par
+  claim if now.is_over() { now.is_won() }
+
+  if read(code) returns opened and opened.win is some(won) { attempt.shows_the_win(shown, won) }
 }
 
 pub fn Refusal.explanation(self) -> Text {

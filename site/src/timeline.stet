@@ -116,13 +116,11 @@ pub fn Timeline.make(edit self, move: Move) -> Bool {
 
 // Makes those of the moves that are allowed, and works out the forecast once for them all.
 pub fn Timeline.make_all(edit self, moves: [Move]) {
-  claim game.is_rearranged(old @now, @now)
+  claim game.is_rearranged(old @now, @now) and @now == (old @now).after(moves)
   claim @moments[..@now.tick] == (old @moments)[..@now.tick]
 
-  if moves.is_empty() { return }
-  var moved = @now
-  _ = moved.make_all(moves)
-  @branch(moved)
+  moved = @now.after(moves)
+  if moved != @now { @branch(moved) }
 }
 
 // Goes back to the last earlier moment at which an ant stood at a knot, if there's one.
