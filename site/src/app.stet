@@ -7,14 +7,21 @@ import widgets/toasts
 import widgets/tooltips
 import ./help { Shortcut }
 import ./level_picker
+import ./link
 import ./link_views
 import ./logbook_screen
 import ./my_webs_screen
 import ./play_screen
+import ./saved
 import ./screens { Screen }
 import ./session
 import ./workshop
 import ./workshop_screen
+
+// Whatever is pressed, a web is only deleted after a yes, and only received from a link that
+// opened.
+claim before saved.delete_web(_) { dialog.confirm returned true }
+claim before saved.receive_web(sent) { link.read returned sent }
 
 var is_help_open = false
 var listener = shortcuts.Listener()

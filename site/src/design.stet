@@ -102,6 +102,13 @@ pub fn Design.start(self) -> Game {
   // Fifty pulls make just the centimeters a second that the winch's label shows.
   claim result.tick == 0 and 50 * result.pull == 10_000 * @winch
   claim result.web.clamps == @clamps
+  claim result.web.arrows.size == @knots.size
+    and every i, knot in @knots { knot.arrow == result.web.arrows[i] }
+  claim result.web.spans.size == @spans.size and every i, rope in @spans {
+    span = result.web.spans[i]
+    (span.from, span.to, span.stiffness) == (rope.from, rope.to, rope.stiffness)
+  }
+
   claim result.ants.size == @ants.size and every i, walker in @ants {
     errand = result.ants[i].errand
     (errand.name, some(errand.nest), some(errand.crumb)) == (walker.name, walker.nest, walker.crumb)

@@ -63,6 +63,20 @@ pub fn faults(title: Str, draft: Design) -> List<Fault> {
 
 // A design with none of these has a start, whatever its title.
 pub fn design_faults(draft: Design) -> List<Fault> {
+  claim if result.is_empty() {
+    2 <= draft.knots.size <= 8
+      and draft.spans.size <= 12
+      and 1 <= draft.winch <= 100
+      and draft.ants.size >= 1
+      and every walker in draft.ants {
+        walker.nest is some(nest)
+          and walker.crumb is some(crumb)
+          and nest != crumb
+          and 1 <= walker.strength <= 120
+          and 0 <= walker.start <= 30
+      }
+  }
+
   var found = List<Fault>()
   if not (1 <= draft.winch <= fastest_winch) { found.push(:winch) }
   found + knot_faults(draft) + span_faults(draft) + ant_faults(draft.ants)

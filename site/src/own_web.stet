@@ -41,7 +41,8 @@ pub fn OwnWeb.has_star(self) -> Bool {
 }
 
 pub fn OwnWeb.retitled(self, title: Str) -> OwnWeb {
-  claim result == OwnWeb { ..self, title }
+  claim result.title == title and result.design == @design and result.is_received == @is_received
+  claim result.win == @win and result.best_ticks == @best_ticks
 
   OwnWeb { ..self, title }
 }
