@@ -156,7 +156,7 @@ view Drawing(draft: Design, area: Sheet, on.press: Int) {
       <g class="crumb" transform={pose.at.transform()}><pieces.Crumb name={walker.name}/></g>
     }
     if @seats.waits[which] is some(pose) {
-      <g class="ant" transform={pose.at.transform(pose.heading + 180.0)}>
+      <g class="ant {walker.name.name}" transform={pose.at.transform(pose.heading + 180.0)}>
         <pieces.AntBody name={walker.name}/>
       </g>
     }

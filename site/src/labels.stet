@@ -114,8 +114,9 @@ fn arrange(picture: Layout, growths: [Int?], pieces: [Patch], is_crowded: Bool) 
       }
     }
 
+    // If even the label that went first had no room, no order will fit them all.
     tries += 1
-    if stuck is some(first) and first != order[0] and tries < most_tries {
+    if stuck is some(first) and places[order[0]] is not none and tries < most_tries {
       order = [first] + order.filter(span => span != first)
     } else {
       return Labels { places, is_crowded }

@@ -1,12 +1,13 @@
 import random
 import test_tabs { BoundingBox, BrowserTab, becomes_true, css, open_tab, wait }
 import ./attempt { Attempt }
-import ./helpers { clock, play_out, span_tags }
+import ./helpers { clock, cut_off, open_my_webs, play_out, span_tags }
 import ./layout { Shape }
 import ./design
 import ./level { Level }
 import ./levels
-import ./samples { random_web }
+import ./own_web { OwnWeb }
+import ./samples { largest, random_web }
 
 // All that's within `radius` of a point, a line or a convex polygon, in the board's own units.
 data Outline { name: Text, corners: List<Point>, radius: F64 = 0.0 }
@@ -344,4 +345,74 @@ test "on a web of any shape, each label that's drawn is clear of the rest" (seed
     expect not (taken + ropes[..span] + ropes[span + 1..]).any(it => it.touches(room))
     taken.push(room)
   }
+}
+
+// The measure of gaps needs an edge on one outline or the other.
+fn circle(name: Str, at: Point, radius: F64) -> Outline {
+  Outline { ..rectangle(name, at, 0.0, 0.01, 0.01), radius }
+}
+
+// Each waiting ant and each crumb, and then each knot's letter.
+fn guests_and_letters(tab: BrowserTab, width: F64) -> (List<Outline>, List<Outline>) {
+  var guests = boxes(tab, ".plate", width).map(box => circle("a crumb", center(box), 21.0))
+  for name in ["pip", "moss", "rue", "tam"] {
+    [x, y, angle] = numbers_in(tab, ".ant.{name}", "transform") else panic("not a transform")
+
+    // This goes round the tips of its legs and feelers.
+    tips = [(-26.0, -5.0), (-16.0, -16.0), (0.0, -18.0), (17.0, -14.0), (28.0, -9.0)]
+    outline = tips + tips.reversed().map(((along, across)) => (along, -across))
+    guests.push(turned(name, Point { x, y }, angle, outline))
+  }
+
+  letters = boxes(tab, ".disc", width).map(box => circle("a letter", center(box), 19.0))
+  (guests, letters)
+}
+
+test "on the largest web, every waiting ant, crumb, letter and length can be seen" with test_tabs {
+  set_time_limit(120s)
+  tab = open_my_webs([("Largest", largest)])
+  tab.resize(each(390, 1280), 800)
+  tab.click("Play Largest")
+  seen = read_board(tab, OwnWeb("Largest", largest).level())
+  expect seen.labels.size == 12 and seen.faults() == []
+
+  (guests, letters) = guests_and_letters(tab, seen.size.x)
+  expect guests.size == 8 and letters.size == 8
+  for i, guest in guests {
+    expect guest.corners.all(it => 0.0 < it.x < seen.size.x and 0.0 < it.y < seen.size.y)
+    for other in guests[..i] + letters + seen.labels {
+      expect (guest.name, other.name, gap(guest, other) > 0.0) == (guest.name, other.name, true)
+    }
+  }
+}
+
+// The first generated web that has no room for one of its lengths on a phone, and that span.
+fn web_without_room() -> (Design, Int) {
+  for seed in 0..1000 {
+    var rng = random.new(seed)
+    made = random_web(edit rng)
+    now = made.start()
+    picture = Layout(made.homes(), now.web.spans, shape: :upright)
+    places = Labels(picture, now, Perches(picture, made.ants)).places
+    if places.count(it => it is none) == 1 and places.find(none) is some(span) {
+      return (made, span)
+    }
+  }
+
+  panic("every web had room")
+}
+
+test "a length with no room on the board joins the list under the buttons" with test_tabs {
+  set_time_limit(120s)
+  (tight, span) = web_without_room()
+  tab = open_my_webs([("Tight", tight)])
+  tab.resize(390, 800)
+  tab.click("Play Tight")
+  (name, cm) = (tight.spans[span].name(), tight.cm(tight.spans[span]))
+  expect tab.count(css("[aria-label='Clamp {name}'] .tag")) == 0
+  expect span_tags(tab).size == tight.spans.size - 1
+
+  listed = tab.texts(css(".growth-list li"))
+  expect listed.size == tight.spans.size and listed[span].starts_with("{name} {cm} cm ")
+  expect tab.count(css(".with-length")) == 1 and cut_off(tab, [".growth-list li"]) == []
 }

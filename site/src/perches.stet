@@ -14,6 +14,9 @@ pub data Perches { crumbs: List<Pose?>, waits: List<Pose?> }
 // How far a perch may be from its knot.
 const distances = [47.0, 53.0, 61.0, 69.0, 78.0, 90.0, 104.0, 120.0, 140.0, 170.0, 210.0]
 
+// How far a crumb or an ant reaches from its middle, with a little to spare.
+const longest_reach = 31.0
+
 // If the middle of no gap between the ropes will do, it's this many degrees round from the widest.
 const turns = List.filled_by(36, step => 10.0 * F64(step) - 170.0).sorted_by(turn => turn.abs())
 
@@ -75,10 +78,12 @@ fn Surroundings.settle(
   var best = Pose { at: home + Point.at_angle(headings[0]) * distances[0], heading: headings[0] }
   var least = Flaw.covering
   for distance in distances {
+    if least == :nothing { break }
+    near = @within(patch.disc(home, distance + longest_reach))
     for heading in headings {
       if least == :nothing { break }
       pose = Pose { at: home + Point.at_angle(heading) * distance, heading }
-      flaw = @flaw(picture, pose.at, distance, footprint(pose))
+      flaw = near.flaw(picture, pose.at, distance, footprint(pose))
       if Int(flaw) < Int(least) {
         best = pose
         least = flaw
@@ -88,6 +93,14 @@ fn Surroundings.settle(
 
   @keep_clear.push(footprint(best))
   best
+}
+
+fn Surroundings.within(self, area: Patch) -> Surroundings {
+  Surroundings {
+    keep_clear: @keep_clear.filter(it => it.touches(area)),
+    ropes: @ropes.filter(it => it.touches(area)),
+    pieces: @pieces.filter(it => it.touches(area)),
+  }
 }
 
 // A spot is astray if it's nearer to another knot than to its own.

@@ -21,7 +21,8 @@ footer { display: flex; flex-wrap: wrap; align-items: center; gap: 0.4rem; margi
 footer select { width: 4rem; }
 
 @media (max-width: 599px) {
-  .ants input { padding-inline: 0.3rem; }
+  .ants input { padding-inline: 0.3rem; appearance: textfield; }
+  .ants input::-webkit-inner-spin-button { appearance: none; }
   .ants select { padding-inline: 0.35rem 1.5rem; }
-  .ants { --columns: 2.4rem repeat(2, minmax(0, 1fr)) minmax(0, 1.15fr) minmax(0, 0.85fr); }
+  .ants { --columns: 2.4rem repeat(2, minmax(0, 1fr)) minmax(3.3rem, 1.2fr) minmax(2.3rem, 0.85fr); }
 }

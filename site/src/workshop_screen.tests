@@ -1,10 +1,10 @@
 import test_tabs { BrowserTab, css, open_tab, wait }
 import ./helpers {
-  advice, clamped, clock, copied_link, figures, forecast_line, open_my_webs, outlooks, play_out,
-  run_for, span_tags, times_shown, win_corner_against_the_odds,
+  advice, clamped, clock, copied_link, cut_off, faults_in_any_window, figures, forecast_line,
+  open_my_webs, outlooks, play_out, run_for, span_tags, times_shown, win_corner_against_the_odds,
 }
 import ./levels
-import ./samples { corner }
+import ./samples { corner, largest }
 
 with test_tabs
 
@@ -277,4 +277,25 @@ test "Undo never erases another tab's edit, and outlasts its work on another web
   one.click("Undo")
   expect (one.value("Winch, cm/s"), one.value("Pip's strength")) == ("19", "50")
   expect one.is_disabled("Undo")
+}
+
+test "the largest web with the widest title fits any window, on every screen that shows it" {
+  set_time_limit(120s)
+  title = "W".repeat(30)
+  tab = open_my_webs([(title, largest)])
+  (pressed, parts): (List<Text>, List<Str>) = each(
+    ([], [".own-web"]),
+    (["Workshop"], [".original"]),
+    (["Play {title}"], [".briefing"]),
+    (["Edit {title}"], [".stage", ".tools > *", ".panel", ".part", ".part > *", ".captions > *"]),
+  )
+  for button in pressed { tab.click(button) }
+  expect faults_in_any_window(tab, _ => cut_off(tab, parts + ["html", ".masthead"])) == []
+}
+
+test "no run of presses breaks the workshop" {
+  set_time_limit(120s)
+  tab = edit_corner()
+  tab.set_frame_rate(5)
+  tab.run_random_steps(120)
 }
