@@ -54,7 +54,7 @@ view Page() {
     class="page"
     on.keydown={if not event.repeat and @listener.press(event, @commands) is some(id) { run(id) }}
   >
-    <header class="masthead">
+    <header class="masthead" id="masthead">
       <h1>"Ants on Elastic"</h1>
       if screens.current == :play { <level_picker.LevelPicker/> }
       <tabs.Tabs

@@ -4,6 +4,7 @@ import ./game { Game }
 import ./design
 import ./level { Level }
 import ./outcome { Outcome }
+import ./units
 import ./words
 
 pub fn advice(now: Game, is_running: Bool) -> Text {
@@ -49,6 +50,15 @@ pub fn forecast(coming: Outcome, played: Level) -> Text {
   }
 }
 
+// Tenths can hide why a time was rounded up.
+fn par_set(ticks: Int, par: Int) -> Text {
+  if words.clock(ticks) != words.clock((par - 1) * units.ticks_per_second) {
+    return "That sets par at {par} s, and earns a star."
+  }
+
+  "To be exact it's {words.exact_clock(ticks)}, which sets par at {par} s and earns a star."
+}
+
 pub fn verdict(end: Game, played: Level, has_set_par: Bool = false) -> Text {
   match outcome.of(end, played) {
     :hungry(names) => "{listed(names)} went hungry. Go back a knot, or try again."
@@ -57,7 +67,7 @@ pub fn verdict(end: Game, played: Level, has_set_par: Bool = false) -> Text {
       fed = "{who} is fed, in {words.winning_time(ticks, played)}!"
       par = played.par_seconds else return fed
       against_par = if has_set_par {
-        "That sets par at {par} s, and earns a star."
+        par_set(ticks, par)
       } else if has_star {
         "That's within par, and earns a star."
       } else {

@@ -42,6 +42,8 @@ test "a web has no par until it's won, and then par is the fastest win, even aft
 
   tab.click("Try again")
   win_corner_against_the_odds(tab)
+  expect advice(tab)
+    == "Pip is fed, in 37.0 s! To be exact it's 37.04 s, which sets par at 38 s and earns a star."
   expect times_shown(tab) == ["Par 38 s · Best 37.0 s"] and tab.is_visible("Against the odds")
 
   tab.click("Start over")

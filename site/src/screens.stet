@@ -15,7 +15,13 @@ pub fn show(next: Screen) {
   @current = next
 }
 
+// For a button that may be far down the page.
+pub fn go_to(next: Screen) {
+  show(next)
+  Window.scroll_into_view("masthead")
+}
+
 pub fn play_own_web(id: Int) {
   session.open_own_web(id)
-  show(:play)
+  go_to(:play)
 }

@@ -1,4 +1,5 @@
 // The game that's being played, and the loop that runs its winch.
+import widgets/toasts
 import ./ant { Fate }
 import ./attempt { Attempt }
 import ./level { Level }
@@ -95,7 +96,13 @@ pub fn open_own_web(id: Int) {
 
 // Gives up a game whose web has been edited or deleted, in this tab or another.
 pub fn catch_up() {
-  if @is_out_of_date and @own_id is some(id) { open_own_web(id) }
+  id = @own_id else return
+  if not @is_out_of_date { return }
+  if @playable is none and saved.shelf.webs.has(id) {
+    toasts.show("Your web is a draft now, so it can't be played.")
+  }
+
+  open_own_web(id)
 }
 
 fn open(from: Source, chosen: Level) {

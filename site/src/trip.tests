@@ -1,7 +1,11 @@
+import json
+import random
 import ./attempt { Attempt }
 import ./game { Move }
 import ./level { Level }
 import ./levels
+import ./logbook { Logbook }
+import ./samples { random_web }
 import ./timeline { Timeline }
 import ./units { in_cm, in_seconds }
 
@@ -170,4 +174,18 @@ test "a move that's made just before an ant's last stride still counts" {
   expect played.make(:clamp(0, 1))
   :fell_short(seconds) = Trip(played.frames, 0).ending else panic("it didn't fall short")
   expect seconds.is_near(30.0 + 303.0 / 5.0, 0.2)
+}
+
+test "on a web of any shape, every trip can be measured, saved and read back" (seed: u32) {
+  var rng = random.new(seed)
+  made = random_web(edit rng)
+  frames = Timeline(made.start()).frames
+  for which, walker in made.ants {
+    measured = Trip(frames, which)
+    expect measured.first_gap() > 0 and measured.ticks() <= 50 * walker.strength
+    var book = Logbook {}
+    book.add("Mine", measured, own_web: 1)
+    expect json.decode<Logbook>(json.encode(book)) == book
+    if measured.ending is :fell_short(seconds) { expect F64(walker.strength) <= seconds < 1e30 }
+  }
 }

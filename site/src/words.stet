@@ -14,12 +14,14 @@ pub fn rate(share: Int) -> Text { "+{units.in_cm(share * units.ticks_per_second)
 
 pub fn clock(ticks: Int) -> Text { "{units.in_seconds(ticks).to_fixed(1)} s" }
 
+pub fn exact_clock(ticks: Int) -> Text { "{units.in_seconds(ticks).to_fixed(2)} s" }
+
 // A win that misses par by a whisker mustn't be rounded down to par, so it's given in hundredths.
 pub fn winning_time(ticks: Int, played: Level) -> Text {
   par = played.par_seconds else return clock(ticks)
   looks_like_par = clock(ticks) == clock(par * units.ticks_per_second)
   if played.is_within_par(ticks) or not looks_like_par { return clock(ticks) }
-  "{units.in_seconds(ticks).to_fixed(2)} s"
+  exact_clock(ticks)
 }
 
 // How many times its first size a gap has been. One that grew by a little less than half mustn't

@@ -34,7 +34,7 @@ pub live can_redo = not @has_typed and (@steps?.can_redo() else false)
 pub fn open(id: Int?) {
   finish_typing()
   @open_id = id
-  screens.show(:workshop)
+  screens.go_to(:workshop)
 }
 
 pub fn start_from_a_rope() { open(saved.add_web(OwnWeb("My web", edits.single_rope))) }
@@ -75,6 +75,10 @@ fn before_typing_in(field: Str) -> OwnWeb? {
   }
 
   @typing?.before
+}
+
+pub fn take_back_typing() {
+  if @has_trail and @typing is some(typed) { save(typed.before) }
 }
 
 pub fn finish_typing() {

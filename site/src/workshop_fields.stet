@@ -247,12 +247,18 @@ view NumberField(number: Int, on.number: Int, ...input) {
     @typed = number
   }
 
+  // The digits on the way to a blank or a fraction weren't meant as a number.
+  fn leave() {
+    if @typed is none { workshop.take_back_typing() }
+    @typed = number
+  }
+
   <input
     ...
     type="number"
     value={edit @typed}
     on.input={if @typed is some(whole) { on.number(whole) }}
-    on.blur={@typed = number}
+    on.blur={leave()}
   />
 }
 

@@ -299,3 +299,36 @@ test "no run of presses breaks the workshop" {
   tab.set_frame_rate(5)
   tab.run_random_steps(120)
 }
+
+test "a number can be typed a key at a time, and a blank or a fraction is no edit" {
+  tab = edit_corner()
+  expect tab.bounding_box("Title").width > 0.0  // This moves the test to Chromium's own fields.
+  tab.type("A's y", "")
+  for key in ["-", "1", "2"] { tab.press(key) }
+  tab.focus("Title")
+  expect tab.value("A's y") == "-12" and measures(tab)[0] == "AB 42 cm +6.0/s"
+  tab.click("Undo")
+
+  for typed in ["1", each("", "1.5")] { tab.type("Winch, cm/s", typed) }
+  tab.focus("Title")
+  expect tab.value("Winch, cm/s") == "18" and tab.is_disabled("Undo")
+}
+
+test "a web that has become a draft can't be played on, and the page says so" {
+  tab = edit_corner()
+  tab.click("Play this web")
+  tab.click("Edit Corner")
+  tab.type("Winch, cm/s", "101")
+  tab.click("Play")
+  expect tab.texts(css(".briefing h2")) == ["1. First crumb"]
+  expect tab.is_visible("Your web is a draft now, so it can't be played.")
+}
+
+test "on a phone, a web that's chosen from far down the page opens at its top" {
+  tab = open_tab("/")
+  tab.resize(390, 500)
+  tab.click("Workshop")
+  tab.click("Copy The orb web")
+  wait(1s)
+  expect 0.0 < tab.bounding_box("Title").y < 300.0
+}
