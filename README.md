@@ -11,8 +11,8 @@ runs out, on each of eight webs.
 - The winch pauses when an ant gets to a knot, unless you turn that off. **Back a knot** undoes a
   mistake, and **Show me** plays a solution. Press `?` for the keys.
 - The **Logbook** keeps a chart of each trip, and picks out the ones that looked hopeless and arrived.
-- In the **Workshop** you can make a web of your own, which **My webs** keeps. Win it, and **Copy link**
-  gives you a link to send to a friend.
+- In the **Workshop** you can make a web of your own, which **My webs** keeps. Win it, and **Copy
+  link** gives you a link to send to a friend.
 
 It's written in Stet, whose pages are experimental, and it has only been tried in Chromium. You need
 Node 22.15 or later.
@@ -35,11 +35,11 @@ Node 22.15 or later.
   than the textbook's formula says: 25.6 s for The old paradox, where that gives 25.4.
 - A win in par or less earns a star. Times are shown in tenths of a second, but a win that misses par
   by too little for that to show is given in hundredths, as in "23.04 s".
-- The line under the board gives the time of the coming win, just as the win will be written, and says
-  if this game earns a star, whatever the best time is. Or else it names every ant that won't be fed,
-  even one that's already worn out, in the order of the cards. It's absent during Show me and once
-  the game is over. In a window 390 by 800 it fits on the screen with the whole board and the winch's
-  button, once the page has been scrolled to the board.
+- The line under the board gives the time of the coming win, just as the win will be written, and
+  says if this game earns a star, whatever the best time is, once the web has a par. Or else it names
+  every ant that won't be fed, even one that's already worn out, in the order of the cards. It's
+  absent during Show me and once the game is over. In a window 390 by 800 it fits on the screen with
+  the whole board and the winch's button, once the page has been scrolled to the board.
 - An ant's card counts from when that ant set out, and rounds to tenths. Par counts from the start of
   the game, so only the line under the board says whether a star is coming.
 - Back a knot restores the clamps, which one is ringed and the order in which the others follow it, as
@@ -47,10 +47,12 @@ Node 22.15 or later.
 - The board isn't to scale, since spans that grow unevenly soon can't lie flat. The labels and the
   chart have the true lengths, and an ant is drawn at its true fraction of its span.
 - No span's label touches another label, another span's rope, a knot, an arrow, a clamp, a clamp's
-  ring or a crumb. Ants may pass over it, and so may a clamp while it's being dragged. A label slides
-  along its span or changes sides to find room, and never shrinks. In a tight corner it may turn.
-- Waiting ants and crumbs at one knot don't cover each other or its letter. A clamp stays visible
-  while an ant crosses it.
+  ring, a crumb or a waiting ant. Ants may pass over it, and so may a clamp while it's being dragged.
+  A label slides along its span or changes sides to find room, and never shrinks. In a tight corner
+  it may turn.
+- Waiting ants and crumbs at one knot don't cover each other or its letter. If several ants are about
+  to leave one nest, one stands on the knot and the rest stay beside it. In a tight web one may lie
+  over a rope. A clamp stays visible while an ant crosses it.
 - On a crowded board the labels give only the lengths, and each span's growth is listed under the
   buttons, where the list can come and go without moving them. The orb web always counts as crowded.
   Another web does while any label has no room for its growth, as Rush hour can on a phone. A
@@ -58,7 +60,7 @@ Node 22.15 or later.
 - Best times and the logbook are kept in the browser. The logbook holds 60 trips, lists an exact
   repeat once, and drops ordinary trips first. It always takes the newest, even if an old one against
   the odds must go. A repeat is the same ant making the same trip on the same web, whatever the other
-  ants did. Nothing is kept from Show me.
+  ants did, and even if the web was renamed or edited in between. Nothing is kept from Show me.
 
 ## Webs of your own
 
@@ -83,6 +85,25 @@ span its clamp. Every edit can be undone, and deleting a web asks first.
 - **A link is refused,** with the reason and with nothing saved, if it's unreadable or breaks a limit,
   or if its moves are refused or don't win.
 
+Where the ticket was open, these were chosen, and the owner may want otherwise:
+
+- **80 by 50** is 80 in x and 50 in y, from the knots' own edges, so a place may be negative. Distances
+  are checked before rounding. A title of nothing but spaces counts as none.
+- **A draft can't break every limit.** There are four ants' names and 26 letters, the Workshop won't
+  join two knots twice, and a place is from -9999 to 9999. A link that goes past the names, letters
+  or places is unreadable.
+- **A draft has no cards or chart,** unless only its title is wrong. During a drag the board, lengths
+  and faults follow the pointer, and the cards and chart follow when the knot is let go.
+- **Removing a knot** moves the later ones up a letter. An arrow whose span is cut turns to another.
+- **Undo** lasts until the page is reloaded, for each web, and there's Redo too. A drag is one edit,
+  and so is all that's typed in a field before leaving it. Another tab's edit of a web ends its Undo.
+- **A game on a web that's then edited** starts over. If the web is now a draft or gone, one of the
+  eight opens.
+- **The maker's fastest win has a star,** since it's within the par that it sets.
+- **"Once"** means that a link adds nothing if My webs has that title, web and win, even as the maker's
+  own. So a link with a faster win is another web. The link leaves the address once it's been read.
+- **A copy** is called "Copy of …" if that fits in 30 characters.
+
 These must always hold, beside the three rules below:
 
 - A link opens exactly the web that was shared, and any link that opens is won within par by its
@@ -104,9 +125,10 @@ These are proved of each tick and each move, for any web. Lengths are whole micr
    many clamps there are. No web can have two on one span, or one on every span.
 
 They're also proved of the page's own game, across Back a knot, Start over, Show me and a change of
-web. The page keeps its game in an `Attempt`, and every `Attempt` is its level's start followed by
-nothing but ticks and moves. So it has as many clamps as it began with, and has grown by just what
-the winch has pulled (`keeps_the_rules` in attempt.stet).
+web, whether that's one of the eight, made or received. The page keeps its game in an `Attempt`, and
+every `Attempt` is its level's start followed by nothing but ticks and moves. So it has as many
+clamps as it began with, and has grown by just what the winch has pulled (`keeps_the_rules` in
+attempt.stet).
 
 These are proved too:
 
@@ -135,13 +157,29 @@ These are proved too:
   trip is against the odds just when it arrived and one of its measured gaps is at least half as
   large again as the first.
 
+- **A link** that Copy link wrote is always readable and within the limits, and if it opens, it has
+  just the title, web and moves that were shared. That a real win's moves aren't refused, and give
+  the same par, is only tested.
+- **Any link that opens is won within par by its Show me,** however that's paused or taken back. Its
+  web is playable and has no best time. The page receives a web only from a link that opened.
+- **Par and best time on My webs.** A new web or a copy has neither. A change of design clears both,
+  and a new title keeps both. A win counts only if it was played on that very design. It keeps the
+  better time, and changes par only for the maker and only if it's faster. Par is that win's time
+  rounded up, and there's a star just when the best time is par or less.
+- **My webs.** Adding, receiving, editing, winning or deleting one changes no other, and no number is
+  used twice. A link that's there already adds nothing, and no edit changes a received web. A web is
+  deleted only after a yes.
+- **A web with no faults** has 2 to 8 knots, 12 spans at most and an ant, and its winch and its ants'
+  errands are within the limits. The other limits are only tested.
+
 ### Where the proofs stop
 
 - They cover calls that return, and don't rule out a panic. Indexes and sums that aren't proved safe
   are checked as the page runs. So is each level's web when it's opened, and the shape of a saved
   trip when it's read.
-- A level's start is proved to have its own winch and errands. Reading its spans, clamps, arrows and
-  errands from the way that they're written in levels.stet is only tested.
+- A web's start is proved to have its own winch, spans, rubbers, clamps, arrows and errands. Its
+  spans' lengths are only tested, and so is reading the eight from how they're written in levels.stet.
+- A par that's saved in the browser is trusted when it's read back. Only a link's is played through.
 - They take the size of a stride and each rubber's part of a pull as given. That those are 5 cm a
   second, and 4, 2 and 1, is only tested.
 - They say nothing about which of these functions a button calls, what's passed to it, or what's drawn.
@@ -154,22 +192,28 @@ These are proved too:
   time that a failed trip "needs" is an estimate from that formula.
 - That a repeated trip measures the same, so that the logbook lists it once, and that no move changes
   a trip that has ended.
-- That each win and each trip is saved, and that nothing is saved from Show me.
+- That each win and each trip is saved, and that nothing is saved from Show me or a refused link.
+- Each edit, and Undo and Redo, with two tabs too. That a web is playable just when it keeps every
+  limit is compared with a plain model, after random edits. That a draft can't be played.
+- That Show me on a web of your own is your very game, tick for tick, and that one refused move is
+  enough to refuse a link.
+- That knots stay apart, and that no crumb or waiting ant covers another or a letter, on generated
+  webs. Chromium's drawing of that is measured on the largest web and on Parting ways.
 - All that the page shows and does: the labels, the board, the cards, the charts, the logbook,
   dragging and the keys. That includes running one tick for each 1/50 s, turning a press into the
   right move, and the words on either side of par.
 - The layout, in 18 windows from 320 to 1920 pixels wide. Nothing is cut off at the side in the
-  logbook, the help or the fullest web, and no two panels overlap.
-- That the board, the line under it and the winch's button fit 390 by 800 together, on each web.
+  logbook, the help, the Workshop, My webs or the fullest web, and no two panels overlap in play.
+- That the board, the line under it and the winch's button fit 390 by 800 together, on the eight.
 - That no label touches anything, and that every span's growth is shown. What Chromium draws is
   measured at 390 by 800 and 1280 by 800, on all eight webs. That's done at the start, at each knot
   and at the end, both left alone and by Show me, and also during 16 games of random presses.
-- That the search for the labels' places finds room for them all. That's tried without a browser, at
-  every tick of each web left alone and by Show me, and in generated games. It isn't proved for every
-  board, and a label with no room would lie on the middle of its span. It counts on a font as narrow
-  as Arial, and has only been seen in Liberation Sans, which has the same widths.
+- That the search for the labels' places finds room for them all on the eight. That's tried without a
+  browser, at every tick of each left alone and by Show me, and in generated games. It counts on a
+  font as narrow as Arial, and has only been seen in Liberation Sans, which has the same widths.
 
-Nobody has tried it with a screen reader, though spans and knots are labeled buttons.
+Nobody has tried it with a screen reader, though spans and knots are labeled buttons. If a browser
+won't copy a link, a dialog shows it, and that's untested.
 
 ## The code
 
@@ -178,12 +222,17 @@ All of it is in site/src.
 | Files | What they hold |
 |-|-|
 | `sharing`, `web`, `ant`, `game`, `units` | The rules, with their claims |
-| `level`, `levels` | The eight webs, each with a solution |
-| `attempt`, `timeline` | The page's game, with its past and its forecast, and their claims |
+| `design`, `edits`, `limits` | A web as it's laid out, the changes to one, and what makes it playable |
+| `level`, `levels` | A web to play, and the eight, each with a solution |
+| `attempt`, `timeline`, `replay` | The page's game, with its past, its forecast and its moves, and their claims |
+| `own_web`, `shelf`, `link` | My webs, their pars and their links, with their claims |
 | `outcome`, `trip`, `logbook`, `records` | What's measured and kept from a game |
-| `layout`, `labels`, `patch`, `plot`, `point`, `words`, `commentary` | Geometry and wording, as plain functions |
-| `session`, `scene`, `saved` | The page's state |
+| `layout`, `labels`, `perches`, `footprints`, `sheet`, `patch`, `plot`, `point`, `words`, `commentary`, `complaints` | Geometry and wording, as plain functions |
+| `session`, `workshop`, `screens`, `scene`, `saved` | The page's state |
 | `app` and the rest | The views |
 
-The page uses Stet's look, data table, dialog, tabs, toasts, tooltips, shortcuts and icons. It leaves
-out extra/undo, since Back a knot returns to a frame that the chart's timeline already holds.
+The page uses Stet's look, data table, dialog, tabs, toasts, tooltips, shortcuts and icons, and the
+Workshop uses extra/undo. Back a knot doesn't, since it returns to a frame that the chart's timeline
+already holds. The Workshop's rows and My webs aren't data tables, since they're a form and a set of
+cards, with nothing to sort. Its board isn't zoomable, since it always shows the whole web and a drag
+there moves a knot. Its short choices are the browser's own selects, and not menus.

@@ -182,6 +182,8 @@ fn played_out(past: Moments, past_frames: [Game], now: Game) -> Timeline {
     invariant is_played_by_the_rules(moments)  // Each turn of the loop adds one tick.
     invariant are_frames_of(moments, frames)
     invariant every tick in 0..future.tick { not moments[tick].is_over() }
+
+    // The forecast has no moves in it.
     invariant every tick in now.tick + 1..moments.size {
       game.is_next_tick(moments[tick - 1], moments[tick])
     }
