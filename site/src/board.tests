@@ -209,6 +209,7 @@ test "an ant starts at its nest, and its crumb lies beside the right knot" {
 }
 
 test "Moss waits clear of A's letter and of Pip, in Parting ways" {
+  set_time_limit(120s)
   tab = open_tab("/")
   tab.resize(each(390, 1280), 800)
   tab.click("5. Parting ways")

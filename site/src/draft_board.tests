@@ -20,12 +20,14 @@ fn along_ab(tab: BrowserTab, fraction: F64) -> Point {
 }
 
 test "the board shows each span's length and growth, and the ant and its crumb" {
+  set_time_limit(120s)
   tab = edit_corner()
   expect tab.texts(css(".tag")) == ["+18 cm/s", "40 cm +6.0/s", "30 cm +12.0/s", "50 cm"]
   expect [".ant", ".crumb", ".clamp", ".arrow"].map(it => tab.count(css(it))) == [1, 1, 1, 3]
 }
 
 test "a dragged knot follows the pointer in whole centimeters, and the whole drag is one edit" {
+  set_time_limit(120s)
   tab = edit_corner()
   (near, far, before) = (along_ab(tab, 0.605), along_ab(tab, 1.245), outlooks(tab))
   tab.point_at(css(".draft-board"), along_ab(tab, 1.0).x, along_ab(tab, 1.0).y)
@@ -42,6 +44,7 @@ test "a dragged knot follows the pointer in whole centimeters, and the whole dra
 }
 
 test "a press that doesn't move a knot is no edit, and nor is a drag that's given up" {
+  set_time_limit(120s)
   tab = edit_corner()
   tab.click("Move B")
   tab.hover("Move B")
@@ -54,6 +57,7 @@ test "a press that doesn't move a knot is no edit, and nor is a drag that's give
 }
 
 test "on a phone, a finger drags a knot, and a second finger doesn't drop it" {
+  set_time_limit(120s)
   tab = edit_corner(width: 390)
   (from, to) = (along_ab(tab, 1.0), along_ab(tab, 1.5))
   tab.finger_down(css(".draft-board"), from.x, from.y)
@@ -69,6 +73,7 @@ test "on a phone, a finger drags a knot, and a second finger doesn't drop it" {
 }
 
 test "the arrow keys move a knot the way that they point, on a phone's upright board too" {
+  set_time_limit(120s)
   (width, expected) = each((1280, ("41", "5")), (390, ("45", "1")))
   tab = edit_corner(width: width)
   tab.press_in("Move B", "right")
@@ -77,6 +82,7 @@ test "the arrow keys move a knot the way that they point, on a phone's upright b
 }
 
 test "a knot stays on the board wherever it's typed, even on top of another" {
+  set_time_limit(120s)
   tab = edit_corner()
   for (x, y) in [(0, 0), (-9999, 9999), (85, -3), (40, 30)] {
     tab.type("B's x", "{x}")

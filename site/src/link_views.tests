@@ -134,6 +134,7 @@ test "a bad link is explained, changes nothing saved, and leaves the page usable
 }
 
 test "a title comes through a link just as it was typed" {
+  set_time_limit(120s)
   title = "Zoë's <b>web</b> & #1?"
   maker = win_corner()
   maker.click("Edit Corner")

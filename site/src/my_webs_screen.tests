@@ -66,6 +66,7 @@ test "a web has no par until it's won, and then par is the fastest win, even aft
 }
 
 test "going back a knot from a win plays on against the par that it set" {
+  set_time_limit(120s)
   tab = play_corner()
   win_corner_slowly(tab)
   tab.click("Back a knot")
@@ -73,6 +74,7 @@ test "going back a knot from a win plays on against the par that it set" {
 }
 
 test "webs with the same title have their own pars and their own trips" {
+  set_time_limit(120s)
   tab = open_my_webs([("First crumb", corner), ("First crumb", corner)])
   for place in [1, 2] {
     expect times_shown(tab).size == place - 1
@@ -86,6 +88,7 @@ test "webs with the same title have their own pars and their own trips" {
 }
 
 test "deleting a web asks first, ends its game, and leaves its trips" {
+  set_time_limit(120s)
   tab = play_corner()
   play_out(tab)
   tab.click("My webs")

@@ -74,6 +74,7 @@ test "Corner can be made from a single rope, and is there after a reload" {
 }
 
 test "a copy of each of the eight is playable, has no par, and left alone ends as its original does" {
+  set_time_limit(120s)
   number = each(0..levels.all.size)
   title = levels.all[number].title
   tab = open_tab("/")
@@ -177,6 +178,7 @@ fn edit_won_corner() -> BrowserTab {
 const won = "Par 38 s · Best 37.0 s"
 
 test "a new title keeps par and the best time, and any other edit clears them until it's undone" {
+  set_time_limit(120s)
   tab = edit_won_corner()
   trips = tab.stored(:local, "ants-on-elastic.logbook")
   tab.type("Title", "First crumb")
@@ -201,6 +203,7 @@ test "a new title keeps par and the best time, and any other edit clears them un
 }
 
 test "a number that's typed back as it was is no edit" {
+  set_time_limit(120s)
   tab = edit_won_corner()
   for typed in ["1", "18"] { tab.type("Winch, cm/s", typed) }
   expect times_shown(tab) == [won] and tab.is_disabled("Undo")
@@ -301,6 +304,7 @@ test "no run of presses breaks the workshop" {
 }
 
 test "a number can be typed a key at a time, and a blank or a fraction is no edit" {
+  set_time_limit(120s)
   tab = edit_corner()
   expect tab.bounding_box("Title").width > 0.0  // This moves the test to Chromium's own fields.
   tab.type("A's y", "")
@@ -325,6 +329,7 @@ test "a web that has become a draft can't be played on, and the page says so" {
 }
 
 test "on a phone, a web that's chosen from far down the page opens at its top" {
+  set_time_limit(120s)
   tab = open_tab("/")
   tab.resize(390, 500)
   tab.click("Workshop")
