@@ -11,8 +11,8 @@ runs out, on each of eight webs.
 - The winch pauses when an ant gets to a knot, unless you turn that off. **Back a knot** undoes a
   mistake, and **Show me** plays a solution. Press `?` for the keys.
 - The **Logbook** keeps a chart of each trip, and picks out the ones that looked hopeless and arrived.
-- In the **Workshop** you can make a web of your own, which **My webs** keeps. Win it, and **Copy
-  link** gives you a link to send to a friend.
+- In the **Workshop** you can make a web of your own, which **My webs** keeps. Win it, choose its par
+  if you like, and **Copy link** gives you a link to send to a friend.
 
 It's written in Stet, whose pages are experimental, and it has only been tried in Chromium. You need
 Node 22.15 or later.
@@ -76,16 +76,29 @@ Otherwise it's a draft, which is kept too, and says what's wrong and where. Numb
 starts as long as the distance between its knots, rounded. A removed knot takes its spans, and a cut
 span its clamp. Every edit can be undone, and deleting a web asks first.
 
-- **Par** is the maker's fastest win, rounded up to whole seconds, and Show me replays that win without
-  the moves that Back a knot undid. Until there's a win there's no par, star, Show me or link.
-- **Any edit but the title's** clears par, Show me and the best time, and undoing it restores them.
-  Trips stay in the logbook after an edit or a deletion. Webs with one title are still different webs.
-- **A link** holds the web, its title and that win. Opening it adds the web to My webs, once. Its par
-  and Show me stay the sender's, the best time is the receiver's, and editing it makes a copy.
+- **Par** is the maker's fastest win, rounded up to whole seconds, unless they choose one. Show me
+  replays that win without the moves that Back a knot undid. Until there's a win there's no par, Par
+  field, star, Show me or link.
+- **A chosen par** is 1 to 150 whole seconds, and is the web's par everywhere. Anything else is refused
+  with the reason, and par stays as it was before the typing began. A faster win leaves it alone, and
+  nothing then says that a win sets par. A copy has none.
+- **Any edit but the title's or par's** clears par, its field, Show me and the best time, and undoing
+  it restores them. Trips stay in the logbook after an edit or a deletion. Webs with one title are
+  still different webs.
+- **A link** holds the web, its title, that win and any chosen par. Opening it adds the web to My webs,
+  once. Its par and Show me stay the sender's, the best time is the receiver's, and editing it makes a
+  copy. Links that give different pars are different webs.
 - **A link is refused,** with the reason and with nothing saved, if it's unreadable or breaks a limit,
-  or if its moves are refused or don't win.
+  par's included, or if its moves are refused or don't win within its par.
+- **Every figure on the Workshop's rulers can be read.** Waiting ants, crumbs, labels and the peg keep
+  clear of them.
 
-Where the ticket was open, these were chosen, and the owner may want otherwise:
+**A question for the owner: should a par that Show me misses be shareable?** The Par field takes 1 to
+150, but any link that opens must be won within par by its Show me, as below. That rule was kept. So
+a maker can choose a par that's faster than their best, and play for it, but Copy link says why it
+copies nothing until they've met that par or eased it.
+
+Where the tickets were open, these were chosen, and the owner may want otherwise:
 
 - **80 by 50** is 80 in x and 50 in y, from the knots' own edges, so a place may be negative. Distances
   are checked before rounding. A title of nothing but spaces counts as none.
@@ -99,9 +112,12 @@ Where the ticket was open, these were chosen, and the owner may want otherwise:
   and so is all that's typed in a field before leaving it. Another tab's edit of a web ends its Undo.
 - **A game on a web that's then edited** starts over. If the web is now a draft or gone, one of the
   eight opens.
-- **The maker's fastest win has a star,** since it's within the par that it sets.
-- **"Once"** means that a link adds nothing if My webs has that title, web and win, even as the maker's
-  own. So a link with a faster win is another web. The link leaves the address once it's been read.
+- **The Par field** takes digits alone, so "40.0" is refused. Par follows each key, and goes back as
+  soon as the text is refused. Enter ends the typing there, as leaving the field does.
+- **The maker's fastest win has a star,** unless they've chosen a par that it misses.
+- **"Once"** means that a link adds nothing if My webs has that title, web, win and par, even as the
+  maker's own, and whether or not that par was chosen. So a link with a faster win is another web. The
+  link leaves the address once it's been read.
 - **A copy** is called "Copy of …" if that fits in 30 characters.
 
 These must always hold, beside the three rules below:
@@ -109,6 +125,9 @@ These must always hold, beside the three rules below:
 - A link opens exactly the web that was shared, and any link that opens is won within par by its
   Show me.
 - A par, best time or star belongs only to the very web that it was earned on.
+- A friend sees the very par that the maker saw when they copied the link.
+- Choosing a par never changes the web, its Show me or a best time.
+- A web has its star just when its best time is within the par that's shown.
 
 ## The rules, and what's proved
 
