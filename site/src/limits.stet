@@ -17,6 +17,11 @@ pub const fastest_winch = 100
 pub const most_strength = 120
 pub const latest_start = 30
 
+// A par that a maker may choose, in seconds.
+pub const longest_par = 150
+
+pub type Par = Int where 1 <= it <= longest_par
+
 pub type Fault =
   | title
   | winch

@@ -35,13 +35,17 @@ pub fn Shelf.add(edit self, added: OwnWeb) -> Int {
 }
 
 fn is_same_puzzle(one: OwnWeb, other: OwnWeb) -> Bool {
-  one.title == other.title and one.design == other.design and one.win == other.win
+  one.title == other.title
+    and one.design == other.design
+    and one.win == other.win
+    and one.par_seconds() == other.par_seconds()
 }
 
 // Adds a web that came by a link, unless it's here already.
 pub fn Shelf.receive(edit self, sent: OwnWeb) -> Int {
   claim @webs.get(result) is some(kept)
     and (kept.title, kept.design, kept.win) == (sent.title, sent.design, sent.win)
+    and kept.par_seconds() == sent.par_seconds()
   claim if any _, kept in old @webs { is_same_puzzle(kept, sent) } {
     identical(self, old self)
   } else {
@@ -57,7 +61,8 @@ pub fn Shelf.receive(edit self, sent: OwnWeb) -> Int {
   @add(sent)
 }
 
-// Makes an edit, or undoes one. If only the title differs, what's been won meanwhile is kept.
+// Makes an edit, or undoes one. If only the title or par differs, what's been won meanwhile is
+// kept.
 pub fn Shelf.revise(edit self, id: Int, version: OwnWeb) {
   claim differ_only_at(old self, self, id)
   claim match (old @webs).get(id) {
@@ -66,15 +71,26 @@ pub fn Shelf.revise(edit self, id: Int, version: OwnWeb) {
       == if was.is_received {
         was
       } else if was.design == version.design {
-        was.retitled(version.title)
+        was.retitled(version.title).with_par(version.chosen_par)
       } else {
         version
       }
   }
 
+  // Choosing a par never costs a web its Show me or best time, even one that's newer than
+  // `version`.
+  claim if (old @webs).get(id) is some(was) and was.design == version.design {
+    @webs.get(id) is some(now)
+      and (now.design, now.win, now.best_ticks) == (was.design, was.win, was.best_ticks)
+  }
+
   was = @webs.get(id) else return
   if was.is_received { return }
-  @webs[id] = if was.design == version.design { was.retitled(version.title) } else { version }
+  @webs[id] = if was.design == version.design {
+    was.retitled(version.title).with_par(version.chosen_par)
+  } else {
+    version
+  }
 }
 
 pub fn Shelf.note_win(edit self, id: Int, played: Design, won: Win) {

@@ -1,5 +1,6 @@
 import ./edits { edited }
 import ./samples { corner }
+import ./limits
 
 fn win_in(ticks: Size) -> Win { Win { moves: [], ticks } }
 
@@ -58,4 +59,53 @@ test "a deleted web's number is never used again, even after a reload" {
   kept.delete(id)
   var reloaded = json.decode<Shelf>(json.encode(kept))
   expect reloaded.add(OwnWeb("Corner", corner)) != id
+}
+
+fn web_at(kept: Shelf, id: Int) -> OwnWeb { kept.webs.get(id) else panic("there's no such web") }
+
+test "a chosen par outlasts a faster win, and undoing the choice keeps that win" {
+  var kept = Shelf()
+  id = kept.add(OwnWeb("Corner", corner))
+  kept.note_win(id, corner, win_in(1852))
+  before = web_at(kept, id)
+  kept.revise(id, before.with_par(40))
+  kept.note_win(id, corner, win_in(500))
+  expect times(kept, id) == (40, 500) and web_at(kept, id).win == win_in(500)
+  kept.revise(id, before)
+  expect times(kept, id) == (10, 500)
+}
+
+test "the star goes by the chosen par, to the tick" {
+  (ticks, has_star) = each((1850, true), (1851, false))
+  var own = OwnWeb("Corner", corner)
+  own.note_win(corner, win_in(ticks))
+  expect own.has_star() and own.with_par(37).has_star() == has_star
+}
+
+test "no par can be chosen for a web that's unwon or received" {
+  fixed = each(OwnWeb("Corner", corner), OwnWeb.received("Corner", corner, win_in(1852)))
+  expect fixed.with_par(45) == fixed
+}
+
+test "received webs are the same just when their pars are, whether or not those were chosen" {
+  var kept = Shelf()
+  pars: List<limits.Par?> = [none, 38, 40, 45, 40]
+  var ids = List<Int>()
+  for par in pars {
+    ids.push(kept.receive(OwnWeb.received("Corner", corner, win_in(1852), chosen_par: par)))
+  }
+
+  expect ids == [1, 1, 2, 3, 2]
+}
+
+test "a web that was saved before pars could be chosen has the par that it had" {
+  text = `{"webs":[[1,{"title":"Corner","design":{"knots":[{"x":0,"y":0,"arrow":0},`
+    + `{"x":40,"y":0,"arrow":1},{"x":40,"y":30,"arrow":1}],"spans":[`
+    + `{"from":0,"to":1,"stiffness":"firm"},{"from":1,"to":2,"stiffness":"soft"},`
+    + `{"from":0,"to":2,"stiffness":"stiff"}],"clamps":[2],"winch":18,"ants":[`
+    + `{"name":"pip","nest":0,"crumb":2,"strength":40,"start":0}]},"win":{"moves":[`
+    + `{"tick":0,"move":{"clamp":[0,0]}},{"tick":400,"move":{"clamp":[0,1]}}],"ticks":1852},`
+    + `"best_ticks":1852,"is_received":false}]],"next_id":2}`
+  kept = json.decode<Shelf>(text)
+  expect times(kept, 1) == (38, 1852) and web_at(kept, 1).chosen_par is none
 }
