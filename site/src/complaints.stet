@@ -1,6 +1,7 @@
 // What a draft's faults are, in words.
 import ./design { Design, letter }
 import ./limits { Fault }
+import ./replay { Win }
 import ./words
 
 pub fn about(fault: Fault, draft: Design) -> Text {
@@ -38,4 +39,13 @@ fn too_far(one: Int, other: Int, how_far: Str, room: Int) -> Text {
 
 pub fn all(title: Str, draft: Design) -> List<Text> {
   limits.faults(title, draft).map(fault => about(fault, draft))
+}
+
+pub fn about_par(given: Str) -> Text {
+  "Par must be whole seconds from 1 to {limits.longest_par}, not {given}."
+}
+
+// Why there's no link to a web whose Show me misses its chosen par.
+pub fn about_missed_par(won: Win) -> Text {
+  "A link's Show me must win within par. To share this web, win it faster, or make par {won.par_seconds()} s or more."
 }

@@ -17,6 +17,26 @@ test "a link of the first kind opens" {
     + `"moves":[{"tick":0,"move":{"clamp":[0,0]}},{"tick":400,"move":{"clamp":[0,1]}}]}`
   opened = read(codec.base64_url(text))
   expect (opened.title, opened.design, opened.level().par_seconds) == ("Corner", corner, 38)
+  expect write(opened) == codec.base64_url(text)
+}
+
+test "a link opens with any par from its win's up to 150, and is refused with any other" {
+  for par in -1..=152 {
+    code = Contents { ..won_corner, par }.code()
+    if par < 1 or par > 150 {
+      expect read(code) fails Refusal.breaks_a_limit(_)
+    } else if par < 38 {
+      expect read(code) fails Refusal.misses_par
+    } else {
+      expect read(code).level().par_seconds == par and write(read(code)) == code
+    }
+  }
+}
+
+test "a link whose par isn't a whole number can't be read" {
+  text = json.encode(Contents { ..won_corner, par: 40 })
+  altered = text.replace(`"par":40`, each(`"par":42.5`, `"par":"40"`, `"par":9999999999999999999`))
+  expect read(codec.base64_url(altered)) fails Refusal.unreadable
 }
 
 test "a link that's cut off anywhere can't be read" {
@@ -59,7 +79,7 @@ fn expect_show_me_wins(opened: OwnWeb) {
 }
 
 test "a link with any number changed is refused, or else won by its Show me" (at: u16, by: Int) {
-  text = json.encode(won_corner)
+  text = json.encode(Contents { ..won_corner, par: each(none, some(38)) })
   digits = List.filled_by(text.size, i => Int(i)).filter(i => text[i].is_digit())
   place = digits[at % digits.size]
   opened = read(codec.base64_url("{text[..place]}{by}{text[place + 1..]}")) catch _ { return }
@@ -91,4 +111,12 @@ test "any web that's won opens from its link just as it was" (seed: u32) {
   opened = read(write(own) else panic("a won web has no link"))
   expect (opened.title, opened.design, opened.win) == (own.title, own.design, own.win)
   expect_show_me_wins(opened)
+
+  least = own.level().par_seconds else panic("a won web has no par")
+  expect opened.level().par_seconds == least
+  for seconds in [least - 1, least, 150] {
+    code = write(own.with_par(Par.of(seconds) else continue))
+    expect (code is none) == (seconds < least)
+    expect read(code else continue).level().par_seconds == seconds
+  }
 }

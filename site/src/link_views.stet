@@ -4,6 +4,7 @@ import icons { Icon }
 import router
 import widgets/dialog
 import widgets/toasts
+import ./complaints
 import ./link { Refusal }
 import ./own_web { OwnWeb }
 import ./saved
@@ -34,6 +35,15 @@ fn open(code: Str) {
 
 action copy_link(shared: OwnWeb) {
   skip if running
+
+  if shared.show_me_misses_par() and shared.win is some(won) {
+    toasts.show(
+      "No link was copied. {complaints.about_missed_par(won)}",
+      kind: :warning,
+      duration: 10s,
+    )
+    return
+  }
 
   code = link.write(shared) else return
   here = browser.window.location

@@ -119,6 +119,11 @@ test "a bad link is explained, changes nothing saved, and leaves the page usable
       "Its solution makes a move that isn't allowed.",
     ),
     (Contents { ..won_corner, moves: [] }.code(), "Its solution doesn't win: an ant goes hungry."),
+    (
+      Contents { ..won_corner, par: 151 }.code(),
+      "Its web breaks a limit. Par must be whole seconds from 1 to 150, not 151.",
+    ),
+    (Contents { ..won_corner, par: 39 }.code(), "Its solution doesn't win within its par."),
   )
 
   is_new_browser = each(false, true)

@@ -51,6 +51,11 @@ pub fn OwnWeb.has_star(self) -> Bool {
   @best_ticks is some(best) and @level().is_within_par(best)
 }
 
+// Only a chosen par can be faster than Show me.
+pub fn OwnWeb.show_me_misses_par(self) -> Bool {
+  @win is some(won) and not @level().is_within_par(won.ticks)
+}
+
 pub fn OwnWeb.retitled(self, title: Str) -> OwnWeb {
   claim result.title == title and result.design == @design and result.is_received == @is_received
   claim result.win == @win and result.chosen_par == @chosen_par and result.best_ticks == @best_ticks

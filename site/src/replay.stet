@@ -65,6 +65,23 @@ pub proof fn replays_agree(one: [Game], other: [Game], start: Game, moves: [Time
   }
 }
 
+// The same moves always win in the same time.
+pub proof fn wins_agree(one: Win, other: Win, start: Game) {
+  require one.moves == other.moves and one.is_true_of(start) and other.is_true_of(start)
+  claim one.ticks == other.ticks
+
+  spec tick = min(one.ticks, other.ticks)
+  prove every a: Run {
+    every b: Run {
+      if one.is_run(a, start) and other.is_run(b, start) { a.moments[tick] == b.moments[tick] }
+    }
+  } by {
+    if one.is_run(a, start) and other.is_run(b, start) {
+      replays_agree(a.moments, b.moments, start, one.moves, tick)
+    }
+  }
+}
+
 pub type NoWin = move_refused | ant_hungry
 
 // Plays the moves, each at its own tick. A move that's timed before the start or after the end
