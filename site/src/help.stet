@@ -46,8 +46,8 @@ pub view Help(on.close) {
     </p>
     <h3>"A web of your own"</h3>
     <p>
-      "Make one in the Workshop, and My webs keeps it. Your fastest win sets its par, and then Copy "
-      "link gives you a link for a friend."
+      "Make one in the Workshop, and My webs keeps it. Once you've won it, it has a par, which you "
+      "can change, and Copy link gives you a link for a friend."
     </p>
     <h3>"Keys"</h3>
     <shortcuts.Sheet commands={commands}/>

@@ -62,6 +62,8 @@ pub fn Fault.is_at_span(self, span: Int) -> Bool {
 
 pub fn is_title(text: Str) -> Bool { not text.is_blank() and text.char_count() <= longest_title }
 
+pub fn parse_par(text: Str) -> Par? { Par.of(try text.trim().parse_digits(10)) }
+
 pub fn faults(title: Str, draft: Design) -> List<Fault> {
   if is_title(title) { design_faults(draft) } else { [Fault.title] + design_faults(draft) }
 }

@@ -54,6 +54,7 @@ pub live forecast = @current.forecast(@level)
 
 pub live has_set_par = @own_web is some(kept)
   and not kept.is_received
+  and kept.chosen_par is none
   and @current.win() is some(won)
   and kept.win == won
 

@@ -2,13 +2,13 @@
 import extra/undo { History }
 import ./design { Design }
 import ./edits { Edit }
-import ./limits
+import ./limits { Par }
 import ./own_web { OwnWeb }
 import ./saved
 import ./screens
 
 // The steps only lead back from the web as this tab left it, and not from another tab's edit.
-data Trail { steps: History<OwnWeb>, title: Text, design: Design }
+data Trail { steps: History<OwnWeb>, title: Text, design: Design, chosen_par: Par? }
 
 // All that's typed in a field until the focus leaves it is one edit.
 data Typing { field: Text, before: OwnWeb }
@@ -22,7 +22,7 @@ pub live web = if @open_id is some(id) { saved.shelf.webs.get(id) } else { none 
 live has_trail = @open_id is some(id)
   and @web is some(now)
   and @trails.get(id) is some(trail)
-  and (trail.title, trail.design) == (now.title, now.design)
+  and (trail.title, trail.design, trail.chosen_par) == (now.title, now.design, now.chosen_par)
 
 live has_typed = @typing is some(typed) and typed.before != @web
 live steps = if @has_trail and @open_id is some(id) { @trails.get(id)?.steps } else { none }
@@ -63,6 +63,15 @@ pub fn type_in(field: Str, change: Edit) {
 pub fn type_title(title: Str) {
   before = before_typing_in("title") else return
   save(before.retitled(title))
+}
+
+// Returns false if the text is refused, and then par is as it was before the typing began.
+pub fn type_par(text: Str) -> Bool {
+  before = before_typing_in("par") else return false
+  par = limits.parse_par(text)
+  is_allowed = par is not none or text.is_blank()
+  save(if is_allowed { before.with_par(par) } else { before })
+  is_allowed
 }
 
 // Each key starts again from the web as it was before the first, so that typing a number back as it
@@ -107,10 +116,11 @@ fn retrace(is_undo: Bool) {
 
 fn save(version: OwnWeb) {
   id = @open_id else return
-  (title, design) = (version.title, version.design)
+  (title, design, chosen_par) = (version.title, version.design, version.chosen_par)
   edit trail =
-    @trails.get_or_insert(id, Trail { steps: History.new(max_steps: 1 << 40), title, design })
+    @trails.get_or_insert(id, Trail { steps: History.new(max_steps: 1 << 40), title, design, chosen_par })
   trail.title = title
   trail.design = design
+  trail.chosen_par = chosen_par
   saved.revise_web(id, version)
 }

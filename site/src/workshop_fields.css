@@ -5,6 +5,9 @@ input:out-of-range { border-color: var(--bad); color: var(--bad); }
 
 .heading { display: grid; grid-template-columns: minmax(0, 1fr) 6rem; gap: 0.6rem; }
 .heading label { margin: 0; }
+.par { grid-column: 1 / -1; display: grid; grid-template-columns: 4.5rem minmax(0, 1fr); align-items: start; gap: 0.6rem; }
+.par-note { align-self: end; margin: 0; overflow-wrap: anywhere; color: var(--muted-foreground); font-size: 0.85rem; line-height: 1.3; }
+.par-note.refused { color: var(--bad); }
 
 .part, .captions { display: grid; grid-template-columns: var(--columns) 2.25rem; align-items: center; gap: 0.3rem; margin-bottom: 0.3rem; }
 .captions { align-items: end; color: var(--muted-foreground); font-size: 0.78rem; line-height: 1.2; }

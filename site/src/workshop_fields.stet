@@ -2,22 +2,24 @@
 import icons { Icon }
 import widgets/toasts
 import ./ant { Name }
+import ./complaints
 import ./design { Coordinate, Design, Knot, Walker, letter }
-import ./limits
+import ./limits { Par }
+import ./own_web { OwnWeb }
 import ./sharing { Stiffness }
 import ./sheet
 import ./units
 import ./words
 import ./workshop
 
-pub view Heading(title: Str, winch: Int) {
+pub view Heading(made: OwnWeb) {
   <header class="panel heading">
     <label>
       "Title"
       <input
         autocomplete="off"
-        aria-invalid={not limits.is_title(title)}
-        value={title}
+        aria-invalid={not limits.is_title(made.title)}
+        value={made.title}
         on.input={workshop.type_title(value)}
       />
     </label>
@@ -26,11 +28,72 @@ pub view Heading(title: Str, winch: Int) {
       <NumberField
         min="1"
         max={limits.fastest_winch}
-        number={winch}
+        number={made.design.winch}
         on.number={workshop.type_in("winch", :set_winch(value))}
       />
     </label>
+    if made.win is not none { <ParField made={made}/> }
   </header>
+}
+
+// The last text that was typed for par, and the chosen par that it left.
+data Entry { text: Text, is_refused: Bool, left: Par? }
+
+// It's a text field, since a number field gives the same value for nonsense as for a blank.
+view ParField(made: OwnWeb) {
+  var entry: Entry? = none
+  var is_typing = false
+
+  live chosen = made.chosen_par
+  live is_refused = @entry?.is_refused else false
+
+  task forget_when_changed {
+    restart on @chosen
+
+    if @entry?.left != @chosen { @entry = none }
+  }
+
+  fn type_par(text: Str) {
+    is_allowed = workshop.type_par(text)
+    @entry = Entry { text, is_refused: not is_allowed, left: workshop.web?.chosen_par }
+    @is_typing = true
+  }
+
+  fn leave() {
+    workshop.finish_typing()
+    @is_typing = false
+  }
+
+  <div class="par">
+    <label>
+      "Par, s"
+      <input
+        inputmode="numeric"
+        autocomplete="off"
+        aria-invalid={@is_typing and @is_refused}
+        aria-describedby="par-note"
+        value={
+          if @is_typing and @entry is some(typed) {
+            typed.text
+          } else {
+            @chosen.map(it => "{it}") else ""
+          }
+        }
+        on.input={type_par(value)}
+        on.keydown.enter={leave()}
+        on.blur={leave()}
+      />
+    </label>
+    <p id="par-note" class="par-note" class.refused={@is_refused} aria-live="polite">
+      if @is_refused and @entry is some(typed) {
+        {complaints.about_par("“{typed.text}”")}
+      } else if made.show_me_misses_par() and made.win is some(won) {
+        {complaints.about_missed_par(won)}
+      } else {
+        "Choose whole seconds from 1 to {limits.longest_par}, or leave it empty."
+      }
+    </p>
+  </div>
 }
 
 pub view Knots(draft: Design) {

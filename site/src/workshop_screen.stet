@@ -30,7 +30,7 @@ view Starters() {
 
   <div class="starters">
     <h2>"Make a web"</h2>
-    <p>"Lay out knots and spans, win your web to set its par, and send it to a friend."</p>
+    <p>"Lay out knots and spans, win your web, choose its par, and send it to a friend."</p>
     <button class="primary" on.click={workshop.start_from_a_rope()}>
       <Icon name={icons.plus}/>
       "Start from a single rope"
@@ -72,7 +72,7 @@ view Bench(id: Int, made: OwnWeb) {
       <Tools id={id} made={made}/>
     </section>
     <div class="aside">
-      <workshop_fields.Heading title={made.title} winch={@draft.winch}/>
+      <workshop_fields.Heading made={made}/>
       <Forecast draft={@draft}/>
     </div>
     <div class="parts">
