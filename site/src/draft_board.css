@@ -1,6 +1,6 @@
 .draft-board { display: block; width: 100%; background: var(--cloth); touch-action: manipulation; user-select: none; -webkit-user-select: none; }
 .rule { stroke: var(--ink); opacity: 0.12; }
-.figure { fill: #75685a; font-size: 0.85em; text-anchor: middle; }
+.figure { fill: #75685a; font-size: 0.85em; text-anchor: middle; paint-order: stroke; stroke: var(--cloth); stroke-width: 4; stroke-linejoin: round; pointer-events: none; }
 
 .knot { outline: none; cursor: grab; }
 .knot:active { cursor: grabbing; }

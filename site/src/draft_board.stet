@@ -82,6 +82,7 @@ pub view DraftBoard(draft: Design, edit preview: Design?) {
     if not @shown.knots.is_empty() {
       <Drawing draft={@shown} area={@area} on.press={@pressed = value}/>
     }
+    <g class="rulers"><Figures area={@area}/></g>
   </svg>
 }
 
@@ -89,35 +90,22 @@ view Grid(area: Sheet) {
   live shape = scene.shape
 
   for cm in area.marks(area.left, area.right) {
-    <Rule
-      from={area.on_board(cm, area.top, @shape)}
-      to={area.on_board(cm, area.bottom, @shape)}
-      cm={cm}
-      axis="x"
-    />
+    <Rule from={area.on_board(cm, area.top, @shape)} to={area.on_board(cm, area.bottom, @shape)}/>
   }
   for cm in area.marks(area.top, area.bottom) {
-    <Rule
-      from={area.on_board(area.left, cm, @shape)}
-      to={area.on_board(area.right, cm, @shape)}
-      cm={cm}
-      axis="y"
-    />
+    <Rule from={area.on_board(area.left, cm, @shape)} to={area.on_board(area.right, cm, @shape)}/>
   }
 }
 
-// Its figure is at the board's edge, out of the web's way.
-view Rule(from: Point, to: Point, cm: Int, axis: Str) {
-  live figure = if from.x == to.x {
-    Point { x: from.x, y: 16.0 }
-  } else {
-    Point { x: 22.0, y: from.y + 4.0 }
-  }
-
+view Rule(from: Point, to: Point) {
   <line class="rule" x1={from.x} y1={from.y} x2={to.x} y2={to.y}/>
-  <text class="figure" x={@figure.x} y={@figure.y}>
-    if cm == 0 { "{axis} = 0" } else { "{cm}" }
-  </text>
+}
+
+// These are drawn last, so that not even a cable or a dragged knot can hide one.
+view Figures(area: Sheet) {
+  for i, figure in area.figures(scene.shape) key i {
+    <text class="figure" x={figure.center.x} y={figure.center.y} dy="0.35em">{figure.text}</text>
+  }
 }
 
 view Drawing(draft: Design, area: Sheet, on.press: Int) {

@@ -1,6 +1,6 @@
 // The room that each thing on the board takes up. The sizes are those in board.stet, pieces.stet
 // and ants_layer.stet, with their outlines.
-import ./layout { Layout, Pose }
+import ./layout { Layout, Pose, Shape }
 import ./patch { Patch, disc }
 import ./point { Point }
 
@@ -35,12 +35,19 @@ pub fn ant(pose: Pose) -> Patch {
 // An ant on a knot can face any way.
 pub fn standing_ant(picture: Layout, knot: Int) -> Patch { disc(picture.knots[knot], 30.0) }
 
-// The board's edges, the clock in its corner, and the peg and the winch with its figure.
+// A figure on a ruler, with some air around it. Its size is in draft_board.css.
+pub fn figure(text: Str, center: Point, shape: Shape) -> Patch {
+  em = 0.85 * shape.lettering
+  half = Point { x: em * (0.28 * F64(text.size) - 0.4) }
+  Patch { from: center - half, to: center + half, radius: 0.8 * em }
+}
+
+// The board's edges, the clock in its corner, any rulers, and the peg and the winch with its rate.
 pub fn fixtures(picture: Layout) -> List<Patch> {
   size = picture.shape.size()
   corners = [Point {}, Point { x: size.x }, size, Point { y: size.y }]
-  figure = picture.winch.end + picture.shape.winch_figure() - Point { y: 5.0 }
-  List.filled_by(4, i => Patch { from: corners[i], to: corners[(i + 1) % 4] }) + [
+  rate = picture.winch.end + picture.shape.winch_figure() - Point { y: 5.0 }
+  List.filled_by(4, i => Patch { from: corners[i], to: corners[(i + 1) % 4] }) + picture.figures + [
     Patch {
       from: Point { x: size.x - 88.0, y: 20.0 },
       to: Point { x: size.x, y: 20.0 },
@@ -48,6 +55,6 @@ pub fn fixtures(picture: Layout) -> List<Patch> {
     },
     disc(picture.peg.end, 11.0),
     disc(picture.winch.end, 51.0),
-    Patch { from: figure - Point { x: 36.0 }, to: figure + Point { x: 36.0 }, radius: 14.0 },
+    Patch { from: rate - Point { x: 36.0 }, to: rate + Point { x: 36.0 }, radius: 14.0 },
   ]
 }

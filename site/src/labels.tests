@@ -78,7 +78,7 @@ fn center(box: BoundingBox) -> Point {
 // Where Chromium has put each match, in the board's own units.
 fn boxes(tab: BrowserTab, target: Str, board_width: F64) -> List<BoundingBox> {
   if tab.count(css(target)) == 0 { return [] }
-  board = tab.bounding_box(css(".board"))
+  board = tab.bounding_box(css(".board, .draft-board"))
   scale = board_width / board.width
   tab.bounding_boxes(css(target)).map(box => BoundingBox {
     x: (box.x - board.x) * scale,
@@ -352,18 +352,25 @@ fn circle(name: Str, at: Point, radius: F64) -> Outline {
   Outline { ..rectangle(name, at, 0.0, 0.01, 0.01), radius }
 }
 
-// Each waiting ant and each crumb, and then each knot's letter.
-fn guests_and_letters(tab: BrowserTab, width: F64) -> (List<Outline>, List<Outline>) {
-  var guests = boxes(tab, ".plate", width).map(box => circle("a crumb", center(box), 21.0))
+fn ants_drawn(tab: BrowserTab) -> List<Outline> {
+  var found = List<Outline>()
   for name in ["pip", "moss", "rue", "tam"] {
+    if tab.count(css(".ant.{name}")) == 0 { continue }
     [x, y, angle] = numbers_in(tab, ".ant.{name}", "transform") else panic("not a transform")
 
     // This goes round the tips of its legs and feelers.
     tips = [(-26.0, -5.0), (-16.0, -16.0), (0.0, -18.0), (17.0, -14.0), (28.0, -9.0)]
     outline = tips + tips.reversed().map(((along, across)) => (along, -across))
-    guests.push(turned(name, Point { x, y }, angle, outline))
+    found.push(turned(name, Point { x, y }, angle, outline))
   }
 
+  found
+}
+
+// Each waiting ant and each crumb, and then each knot's letter.
+fn guests_and_letters(tab: BrowserTab, width: F64) -> (List<Outline>, List<Outline>) {
+  var guests = boxes(tab, ".plate", width).map(box => circle("a crumb", center(box), 21.0))
+  guests.append(ants_drawn(tab))
   letters = boxes(tab, ".disc", width).map(box => circle("a letter", center(box), 19.0))
   (guests, letters)
 }
@@ -415,4 +422,44 @@ test "a length with no room on the board joins the list under the buttons" with 
   listed = tab.texts(css(".growth-list li"))
   expect listed.size == tight.spans.size and listed[span].starts_with("{name} {cm} cm ")
   expect tab.count(css(".with-length")) == 1 and cut_off(tab, [".growth-list li"]) == []
+}
+
+// What touches a figure on the workshop's rulers. The circles are the crumbs, nests, knots and peg.
+fn figure_faults(tab: BrowserTab) -> List<Text> {
+  [_, _, width, _] = numbers_in(tab, ".draft-board", "viewBox") else panic("not a view box")
+  var others = ants_drawn(tab)
+  for box in boxes(tab, ".draft-board circle", width) {
+    others.push(circle("a circle", center(box), box.width / 2.0 + 2.0))
+  }
+
+  for box in boxes(tab, ".tag", width) {
+    others.push(rectangle("a label", center(box), 0.0, box.width, box.height))
+  }
+
+  texts = tab.texts(css(".figure"))
+  expect texts.size >= 14
+  var found = List<Text>()
+  for i, box in boxes(tab, ".figure", width) {
+    figure = rectangle(texts[i], center(box), 0.0, box.width, box.height)
+    if box.x < 0.0 or box.y < 0.0 { found.push("{figure.name} is off the board") }
+    for other in others {
+      if gap(figure, other) <= 0.0 { found.push("{other.name} touches {figure.name}") }
+    }
+
+    others.push(figure)
+  }
+
+  found
+}
+
+test "every figure on the rulers can be read, in a copy of the eight or the largest"
+    with test_tabs {
+  set_time_limit(120s)
+  tab = open_my_webs([("Largest", largest)])
+  tab.click("Workshop")
+  tab.click("Copy {levels.all.get(each(0..=8))?.title else "Largest"}")
+  for (width, height) in [(390, 800), (1024, 768), (1280, 800)] {
+    tab.resize(width, height)
+    expect (width, figure_faults(tab)) == (width, [])
+  }
 }

@@ -51,6 +51,7 @@ pub data Layout {
   zoom: F64,             // How large the ground looks, compared with when the winch started.
   peg: Tether,
   winch: Tether,
+  figures: List<Patch> = [],  // The room that the workshop's rulers take.
 }
 
 // `homes` has the knots' positions before any stretching, in centimeters.

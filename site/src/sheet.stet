@@ -1,5 +1,6 @@
 // The part of the plane that the workshop's board shows, in centimeters.
 import ./design { Coordinate, Design, farthest }
+import ./footprints
 import ./layout { Layout, Shape }
 import ./limits
 import ./point { Point }
@@ -62,6 +63,29 @@ pub fn Sheet.marks(self, from: Int, to: Int) -> List<Int> {
   List.filled_by(to.floor_div(step) - first + 1, i => (first + i) * step)
 }
 
+// A figure on a ruler. It's at the board's edge, in line with its mark.
+pub data Figure { text: Text, center: Point }
+
+pub fn Sheet.figures(self, shape: Shape) -> List<Figure> {
+  along = @marks(@left, @right).map(cm => figure("x", cm, @on_board(cm, @top, shape), shape == :wide))
+  along + @marks(@top, @bottom).map(cm => figure("y", cm, @on_board(@left, cm, shape), shape != :wide))
+}
+
+fn figure(axis: Str, cm: Int, mark: Point, is_on_top: Bool) -> Figure {
+  Figure {
+    text: if cm == 0 { "{axis} = 0" } else { "{cm}" },
+    center: if is_on_top { Point { x: mark.x, y: 12.0 } } else { Point { x: 22.0, y: mark.y } },
+  }
+}
+
+// The peg is in line with a ruler, so it goes halfway between the two figures that are nearest.
+fn Sheet.peg_between_figures(self, peg: Point, shape: Shape) -> Point {
+  lines = @marks(@top, @bottom).map(cm => shape.place(@on_board(@left, cm, shape)).y)
+  gaps = List.filled_by(lines.size - 1, i => (lines[i] + lines[i + 1]) / 2.0)
+  at = shape.place(peg)
+  shape.place(Point { x: at.x, y: gaps.min_by(gap => (gap - at.y).abs()) else at.y })
+}
+
 // The draft has to have a knot. Two that share a place are taken to be a micrometer apart.
 pub fn Sheet.picture(self, draft: Design, shape: Shape) -> Layout {
   places = draft.knots.map(knot => shape.place(@on_board(knot.x, knot.y, shape)))
@@ -72,7 +96,10 @@ pub fn Sheet.picture(self, draft: Design, shape: Shape) -> Layout {
     length: max(draft.cm(rope) * units.per_cm, 1),
   })
 
-  Layout.unstretched(places, spans, shape)
+  var drawn = Layout.unstretched(places, spans, shape)
+  drawn.peg.end = @peg_between_figures(drawn.peg.end, shape)
+  drawn.figures = @figures(shape).map(it => footprints.figure(it.text, it.center, shape))
+  drawn
 }
 
 // Where a new knot goes: near the last one if there's a clear spot, and else where there's most
