@@ -134,3 +134,12 @@ test "no ant, crumb or peg is on a figure, on a web of any shape, wherever it li
     }
   }
 }
+
+test "a draft that's too long to have a line across it is still drawn" {
+  tab = edit_corner()
+  for (control, text) in [("A's y", "60"), ("B's y", "60"), ("B's x", "9999")] {
+    tab.type(control, text)
+  }
+
+  expect tab.count(css(".knot")) == 3 and not tab.texts(css(".figure")).has("y = 0")
+}

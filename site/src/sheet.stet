@@ -55,10 +55,14 @@ pub fn Sheet.nearest_place(self, cm: Point, shape: Shape) -> (Coordinate, Coordi
   whole_place(Point { x: cm.x.clamp(low.x, high.x), y: cm.y.clamp(low.y, high.y) })
 }
 
-// Where the lines between these two edges go: every 10 cm, or more on a sheet that has grown.
+// There's a line every 10 cm, or more on a sheet that has grown.
+fn Sheet.step(self) -> Int {
+  10 * max((@right - @left).ceil_div(2 * limits.width), (@bottom - @top).ceil_div(2 * limits.height))
+}
+
+// Where the lines between these two edges go. A very long sheet may have none across it.
 pub fn Sheet.marks(self, from: Int, to: Int) -> List<Int> {
-  step = 10
-    * max((@right - @left).ceil_div(2 * limits.width), (@bottom - @top).ceil_div(2 * limits.height))
+  step = @step()
   first = from.ceil_div(step)
   List.filled_by(to.floor_div(step) - first + 1, i => (first + i) * step)
 }
@@ -78,12 +82,12 @@ fn figure(axis: Str, cm: Int, mark: Point, is_on_top: Bool) -> Figure {
   }
 }
 
-// The peg is in line with a ruler, so it goes halfway between the two figures that are nearest.
+// The peg is in line with a ruler, so it goes halfway between the nearest two figures.
 fn Sheet.peg_between_figures(self, peg: Point, shape: Shape) -> Point {
-  lines = @marks(@top, @bottom).map(cm => shape.place(@on_board(@left, cm, shape)).y)
-  gaps = List.filled_by(lines.size - 1, i => (lines[i] + lines[i + 1]) / 2.0)
-  at = shape.place(peg)
-  shape.place(Point { x: at.x, y: gaps.min_by(gap => (gap - at.y).abs()) else at.y })
+  step = @step()
+  (_, y) = whole_place(@in_cm(peg, shape))
+  halfway = @on_board(@left, Int(y).floor_div(step) * step + step / 2, shape)
+  shape.place(Point { x: shape.place(peg).x, y: shape.place(halfway).y })
 }
 
 // The draft has to have a knot. Two that share a place are taken to be a micrometer apart.

@@ -97,15 +97,3 @@ test "received webs are the same just when their pars are, whether or not those 
 
   expect ids == [1, 1, 2, 3, 2]
 }
-
-test "a web that was saved before pars could be chosen has the par that it had" {
-  text = `{"webs":[[1,{"title":"Corner","design":{"knots":[{"x":0,"y":0,"arrow":0},`
-    + `{"x":40,"y":0,"arrow":1},{"x":40,"y":30,"arrow":1}],"spans":[`
-    + `{"from":0,"to":1,"stiffness":"firm"},{"from":1,"to":2,"stiffness":"soft"},`
-    + `{"from":0,"to":2,"stiffness":"stiff"}],"clamps":[2],"winch":18,"ants":[`
-    + `{"name":"pip","nest":0,"crumb":2,"strength":40,"start":0}]},"win":{"moves":[`
-    + `{"tick":0,"move":{"clamp":[0,0]}},{"tick":400,"move":{"clamp":[0,1]}}],"ticks":1852},`
-    + `"best_ticks":1852,"is_received":false}]],"next_id":2}`
-  kept = json.decode<Shelf>(text)
-  expect times(kept, 1) == (38, 1852) and web_at(kept, 1).chosen_par is none
-}

@@ -232,3 +232,18 @@ test "one tab's par never erases another's win, and Undo never erases another's 
   choose(other, "50")
   expect one.value(field) == "50" and one.is_disabled("Undo")
 }
+
+test "a web that was saved before pars could be chosen has its par, and an empty field" {
+  text = `{"webs":[[1,{"title":"Corner","design":{"knots":[{"x":0,"y":0,"arrow":0},`
+    + `{"x":40,"y":0,"arrow":1},{"x":40,"y":30,"arrow":1}],"spans":[`
+    + `{"from":0,"to":1,"stiffness":"firm"},{"from":1,"to":2,"stiffness":"soft"},`
+    + `{"from":0,"to":2,"stiffness":"stiff"}],"clamps":[2],"winch":18,"ants":[`
+    + `{"name":"pip","nest":0,"crumb":2,"strength":40,"start":0}]},"win":{"moves":[`
+    + `{"tick":0,"move":{"clamp":[0,0]}},{"tick":400,"move":{"clamp":[0,1]}}],"ticks":1852},`
+    + `"best_ticks":1852,"is_received":false}]],"next_id":2}`
+  tab = open_tab("/")
+  tab.store(:local, "ants-on-elastic.webs", text)
+  tab.reload()
+  for pressed in ["My webs", "Edit Corner"] { tab.click(pressed) }
+  expect times_shown(tab) == ["Par 38 s · Best 37.0 s"] and tab.value(field) == ""
+}
