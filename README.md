@@ -91,7 +91,7 @@ span its clamp. Every edit can be undone, and deleting a web asks first.
 - **A link is refused,** with the reason and with nothing saved, if it's unreadable or breaks a limit,
   par's included, or if its moves are refused or don't win within its par.
 - **Every figure on the Workshop's rulers can be read.** Waiting ants, crumbs, labels and the peg keep
-  clear of them.
+  clear of them, so the peg there may be a little off the board's middle.
 
 **A question for the owner: should a par that Show me misses be shareable?** The Par field takes 1 to
 150, but any link that opens must be won within par by its Show me, as below. That rule was kept. So
@@ -176,18 +176,22 @@ These are proved too:
   trip is against the odds just when it arrived and one of its measured gaps is at least half as
   large again as the first.
 
-- **A link** that Copy link wrote is always readable and within the limits, and if it opens, it has
-  just the title, web and moves that were shared. That a real win's moves aren't refused, and give
-  the same par, is only tested.
+- **A link** is written just for a playable web that's been won within any chosen par. It's always
+  readable and within the limits, and if it opens, it has just the title, web, moves and chosen par
+  that were shared. With none chosen, it has the same par if the sender's saved moves do win in their
+  saved time. That they do, and that a real win's link isn't refused, is only tested.
 - **Any link that opens is won within par by its Show me,** however that's paused or taken back. Its
   web is playable and has no best time. The page receives a web only from a link that opened.
 - **Par and best time on My webs.** A new web or a copy has neither. A change of design clears both,
   and a new title keeps both. A win counts only if it was played on that very design. It keeps the
-  better time, and changes par only for the maker and only if it's faster. Par is that win's time
-  rounded up, and there's a star just when the best time is par or less.
+  better time, and changes Show me only for the maker and only if it's faster. Par is the chosen one,
+  or else that win's time rounded up, and there's a star just when the best time is that par or less.
+- **A chosen par** is only ever on a web that's been won, and no win changes it. Choosing one, or
+  emptying the field, changes neither the web, its Show me nor its best time, even one that's newer
+  than the edit. Reading the field's text, and going back when it's refused, are only tested.
 - **My webs.** Adding, receiving, editing, winning or deleting one changes no other, and no number is
-  used twice. A link that's there already adds nothing, and no edit changes a received web. A web is
-  deleted only after a yes.
+  used twice. A link that's there already adds nothing, the web that a link leads to has the link's
+  par, and no edit changes a received web. A web is deleted only after a yes.
 - **A web with no faults** has 2 to 8 knots, 12 spans at most and an ant, and its winch and its ants'
   errands are within the limits. The other limits are only tested.
 
@@ -218,6 +222,9 @@ These are proved too:
   enough to refuse a link.
 - That knots stay apart, and that no crumb or waiting ant covers another or a letter, on generated
   webs. Chromium's drawing of that is measured on the largest web and on Parting ways.
+- That nothing touches a figure on the Workshop's rulers. Chromium's drawing is measured on copies of
+  the eight and the largest web, at 390 by 800, 1024 by 768 and 1280 by 800, and the places of ants,
+  crumbs and the peg on generated webs. A cable or a dragged knot may pass under a figure.
 - All that the page shows and does: the labels, the board, the cards, the charts, the logbook,
   dragging and the keys. That includes running one tick for each 1/50 s, turning a press into the
   right move, and the words on either side of par.

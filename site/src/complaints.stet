@@ -1,4 +1,4 @@
-// What a draft's faults are, in words.
+// What's wrong with a draft or a par, in words.
 import ./design { Design, letter }
 import ./limits { Fault }
 import ./replay { Win }
