@@ -57,7 +57,8 @@ pub fn Sheet.nearest_place(self, cm: Point, shape: Shape) -> (Coordinate, Coordi
 
 // There's a line every 10 cm, or more on a sheet that has grown.
 fn Sheet.step(self) -> Int {
-  10 * max((@right - @left).ceil_div(2 * limits.width), (@bottom - @top).ceil_div(2 * limits.height))
+  10
+    * max((@right - @left).ceil_div(2 * limits.width), (@bottom - @top).ceil_div(2 * limits.height))
 }
 
 // Where the lines between these two edges go. A very long sheet may have none across it.
@@ -71,8 +72,10 @@ pub fn Sheet.marks(self, from: Int, to: Int) -> List<Int> {
 pub data Figure { text: Text, center: Point }
 
 pub fn Sheet.figures(self, shape: Shape) -> List<Figure> {
-  along = @marks(@left, @right).map(cm => figure("x", cm, @on_board(cm, @top, shape), shape == :wide))
-  along + @marks(@top, @bottom).map(cm => figure("y", cm, @on_board(@left, cm, shape), shape != :wide))
+  along =
+    @marks(@left, @right).map(cm => figure("x", cm, @on_board(cm, @top, shape), shape == :wide))
+  along
+    + @marks(@top, @bottom).map(cm => figure("y", cm, @on_board(@left, cm, shape), shape != :wide))
 }
 
 fn figure(axis: Str, cm: Int, mark: Point, is_on_top: Bool) -> Figure {

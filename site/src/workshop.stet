@@ -117,8 +117,13 @@ fn retrace(is_undo: Bool) {
 fn save(version: OwnWeb) {
   id = @open_id else return
   (title, design, chosen_par) = (version.title, version.design, version.chosen_par)
-  edit trail =
-    @trails.get_or_insert(id, Trail { steps: History.new(max_steps: 1 << 40), title, design, chosen_par })
+  edit trail = @trails.get_or_insert(id, Trail {
+    steps: History.new(max_steps: 1 << 40),
+    title,
+    design,
+    chosen_par,
+  })
+
   trail.title = title
   trail.design = design
   trail.chosen_par = chosen_par
