@@ -144,12 +144,11 @@ These are proved of each tick and each move, for any web. Lengths are whole micr
    many clamps there are. No web can have two on one span, or one on every span.
 
 They're also proved of the page's own game, across Back a knot, Start over, Show me and a change of
-web, whether that's one of the eight, made or received. The page keeps its game in an `Attempt`, and
-every `Attempt` is its level's start followed by nothing but ticks and moves. So it has as many
-clamps as it began with, and has grown by just what the winch has pulled (`keeps_the_rules` in
-attempt.stet).
+web, whether that's one of the eight, made or received. Every game is its web's start followed by
+nothing but ticks and moves. So it has as many clamps as it began with, and has grown by just what
+the winch has pulled (`keeps_the_rules` in attempt.stet).
 
-These are proved too:
+These are proved of a game too:
 
 - **Moves.** Until the game is over, any clamp can be chosen or go to any free span, and any arrow can
   point along any of its knot's spans. Just the move that was asked for is made. Any other is refused
@@ -160,40 +159,51 @@ These are proved too:
   with its last stride, and otherwise gives up just when its strength runs out.
 - **The end.** A game is over just when every ant is fed or worn out, and won just when every ant is
   fed. If no more moves are made, it always gets to its end.
-- **Back a knot** returns to the last earlier tick at which an ant stood at a knot, exactly as that
-  was once its moves had been made. That includes the clamps and their order.
-- **The forecast** is exactly what then happens, if no move is made. It keeps a frame for each half
-  second, each move, each ant at a knot and each ant's end. Measuring a trip from those frames is only
-  tested.
-- **How the game will end.** There's a forecast of that just while the game is the player's and isn't
-  over. No tick changes it, and the game then ends with the same time and star, or the same hungry
-  ants. It's a win just when every ant is fed, with a star just when the game's own time is par or
-  less. Otherwise it has every unfed ant, in order. Putting that into words is only tested.
-- **Best times.** Noting a win keeps the better time, and changes no other web's. A web has its star
-  just when its best time is par or less.
+- **Back a knot** returns to the last earlier moment at which an ant was about to leave a knot, just
+  as the player left it. That includes the clamps and their order.
+- **The forecast** is exactly what then happens, if no move is made. Turning it into the cards and
+  the chart is only tested.
+- **The line under the board** comes true if no move is made: the game ends with the same time and
+  star, or the same hungry ants, and it leaves none of them out. It has a star just when this game's
+  time is par or less. There's no such forecast during Show me or once the game is over. Its wording
+  is only tested.
+- **Best times on the eight.** A win keeps the better time, and changes no other web's. A web has its
+  star just when its best time is par or less.
 - **The logbook** adds a trip as its newest, and keeps the others in order. It drops only an exact
   repeat or, when it's full, the oldest ordinary trip, or the oldest of all if none is ordinary. A
   trip is against the odds just when it arrived and one of its measured gaps is at least half as
   large again as the first.
 
-- **A link** is written just for a playable web that's been won within any chosen par. It's always
-  readable and within the limits, and if it opens, it has just the title, web, moves and chosen par
-  that were shared. With none chosen, it has the same par if the sender's saved moves do win in their
-  saved time. That they do, and that a real win's link isn't refused, is only tested.
+And these of your own webs:
+
+- **A link is written** just when a web is playable and has been won, within its par if that was
+  chosen. It's always readable and within the limits. If it opens, it has the very title, web, moves
+  and chosen par that were shared.
+- **A friend sees the same par** when the link opens. With no chosen par, that's proved only if the
+  sender's saved moves do win in their saved time. That they do, and so that a real win's link does
+  open, is only tested.
 - **Any link that opens is won within par by its Show me,** however that's paused or taken back. Its
-  web is playable and has no best time. The page receives a web only from a link that opened.
-- **Par and best time on My webs.** A new web or a copy has neither. A change of design clears both,
-  and a new title keeps both. A win counts only if it was played on that very design. It keeps the
-  better time, and changes Show me only for the maker and only if it's faster. Par is the chosen one,
-  or else that win's time rounded up, and there's a star just when the best time is that par or less.
-- **A chosen par** is only ever on a web that's been won, and no win changes it. Choosing one, or
-  emptying the field, changes neither the web, its Show me nor its best time, even one that's newer
-  than the edit. Reading the field's text, and going back when it's refused, are only tested.
-- **My webs.** Adding, receiving, editing, winning or deleting one changes no other, and no number is
-  used twice. A link that's there already adds nothing, the web that a link leads to has the link's
-  par, and no edit changes a received web. A web is deleted only after a yes.
-- **A web with no faults** has 2 to 8 knots, 12 spans at most and an ant, and its winch and its ants'
-  errands are within the limits. The other limits are only tested.
+  web is playable, and it brings no best time with it. Only a link that opens is received.
+- **Par** is the chosen one, or else the time of the win that Show me replays, rounded up. There's a
+  star just when the best time is that par or less.
+- **Choosing a par,** or emptying the field, never changes the web, its Show me or its best time.
+  Only a web that's been won has a chosen par. Reading the field, and going back when its text is
+  refused, are only tested.
+- **A win\*** keeps the better time, and leaves a chosen par alone. It replaces Show me only for the
+  maker, and only if it's faster. It counts for nothing if the web's design is no longer the one that
+  was played.
+- **An edit\*** of the design clears par, Show me and the best time, and a new title keeps them. A
+  new web or a copy has none of them.
+- **My webs.** Adding, receiving, editing, winning or deleting one web changes no other, and a new web
+  never replaces an old one. A link that's there already adds nothing, and leads to a web with the
+  link's par. No edit changes a received web, and a web is deleted only after a yes.
+- **A playable web** has 2 to 8 knots, 12 spans at most and an ant. Its winch, strengths and starting
+  times are within the limits, and no crumb is at its ant's nest. The other limits are only tested,
+  for a link's web too.
+
+\* These two are proved of a single web. That the Workshop and My webs apply them to the saved web,
+and that Undo brings back the right version, is only tested. So it isn't proved from end to end that
+a par, best time or star belongs only to the web that it was earned on.
 
 ### Where the proofs stop
 
