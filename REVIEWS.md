@@ -45,3 +45,46 @@ wins it, for a par of 40 s.
 - **Are the rulers' figures large enough?** They're clear, but about 8 px at 1024 by 768.
 - **Should Back a knot work before any ant has set out?** Give a single rope's ant a start of 10 s,
   and pause at 2 s. The button is enabled, and does nothing.
+
+## 2027-01-09, at acfa463
+
+**Tried,** on the built page in Chromium, where the last review didn't look: play, trips and the
+logbook. About 300 random webs were played by mouse at 1280 by 800 or by touch at 390 by 800, and no
+label touched a rope, knot, clamp, crumb or label. On the 113 played by mouse, the line, cards and
+gaps agreed with a separate model, to a tenth of a second and a centimeter. In 1,920 random Workshop
+steps, the fields matched the save, and Undo and Redo matched a plain stack.
+
+Nothing was wrong with the keys after the focus is lost, four crumbs at one knot, sorting the
+logbook, 60 trips of 120 s (4 MB), saves from two older builds, blocked storage, or the browser's
+Back after another tab's edit. The code hasn't changed, so the two bugs above are still open.
+
+### Bugs
+
+1. **On a phone, arrows can cover a short span and its clamp, so pressing it turns an arrow.**
+   - Input: at 390 by 800, make A (0, 0), B (0, 20), C (30, 10) and D (80, 10). AB, AC, BC and CD are
+     firm, with a clamp on AB. A and B point to each other, and C to D. The winch is 20, and Pip goes
+     from C to D with strength 30. Play it, and pause at 10 s. Tap the clamp, or drag it to CD. Or
+     tap CD, and then the middle of AB to move the clamp back.
+   - Right: the clamp is chosen or moves, and no arrow turns. README.md says "Press a span to move a
+     clamp there, or drag a clamp", and the same drag works at 0 s.
+   - Seen: the two arrowheads meet on top of the clamp, and hide most of it. Either tap turns B from
+     A to C, and moves no clamp. The drag scrolls the page. Tapping the label "20 cm" does work.
+   - A span's middle was under an arrow on 4 of 190 random webs at that size. It wasn't seen at 1280
+     by 800, or on the eight.
+2. **Show me rounds a win that misses par down to par.** This one is small.
+   - Input: in Corner, press AB, and at 8.0 s press BC, to win in 37.04 s. Type 37 for par, and watch
+     Show me to its end.
+   - Right: "37.04 s". README.md says that a win that misses par by too little for tenths to show is
+     given in hundredths.
+   - Seen: "That's one way to do it, in 37.0 s.", beside "Par 37 s · Best 37.04 s". So Show me seems
+     to meet a par that it misses.
+
+### For the owner to decide
+
+- **Should a refused place put the knot back, as a refused par does?** On a won Corner, type 10000
+  for B's x, and leave the field. The page says that a place must be from -9999 to 9999, but B stays
+  at 1000, from the digits on the way. The web is a draft with no par until Undo.
+- **Should the game fit a phone on its side?** At 844 by 390 the board alone is 463 px tall, so the
+  whole web can't be seen at once, and the line and Pause are further down.
+- **Should a hopeless rope say "Have faith"?** Copy The old paradox, set the winch to 25, and play.
+  "If nothing changes: Pip will go hungry." is followed by "There's nothing to move here. Have faith."
