@@ -78,8 +78,12 @@ pub fn star_count(tab: BrowserTab) -> Int { tab.count(css(".times .star")) }
 
 // Opens My webs, with these in it. None has been won.
 pub fn open_my_webs(webs: [(Str, Design)]) -> BrowserTab {
+  open_shelf(webs.map(((title, laid_out)) => OwnWeb(title, laid_out)))
+}
+
+pub fn open_shelf(webs: [OwnWeb]) -> BrowserTab {
   var kept = Shelf()
-  for (title, laid_out) in webs { _ = kept.add(OwnWeb(title, laid_out)) }
+  for made in webs { _ = kept.add(made) }
   tab = open_tab("/")
   tab.store(:local, "ants-on-elastic.webs", json.encode(kept))
   tab.click("My webs")

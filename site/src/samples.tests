@@ -1,9 +1,12 @@
 // Webs that several tests use.
 import random
 import ./ant { Name }
+import ./attempt { Attempt }
 import ./design { Design, Walker }
 import ./edits { Edit }
+import ./game { Move }
 import ./limits
+import ./own_web { OwnWeb }
 import ./sharing { Stiffness }
 import ./level { Sketch, errand }
 
@@ -24,6 +27,16 @@ pub const largest: Design = Sketch {
   winch: 100,
   errands: Name.all.map(name => errand(name, "AH", stamina: 120, sets_out: 30)),
 }.design()
+
+// A web whose maker has won it, by making these moves at the start.
+pub fn won_web(title: Str, laid_out: Design, moves: [Move]) -> OwnWeb {
+  var made = OwnWeb(title, laid_out)
+  var played = Attempt(made.level())
+  for move in moves { expect played.make(move) }
+  while not played.timeline.now.is_over() { played.step() }
+  made.note_win(laid_out, played.win() else panic("those moves don't win"))
+  made
+}
 
 // An edit of any kind, which is as likely as not to break a limit.
 pub fn random_edit(edit rng: random.Rng, before: Design) -> Edit {
