@@ -1,8 +1,11 @@
 // Typing, Undo and Redo, in Chromium's own fields, which have an undo of their own.
+import json
+import random
 import test_tabs { BrowserTab, css }
 import ./helpers { knot_at, open_shelf, times_shown }
 import ./samples { corner, won_web }
 import ./sheet { Sheet }
+import ./shelf { Shelf }
 
 with test_tabs
 
@@ -86,4 +89,115 @@ test "Ctrl+Z takes back all that was typed, without leaving the field" {
   expect tab.value(winch) == "18" and times_shown(tab) == [at_forty] and tab.is_focused(winch)
   tab.click("Redo")
   expect tab.value(winch) == "12" and times_shown(tab) == []
+}
+
+fn saved_web(tab: BrowserTab) -> OwnWeb {
+  text = tab.stored(:local, "ants-on-elastic.webs") else panic("none are saved")
+  json.decode<Shelf>(text).webs.values()[0]
+}
+
+table Field | label: Str {
+  title     | "Title"
+  par       | "Par, s"
+  winch     | "Winch, cm/s"
+  x         | "B's x"
+  y         | "C's y"
+  strength  | "Pip's strength"
+  start     | "Pip's start"
+}
+
+fn Field.text_for(self, made: OwnWeb) -> Text {
+  match self {
+    :title => made.title
+    :par => made.chosen_par.map(it => "{it}") else ""
+    :winch => "{made.design.winch}"
+    :x => "{made.design.knots[1].x}"
+    :y => "{made.design.knots[2].y}"
+    :strength => "{made.design.ants[0].strength}"
+    :start => "{made.design.ants[0].start}"
+  }
+}
+
+// The web while a field holds this text, given the web from before the typing began.
+fn Field.web_with(self, text: Str, before: OwnWeb) -> OwnWeb {
+  if self == :title { return before.retitled(text) }
+  number = text.to_int() else panic("not a number")
+  var made = copy before.design
+  match self {
+    :title | :par => return before.with_par(number)
+    :winch => made.winch = number
+    :x => made.knots[1].x = number
+    :y => made.knots[2].y = number
+    :strength => made.ants[0].strength = number
+    :start => made.ants[0].start = number
+  }
+
+  before.redesigned(made)
+}
+
+// A plain model of Undo and Redo: each web that the maker has had, and which they have now.
+data Past { webs: List<OwnWeb>, at: Int = 0 }
+
+fn Past.now(self) -> OwnWeb { @webs[@at] }
+
+fn Past.add(edit self, made: OwnWeb) {
+  if made == @now() { return }
+  @webs = @webs[..@at + 1] + [made]
+  @at += 1
+}
+
+fn Past.go(edit self, steps: Int) { @at = (@at + steps).clamp(0, @webs.size - 1) }
+
+fn expect_same(tab: BrowserTab, past: Past) {
+  expect saved_web(tab) == past.now()
+  expect (tab.is_enabled("Undo"), tab.is_enabled("Redo"))
+    == (past.at > 0, past.at < past.webs.size - 1)
+  for field in Field.all.filter(it => it != :par or past.now().win is not none) {
+    expect (field, tab.value(field.label)) == (field, field.text_for(past.now()))
+  }
+}
+
+fn any_field(edit rng: random.Rng, made: OwnWeb) -> Field {
+  shown = Field.all.filter(it => it != :par or made.win is not none)
+  shown[rng.below(shown.size)]
+}
+
+test "Undo and Redo only bring back a web that the maker had, by any button or key" {
+  set_time_limit(120s)
+  var rng = random.new(each(0..6))
+  tab = edit_won_corner()
+  var past = Past { webs: [saved_web(tab)] }
+  for _ in 0..30 {
+    field = any_field(edit rng, past.now())
+    (button, keys, way): (Str, List<Str>, Int) = if rng.below(3) > 0 {
+      ("Undo", ["ctrl"], -1)
+    } else {
+      ("Redo", ["ctrl", "shift"], 1)
+    }
+
+    match rng.below(8) {
+      0 | 1 => {
+        text = "{10 + rng.below(40)}"
+        tab.focus("New web")
+        type_over(tab, field.label, text)
+        past.add(field.web_with(text, past.now()))
+      }
+      2 => {
+        tab.press_in("Move B", "right")
+        past.add(Field.x.web_with("{past.now().design.knots[1].x + 1}", past.now()))
+      }
+      3 => tab.focus(field.label)
+      4 => if tab.is_enabled(button) {
+        tab.click(button)
+        past.go(way)
+      }
+      else => {
+        repeats = rng.below(3)
+        _ = hold_z(tab, keys, repeats, () => "")
+        past.go(way * (1 + repeats))
+      }
+    }
+
+    expect_same(tab, past)
+  }
 }
