@@ -85,6 +85,9 @@ span its clamp. Every edit can be undone, and deleting a web asks first.
 - **Any edit but the title's or par's** clears par, its field, Show me and the best time, and undoing
   it restores them. Trips stay in the logbook after an edit or a deletion. Webs with one title are
   still different webs.
+- **Ctrl+Z is Undo and Ctrl+Shift+Z is Redo,** wherever the focus is in the Workshop, even in a field
+  or the help. Held down, each goes on edit by edit until none is left. Undo in the browser's own
+  menus is the Workshop's too.
 - **A link** holds the web, its title, that win and any chosen par. Opening it adds the web to My webs,
   once. Its par and Show me stay the sender's, the best time is the receiver's, and editing it makes a
   copy. Links that give different pars are different webs.
@@ -128,6 +131,7 @@ These must always hold, beside the three rules below:
 - A friend sees the very par that the maker saw when they copied the link.
 - Choosing a par never changes the web, its Show me or a best time.
 - A web has its star just when its best time is within the par that's shown.
+- Undo and Redo, by button or key, only ever bring back a web that the maker had.
 
 ## The rules, and what's proved
 

@@ -28,7 +28,7 @@ var listener = shortcuts.Listener()
 
 live commands = help.commands.filter(command => match command.id {
   :go_on | :fast | :rewind | :start_over => screens.current == :play
-  :undo | :redo => screens.current == :workshop
+  :undo | :redo => false  // The workshop hears these itself.
   :help => true
 })
 
@@ -43,8 +43,7 @@ fn run(shortcut: Shortcut) {
     :fast => session.toggle_fast()
     :rewind => session.rewind()
     :start_over => session.start_over()
-    :undo => workshop.undo_edit()
-    :redo => workshop.redo_edit()
+    :undo | :redo => {}
     :help => open_help()
   }
 }
@@ -52,7 +51,10 @@ fn run(shortcut: Shortcut) {
 view Page() {
   <div
     class="page"
-    on.keydown={if not event.repeat and @listener.press(event, @commands) is some(id) { run(id) }}
+    on.keydown={
+      workshop.hear_key(event)
+      if not event.repeat and @listener.press(event, @commands) is some(id) { run(id) }
+    }
   >
     <header class="masthead" id="masthead">
       <h1>"Ants on Elastic"</h1>

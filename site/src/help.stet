@@ -2,6 +2,7 @@
 import widgets/dialog
 import widgets/shortcuts { Command }
 import ./ant
+import ./workshop
 
 pub type Shortcut = go_on | fast | rewind | start_over | undo | redo | help
 
@@ -10,13 +11,18 @@ pub const commands: List<Command<Shortcut>> = [
   Command { id: :fast, label: "Fast, or back to normal", keys: "f" },
   Command { id: :rewind, label: "Back a knot", keys: "b" },
   Command { id: :start_over, label: "Start over", keys: "r" },
-  Command { id: :undo, label: "Undo, in the Workshop", keys: "mod+z" },
-  Command { id: :redo, label: "Redo, in the Workshop", keys: "mod+shift+z" },
+  Command { id: :undo, label: "Undo, in the Workshop", keys: workshop.undo_keys },
+  Command { id: :redo, label: "Redo, in the Workshop", keys: workshop.redo_keys },
   Command { id: :help, label: "How to play", keys: "?" },
 ]
 
 pub view Help(on.close) {
-  <dialog.Dialog class="help" aria-label="How to play" on.close={on.close()}>
+  <dialog.Dialog
+    class="help"
+    aria-label="How to play"
+    on.close={on.close()}
+    on.keydown={workshop.hear_key(event)}
+  >
     <h2 tabindex="-1" autofocus>"How to play"</h2>
     <p>
       "Get every ant to the crumb of its own color before its strength runs out. "

@@ -9,6 +9,7 @@ import ./link { Refusal }
 import ./own_web { OwnWeb }
 import ./saved
 import ./screens
+import ./workshop
 
 var refusal: Refusal? = none
 var uncopied: Text? = none
@@ -74,7 +75,11 @@ pub view Notices() {
     </div>
   }
   if @uncopied is some(address) {
-    <dialog.Dialog aria-label="Your link" on.close={@uncopied = none}>
+    <dialog.Dialog
+      aria-label="Your link"
+      on.close={@uncopied = none}
+      on.keydown={workshop.hear_key(event)}
+    >
       <label>
         "This browser wouldn't copy the link, so copy it from here."
         <input readonly autofocus value={address}/>

@@ -1,5 +1,6 @@
 // The web that's open in the workshop. Each edit is saved at once, and can be undone.
 import extra/undo { History }
+import widgets/shortcuts
 import ./design { Design }
 import ./edits { Edit }
 import ./limits { Par }
@@ -12,6 +13,9 @@ data Trail { steps: History<OwnWeb>, title: Text, design: Design, chosen_par: Pa
 
 // All that's typed in a field until the focus leaves it is one edit.
 data Typing { field: Text, before: OwnWeb }
+
+pub const undo_keys = "mod+z"
+pub const redo_keys = "mod+shift+z"
 
 pub var open_id: Int? = none
 var trails = Map<Int, Trail>()
@@ -29,6 +33,8 @@ live steps = if @has_trail and @open_id is some(id) { @trails.get(id)?.steps } e
 
 pub live can_undo = @has_typed or (@steps?.can_undo() else false)
 pub live can_redo = not @has_typed and (@steps?.can_redo() else false)
+
+pub live typing_in = @typing?.field
 
 // With none, the workshop offers the webs to start from.
 pub fn open(id: Int?) {
@@ -100,7 +106,29 @@ pub fn finish_typing() {
 
 pub fn undo_edit() { retrace(is_undo: true) }
 
-pub fn redo_edit() { retrace(is_undo: false) }
+pub fn redo_edit() {
+  if @can_redo { retrace(is_undo: false) }
+}
+
+// Unlike the other shortcuts, these repeat, and work in a field or a dialog. A press that was left
+// to the browser would have it change a field, and so make a new edit.
+pub fn hear_key(event: KeyEvent) {
+  keys = shortcuts.keys_of(event)
+  if screens.current != :workshop or (keys != undo_keys and keys != redo_keys) { return }
+  event.prevent_default()
+  if keys == undo_keys { undo_edit() } else { redo_edit() }
+}
+
+// The browser's own Undo and Redo are in its menus too.
+pub fn hear_input(event: TextEvent) {
+  match event.input_type {
+    "historyUndo" => undo_edit()
+    "historyRedo" => redo_edit()
+    else => return
+  }
+
+  event.prevent_default()
+}
 
 fn retrace(is_undo: Bool) {
   finish_typing()

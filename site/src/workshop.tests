@@ -91,6 +91,29 @@ test "Ctrl+Z takes back all that was typed, without leaving the field" {
   expect tab.value(winch) == "12" and times_shown(tab) == []
 }
 
+test "Ctrl+Z ends the typing as Undo does, and Ctrl+Shift+Z with nothing to redo doesn't" {
+  set_time_limit(120s)
+  tab = edit_won_corner()
+  type_over(tab, "Title", "b")
+  tab.press("ctrl+shift+z")
+  tab.press("c")
+  type_over(tab, "Par, s", "151")
+  tab.press("ctrl+z")
+  expect (tab.value("Title"), tab.value("Par, s")) == ("Corner", "") and tab.is_disabled("Undo")
+}
+
+test "the keys undo nothing on another screen" {
+  set_time_limit(120s)
+  tab = edit_won_corner()
+  type_over(tab, winch, "12")
+  for screen in ["Play", "My webs", "Logbook", "How to play"] {
+    tab.click(screen)
+    tab.press("ctrl+z")
+  }
+
+  expect saved_web(tab).design.winch == 12
+}
+
 fn saved_web(tab: BrowserTab) -> OwnWeb {
   text = tab.stored(:local, "ants-on-elastic.webs") else panic("none are saved")
   json.decode<Shelf>(text).webs.values()[0]

@@ -42,8 +42,8 @@ data Entry { text: Text, is_refused: Bool, left: Par? }
 // It's a text field, since a number field gives the same value for nonsense as for a blank.
 view ParField(made: OwnWeb) {
   var entry: Entry? = none
-  var is_typing = false
 
+  live is_typing = workshop.typing_in == "par"
   live chosen = made.chosen_par
   live is_refused = @entry?.is_refused else false
 
@@ -56,12 +56,6 @@ view ParField(made: OwnWeb) {
   fn type_par(text: Str) {
     is_allowed = workshop.type_par(text)
     @entry = Entry { text, is_refused: not is_allowed, left: workshop.web?.chosen_par }
-    @is_typing = true
-  }
-
-  fn leave() {
-    workshop.finish_typing()
-    @is_typing = false
   }
 
   <div class="par">
@@ -80,8 +74,7 @@ view ParField(made: OwnWeb) {
           }
         }
         on.input={type_par(value)}
-        on.keydown.enter={leave()}
-        on.blur={leave()}
+        on.keydown.enter={workshop.finish_typing()}
       />
     </label>
     <p id="par-note" class="par-note" class.refused={@is_refused} aria-live="polite">

@@ -66,7 +66,11 @@ view Bench(id: Int, made: OwnWeb) {
   // The forecast takes too long to follow a drag, so it waits until the knot is let go.
   live shown = @dragged else @draft
 
-  <div class="bench" on.focusout={workshop.finish_typing()}>
+  <div
+    class="bench"
+    on.focusout={workshop.finish_typing()}
+    on.beforeinput={workshop.hear_input(event)}
+  >
     <section class="stage" aria-label="The draft">
       <draft_board.DraftBoard draft={@draft} preview={edit @dragged}/>
       <Tools id={id} made={made}/>
