@@ -1,5 +1,8 @@
 import test_tabs { BrowserTab, css, open_tab, wait }
-import ./helpers { advice, clamped, clock, knot_at, position, span_tags }
+import ./helpers {
+  advice, clamped, clock, forecast_line, knot_at, open_my_webs, position, run_for, span_tags,
+}
+import ./samples { kite }
 
 with test_tabs
 
@@ -233,4 +236,60 @@ test "a clamp stays visible while an ant crosses it" {
   expect position(tab, css(".ant ~ g:has(> .jaw)")) == position(tab, css(".clamp"))
   tab.click("Start over")
   expect tab.count(css(".jaw")) == 1
+}
+
+// A phone is worked by a finger, and a wider window by the mouse.
+fn drag_across(tab: BrowserTab, width: Int, from: Point, to: Point) {
+  board = css(".board")
+  if width < 600 {
+    tab.finger_down(board, from.x, from.y)
+    if to != from { tab.finger_move(board, to.x, to.y) }
+    tab.finger_up()
+  } else {
+    tab.point_at(board, from.x, from.y)
+    tab.pointer_down()
+    if to != from { tab.point_at(board, to.x, to.y) }
+    tab.pointer_up()
+  }
+}
+
+fn press_at(tab: BrowserTab, width: Int, at: Point) { drag_across(tab, width, at, at) }
+
+fn middle_of(tab: BrowserTab, span: Str) -> Point {
+  knot_at(tab, span[..1]).toward(knot_at(tab, span[1..]), 0.5)
+}
+
+fn expect_kite(tab: BrowserTab, held: Str) {
+  expect tab.is_visible("Turn A, which points to B") and tab.is_visible("Turn B, which points to A")
+  expect clamped(tab, "AB AC BC CD") == [held]
+}
+
+test "Kite's clamp can be seen, pressed and dragged, between two arrows on a short span" {
+  set_time_limit(120s)
+  (width, seconds) = (each(390, 1280), each(10, 20))
+  tab = open_my_webs([("Kite", kite)])
+  tab.resize(width, 800)
+  tab.click("Play Kite")
+  run_for(tab, 50 * seconds)
+  expect clock(tab) == "{seconds}.0 s"
+  expect forecast_line(tab) == "If nothing changes: a win in 21.0 s."
+
+  press_at(tab, width, middle_of(tab, "AB"))
+  expect_kite(tab, "AB")
+  jaw = tab.bounding_box(css(".clamp .jaw"))
+  expect not tab.bounding_boxes(css(".arrow")).any(it => it.overlaps(jaw))
+
+  board = tab.bounding_box(css(".board"))
+  drag_across(tab, width, middle_of(tab, "AB"), middle_of(tab, "CD"))
+  expect_kite(tab, "CD")
+  expect tab.bounding_box(css(".board")) == board
+  if seconds == 10 {
+    expect forecast_line(tab) == "If nothing changes: a win in 18.5 s."
+  }
+
+  press_at(tab, width, middle_of(tab, "AB"))
+  expect_kite(tab, "AB")
+  expect forecast_line(tab) == "If nothing changes: a win in 21.0 s."
+  press_at(tab, width, knot_at(tab, "B"))
+  expect tab.is_visible("Turn B, which points to C")
 }

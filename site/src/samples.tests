@@ -19,6 +19,16 @@ pub const corner: Design = Sketch {
   errands: [errand(:pip, "AC", stamina: 40)],
 }.design()
 
+// Its clamped span AB is soon drawn as short as a span can be.
+pub const kite: Design = Sketch {
+  knots: [(0, 0), (0, 20), (30, 10), (80, 10)],
+  spans: [("AB", :firm), ("AC", :firm), ("BC", :firm), ("CD", :firm)],
+  clamps: "AB",
+  arrows: "BADC",
+  winch: 20,
+  errands: [errand(:pip, "CD", stamina: 30)],
+}.design()
+
 pub const largest: Design = Sketch {
   knots: [(0, 0), (26, 0), (53, 0), (80, 0), (0, 50), (26, 50), (53, 50), (80, 50)],
   spans: "AB BC CD EF FG GH AE BF CG DH AF CH".words().list().map(name => (Text(name), :firm)),
