@@ -1,8 +1,10 @@
+import random
 import test_tabs { BrowserTab, css, open_tab, wait }
+import ./design { Design }
 import ./helpers {
   advice, clamped, clock, forecast_line, knot_at, open_my_webs, position, run_for, span_tags,
 }
-import ./samples { kite }
+import ./samples { kite, random_web }
 
 with test_tabs
 
@@ -292,4 +294,66 @@ test "Kite's clamp can be seen, pressed and dragged, between two arrows on a sho
   expect forecast_line(tab) == "If nothing changes: a win in 21.0 s."
   press_at(tab, width, knot_at(tab, "B"))
   expect tab.is_visible("Turn B, which points to C")
+}
+
+// The web that's drawn with the shortest span, of some random ones that have a clamp and last 10 s.
+fn tightest_web(edit rng: random.Rng, shape: layout.Shape) -> Design {
+  var found: List<(F64, Design)> = []
+  while found.size < 100 {
+    made = random_web(edit rng)
+    var now = made.start()
+    while now.tick < 520 and not now.is_over() { now.step() }
+    if made.clamps.is_empty() or now.is_over() { continue }
+    drawn = Layout(made.homes(), now.web.spans, shape: shape)
+    for span in 0..made.spans.size {
+      (from, to) = drawn.ends(span)
+      found.push(((to - from).length(), made))
+    }
+  }
+
+  (found.min_by(it => it.0) else panic("there are none")).1
+}
+
+fn arrow_of(tab: BrowserTab, knot: Int) -> Text? {
+  target = css("[aria-label^='Turn {design.letter(knot)}']")
+  if tab.count(target) == 0 { none } else { tab.attribute(target, "aria-label") }
+}
+
+test "on any web, a press on a clamp or a span's middle acts on that span, and turns no arrow" {
+  set_time_limit(120s)
+  (seed, width) = each((0, 390), (1, 390), (2, 390), (3, 390), (4, 1280), (5, 1280))
+  var rng = random.new(seed)
+  made = tightest_web(edit rng, if width < 600 { :upright } else { :wide })
+  tab = open_my_webs([("Tight", made)])
+  tab.resize(width, 800)
+  tab.click("Play Tight")
+  tab.set_frame_rate(5)
+  for pressed in ["Pause at knots", "Start the winch"] { tab.click(pressed) }
+  wait(10s)
+  tab.click("Pause")
+
+  knots = List.filled_by(made.knots.size, knot => knot_at(tab, design.letter(knot)))
+  for rope in made.spans.sorted_by(it => (knots[it.to] - knots[it.from]).length())[..2] {
+    // Each arrow is turned to the span by pressing its letter, so that it's in the way.
+    for (knot, target) in [(rope.from, rope.to), (rope.to, rope.from)] {
+      while arrow_of(tab, knot) is some(was) and not was.ends_with(design.letter(target)) {
+        press_at(tab, width, knots[knot])
+        expect arrow_of(tab, knot) != was
+      }
+    }
+
+    // The first two presses clamp the span and choose its clamp. The rest go round the clamp's
+    // ring.
+    arrows = List.filled_by(knots.size, knot => arrow_of(tab, knot))
+    (middle, along) = (middle_of(tab, rope.name()), (knots[rope.to] - knots[rope.from]).angle())
+    edge = List.filled_by(8, i => middle + Point.at_angle(along + 45.0 * F64(i)) * 21.0)
+    for at in [middle, middle] + edge { press_at(tab, width, at) }
+    expect List.filled_by(knots.size, knot => arrow_of(tab, knot)) == arrows
+    expect clamped(tab, rope.name()) == [rope.name()]
+
+    free = made.spans.map(it => it.name()).first_where(it => clamped(tab, it).is_empty())
+      else panic("no span is free")
+    drag_across(tab, width, edge[0], middle_of(tab, free))
+    expect clamped(tab, "{rope.name()} {free}") == [free]
+  }
 }
