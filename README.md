@@ -50,6 +50,10 @@ Node 22.15 or later.
   ring, a crumb or a waiting ant. Ants may pass over it, and so may a clamp while it's being dragged.
   A label slides along its span or changes sides to find room, and never shrinks. In a tight corner
   it may turn.
+- Each clamp can be seen, pressed and dragged, on any web and throughout a game. No span is drawn too
+  short for a clamp and two whole arrowheads, though an arrow there loses its shaft. A press on a
+  clamp or a span's middle acts on that span. One on a knot's letter turns its arrow, even while the
+  letter is written beside an ant.
 - Waiting ants and crumbs at one knot don't cover each other or its letter. If several ants are about
   to leave one nest, one stands on the knot and the rest stay beside it. In a tight web one may lie
   over a rope. A clamp stays visible while an ant crosses it.
@@ -132,6 +136,7 @@ These must always hold, beside the three rules below:
 - Choosing a par never changes the web, its Show me or a best time.
 - A web has its star just when its best time is within the par that's shown.
 - Undo and Redo, by button or key, only ever bring back a web that the maker had.
+- A press on a clamp, or on a span's middle, never turns an arrow.
 
 ## The rules, and what's proved
 

@@ -32,7 +32,8 @@
 
 /* These are wider than what's drawn, to be easy to press, and they light up to show what will be. */
 .reach { stroke: transparent; stroke-width: 40; stroke-linecap: round; }
-.halo { fill: transparent; }
+.halo, .grip { fill: transparent; }
+.board .arrow { pointer-events: none; }
 .target .reach, :focus-visible > .reach { stroke: rgb(18 110 107 / 0.35); }
 :focus-visible > .halo { fill: rgb(18 110 107 / 0.35); }
 @media (hover: hover) {

@@ -1,9 +1,11 @@
 // The board: the web on its picnic cloth, between the peg and the winch.
 import ./ants_layer
+import ./footprints
 import ./labels { Place }
 import ./layout { Layout, Tether }
 import ./design
 import ./level
+import ./patch { Patch }
 import ./pieces
 import ./point { Point }
 import ./scene
@@ -181,7 +183,11 @@ view Clamp(clamp: Int, span: Int) {
     on.pointermove={}
     on.touchstart.prevent={}
   >
-    <circle class="halo" class.next={@has_rivals and session.next_clamp == clamp} r="23"/>
+    <circle
+      class="halo"
+      class.next={@has_rivals and session.next_clamp == clamp}
+      r={layout.clamp_reach}
+    />
     <pieces.Clamp/>
   </g>
 }
@@ -199,19 +205,33 @@ view Knot(knot: Int, exit: Int) {
         aria-label="Turn {@letter}, which points to {@target}"
         on.press={session.point_arrow(knot, @picture.next_clockwise(knot, exit))}
       >
-        <circle class="halo" r="32"/>
-        <Arrow degrees={@picture.bearing(knot, exit)}/>
+        <circle class="halo" r={layout.knot_reach}/>
+        <Grip knot={knot} piece={footprints.arrowhead(@picture, knot, exit)}/>
+        if session.game.ants_at_knots().any(walker => walker.knot() == knot) {
+          <Grip knot={knot} piece={footprints.stand_in(@picture, knot, exit)}/>
+        }
+        <Arrow drawn={@picture} knot={knot} exit={exit}/>
         <Disc letter={@letter}/>
       </Pressable>
     }
   </g>
 }
 
-pub view Arrow(degrees: F64) {
+// An arrowhead, or a letter that's written beside its knot, takes presses only through this.
+view Grip(knot: Int, piece: Patch) {
+  live grip = footprints.grip(@picture, piece)
+  live at = @grip.from - @picture.knots[knot]
+
+  <circle class="grip" cx={@at.x} cy={@at.y} r={@grip.radius}/>
+}
+
+pub view Arrow(drawn: Layout, knot: Int, exit: Int) {
+  live neck = (drawn.arrow_length(exit) - 19.0).to_fixed(1)
+
   <path
     class="arrow"
-    transform="rotate({degrees.to_fixed(1)})"
-    d="M10-7h18v-7l19 14-19 14v-7h-18z"
+    transform="rotate({drawn.bearing(knot, exit).to_fixed(1)})"
+    d="M{@neck} -7v-7l19 14-19 14v-7H10v-14z"
   />
 }
 

@@ -1,10 +1,12 @@
 import random
 import test_tabs { BrowserTab, css, open_tab, wait }
 import ./design { Design }
+import ./edits
 import ./helpers {
-  advice, clamped, clock, forecast_line, knot_at, open_my_webs, position, run_for, span_tags,
+  advice, clamped, clock, forecast_line, knot_at, open_my_webs, position, run_for, run_to_a_stop,
+  span_tags,
 }
-import ./samples { kite, random_web }
+import ./samples { corner, kite, random_web }
 
 with test_tabs
 
@@ -294,6 +296,24 @@ test "Kite's clamp can be seen, pressed and dragged, between two arrows on a sho
   expect forecast_line(tab) == "If nothing changes: a win in 21.0 s."
   press_at(tab, width, knot_at(tab, "B"))
   expect tab.is_visible("Turn B, which points to C")
+
+  // BC is long, so a press near the tip of B's arrow still turns it.
+  (b, c) = (knot_at(tab, "B"), knot_at(tab, "C"))
+  press_at(tab, width, b + Point.at_angle((c - b).angle()) * 44.0)
+  expect_kite(tab, "AB")
+}
+
+test "a letter that's written beside its knot turns the arrow, even where it lies on a span" {
+  set_time_limit(120s)
+  tab = open_my_webs([("Corner", edits.edited(corner, :point_arrow(1, 0)))])
+  tab.click("Play Corner")
+  tab.set_frame_rate(5)
+  tab.click("Clamp AB")
+  run_to_a_stop(tab)
+  (b, letter) = (knot_at(tab, "B"), position(tab, css(".stand-in")))
+  expect letter.distance_to(b, knot_at(tab, "C")) < 15.0
+  press_at(tab, 1280, b.toward(letter, 1.3))
+  expect tab.is_visible("Turn B, which points to C") and clamped(tab, "AB BC AC") == ["AB"]
 }
 
 // The web that's drawn with the shortest span, of some random ones that have a clamp and last 10 s.

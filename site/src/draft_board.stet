@@ -199,7 +199,7 @@ view Handle(draft: Design, picture: Layout, number: Int, is_at_fault: Bool, on.p
   >
     <circle class="halo" class.fault={is_at_fault} r="32"/>
     if @knot.arrow is some(exit) and picture.spans_at(number).size > 1 {
-      <board.Arrow degrees={picture.bearing(number, exit)}/>
+      <board.Arrow drawn={picture} knot={number} exit={exit}/>
     }
     <board.Disc letter={letter(number)}/>
   </g>

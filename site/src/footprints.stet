@@ -14,11 +14,23 @@ pub fn ropes(picture: Layout) -> List<Patch> {
 }
 
 pub fn arrowhead(picture: Layout, knot: Int, exit: Int) -> Patch {
-  disc(picture.knots[knot] + Point.at_angle(picture.bearing(knot, exit)) * 32.5, 16.0)
+  outward = Point.at_angle(picture.bearing(knot, exit))
+  disc(picture.knots[knot] + outward * (picture.arrow_length(exit) - 14.5), 16.0)
 }
 
 pub fn stand_in(picture: Layout, knot: Int, exit: Int) -> Patch {
   disc(picture.stand_in(knot, exit), 13.0)
+}
+
+// As much of a round piece as a knot can take presses on. The ground round each span's middle is left
+// to that span and its clamp.
+pub fn grip(picture: Layout, piece: Patch) -> Patch {
+  var radius = piece.radius
+  for span in 0..picture.spans.size {
+    radius = min(radius, (picture.middle(span) - piece.from).length() - layout.clamp_reach)
+  }
+
+  disc(piece.from, radius)
 }
 
 pub fn clamp(picture: Layout, span: Int, has_ring: Bool) -> Patch {

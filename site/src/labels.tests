@@ -81,7 +81,8 @@ fn read_board(tab: BrowserTab, chosen: Level, rings: Str = ".clamp .halo") -> Dr
   for knot, box in boxes(tab, ".disc", width) {
     arrow = "[aria-label^='Turn {design.letter(knot)}'] .arrow"
     if tab.count(css(arrow)) == 0 { continue }
-    head = [(28.0, -14.0), (47.0, 0.0), (28.0, 14.0), (10.0, 7.0), (10.0, -7.0)]
+    neck = numbers_in(tab, arrow, "d")[0]
+    head = [(neck, -14.0), (neck + 19.0, 0.0), (neck, 14.0), (10.0, 7.0), (10.0, -7.0)]
     angle = numbers_in(tab, arrow, "transform")[0]
     seen.pieces.push(Outline { ..turned("an arrow", center(box), angle, head), radius: 1.0 })
   }
