@@ -1,8 +1,8 @@
 // Typing, Undo and Redo, in Chromium's own fields, which have an undo of their own.
 import json
 import random
-import test_tabs { BrowserTab, css }
-import ./helpers { knot_at, open_shelf, times_shown }
+import test_tabs { BrowserTab, becomes_true, css }
+import ./helpers { advice, knot_at, open_shelf, times_shown }
 import ./samples { corner, won_web }
 import ./sheet { Sheet }
 import ./shelf { Shelf }
@@ -112,6 +112,71 @@ test "the keys undo nothing on another screen" {
   }
 
   expect saved_web(tab).design.winch == 12
+}
+
+const at_forty_five = "Par 45 s · Best 39.5 s"
+
+fn corner_at_forty_five() -> BrowserTab {
+  tab = edit_won_corner()
+  type_over(tab, "Par, s", "45")
+  tab
+}
+
+fn empty_the_winch(tab: BrowserTab) {
+  tab.press_in(winch, "end")
+  for _ in 0..2 { tab.press("backspace") }
+}
+
+test "a place that's refused leaves the web as it was, and one that's accepted counts at once" {
+  set_time_limit(120s)
+  tab = corner_at_forty_five()
+  b = knot_at(tab, "B")
+  type_over(tab, "B's x", "10000")
+  expect tab.is_visible("A place must be from -9999 to 9999 cm.") and tab.value("B's x") == "10000"
+  expect knot_at(tab, "B") == b and times_shown(tab) == [at_forty_five]
+  tab.focus("Title")
+  expect tab.value("B's x") == "40"
+  tab.click("Undo")
+  expect times_shown(tab) == [at_forty]
+
+  type_over(tab, "B's x", "1000")
+  expect tab.is_visible("This is a draft, and can't be played yet.") and times_shown(tab) == []
+}
+
+test "a reload costs nothing while a number is blank or not whole" {
+  set_time_limit(120s)
+  tab = corner_at_forty_five()
+  if each(false, true) { empty_the_winch(tab) } else { type_over(tab, "Pip's strength", "42.5") }
+  tab.reload()
+  for pressed in ["My webs", "Edit Corner"] { tab.click(pressed) }
+  expect (tab.value(winch), tab.value("Pip's strength")) == ("18", "40")
+  expect times_shown(tab) == [at_forty_five]
+
+  tab.set_frame_rate(2)
+  for pressed in ["Play this web", "Show me"] { tab.click(pressed) }
+  expect becomes_true(90s, () => advice(tab) == "That's one way to do it, in 39.5 s.")
+}
+
+test "a number that's typed after a blank is one edit" {
+  set_time_limit(120s)
+  tab = corner_at_forty_five()
+  empty_the_winch(tab)
+  expect tab.value(winch) == "" and times_shown(tab) == [at_forty_five]
+  for key in ["1", "7", "tab"] { tab.press(key) }
+  expect tab.value(winch) == "17" and times_shown(tab) == []
+  tab.click("Undo")
+  expect tab.value(winch) == "18" and times_shown(tab) == [at_forty_five]
+}
+
+test "a blank doesn't cost the win that another tab had during the typing" {
+  set_time_limit(120s)
+  tab = edit_won_corner()
+  empty_the_winch(tab)
+  var theirs = Shelf()
+  _ = theirs.add(won_web("Corner", corner, [:arrow(0, 2)]))
+  tab.store(:local, "ants-on-elastic.webs", json.encode(theirs))
+  for key in ["7", "backspace"] { tab.press(key) }
+  expect times_shown(tab) == ["Par 10 s · Best 10.0 s"] and tab.is_disabled("Undo")
 }
 
 fn saved_web(tab: BrowserTab) -> OwnWeb {
