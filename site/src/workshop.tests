@@ -209,7 +209,10 @@ fn Field.text_for(self, made: OwnWeb) -> Text {
 // The web while a field holds this text, given the web from before the typing began.
 fn Field.web_with(self, text: Str, before: OwnWeb) -> OwnWeb {
   if self == :title { return before.retitled(text) }
-  number = text.to_int() else panic("not a number")
+  if self == :par and text == "" { return before.with_par(none) }
+  number = text.to_int() else return before
+  if self == :par and not (1 <= number <= 150) { return before }
+  if (self == :x or self == :y) and number.abs() > 9999 { return before }
   var made = copy before.design
   match self {
     :title | :par => return before.with_par(number)
@@ -287,5 +290,64 @@ test "Undo and Redo only bring back a web that the maker had, by any button or k
     }
 
     expect_same(tab, past)
+  }
+}
+
+// The keys for a number of any size, and perhaps for spoiling it, or for erasing it and going on.
+fn any_keys(edit rng: random.Rng) -> List<Text> {
+  digits = List.filled_by(1 + rng.below(5), _ => "{1 + rng.below(9)}")
+  erased = digits + List.filled(digits.size, Text("backspace"))
+  match rng.below(7) {
+    0 => digits
+    1 => digits + [".", "5"]
+    2 => digits + ["e"]
+    3 => erased
+    4 => erased + ["-"]
+    5 => erased + ["-"] + digits
+    else => digits + List.filled(4, Text("0"))
+  }
+}
+
+test "whatever is typed in a number field, the web is the old one or has just that number" {
+  set_time_limit(120s)
+  field = Field.all[each(1..Field.all.size)]
+  var rng = random.new(Int(field))
+  tab = corner_at_forty_five()
+  type_over(tab, "Title", "b")
+  tab.click("Undo")
+  start = saved_web(tab)
+  var past = Past { webs: [start.with_par(none), start, start.retitled("b")], at: 1 }
+  for _ in 0..7 {
+    tab.press_in(field.label, "ctrl+a")
+    var text = ""
+    for key in any_keys(edit rng) {
+      tab.press(key)
+      text = if key == "backspace" { Text(text[..text.size - 1]) } else { text + key }
+
+      // A number field only gives text that's a number, and Chromium doesn't count "4." as a
+      // change.
+      if text.ends_with(".") { continue }
+      if text.to_float() is not none { expect tab.value(field.label) == text }
+      expected = field.web_with(text, start)
+      expect (text, saved_web(tab)) == (text, expected)
+      expect times_shown(tab).size == if expected.win is none { 0 } else { 1 }
+    }
+
+    past.add(field.web_with(text, start))
+    if rng.below(2) == 0 {
+      tab.focus("Title")
+      expect_same(tab, past)
+    }
+
+    // This goes back to the start, from the field or from outside it.
+    is_edited = past.now() != start
+    tab.press("ctrl+z")
+    past.go(-1)
+    expect_same(tab, past)
+    if not is_edited {
+      tab.press("ctrl+shift+z")
+      past.go(1)
+      expect_same(tab, past)
+    }
   }
 }
