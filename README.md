@@ -89,6 +89,9 @@ span its clamp. Every edit can be undone, and deleting a web asks first.
 - **Any edit but the title's or par's** clears par, its field, Show me and the best time, and undoing
   it restores them. Trips stay in the logbook after an edit or a deletion. Webs with one title are
   still different webs.
+- **A number that's accepted counts at once,** even if it makes a draft. As soon as its field is
+  blank, not whole or refused, the web is as it was before the typing began, on the screen and as it's
+  saved, with its par, Show me and best time. The text stays until the field is left, and is no edit.
 - **Ctrl+Z is Undo and Ctrl+Shift+Z is Redo,** wherever the focus is in the Workshop, even in a field
   or the help. Held down, each goes on edit by edit until none is left. Undo in the browser's own
   menus is the Workshop's too.
@@ -120,7 +123,8 @@ Where the tickets were open, these were chosen, and the owner may want otherwise
 - **A game on a web that's then edited** starts over. If the web is now a draft or gone, one of the
   eight opens.
 - **The Par field** takes digits alone, so "40.0" is refused. Par follows each key, and goes back as
-  soon as the text is refused. Enter ends the typing there, as leaving the field does.
+  soon as the text is refused. Enter ends the typing there, as leaving the field does. Unlike the
+  other numbers, it's allowed to be empty, which makes par the fastest win again.
 - **The maker's fastest win has a star,** unless they've chosen a par that it misses.
 - **"Once"** means that a link adds nothing if My webs has that title, web, win and par, even as the
   maker's own, and whether or not that par was chosen. So a link with a faster win is another web. The
@@ -137,6 +141,7 @@ These must always hold, beside the three rules below:
 - A web has its star just when its best time is within the par that's shown.
 - Undo and Redo, by button or key, only ever bring back a web that the maker had.
 - A press on a clamp, or on a span's middle, never turns an arrow.
+- Text that's blank or refused never costs a web its win or par.
 
 ## The rules, and what's proved
 

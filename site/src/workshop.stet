@@ -8,11 +8,18 @@ import ./own_web { OwnWeb }
 import ./saved
 import ./screens
 
+// All that an edit sets. A web's win may change without one, in another tab.
+data Choices { title: Text, design: Design, chosen_par: Par? }
+
+fn choices(made: OwnWeb) -> Choices {
+  Choices { title: made.title, design: made.design, chosen_par: made.chosen_par }
+}
+
 // The steps only lead back from the web as this tab left it, and not from another tab's edit.
-data Trail { steps: History<OwnWeb>, title: Text, design: Design, chosen_par: Par? }
+data Trail { steps: History<OwnWeb>, left: Choices }
 
 // All that's typed in a field until the focus leaves it is one edit.
-data Typing { field: Text, before: OwnWeb }
+data Typing { field: Text, before: OwnWeb, is_refused: Bool = false }
 
 pub const undo_keys = "mod+z"
 pub const redo_keys = "mod+shift+z"
@@ -26,15 +33,18 @@ pub live web = if @open_id is some(id) { saved.shelf.webs.get(id) } else { none 
 live has_trail = @open_id is some(id)
   and @web is some(now)
   and @trails.get(id) is some(trail)
-  and (trail.title, trail.design, trail.chosen_par) == (now.title, now.design, now.chosen_par)
+  and trail.left == choices(now)
 
-live has_typed = @typing is some(typed) and typed.before != @web
+live has_typed =
+  @typing is some(typed) and @web is some(now) and choices(typed.before) != choices(now)
+
 live steps = if @has_trail and @open_id is some(id) { @trails.get(id)?.steps } else { none }
 
 pub live can_undo = @has_typed or (@steps?.can_undo() else false)
 pub live can_redo = not @has_typed and (@steps?.can_redo() else false)
 
 pub live typing_in = @typing?.field
+pub live refused_in = if @typing?.is_refused == true { @typing_in } else { none }
 
 // With none, the workshop offers the webs to start from.
 pub fn open(id: Int?) {
@@ -71,6 +81,14 @@ pub fn type_title(title: Str) {
   save(before.retitled(title))
 }
 
+// The keys on the way to text that doesn't count weren't meant either, so the web goes back to how
+// it was before the typing began.
+pub fn refuse_text_in(field: Str) {
+  before = before_typing_in(field) else return
+  save(before)
+  @typing = Typing { field, before, is_refused: true }
+}
+
 // Returns false if the text is refused, and then par is as it was before the typing began.
 pub fn type_par(text: Str) -> Bool {
   before = before_typing_in("par") else return false
@@ -83,17 +101,11 @@ pub fn type_par(text: Str) -> Bool {
 // Each key starts again from the web as it was before the first, so that typing a number back as it
 // was doesn't cost the web its par.
 fn before_typing_in(field: Str) -> OwnWeb? {
-  if @typing?.field != field or not @has_trail {
-    finish_typing()
-    if not @has_trail { _ = @trails.swap_remove(try @open_id) }
-    @typing = Typing { field, before: try @web }
-  }
-
-  @typing?.before
-}
-
-pub fn take_back_typing() {
-  if @has_trail and @typing is some(typed) { save(typed.before) }
+  if @typing_in != field or not @has_typed or not @has_trail { finish_typing() }
+  if not @has_trail { _ = @trails.swap_remove(try @open_id) }
+  before = copy if @typing is some(typed) { typed.before } else { try @web }
+  @typing = Typing { field, before }
+  before
 }
 
 pub fn finish_typing() {
@@ -144,16 +156,8 @@ fn retrace(is_undo: Bool) {
 
 fn save(version: OwnWeb) {
   id = @open_id else return
-  (title, design, chosen_par) = (version.title, version.design, version.chosen_par)
-  edit trail = @trails.get_or_insert(id, Trail {
-    steps: History.new(max_steps: 1 << 40),
-    title,
-    design,
-    chosen_par,
-  })
-
-  trail.title = title
-  trail.design = design
-  trail.chosen_par = chosen_par
+  left = choices(version)
+  edit trail = @trails.get_or_insert(id, Trail { steps: History.new(max_steps: 1 << 40), left })
+  trail.left = left
   saved.revise_web(id, version)
 }

@@ -2,7 +2,7 @@
 import json
 import random
 import test_tabs { BrowserTab, becomes_true, css }
-import ./helpers { advice, knot_at, open_shelf, times_shown }
+import ./helpers { advice, knot_at, open_shelf, play_out, times_shown }
 import ./samples { corner, won_web }
 import ./sheet { Sheet }
 import ./shelf { Shelf }
@@ -177,6 +177,18 @@ test "a blank doesn't cost the win that another tab had during the typing" {
   tab.store(:local, "ants-on-elastic.webs", json.encode(theirs))
   for key in ["7", "backspace"] { tab.press(key) }
   expect times_shown(tab) == ["Par 10 s · Best 10.0 s"] and tab.is_disabled("Undo")
+}
+
+test "a blank doesn't cost the win since its field was last typed in, though the focus never left" {
+  set_time_limit(120s)
+  tab = edit_won_corner()
+  type_over(tab, winch, "17")
+  tab.fire_event("Play this web", "click")
+  tab.click("Clamp BC")
+  play_out(tab)
+  tab.click("Workshop")
+  empty_the_winch(tab)
+  expect times_shown(tab) == ["Par 37 s · Best 36.6 s"]
 }
 
 fn saved_web(tab: BrowserTab) -> OwnWeb {

@@ -26,6 +26,7 @@ pub view Heading(made: OwnWeb) {
     <label>
       "Winch, cm/s"
       <NumberField
+        field="winch"
         min="1"
         max={limits.fastest_winch}
         number={made.design.winch}
@@ -119,6 +120,7 @@ view KnotRow(draft: Design, number: Int, knot: Knot) {
     if Coordinate.of(x) is some(across) and Coordinate.of(y) is some(down) {
       workshop.type_in("{@name}'s {axis}", :move_knot(number, across, down))
     } else {
+      workshop.refuse_text_in("{@name}'s {axis}")
       toasts.show("A place must be from -{design.farthest} to {design.farthest} cm.")
     }
   }
@@ -126,11 +128,13 @@ view KnotRow(draft: Design, number: Int, knot: Knot) {
   <div class="part">
     <strong>{@name}</strong>
     <NumberField
+      field="{@name}'s x"
       aria-label="{@name}'s x"
       number={knot.x}
       on.number={type_place("x", value, knot.y)}
     />
     <NumberField
+      field="{@name}'s y"
       aria-label="{@name}'s y"
       number={knot.y}
       on.number={type_place("y", knot.x, value)}
@@ -270,6 +274,7 @@ view AntRow(which: Int, walker: Walker, knot_count: Int) {
       on.choose={workshop.make(:change_ant(which, Walker { ..walker, crumb: value }))}
     />
     <NumberField
+      field="{@name}'s strength"
       aria-label="{@name}'s strength"
       min="1"
       max={limits.most_strength}
@@ -280,6 +285,7 @@ view AntRow(which: Int, walker: Walker, knot_count: Int) {
       }))}
     />
     <NumberField
+      field="{@name}'s start"
       aria-label="{@name}'s start"
       min="0"
       max={limits.latest_start}
@@ -293,19 +299,16 @@ view AntRow(which: Int, walker: Walker, knot_count: Int) {
   </div>
 }
 
-// Sends each whole number as it's typed, and leaves a half-typed one alone.
-view NumberField(number: Int, on.number: Int, ...input) {
+// Sends each whole number as it's typed, and refuses any other text. `field` is the workshop's name
+// for it.
+view NumberField(field: Str, number: Int, on.number: Int, ...input) {
   var typed: Int? = number
 
+  // Refused text stays until the typing ends, though the number has gone back.
   task follow {
+    run while workshop.refused_in != field
     restart on number
 
-    @typed = number
-  }
-
-  // The digits on the way to a blank or a fraction weren't meant as a number.
-  fn leave() {
-    if @typed is none { workshop.take_back_typing() }
     @typed = number
   }
 
@@ -313,8 +316,7 @@ view NumberField(number: Int, on.number: Int, ...input) {
     ...
     type="number"
     value={edit @typed}
-    on.input={if @typed is some(whole) { on.number(whole) }}
-    on.blur={leave()}
+    on.input={if @typed is some(whole) { on.number(whole) } else { workshop.refuse_text_in(field) }}
   />
 }
 

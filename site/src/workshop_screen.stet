@@ -66,6 +66,9 @@ view Bench(id: Int, made: OwnWeb) {
   // The forecast takes too long to follow a drag, so it waits until the knot is let go.
   live shown = @dragged else @draft
 
+  // A field that was taken off the page while it had the focus never heard the focus leave.
+  task start_afresh { workshop.finish_typing() }
+
   <div
     class="bench"
     on.focusout={workshop.finish_typing()}
