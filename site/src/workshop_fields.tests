@@ -1,7 +1,7 @@
 // Choosing a par, from the Workshop's field to a friend's browser.
 import test_tabs { BrowserTab, css, open_tab, wait }
 import ./helpers {
-  advice, copied_link, cut_off, faults_in_any_window, forecast_line, open_my_webs, play_out,
+  advice, clock, copied_link, cut_off, faults_in_any_window, forecast_line, open_my_webs, play_out,
   star_count, times_shown, win_corner_against_the_odds,
 }
 import ./samples { corner }
@@ -216,6 +216,18 @@ test "a par that's faster than the best time has no star, and no link until it's
   win_by(tab, "Turn A, which points to B")
   expect times_shown(tab) == ["Par 37 s · Best 10.0 s"] and star_count(tab) == 1
   expect times_shown(open_tab(link_from(tab), browser: "friend")) == ["Par 37 s"]
+}
+
+test "Show me doesn't seem to meet a par that it misses, and the clock stays in tenths" {
+  set_time_limit(120s)
+  tab = edit_won_corner()
+  for (par, time) in [("37", "37.04 s"), ("38", "37.0 s"), ("36", "37.0 s")] {
+    choose(tab, par)
+    tab.click("Play")
+    expect_show_me_takes(tab, time)
+    expect clock(tab) == "37.0 s"
+    tab.click("Workshop")
+  }
 }
 
 test "one tab's par never erases another's win, and Undo never erases another's par" {
