@@ -34,7 +34,8 @@ Node 22.15 or later.
 - Time moves in ticks of 1/50 s, each a pull and then a stride. So a trip can take a little longer
   than the textbook's formula says: 25.6 s for The old paradox, where that gives 25.4.
 - A win in par or less earns a star. Times are shown in tenths of a second, but a win that misses par
-  by too little for that to show is given in hundredths, as in "23.04 s".
+  by too little for that to show is given in hundredths, as in "23.04 s". Show me's time is
+  written in the same way. The running clock is always in tenths.
 - The line under the board gives the time of the coming win, just as the win will be written, and
   says if this game earns a star, whatever the best time is, once the web has a par. Or else it names
   every ant that won't be fed, even one that's already worn out, in the order of the cards. It's

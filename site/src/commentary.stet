@@ -28,9 +28,9 @@ fn next_turn(walker: Ant, now: Game) -> Text {
   "{walker.errand.name.label} is at {design.letter(here)}, and will head for {design.letter(there)}."
 }
 
-pub fn showing(now: Game) -> Text {
+pub fn showing(now: Game, played: Level) -> Text {
   if now.is_over() {
-    return "That's one way to do it, in {words.clock(now.tick)}."
+    return "That's one way to do it, in {words.winning_time(now.tick, played)}."
   }
 
   "Watch the clamps and the arrows. This run doesn't count, and Start over ends it."

@@ -55,7 +55,7 @@ view Commentary() {
 
   <p class="advice" class.over={@game.is_over()} class.won={@game.is_won()} role="status">
     if session.is_showing {
-      {commentary.showing(@game)}
+      {commentary.showing(@game, session.level)}
     } else if @game.is_over() {
       {commentary.verdict(@game, session.level, has_set_par: session.has_set_par)}
     } else {
