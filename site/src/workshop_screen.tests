@@ -49,6 +49,26 @@ test "the cards and the chart follow each edit, and nothing enters the logbook" 
   expect tab.stored_keys(:local) == ["ants-on-elastic.webs"]
 }
 
+test "both gaps are in whole centimeters however wide, and fit the logbook on a small phone" {
+  set_time_limit(120s)
+  tab = open_workshop("Copy The old paradox")
+  tab.type("Winch, cm/s", "100")
+  expect figures(tab)[..2] == ["20 cm", "2270 cm"]
+  expect outlooks(tab)[0].starts_with("Will fall 22.7 m short.")
+  tab.type("Pip's strength", "120")
+  tab.type("Pip's start", "30")
+  expect figures(tab)[..2] == ["3020 cm", "13815 cm"]
+
+  tab.click("Play this web")
+  tab.set_frame_rate(4)
+  for pressed in ["Pause at knots", "Fast", "Start the winch"] { tab.click(pressed) }
+  wait(51s)
+  tab.click("Logbook")
+  tab.resize(320, 640)
+  expect figures(tab)[..2] == ["3020 cm", "13815 cm"]
+  expect cut_off(tab, ["html", ".panel", ".figures", ".figures dd"]) == []
+}
+
 test "Corner can be made from a single rope, and is there after a reload" {
   tab = open_workshop("Start from a single rope")
   tab.type("Title", "Corner")
