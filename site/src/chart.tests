@@ -1,5 +1,8 @@
+import json
 import test_tabs { BrowserTab, css, open_tab, role, wait }
-import ./helpers { figures }
+import ./helpers { cut_off, figures }
+import ./logbook { Logbook }
+import ./trip { Sample }
 
 with test_tabs
 
@@ -95,4 +98,41 @@ test "the keyboard can find out what a free ride is" {
   tab.press_in(css(".ant-card"), "tab")
   wait(1s)
   expect tab.texts(role(:tooltip)) == ["How far the stretch behind the ant carried it"]
+}
+
+// Opens the logbook at a trip of 120 s, whose gap grew from the first to the second. These are all
+// in micrometers.
+fn open_trip(first: Int, widest: Int, reached: Int = 0) -> BrowserTab {
+  samples = [
+    Sample { ticks: 0, ant: 0, knots: [first] },
+    Sample { ticks: 6000, ant: reached, knots: [reached + widest] },
+  ]
+  var book = Logbook {}
+  book.add("Wide", Trip { name: :pip, stops: [0, 1], samples, ending: :fell_short(500.0) })
+  tab = open_tab("/")
+  tab.store(:local, "ants-on-elastic.logbook", json.encode(book))
+  tab.click("Logbook")
+  tab
+}
+
+type Gap = Int where 200_000 <= it <= 2_000_000_000
+
+test "a gap of any size is given to the nearest centimeter" (one: Gap, other: Gap) {
+  set_time_limit(120s)
+  gaps = [min(one, other), max(one, other)]
+  shown = figures(open_trip(gaps[0], gaps[1]))
+  for i, gap in gaps {
+    cm = shown[i].strip_suffix(" cm")?.parse_digits(10)
+    expect (shown[i], cm is some(whole) and (10_000 * whole - gap).abs() <= 5000)
+      == (shown[i], true)
+  }
+}
+
+test "the widest figures fit a small phone, each on one line" {
+  set_time_limit(120s)
+  tab = open_trip(150_000_000, 1_500_000_000, reached: 1_500_000_000)
+  tab.resize(320, 640)
+  expect figures(tab) == ["15000 cm", "150000 cm", "600 cm", "1494.0 m"]
+  expect cut_off(tab, ["html", ".panel", ".figures", ".figures dd"]) == []
+  expect tab.bounding_boxes(css(".figures dd")).all(box => box.height < 30.0)
 }
