@@ -28,7 +28,7 @@ Node 22.15 or later.
   stiff takes half as much. Soft, firm and stiff spans take 4, 2 and 1 parts, whatever their lengths.
 - **"Hopeless-looking"** means that the gap to the crumb, along the ant's route, grew by half or more.
   The page calls such a trip "against the odds" if the ant arrived. The logbook gives a near miss in
-  hundredths, as in "×1.47". First gap and Widest gap are in whole centimeters.
+  hundredths, as in "×1.47". First gap and Widest gap are in whole centimeters, at any size.
 - Each ant has its own crumb, walks at 5 cm a second, and gives up after a set time. Ants pass each
   other and the clamps freely.
 - Time moves in ticks of 1/50 s, each a pull and then a stride. So a trip can take a little longer

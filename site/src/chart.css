@@ -27,8 +27,8 @@ figcaption .key-ant::before { color: var(--line); }
 figcaption .key-crumb::before { color: var(--crumb); }
 figcaption .key-foot::before { border-top: 2px dotted; }
 
-.figures { display: flex; margin: 0; padding-top: 0.45rem; border-top: 1px solid var(--border); text-align: center; }
+.figures { display: flex; flex-wrap: wrap; gap: 0 0.4rem; margin: 0; padding-top: 0.45rem; border-top: 1px solid var(--border); text-align: center; }
 .figures div { flex: 1; }
 .figures dt { color: var(--muted-foreground); font-size: 0.78rem; font-weight: 400; }
-.figures dd { margin: 0; font-weight: 600; font-variant-numeric: tabular-nums; }
+.figures dd { margin: 0; font-weight: 600; font-variant-numeric: tabular-nums; white-space: nowrap; }
 .widest-gap { color: var(--bad); }

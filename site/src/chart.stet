@@ -98,9 +98,9 @@ view CrumbLine(trip: Trip, scales: Plot) {
 view Figures(trip: Trip) {
   <dl class="figures">
     if trip.ending != :lost {
-      <div><dt>"First gap"</dt><dd>{words.length(trip.first_gap())}</dd></div>
+      <div><dt>"First gap"</dt><dd>{words.whole_cm(trip.first_gap())}</dd></div>
       <div>
-        <dt>"Widest gap"</dt><dd class="widest-gap">{words.length(trip.widest().gap())}</dd>
+        <dt>"Widest gap"</dt><dd class="widest-gap">{words.whole_cm(trip.widest().gap())}</dd>
       </div>
     }
     <div><dt>"Walked"</dt><dd>{words.length(trip.walked())}</dd></div>

@@ -4,9 +4,11 @@ import ./level { Level }
 import ./trip { Trip }
 import ./units
 
+pub fn whole_cm(micrometers: Int) -> Text { "{units.in_cm(micrometers).to_fixed(0)} cm" }
+
 pub fn length(micrometers: Int) -> Text {
   cm = units.in_cm(micrometers)
-  if cm < 999.5 { "{cm.to_fixed(0)} cm" } else { "{(cm / 100.0).to_fixed(1)} m" }
+  if cm < 999.5 { whole_cm(micrometers) } else { "{(cm / 100.0).to_fixed(1)} m" }
 }
 
 // The centimeters a second that a span grows by, if it takes this share of each pull.

@@ -4,6 +4,7 @@ import ./trip { Sample }
 expect length(290_000) == "29 cm"
 expect length(9_994_000) == "999 cm"
 expect length(9_995_000) == "10.0 m"
+expect whole_cm(9_995_000) == "1000 cm"
 
 expect clock(1090) == "21.8 s"
 
