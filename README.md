@@ -101,13 +101,10 @@ span its clamp. Every edit can be undone, and deleting a web asks first.
   copy. Links that give different pars are different webs.
 - **A link is refused,** with the reason and with nothing saved, if it's unreadable or breaks a limit,
   par's included, or if its moves are refused or don't win within its par.
+- **A par that Show me misses isn't shareable.** A maker can choose a par that's faster than their
+  best, and play for it, but Copy link says why it copies nothing until they've met or eased it.
 - **Every figure on the Workshop's rulers can be read.** Waiting ants, crumbs, labels and the peg keep
   clear of them, so the peg there may be a little off the board's middle.
-
-**A question for the owner: should a par that Show me misses be shareable?** The Par field takes 1 to
-150, but any link that opens must be won within par by its Show me, as below. That rule was kept. So
-a maker can choose a par that's faster than their best, and play for it, but Copy link says why it
-copies nothing until they've met that par or eased it.
 
 Where the tickets were open, these were chosen, and the owner may want otherwise:
 
@@ -121,6 +118,7 @@ Where the tickets were open, these were chosen, and the owner may want otherwise
 - **Removing a knot** moves the later ones up a letter. An arrow whose span is cut turns to another.
 - **Undo** lasts until the page is reloaded, for each web, and there's Redo too. A drag is one edit,
   and so is all that's typed in a field before leaving it. Another tab's edit of a web ends its Undo.
+  Refused text is no edit, so Ctrl+Z there shows the old number and undoes the edit before.
 - **A game on a web that's then edited** starts over. If the web is now a draft or gone, one of the
   eight opens.
 - **The Par field** takes digits alone, so "40.0" is refused. Par follows each key, and goes back as
@@ -243,6 +241,13 @@ a par, best time or star belongs only to the web that it was earned on.
 - That each win and each trip is saved, and that nothing is saved from Show me or a refused link.
 - Each edit, and Undo and Redo, with two tabs too. That a web is playable just when it keeps every
   limit is compared with a plain model, after random edits. That a draft can't be played.
+- That Undo and Redo only bring back a web that the maker had, and that blank or refused text leaves
+  the web as it was. In Chromium, the saved web is compared with a plain model after random presses,
+  held keys, and each key typed in each kind of number field. No test works the browser's own menus,
+  and none presses Ctrl+Z in the dialog that shows a link.
+- That no knot, arrow, letter or other clamp touches a clamp, in random games on the eight and on
+  generated webs. That a press on a clamp or a span's middle turns no arrow is tried in Chromium, on
+  seven tight webs, by mouse and by an emulated finger.
 - That Show me on a web of your own is your very game, tick for tick, and that one refused move is
   enough to refuse a link.
 - That knots stay apart, and that no crumb or waiting ant covers another or a letter, on generated
