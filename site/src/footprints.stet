@@ -22,8 +22,8 @@ pub fn stand_in(picture: Layout, knot: Int, exit: Int) -> Patch {
   disc(picture.stand_in(knot, exit), 13.0)
 }
 
-// As much of a round piece as a knot can take presses on. The ground round each span's middle is left
-// to that span and its clamp.
+// As much of a round piece as a knot can take presses on. The ground round each span's middle is
+// left to that span and its clamp.
 pub fn grip(picture: Layout, piece: Patch) -> Patch {
   var radius = piece.radius
   for span in 0..picture.spans.size {
