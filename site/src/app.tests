@@ -1,7 +1,21 @@
 import test_tabs { css, open_tab, role, wait }
-import ./helpers { advice, clamped, clock, knot_at, play_out, position, span_tags }
+import ./helpers { advice, clamped, clock, forecast_line, knot_at, play_out, position, span_tags }
 
 with test_tabs
+
+test "First crumb is won just as README.md shows" {
+  tab = open_tab("/")
+  tab.set_frame_rate(5)
+  expect forecast_line(tab) == "If nothing changes: Pip will go hungry."
+  tab.click("Clamp BD")
+  expect forecast_line(tab) == "If nothing changes: a win in 21.9 s, with a star."
+  tab.click("Start the winch")
+  wait(16s)
+  expect clock(tab) == "15.5 s" and advice(tab) == "Pip is at B, and will head for D."
+  tab.click("Carry on")
+  wait(7s)
+  expect advice(tab) == "Pip is fed, in 21.9 s! That's within par, and earns a star."
+}
 
 // The free spans' gives are 2, 4, 2 and 1, so they take that many ninths of 30 cm a second.
 test "the board shows each span's length, and its share of the pull" {
