@@ -1,7 +1,7 @@
-import json
 import test_tabs { BrowserTab, css, open_tab, role, wait }
 import ./helpers { cut_off, figures }
 import ./logbook { Logbook }
+import ./storage_helpers { store_logbook }
 import ./trip { Sample }
 
 with test_tabs
@@ -110,7 +110,7 @@ fn open_trip(first: Int, widest: Int, reached: Int = 0) -> BrowserTab {
   var book = Logbook {}
   book.add("Wide", Trip { name: :pip, stops: [0, 1], samples, ending: :fell_short(500.0) })
   tab = open_tab("/")
-  tab.store(:local, "ants-on-elastic.logbook", json.encode(book))
+  store_logbook(tab, book)
   tab.click("Logbook")
   tab
 }

@@ -1,10 +1,9 @@
 // Ways to read the page back, for the page tests.
-import json
 import test_tabs { BoundingBox, BrowserTab, becomes_true, css, open_tab, wait }
 import ./design { Design }
 import ./own_web { OwnWeb }
-import ./shelf { Shelf }
 import ./point { Point }
+import ./storage_helpers { store_webs }
 
 // Where a piece is on the board. Its transform begins "translate(X Y)".
 pub fn position(tab: BrowserTab, target: Str) -> Point {
@@ -82,10 +81,8 @@ pub fn open_my_webs(webs: [(Str, Design)]) -> BrowserTab {
 }
 
 pub fn open_shelf(webs: [OwnWeb]) -> BrowserTab {
-  var kept = Shelf()
-  for made in webs { _ = kept.add(made) }
   tab = open_tab("/")
-  tab.store(:local, "ants-on-elastic.webs", json.encode(kept))
+  store_webs(tab, webs)
   tab.click("My webs")
   tab
 }

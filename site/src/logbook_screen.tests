@@ -1,9 +1,9 @@
-import json
 import test_tabs { BrowserTab, css, open_tab, role, wait }
 import ./attempt { Attempt }
 import ./helpers { advice, clock, cut_off, faults_in_any_window, figures, fit_across, play_out }
 import ./levels
 import ./logbook { Logbook }
+import ./storage_helpers { logbook_key, saved_logbook, saved_text, store_logbook }
 import ./trip { Trip }
 
 with test_tabs
@@ -91,10 +91,10 @@ test "two tabs that finish together both keep their trips and their wins" {
 test "a saved trip that makes no sense is set aside" {
   tab = open_tab("/")
   play_out(tab)
-  text = tab.stored(:local, "ants-on-elastic.logbook") else panic("nothing was saved")
+  text = saved_text(tab, logbook_key)
   expect text.contains(`"stops":[0,1,3]`)
   broken = text.replace(`"stops":[0,1,3]`, each(`"stops":[0]`, `"stops":[0,1,999]`))
-  tab.store(:local, "ants-on-elastic.logbook", broken)
+  tab.store(:local, logbook_key, broken)
   tab.reload()
   tab.click("Logbook")
   expect tab.count(css(".empty")) == 1
@@ -112,7 +112,7 @@ fn open_well_used_logbook(newest_title: Text? = none) -> BrowserTab {
   for edit entry in book.entries { entry.number += 9000 }
   if newest_title is some(title) { book.entries[book.entries.size - 1].level_title = title }
   tab = open_tab("/")
-  tab.store(:local, "ants-on-elastic.logbook", json.encode(book))
+  store_logbook(tab, book)
   tab.click("Logbook")
   tab
 }
@@ -153,7 +153,7 @@ test "the same trip, made again after a reload, is logged once" {
   play_out(tab)
   tab.reload()
   play_out(tab)
-  book = json.decode<Logbook>(tab.stored(:local, "ants-on-elastic.logbook") else "")
+  book = saved_logbook(tab)
   expect book.entries.map(entry => entry.number) == [2]
 }
 
@@ -189,7 +189,7 @@ test "an ant's trip is logged once, though another ant went a different way mean
   expect advice(tab) == "Moss is at B, and will head for C."
   tab.click("Turn B, which points to C")
   play_out(tab)
-  book = json.decode<Logbook>(tab.stored(:local, "ants-on-elastic.logbook") else "")
+  book = saved_logbook(tab)
   expect book.entries.count(entry => entry.trip.name == :moss) == 2
   expect book.entries.count(entry => entry.trip.name == :pip) == 1
 }
@@ -211,7 +211,7 @@ test "a full logbook whose titles wrap can be scrolled to its oldest trip" {
   var book = Logbook {}
   for id in 0..60 { book.add("Zoë's web ".repeat(1 + id % 3), trip, own_web: id) }
   tab = open_tab("/")
-  tab.store(:local, "ants-on-elastic.logbook", json.encode(book))
+  store_logbook(tab, book)
   tab.resize(1024, 768)
   tab.click("Logbook")
   for _ in 0..3 {

@@ -1,12 +1,11 @@
-import json
-import test_tabs { BrowserTab, becomes_true, css, role, wait }
+import test_tabs { BrowserTab, becomes_true, css, wait }
 import ./edits { edited }
 import ./helpers {
   advice, clamped, clock, forecast_line, open_my_webs, play_out, span_tags, star_count, times_shown,
   win_corner_against_the_odds,
 }
-import ./logbook { Logbook }
 import ./samples { corner, largest }
+import ./storage_helpers { saved_logbook }
 import ./words
 
 with test_tabs
@@ -15,10 +14,6 @@ fn play_corner() -> BrowserTab {
   tab = open_my_webs([("Corner", corner)])
   tab.click("Play Corner")
   tab
-}
-
-fn logbook(tab: BrowserTab) -> Logbook {
-  json.decode<Logbook>(tab.stored(:local, "ants-on-elastic.logbook") else "")
 }
 
 fn win_corner_slowly(tab: BrowserTab) {
@@ -54,7 +49,7 @@ test "a web has no par until it's won, and then par is the fastest win, even aft
   expect tab.count(css(".medal")) == 0
   tab.click("My webs")
   expect times_shown(tab) == ["Par 38 s · Best 37.0 s"] and star_count(tab) == 1
-  expect logbook(tab).entries.map(it => (it.level_title, words.clock(it.trip.ticks())))
+  expect saved_logbook(tab).entries.map(it => (it.level_title, words.clock(it.trip.ticks())))
     == [("Corner", "37.0 s"), ("Corner", "39.5 s")]
 
   tab.click("Play Corner")
@@ -84,7 +79,7 @@ test "webs with the same title have their own pars and their own trips" {
     tab.click("My webs")
   }
 
-  expect logbook(tab).entries.size == 2
+  expect saved_logbook(tab).entries.size == 2
 }
 
 test "deleting a web asks first, ends its game, and leaves its trips" {
@@ -101,7 +96,7 @@ test "deleting a web asks first, ends its game, and leaves its trips" {
   expect tab.count(css(".own-web")) == 0 and tab.count(css(".empty")) == 1
   tab.click("Play")
   expect tab.texts(css(".briefing h2")) == ["1. First crumb"]
-  expect logbook(tab).entries.map(it => it.level_title) == ["Corner"]
+  expect saved_logbook(tab).entries.map(it => it.level_title) == ["Corner"]
 }
 
 test "a draft is listed as one, and can't be played" {

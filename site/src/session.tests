@@ -1,12 +1,12 @@
 import json
 import random
 import test_tabs { BrowserTab, becomes_true, css, open_tab, wait }
+import ./design
 import ./game { Game, Move }
 import ./helpers { advice, clamped, clock, ringed, run_to_a_stop }
-import ./design
 import ./level { Level }
-import ./logbook { Logbook }
 import ./records { Records }
+import ./storage_helpers { records_key, saved_logbook }
 import ./words
 
 with test_tabs
@@ -70,7 +70,7 @@ test "a player can earn each web's star, and each ant's own trip is logged once"
     == "{who} is fed, in {words.clock(end.tick)}! That's within par, and earns a star."
   expect tab.texts(css(".winch-button")) == [if number == 7 { "Try again" } else { "Next web" }]
 
-  book = json.decode<Logbook>(tab.stored(:local, "ants-on-elastic.logbook") else "")
+  book = saved_logbook(tab)
   expect book.entries.map(it => Int(it.trip.name)).sorted()
     == chosen.design.ants.map(it => Int(it.name))
   expect book.entries.all(it => it.level_title == chosen.title and it.trip.ending == :arrived)
@@ -82,7 +82,7 @@ test "the page opens on the first web that hasn't been won, or on the first if a
   for played in levels.all[..won] { slow_wins.note_win(played.id, 9000) }
 
   tab = open_tab("/")
-  tab.store(:local, "ants-on-elastic.records", json.encode(slow_wins))
+  tab.store(:local, records_key, json.encode(slow_wins))
   tab.reload()
   expect title(tab) == opened
 }

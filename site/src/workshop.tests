@@ -1,11 +1,10 @@
 // Typing, Undo and Redo, in Chromium's own fields, which have an undo of their own.
-import json
 import random
 import test_tabs { BrowserTab, becomes_true, css }
 import ./helpers { advice, knot_at, open_shelf, play_out, times_shown }
 import ./samples { corner, won_web }
 import ./sheet { Sheet }
-import ./shelf { Shelf }
+import ./storage_helpers { saved_web, store_webs }
 
 with test_tabs
 
@@ -172,9 +171,7 @@ test "a blank doesn't cost the win that another tab had during the typing" {
   set_time_limit(120s)
   tab = edit_won_corner()
   empty_the_winch(tab)
-  var theirs = Shelf()
-  _ = theirs.add(won_web("Corner", corner, [:arrow(0, 2)]))
-  tab.store(:local, "ants-on-elastic.webs", json.encode(theirs))
+  store_webs(tab, [won_web("Corner", corner, [:arrow(0, 2)])])
   for key in ["7", "backspace"] { tab.press(key) }
   expect times_shown(tab) == ["Par 10 s · Best 10.0 s"] and tab.is_disabled("Undo")
 }
@@ -189,11 +186,6 @@ test "a blank doesn't cost the win since its field was last typed in, though the
   tab.click("Workshop")
   empty_the_winch(tab)
   expect times_shown(tab) == ["Par 37 s · Best 36.6 s"]
-}
-
-fn saved_web(tab: BrowserTab) -> OwnWeb {
-  text = tab.stored(:local, "ants-on-elastic.webs") else panic("none are saved")
-  json.decode<Shelf>(text).webs.values()[0]
 }
 
 table Field | label: Str {

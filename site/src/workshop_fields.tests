@@ -5,6 +5,7 @@ import ./helpers {
   star_count, times_shown, win_corner_against_the_odds,
 }
 import ./samples { corner }
+import ./storage_helpers { webs_key }
 
 with test_tabs
 
@@ -254,7 +255,7 @@ test "a web that was saved before pars could be chosen has its par, and an empty
     + `{"tick":0,"move":{"clamp":[0,0]}},{"tick":400,"move":{"clamp":[0,1]}}],"ticks":1852},`
     + `"best_ticks":1852,"is_received":false}]],"next_id":2}`
   tab = open_tab("/")
-  tab.store(:local, "ants-on-elastic.webs", text)
+  tab.store(:local, webs_key, text)
   tab.reload()
   for pressed in ["My webs", "Edit Corner"] { tab.click(pressed) }
   expect times_shown(tab) == ["Par 38 s · Best 37.0 s"] and tab.value(field) == ""

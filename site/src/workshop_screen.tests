@@ -5,6 +5,7 @@ import ./helpers {
 }
 import ./levels
 import ./samples { corner, largest }
+import ./storage_helpers { logbook_key, saved_text, webs_key }
 
 with test_tabs
 
@@ -46,7 +47,7 @@ test "the cards and the chart follow each edit, and nothing enters the logbook" 
   tab.type("Winch, cm/s", "25")
   tab.type("Pip's strength", "120")
   expect outlooks(tab) == ["Will arrive after 119.4 s."] and figures(tab)[1] == "221 cm"
-  expect tab.stored_keys(:local) == ["ants-on-elastic.webs"]
+  expect tab.stored_keys(:local) == [webs_key]
 }
 
 test "both gaps are in whole centimeters however wide, and fit the logbook on a small phone" {
@@ -154,15 +155,11 @@ test "a draft says what's wrong and where, and is still a draft after a reload" 
   expect_draft(tab, "A is too near B. Knots must be 20 cm apart.")
 }
 
-fn stored_webs(tab: BrowserTab) -> Text {
-  tab.stored(:local, "ants-on-elastic.webs") else panic("none are saved")
-}
-
 test "every kind of edit can be undone and redone, one at a time" {
   set_time_limit(120s)
   tab = edit_corner()
   expect tab.is_disabled("Undo")
-  var versions = [stored_webs(tab)].list()
+  var versions = [saved_text(tab, webs_key)].list()
   for (control, text) in [
     ("Title", "Bend"), ("Winch, cm/s", "7"), ("Add a knot", ""), ("D's x", "-5"), ("D's y", "44"),
     ("Join", ""), ("CD's rubber", "soft"), ("Clamp on CD", ""), ("A points to", "C"),
@@ -171,19 +168,19 @@ test "every kind of edit can be undone and redone, one at a time" {
     ("Remove A", ""), ("Remove A", ""), ("Remove Moss", ""), ("Add an ant", ""), ("Add a knot", ""),
   ] {
     if text == "" { tab.click(control) } else { tab.type(control, text) }
-    expect (control, versions.last() == stored_webs(tab)) == (control, false)
-    versions.push(stored_webs(tab))
+    expect (control, versions.last() == saved_text(tab, webs_key)) == (control, false)
+    versions.push(saved_text(tab, webs_key))
   }
 
   for earlier in reverse versions[..versions.size - 1] {
     tab.click("Undo")
-    expect stored_webs(tab) == earlier
+    expect saved_text(tab, webs_key) == earlier
   }
 
   expect tab.is_disabled("Undo")
   for later in versions[1..] {
     tab.click("Redo")
-    expect stored_webs(tab) == later
+    expect saved_text(tab, webs_key) == later
   }
 }
 
@@ -200,7 +197,7 @@ const won = "Par 38 s · Best 37.0 s"
 test "a new title keeps par and the best time, and any other edit clears them until it's undone" {
   set_time_limit(120s)
   tab = edit_won_corner()
-  trips = tab.stored(:local, "ants-on-elastic.logbook")
+  trips = tab.stored(:local, logbook_key)
   tab.type("Title", "First crumb")
   tab.click("Play")
   expect tab.texts(css(".briefing h2")) == ["First crumb"] and times_shown(tab) == [won]
@@ -213,7 +210,7 @@ test "a new title keeps par and the best time, and any other edit clears them un
   expect times_shown(tab) == []
     and not tab.is_visible("Show me")
     and not tab.is_visible("Copy link")
-  expect trips is not none and tab.stored(:local, "ants-on-elastic.logbook") == trips
+  expect trips is not none and tab.stored(:local, logbook_key) == trips
 
   tab.click("Workshop")
   tab.press("ctrl+z")
