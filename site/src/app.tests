@@ -152,7 +152,7 @@ test "the key to the rubber gives each kind's part of a pull" {
   ]
 }
 
-test "everything that has a tooltip can be reached by the keyboard, on either screen" {
+test "everything that has a tooltip can be reached by the keyboard, in play and in the logbook" {
   set_time_limit(120s)
   tab = open_tab("/")
   play_out(tab)
@@ -170,7 +170,7 @@ test "no run of presses breaks the page" {
   tab.run_random_steps(80)
 }
 
-test "on a phone the board stands upright, both screens fit, and a tap or a drag moves the clamp" {
+test "a phone fits an upright board and the logbook, and a tap or a drag moves the clamp" {
   set_time_limit(120s)
   tab = open_tab("/")
   tab.resize(360, 800)

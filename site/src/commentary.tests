@@ -31,7 +31,7 @@ test "every line gives a win's time in the same way, and it reads as within par 
   seconds = time.strip_suffix(" s")?.to_float() else panic("that isn't a time")
   expect seconds.is_near(F64(ticks) / 50.0, 0.05) and (seconds <= F64(par)) == (ticks <= 50 * par)
 
-  var lines = [forecast_line(tab)].list()
+  var lines = [forecast_line(tab) else panic("there's no forecast")].list()
   play_out(tab)
   lines.push(helpers.advice(tab))
   tab.click("Show me")

@@ -1,9 +1,25 @@
-// Ways to read the page back, for the page tests.
+// Ways to open the page, play it and read it back, for the page tests.
 import test_tabs { BoundingBox, BrowserTab, becomes_true, css, open_tab, wait }
 import ./design { Design }
 import ./own_web { OwnWeb }
 import ./point { Point }
 import ./storage_helpers { store_webs }
+import ./levels
+
+// One of the eight, counting from 0, at a frame rate that keeps the test quick.
+pub fn open_web(number: Int) -> BrowserTab {
+  open_web_named("{number + 1}. {levels.all[number].title}")
+}
+
+// The same, by its button's label.
+pub fn open_web_named(label: Str) -> BrowserTab {
+  tab = open_tab("/")
+  tab.set_frame_rate(4)
+  tab.click(label)
+  tab
+}
+
+pub fn web_title(tab: BrowserTab) -> Text { tab.texts(css(".briefing h2")).join("") }
 
 // Where a piece is on the board. Its transform begins "translate(X Y)".
 pub fn position(tab: BrowserTab, target: Str) -> Point {
@@ -68,7 +84,12 @@ pub fn run_for(tab: BrowserTab, ticks: Int) {
   tab.click("Pause")
 }
 
-pub fn forecast_line(tab: BrowserTab) -> Text { tab.texts(css(".prospect")).join("") }
+// This is none if the line is absent.
+pub fn forecast_line(tab: BrowserTab) -> Text? {
+  lines = tab.texts(css(".prospect"))
+  expect lines.size <= 1
+  lines.first()
+}
 
 // The par and the best time of each web that's on the screen.
 pub fn times_shown(tab: BrowserTab) -> List<Text> { tab.texts(css(".times")) }
@@ -87,8 +108,9 @@ pub fn open_shelf(webs: [OwnWeb]) -> BrowserTab {
   tab
 }
 
-// The link that was last copied, from its path on.
-pub fn copied_link(tab: BrowserTab) -> Text {
+// Presses Copy link, and gives that link from its path on.
+pub fn link_from(tab: BrowserTab) -> Text {
+  tab.click("Copy link")
   whole = tab.copied() else panic("nothing was copied")
   (site, code) = whole.cut('#')
   expect site.starts_with("http") and site.ends_with("/")

@@ -1,9 +1,9 @@
 import random
 import test_tabs { BoundingBox, BrowserTab, becomes_true, css, open_tab, wait }
 import ./attempt { Attempt }
-import ./helpers { clock, cut_off, open_my_webs, play_out, span_tags }
-import ./layout { Shape }
 import ./design
+import ./helpers { clock, cut_off, open_my_webs, open_web, play_out, span_tags }
+import ./layout { Shape }
 import ./level { Level }
 import ./levels
 import ./outlines { Outline, circle, gap, rectangle, turned }
@@ -129,11 +129,9 @@ test "The orb web's labels can be read whole, before the start and at the end" w
   ]
 }
 
-fn open_web(number: Int, width: Int) -> BrowserTab {
-  tab = open_tab("/")
+fn open_for_a_fast_run(number: Int, width: Int) -> BrowserTab {
+  tab = open_web(number)
   tab.resize(width, 800)
-  tab.set_frame_rate(4)
-  tab.click("{number + 1}. {levels.all[number].title}")
   tab.click("Pause at knots")
   tab.click("Fast")
   tab
@@ -153,7 +151,7 @@ fn is_over(tab: BrowserTab) -> Bool { tab.count(css(".advice.over")) == 1 }
 test "no label touches anything, on any web, left alone or by Show me" with test_tabs {
   set_time_limit(120s)
   number = each(0..levels.all.size)
-  tab = open_web(number, each(390, 1280))
+  tab = open_for_a_fast_run(number, each(390, 1280))
   tab.click(each("Start the winch", "Show me"))
   expect becomes_true(30s, () => is_over(tab))
 
@@ -171,7 +169,7 @@ test "no label touches anything, whatever the player presses" with test_tabs {
   number = each(0..levels.all.size)
   width = each(390, 1280)
   chosen = levels.all[number]
-  tab = open_web(number, width)
+  tab = open_for_a_fast_run(number, width)
 
   var rng = random.new(number + width)
   while not is_over(tab) {
@@ -195,7 +193,7 @@ test "no label touches anything, whatever the player presses" with test_tabs {
 // This is the tightest board that a search has found. It has no room to keep for what isn't drawn.
 test "the labels fit a phone's orb web with BC, BG and EF clamped throughout" with test_tabs {
   set_time_limit(120s)
-  tab = open_web(7, 390)
+  tab = open_for_a_fast_run(7, 390)
   tab.press_in("Clamp BC", "enter")
   tab.press_in("Clamp BG", "enter")
   tab.click("Start the winch")
@@ -213,7 +211,7 @@ test "the labels fit a phone's orb web with BC, BG and EF clamped throughout" wi
 // The old paradox's one span lies square to the screen, so its label's box is a line high.
 test "the lettering is 14 units high, and 16 on a phone" with test_tabs {
   (width, board_width, lettering) = each((1280, 900.0, 14.0), (390, 500.0, 16.0))
-  label = boxes(open_web(1, width), ".span .tag", board_width)[0]
+  label = boxes(open_for_a_fast_run(1, width), ".span .tag", board_width)[0]
 
   // "20 cm +15.0/s" is 6.48 ems wide in bold Arial.
   expect (max(label.width, label.height) / 6.48).is_near(lettering, 0.2)

@@ -1,11 +1,7 @@
 import test_tabs { BrowserTab, css, open_tab, wait }
-import ./helpers { advice, clock, play_out }
+import ./helpers { advice, clock, play_out, times_shown, web_title }
 
 with test_tabs
-
-fn title(tab: BrowserTab) -> Text { tab.texts(css(".briefing h2")).join("") }
-
-fn times(tab: BrowserTab) -> Text { tab.texts(css(".times")).join("") }
 
 test "a win within par earns a star, leads to the next web, and is remembered" {
   tab = open_tab("/")
@@ -13,12 +9,12 @@ test "a win within par earns a star, leads to the next web, and is remembered" {
   play_out(tab)
   expect advice(tab) == "Pip is fed, in 21.9 s! That's within par, and earns a star."
   tab.click("Next web")
-  expect title(tab) == "2. The old paradox" and clock(tab) == "0.0 s"
+  expect web_title(tab) == "2. The old paradox" and clock(tab) == "0.0 s"
 
   tab.reload()
-  expect title(tab) == "2. The old paradox"
+  expect web_title(tab) == "2. The old paradox"
   tab.click("1. First crumb, solved within par")
-  expect times(tab) == "Par 23 s · Best 21.9 s"
+  expect times_shown(tab) == ["Par 23 s · Best 21.9 s"]
 }
 
 // AB takes 5.8 s with the clamp on it. BD is 109.3 cm by then, which takes 21.9 s more.
@@ -42,7 +38,7 @@ test "a slower win has no star, and never replaces a faster one" {
   play_out(tab)
   tab.click("Start over")
   win_slowly(tab)
-  expect times(tab) == "Par 23 s · Best 21.9 s"
+  expect times_shown(tab) == ["Par 23 s · Best 21.9 s"]
 }
 
 test "a loss names who went hungry, and sets no record" {
@@ -51,7 +47,7 @@ test "a loss names who went hungry, and sets no record" {
   play_out(tab)
   expect advice(tab) == "Moss went hungry. Go back a knot, or try again."
   tab.click("Try again")
-  expect clock(tab) == "0.0 s" and times(tab) == "Par 16 s"
+  expect clock(tab) == "0.0 s" and times_shown(tab) == ["Par 16 s"]
 }
 
 test "choosing another web stops the winch, and choosing the same one changes nothing" {
@@ -79,12 +75,13 @@ test "a win that's just over par shows why it has no star, and one in exactly pa
   tab = open_tab("/")
   clamp_bd_after(tab, 33)
   expect advice(tab) == "Pip is fed, in 23.04 s! Make it 23 s for a star."
-  expect times(tab) == "Par 23 s · Best 23.04 s" and tab.is_visible("1. First crumb, solved")
+  expect times_shown(tab) == ["Par 23 s · Best 23.04 s"]
+    and tab.is_visible("1. First crumb, solved")
 
   tab.reload()
   tab.click("1. First crumb, solved")
   clamp_bd_after(tab, 32)
   expect advice(tab) == "Pip is fed, in 23.0 s! That's within par, and earns a star."
-  expect times(tab) == "Par 23 s · Best 23.0 s"
+  expect times_shown(tab) == ["Par 23 s · Best 23.0 s"]
   expect tab.is_visible("1. First crumb, solved within par")
 }

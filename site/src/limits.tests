@@ -72,7 +72,7 @@ test "a title is measured in characters, and not in bytes" {
   for title in ["", "  ", "e".repeat(31)] { expect faults(title, corner) == [:title] }
 }
 
-// The limits as the ticket words them, by another route than the program's.
+// The limits as README.md words them, by another route than the program's.
 fn keeps_the_limits(draft: Design) -> Bool {
   (homes, spans) = (draft.homes(), draft.spans)
   var reached = [0].list()

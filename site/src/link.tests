@@ -2,7 +2,8 @@ import random
 import ./attempt { Attempt }
 import ./samples { corner, random_web }
 
-const won_corner = Contents {
+// It wins in 37.04 s.
+const two_move_link = Contents {
   title: "Corner",
   design: corner,
   moves: [TimedMove { tick: 0, move: :clamp(0, 0) }, TimedMove { tick: 400, move: :clamp(0, 1) }],
@@ -22,7 +23,7 @@ test "a link of the first kind opens" {
 
 test "a link opens with any par from its win's up to 150, and is refused with any other" {
   for par in -1..=152 {
-    code = Contents { ..won_corner, par }.code()
+    code = Contents { ..two_move_link, par }.code()
     if par < 1 or par > 150 {
       expect read(code) fails Refusal.breaks_a_limit(_)
     } else if par < 38 {
@@ -34,13 +35,13 @@ test "a link opens with any par from its win's up to 150, and is refused with an
 }
 
 test "a link whose par isn't a whole number can't be read" {
-  text = json.encode(Contents { ..won_corner, par: 40 })
+  text = json.encode(Contents { ..two_move_link, par: 40 })
   altered = text.replace(`"par":40`, each(`"par":42.5`, `"par":"40"`, `"par":9999999999999999999`))
   expect read(codec.base64_url(altered)) fails Refusal.unreadable
 }
 
 test "a link that's cut off anywhere can't be read" {
-  code = won_corner.code()
+  code = two_move_link.code()
   for size in 0..code.size { expect read(code[..size]) fails Refusal.unreadable }
 }
 
@@ -57,13 +58,13 @@ test "a link whose parts don't hang together can't be read" {
     (`"x":40`, `"x":9000000000000000000`),
     (`"start":0}`, `"start":0},{"name":"pip","nest":0,"crumb":2,"strength":40,"start":0}`),
   )
-  text = json.encode(won_corner)
+  text = json.encode(two_move_link)
   expect text.contains(sound)
   expect read(codec.base64_url(text.replace(sound, broken))) fails Refusal.unreadable
 }
 
 test "any title within the limit comes through as it was typed" (title: Text) {
-  code = Contents { ..won_corner, title }.code()
+  code = Contents { ..two_move_link, title }.code()
   if limits.is_title(title) {
     expect read(code).title == title
   } else {
@@ -79,7 +80,7 @@ fn expect_show_me_wins(opened: OwnWeb) {
 }
 
 test "a link with any number changed is refused, or else won by its Show me" (at: u16, by: Int) {
-  text = json.encode(Contents { ..won_corner, par: each(none, some(38)) })
+  text = json.encode(Contents { ..two_move_link, par: each(none, some(38)) })
   digits = List.filled_by(text.size, i => Int(i)).filter(i => text[i].is_digit())
   place = digits[at % digits.size]
   opened = read(codec.base64_url("{text[..place]}{by}{text[place + 1..]}")) catch _ { return }

@@ -1,7 +1,7 @@
 import test_tabs { BrowserTab, css, open_tab, wait }
 import ./edits { edited }
 import ./helpers {
-  advice, clamped, clock, copied_link, open_my_webs, play_out, star_count, times_shown,
+  advice, clamped, clock, link_from, open_my_webs, play_out, star_count, times_shown,
   win_corner_against_the_odds,
 }
 import ./link { Contents }
@@ -15,11 +15,6 @@ fn win_corner() -> BrowserTab {
   maker.click("Play Corner")
   win_corner_against_the_odds(maker)
   maker
-}
-
-fn link_from(tab: BrowserTab) -> Text {
-  tab.click("Copy link")
-  copied_link(tab)
 }
 
 fn win_in_ten_seconds(tab: BrowserTab) {
@@ -72,14 +67,15 @@ test "a link opens ready to play, with the sender's par and Show me, and is adde
   expect times_shown(maker) == ["Par 38 s"]
 }
 
-const won_corner = Contents {
+// It wins in 39.5 s.
+const one_move_link = Contents {
   title: "Corner",
   design: corner,
   moves: [TimedMove { tick: 0, move: :clamp(0, 1) }],
 }
 
 test "editing a web that came by a link makes a copy, with no par" {
-  tab = open_tab("/#{won_corner.code()}")
+  tab = open_tab("/#{one_move_link.code()}")
   tab.click("Edit a copy of Corner")
   expect times_shown(tab) == [] and not tab.is_visible("Copy link")
   tab.type("Winch, cm/s", "19")
@@ -88,7 +84,7 @@ test "editing a web that came by a link makes a copy, with no par" {
 }
 
 test "a deleted web doesn't come back at a reload" {
-  tab = open_tab("/#{won_corner.code()}")
+  tab = open_tab("/#{one_move_link.code()}")
   tab.click("My webs")
   tab.click("Delete Corner")
   tab.click("Delete")
@@ -99,7 +95,7 @@ test "a deleted web doesn't come back at a reload" {
 
 test "a bad link is explained, changes nothing saved, and leaves the page usable" {
   set_time_limit(120s)
-  whole = won_corner.code()
+  whole = one_move_link.code()
   all_clamped = edited(edited(corner, :set_clamp(0, true)), :set_clamp(1, true))
   (code, explanation) = each(
     (
@@ -107,23 +103,26 @@ test "a bad link is explained, changes nothing saved, and leaves the page usable
       "It can't be read. Part of it may be missing, so ask for it again.",
     ),
     (
-      Contents { ..won_corner, design: edited(corner, :set_winch(101)) }.code(),
+      Contents { ..one_move_link, design: edited(corner, :set_winch(101)) }.code(),
       "Its web breaks a limit. The winch must pull 1 to 100 cm/s, not 101.",
     ),
     (
-      Contents { ..won_corner, design: all_clamped }.code(),
+      Contents { ..one_move_link, design: all_clamped }.code(),
       "Its web breaks a limit. No span is free. Take a clamp off one.",
     ),
     (
-      Contents { ..won_corner, moves: [TimedMove { tick: 0, move: :clamp(0, 3) }] }.code(),
+      Contents { ..one_move_link, moves: [TimedMove { tick: 0, move: :clamp(0, 3) }] }.code(),
       "Its solution makes a move that isn't allowed.",
     ),
-    (Contents { ..won_corner, moves: [] }.code(), "Its solution doesn't win: an ant goes hungry."),
     (
-      Contents { ..won_corner, par: 151 }.code(),
+      Contents { ..one_move_link, moves: [] }.code(),
+      "Its solution doesn't win: an ant goes hungry.",
+    ),
+    (
+      Contents { ..one_move_link, par: 151 }.code(),
       "Its web breaks a limit. Par must be whole seconds from 1 to 150, not 151.",
     ),
-    (Contents { ..won_corner, par: 39 }.code(), "Its solution doesn't win within its par."),
+    (Contents { ..one_move_link, par: 39 }.code(), "Its solution doesn't win within its par."),
   )
 
   is_new_browser = each(false, true)
@@ -151,6 +150,6 @@ test "a title comes through a link just as it was typed" {
 test "a link can still be played when there's no room to save it" {
   tab = open_tab("/")
   tab.set_storage_full(true)
-  tab.visit("/#{won_corner.code()}")
+  tab.visit("/#{one_move_link.code()}")
   expect titles(tab) == ["Corner"] and times_shown(tab) == ["Par 40 s"]
 }

@@ -45,7 +45,7 @@ test "no crumb or waiting ant covers another or a letter, on the eight webs or t
   for laid_out in levels.all.map(it => it.design) + [largest] { expect_room_throughout(laid_out) }
 }
 
-test "nor on any other web" (seed: u32) {
+test "no crumb or waiting ant covers another or a letter, on a web of any shape" (seed: u32) {
   set_time_limit(120s)
   var rng = random.new(seed)
   expect_room_throughout(random_web(edit rng))

@@ -3,7 +3,7 @@ import ./words
 
 fn clamp(tick: Int, span: Int) -> TimedMove { TimedMove { tick, move: :clamp(0, span) } }
 
-test "Corner's wins take the ticket's times, which round up to its pars" {
+test "each of Corner's three wins takes its own time, which rounds up to its par" {
   wins = [
     win_by(corner.start(), [clamp(0, 1)]),
     win_by(corner.start(), [clamp(0, 0), clamp(400, 1)]),

@@ -3,15 +3,13 @@ import random
 import test_tabs { BrowserTab, becomes_true, css, open_tab, wait }
 import ./design
 import ./game { Game, Move }
-import ./helpers { advice, clamped, clock, ringed, run_to_a_stop }
+import ./helpers { advice, clamped, clock, open_web_named, ringed, run_to_a_stop, web_title }
 import ./level { Level }
 import ./records { Records }
 import ./storage_helpers { records_key, saved_logbook }
 import ./words
 
 with test_tabs
-
-fn title(tab: BrowserTab) -> Text { tab.texts(css(".briefing h2")).join("") }
 
 fn press_span(tab: BrowserTab, now: Game, span: Int) {
   tab.press_in("Clamp {level.span_name(now.web.spans[span])}", "enter")
@@ -84,7 +82,7 @@ test "the page opens on the first web that hasn't been won, or on the first if a
   tab = open_tab("/")
   tab.store(:local, records_key, json.encode(slow_wins))
   tab.reload()
-  expect title(tab) == opened
+  expect web_title(tab) == opened
 }
 
 test "time in a hidden tab costs the ants no more than a quarter of a second" {
@@ -124,15 +122,8 @@ test "going back before the winch has started keeps the moves that were made" {
 const parting_spans = "AB BC BD CE DF CD"
 const orb_spans = "AB BC CD DE EF FA AG BG CG DG EG FG"
 
-fn open_web(name: Str) -> BrowserTab {
-  tab = open_tab("/")
-  tab.set_frame_rate(4)
-  tab.click(name)
-  tab
-}
-
 test "after Back a knot, the same press moves the same clamp" {
-  tab = open_web("5. Parting ways")
+  tab = open_web_named("5. Parting ways")
   for _ in 0..2 { run_to_a_stop(tab) }
   tab.click("Clamp BC")
   expect clock(tab) == "4.4 s" and clamped(tab, parting_spans) == ["BC", "CD"]
@@ -145,7 +136,7 @@ test "after Back a knot, the same press moves the same clamp" {
 }
 
 test "Back a knot rings a clamp that was chosen and not moved" {
-  tab = open_web("5. Parting ways")
+  tab = open_web_named("5. Parting ways")
   run_to_a_stop(tab)
   tab.press_in("Clamp CD", "enter")
   run_to_a_stop(tab)
@@ -157,7 +148,7 @@ test "Back a knot rings a clamp that was chosen and not moved" {
 }
 
 test "Back a knot restores the order in which the other clamps follow the ringed one" {
-  tab = open_web("8. The orb web")
+  tab = open_web_named("8. The orb web")
   run_to_a_stop(tab)
   expect clock(tab) == "2.0 s"
   tab.click("Clamp AG")
@@ -188,7 +179,7 @@ test "Back a knot puts the clamps, the ring and their order back as they were le
   set_time_limit(120s)
   (name, spans) = each(("5. Parting ways", parting_spans), ("8. The orb web", orb_spans))
   names = spans.words().list().map(span => Text(span))
-  tab = open_web(name)
+  tab = open_web_named(name)
   tab.click("Fast")
 
   var order = clamped(tab, spans), left = List<(Text, List<Text>)>()

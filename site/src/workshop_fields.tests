@@ -1,7 +1,7 @@
 // Choosing a par, from the Workshop's field to a friend's browser.
 import test_tabs { BrowserTab, css, open_tab, wait }
 import ./helpers {
-  advice, clock, copied_link, cut_off, faults_in_any_window, forecast_line, open_my_webs, play_out,
+  advice, clock, cut_off, faults_in_any_window, forecast_line, link_from, open_my_webs, play_out,
   star_count, times_shown, win_corner_against_the_odds,
 }
 import ./samples { corner }
@@ -49,11 +49,6 @@ fn expect_show_me_takes(tab: BrowserTab, time: Str) {
   tab.click("Show me")
   wait(38s)
   expect advice(tab) == "That's one way to do it, in {time}."
-}
-
-fn link_from(tab: BrowserTab) -> Text {
-  tab.click("Copy link")
-  copied_link(tab)
 }
 
 test "a won web has a Par field, and the par that's chosen is shown everywhere" {

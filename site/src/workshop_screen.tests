@@ -1,6 +1,6 @@
 import test_tabs { BrowserTab, css, open_tab, wait }
 import ./helpers {
-  advice, clamped, clock, copied_link, cut_off, faults_in_any_window, figures, forecast_line,
+  advice, clamped, clock, cut_off, faults_in_any_window, figures, forecast_line, link_from,
   open_my_webs, outlooks, play_out, run_for, span_tags, times_shown, win_corner_against_the_odds,
 }
 import ./levels
@@ -239,10 +239,10 @@ test "Show me replays the maker's win to the tick, without the moves that were u
   expect times_shown(tab) == ["Par 24 s · Best 23.0 s"]
 
   tab.click("Fast")
-  tab.click("Copy link")
+  address = link_from(tab)
   expect_move_at_tick_33(tab)
 
-  friend = open_tab(copied_link(tab), browser: "friend")
+  friend = open_tab(address, browser: "friend")
   expect times_shown(friend) == ["Par 24 s"]
   expect_move_at_tick_33(friend)
 }
