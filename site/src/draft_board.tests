@@ -1,19 +1,13 @@
 import random
 import test_tabs { BrowserTab, css }
-import ./helpers { knot_at, open_my_webs, outlooks }
-import ./layout { Shape }
-import ./samples { corner, random_web }
 import ./footprints
+import ./helpers { knot_at, outlooks }
+import ./layout { Shape }
 import ./patch
+import ./samples { random_web }
+import ./workshop_helpers { edit_corner }
 
 with test_tabs
-
-fn edit_corner(width: Int = 1280) -> BrowserTab {
-  tab = open_my_webs([("Corner", corner)])
-  tab.resize(width, 800)
-  tab.click("Edit Corner")
-  tab
-}
 
 fn place_of(tab: BrowserTab, knot: Str) -> (Text, Text) {
   (tab.value("{knot}'s x"), tab.value("{knot}'s y"))

@@ -5,10 +5,10 @@ import ./attempt { Attempt }
 import ./design { Design, Walker }
 import ./edits { Edit }
 import ./game { Move }
+import ./level { Sketch, errand }
 import ./limits
 import ./own_web { OwnWeb }
 import ./sharing { Stiffness }
-import ./level { Sketch, errand }
 
 pub const corner: Design = Sketch {
   knots: [(0, 0), (40, 0), (40, 30)],
@@ -47,6 +47,9 @@ pub fn won_web(title: Str, laid_out: Design, moves: [Move]) -> OwnWeb {
   made.note_win(laid_out, played.win() else panic("those moves don't win"))
   made
 }
+
+// Corner, won in 39.5 s by pressing BC at the start.
+pub fn won_corner() -> OwnWeb { won_web("Corner", corner, [:clamp(0, 1)]) }
 
 // An edit of any kind, which is as likely as not to break a limit.
 pub fn random_edit(edit rng: random.Rng, before: Design) -> Edit {

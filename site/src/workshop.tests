@@ -1,28 +1,13 @@
 // Typing, Undo and Redo, in Chromium's own fields, which have an undo of their own.
 import random
 import test_tabs { BrowserTab, becomes_true, css }
-import ./helpers { advice, knot_at, open_shelf, play_out, times_shown }
+import ./helpers { advice, knot_at, play_out, times_shown }
 import ./samples { corner, won_web }
 import ./sheet { Sheet }
 import ./storage_helpers { saved_web, store_webs }
+import ./workshop_helpers { edit_won_corner, type_over, winch_field }
 
 with test_tabs
-
-const winch = "Winch, cm/s"
-const at_forty = "Par 40 s · Best 39.5 s"
-
-fn edit_won_corner() -> BrowserTab {
-  tab = open_shelf([won_web("Corner", corner, [:clamp(0, 1)])])
-  tab.click("Edit Corner")
-  expect tab.bounding_box("Title").width > 0.0  // This moves the test to Chromium.
-  tab
-}
-
-// Types over what's in a field, a key at a time, and stays there.
-fn type_over(tab: BrowserTab, field: Str, text: Str) {
-  tab.press_in(field, "ctrl+a")
-  for key in text.chars { tab.press("{key}") }
-}
 
 fn drag_knot(tab: BrowserTab, knot: Str, x: Int, y: Int) {
   (from, to) = (knot_at(tab, knot), Sheet(corner).on_board(x, y, :wide))
@@ -33,13 +18,13 @@ fn drag_knot(tab: BrowserTab, knot: Str, x: Int, y: Int) {
 }
 
 fn make_three_edits(tab: BrowserTab) {
-  type_over(tab, winch, "12")
+  type_over(tab, winch_field, "12")
   drag_knot(tab, "B", 45, 0)
   drag_knot(tab, "C", 45, 30)
 }
 
 fn three_numbers(tab: BrowserTab) -> Text {
-  [winch, "B's x", "C's x"].map(field => tab.value(field)).join(" ")
+  [winch_field, "B's x", "C's x"].map(field => tab.value(field)).join(" ")
 }
 
 // Holds Z down with these keys, and gives what `look` sees after the press and after each repeat.
@@ -63,7 +48,9 @@ test "held down, the keys undo and redo edit by edit, and then do nothing" {
   make_three_edits(tab)
   expect hold_z(tab, ["ctrl"], 8, () => three_numbers(tab))
     == ["12 45 40", "12 40 40"] + List.filled(7, Text("18 40 40"))
-  expect times_shown(tab) == [at_forty] and tab.is_disabled("Undo") and tab.is_enabled("Redo")
+  expect times_shown(tab) == ["Par 40 s · Best 39.5 s"]
+    and tab.is_disabled("Undo")
+    and tab.is_enabled("Redo")
 
   expect hold_z(tab, ["ctrl", "shift"], 8, () => three_numbers(tab))
     == ["12 40 40", "12 45 40"] + List.filled(7, Text("12 45 45"))
@@ -74,7 +61,7 @@ test "Ctrl+Z undoes the last edit, wherever the focus is" {
   set_time_limit(120s)
   tab = edit_won_corner()
   make_three_edits(tab)
-  tab.click(each("Title", winch, "How to play"))
+  tab.click(each("Title", winch_field, "How to play"))
   tab.press("ctrl+z")
   tab.press("escape")
   expect three_numbers(tab) == "12 45 40" and tab.is_enabled("Redo")
@@ -83,11 +70,13 @@ test "Ctrl+Z undoes the last edit, wherever the focus is" {
 test "Ctrl+Z takes back all that was typed, without leaving the field" {
   set_time_limit(120s)
   tab = edit_won_corner()
-  type_over(tab, winch, "12")
+  type_over(tab, winch_field, "12")
   tab.press("ctrl+z")
-  expect tab.value(winch) == "18" and times_shown(tab) == [at_forty] and tab.is_focused(winch)
+  expect tab.value(winch_field) == "18"
+    and times_shown(tab) == ["Par 40 s · Best 39.5 s"]
+    and tab.is_focused(winch_field)
   tab.click("Redo")
-  expect tab.value(winch) == "12" and times_shown(tab) == []
+  expect tab.value(winch_field) == "12" and times_shown(tab) == []
 }
 
 test "Ctrl+Z ends the typing as Undo does, and Ctrl+Shift+Z with nothing to redo doesn't" {
@@ -104,7 +93,7 @@ test "Ctrl+Z ends the typing as Undo does, and Ctrl+Shift+Z with nothing to redo
 test "the keys undo nothing on another screen" {
   set_time_limit(120s)
   tab = edit_won_corner()
-  type_over(tab, winch, "12")
+  type_over(tab, winch_field, "12")
   for screen in ["Play", "My webs", "Logbook", "How to play"] {
     tab.click(screen)
     tab.press("ctrl+z")
@@ -113,30 +102,28 @@ test "the keys undo nothing on another screen" {
   expect saved_web(tab).design.winch == 12
 }
 
-const at_forty_five = "Par 45 s · Best 39.5 s"
-
-fn corner_at_forty_five() -> BrowserTab {
+fn corner_with_par_45() -> BrowserTab {
   tab = edit_won_corner()
   type_over(tab, "Par, s", "45")
   tab
 }
 
 fn empty_the_winch(tab: BrowserTab) {
-  tab.press_in(winch, "end")
+  tab.press_in(winch_field, "end")
   for _ in 0..2 { tab.press("backspace") }
 }
 
 test "a place that's refused leaves the web as it was, and one that's accepted counts at once" {
   set_time_limit(120s)
-  tab = corner_at_forty_five()
+  tab = corner_with_par_45()
   b = knot_at(tab, "B")
   type_over(tab, "B's x", "10000")
   expect tab.is_visible("A place must be from -9999 to 9999 cm.") and tab.value("B's x") == "10000"
-  expect knot_at(tab, "B") == b and times_shown(tab) == [at_forty_five]
+  expect knot_at(tab, "B") == b and times_shown(tab) == ["Par 45 s · Best 39.5 s"]
   tab.focus("Title")
   expect tab.value("B's x") == "40"
   tab.click("Undo")
-  expect times_shown(tab) == [at_forty]
+  expect times_shown(tab) == ["Par 40 s · Best 39.5 s"]
 
   type_over(tab, "B's x", "1000")
   expect tab.is_visible("This is a draft, and can't be played yet.") and times_shown(tab) == []
@@ -144,12 +131,12 @@ test "a place that's refused leaves the web as it was, and one that's accepted c
 
 test "a reload costs nothing while a number is blank or not whole" {
   set_time_limit(120s)
-  tab = corner_at_forty_five()
+  tab = corner_with_par_45()
   if each(false, true) { empty_the_winch(tab) } else { type_over(tab, "Pip's strength", "42.5") }
   tab.reload()
   for pressed in ["My webs", "Edit Corner"] { tab.click(pressed) }
-  expect (tab.value(winch), tab.value("Pip's strength")) == ("18", "40")
-  expect times_shown(tab) == [at_forty_five]
+  expect (tab.value(winch_field), tab.value("Pip's strength")) == ("18", "40")
+  expect times_shown(tab) == ["Par 45 s · Best 39.5 s"]
 
   tab.set_frame_rate(2)
   for pressed in ["Play this web", "Show me"] { tab.click(pressed) }
@@ -158,13 +145,13 @@ test "a reload costs nothing while a number is blank or not whole" {
 
 test "a number that's typed after a blank is one edit" {
   set_time_limit(120s)
-  tab = corner_at_forty_five()
+  tab = corner_with_par_45()
   empty_the_winch(tab)
-  expect tab.value(winch) == "" and times_shown(tab) == [at_forty_five]
+  expect tab.value(winch_field) == "" and times_shown(tab) == ["Par 45 s · Best 39.5 s"]
   for key in ["1", "7", "tab"] { tab.press(key) }
-  expect tab.value(winch) == "17" and times_shown(tab) == []
+  expect tab.value(winch_field) == "17" and times_shown(tab) == []
   tab.click("Undo")
-  expect tab.value(winch) == "18" and times_shown(tab) == [at_forty_five]
+  expect tab.value(winch_field) == "18" and times_shown(tab) == ["Par 45 s · Best 39.5 s"]
 }
 
 test "a blank doesn't cost the win that another tab had during the typing" {
@@ -179,7 +166,7 @@ test "a blank doesn't cost the win that another tab had during the typing" {
 test "a blank doesn't cost the win since its field was last typed in, though the focus never left" {
   set_time_limit(120s)
   tab = edit_won_corner()
-  type_over(tab, winch, "17")
+  type_over(tab, winch_field, "17")
   tab.fire_event("Play this web", "click")
   tab.click("Clamp BC")
   play_out(tab)
@@ -316,7 +303,7 @@ test "whatever is typed in a number field, the web is the old one or has just th
   set_time_limit(120s)
   field = Field.all[each(1..Field.all.size)]
   var rng = random.new(Int(field))
-  tab = corner_at_forty_five()
+  tab = corner_with_par_45()
   type_over(tab, "Title", "b")
   tab.click("Undo")
   start = saved_web(tab)

@@ -6,27 +6,17 @@ import ./helpers {
 }
 import ./samples { corner }
 import ./storage_helpers { webs_key }
+import ./workshop_helpers { edit_corner_won_against_the_odds, move_to_chromium, par_field }
 
 with test_tabs
 
-const field = "Par, s"
-const at_forty = "Par 40 s · Best 37.0 s"
-
-fn edit_won_corner() -> BrowserTab {
-  tab = open_my_webs([("Corner", corner)])
-  tab.click("Play Corner")
-  win_corner_against_the_odds(tab)
-  tab.click("Edit Corner")
-  tab
-}
-
 fn choose(tab: BrowserTab, par: Str) {
-  tab.type(field, par)
+  tab.type(par_field, par)
   tab.focus("Title")
 }
 
-fn corner_at_forty() -> BrowserTab {
-  tab = edit_won_corner()
+fn corner_with_par_40() -> BrowserTab {
+  tab = edit_corner_won_against_the_odds()
   choose(tab, "40")
   tab
 }
@@ -55,25 +45,25 @@ test "a won web has a Par field, and the par that's chosen is shown everywhere" 
   set_time_limit(120s)
   tab = open_my_webs([("Corner", corner)])
   tab.click("Edit Corner")
-  expect not tab.is_visible(field)
+  expect not tab.is_visible(par_field)
   tab.click("Play this web")
   win_corner_against_the_odds(tab)
   start_by(tab, "Clamp BC")
   expect forecast_line(tab) == "If nothing changes: a win in 39.5 s, with no star."
   tab.click("Workshop")
-  expect tab.is_visible(field) and tab.value(field) == ""
+  expect tab.is_visible(par_field) and tab.value(par_field) == ""
   expect times_shown(tab) == ["Par 38 s · Best 37.0 s"]
 
-  tab.type(field, "40")
-  expect times_shown(tab) == [at_forty] and star_count(tab) == 1
+  tab.type(par_field, "40")
+  expect times_shown(tab) == ["Par 40 s · Best 37.0 s"] and star_count(tab) == 1
   tab.click("Play")
   expect forecast_line(tab) == "If nothing changes: a win in 39.5 s, with a star."
 
   if each(false, true) { tab.reload() }
   for pressed in ["My webs", "Edit Corner", "Play this web"] {
     tab.click(pressed)
-    expect times_shown(tab) == [at_forty] and star_count(tab) == 1
-    if pressed == "Edit Corner" { expect tab.value(field) == "40" }
+    expect times_shown(tab) == ["Par 40 s · Best 37.0 s"] and star_count(tab) == 1
+    if pressed == "Edit Corner" { expect tab.value(par_field) == "40" }
   }
 
   expect_show_me_takes(tab, "37.0 s")
@@ -81,7 +71,7 @@ test "a won web has a Par field, and the par that's chosen is shown everywhere" 
 
 test "a faster win is the best time and Show me, and leaves a chosen par alone" {
   set_time_limit(120s)
-  tab = corner_at_forty()
+  tab = corner_with_par_40()
   win_by(tab, "Turn A, which points to B")
   expect advice(tab) == "Pip is fed, in 10.0 s! That's within par, and earns a star."
   expect times_shown(tab) == ["Par 40 s · Best 10.0 s"]
@@ -93,20 +83,20 @@ test "a faster win is the best time and Show me, and leaves a chosen par alone" 
   expect advice(tab) == "Pip is fed, in 39.5 s! Make it 12 s for a star."
 
   tab.click("Workshop")
-  tab.type(field, "")
+  tab.type(par_field, "")
   expect times_shown(tab) == ["Par 10 s · Best 10.0 s"]
   for (pressed, text, par) in [
     ("Undo", "12", 12), ("Undo", "40", 40), ("Undo", "", 10), ("Redo", "40", 40),
   ] {
     tab.click(pressed)
-    expect tab.value(field) == text and times_shown(tab) == ["Par {par} s · Best 10.0 s"]
+    expect tab.value(par_field) == text and times_shown(tab) == ["Par {par} s · Best 10.0 s"]
   }
 }
 
 test "once par is chosen, nothing says that a win sets it" {
   set_time_limit(120s)
   is_chosen = each(false, true)
-  tab = if is_chosen { corner_at_forty() } else { edit_won_corner() }
+  tab = if is_chosen { corner_with_par_40() } else { edit_corner_won_against_the_odds() }
   var seen = ""
   for pressed in ["Play", "My webs", "Workshop", "New web", "How to play"] {
     tab.click(pressed)
@@ -119,37 +109,43 @@ test "once par is chosen, nothing says that a win sets it" {
 
 test "a link carries the chosen par, which its receiver can't change" {
   set_time_limit(120s)
-  maker = corner_at_forty()
+  maker = corner_with_par_40()
   address = link_from(maker)
   friend = open_tab(address, browser: "friend")
-  expect times_shown(friend) == ["Par 40 s"] and not friend.is_visible(field)
+  expect times_shown(friend) == ["Par 40 s"] and not friend.is_visible(par_field)
   expect_show_me_takes(friend, "37.0 s")
   win_by(friend, "Clamp BC")
   expect advice(friend) == "Pip is fed, in 39.5 s! That's within par, and earns a star."
   expect link_from(friend) == address
 
   friend.visit(address)
-  maker.type(field, "45")
+  maker.type(par_field, "45")
   friend.visit(link_from(maker))
   friend.click("My webs")
   expect times_shown(friend) == ["Par 45 s", "Par 40 s · Best 39.5 s"] and star_count(friend) == 1
   friend.click(css(".own-web:nth-child({each(1, 2)}) [aria-label='Edit a copy of Corner']"))
-  expect friend.is_visible("Title") and times_shown(friend) == [] and not friend.is_visible(field)
+  expect friend.is_visible("Title")
+    and times_shown(friend) == []
+    and not friend.is_visible(par_field)
 }
 
 test "a new title keeps a chosen par, and any other edit clears it until it's undone" {
   set_time_limit(120s)
-  tab = corner_at_forty()
+  tab = corner_with_par_40()
   tab.type("Title", "Bend")
-  expect times_shown(tab) == [at_forty]
+  expect times_shown(tab) == ["Par 40 s · Best 37.0 s"]
   tab.type("Winch, cm/s", "17")
-  expect times_shown(tab) == [] and not tab.is_visible(field) and not tab.is_visible("Copy link")
+  expect times_shown(tab) == []
+    and not tab.is_visible(par_field)
+    and not tab.is_visible("Copy link")
   tab.click("Play")
   expect not tab.is_visible("Show me")
 
   tab.click("Workshop")
   tab.click("Undo")
-  expect times_shown(tab) == [at_forty] and tab.value(field) == "40" and tab.is_visible("Copy link")
+  expect times_shown(tab) == ["Par 40 s · Best 37.0 s"]
+    and tab.value(par_field) == "40"
+    and tab.is_visible("Copy link")
   tab.click("Play")
   expect tab.is_visible("Show me")
 
@@ -157,12 +153,12 @@ test "a new title keeps a chosen par, and any other edit clears it until it's un
   tab.type("Winch, cm/s", "17")
   win_by(tab, "Clamp BC")
   tab.click("Workshop")
-  expect times_shown(tab) == ["Par 37 s · Best 36.6 s"] and tab.value(field) == ""
+  expect times_shown(tab) == ["Par 37 s · Best 36.6 s"] and tab.value(par_field) == ""
 }
 
 test "a copy of a web with a chosen par has none, even once it's won" {
   set_time_limit(120s)
-  tab = corner_at_forty()
+  tab = corner_with_par_40()
   for pressed in ["New web", "Copy Corner", "Play this web"] { tab.click(pressed) }
   win_corner_against_the_odds(tab)
   expect times_shown(tab) == ["Par 38 s · Best 37.0 s"]
@@ -170,39 +166,39 @@ test "a copy of a web with a chosen par has none, even once it's won" {
 
 test "anything but 1 to 150 is refused with the reason, and is no edit" {
   set_time_limit(120s)
-  tab = corner_at_forty()
+  tab = corner_with_par_40()
   for text in ["151", "42.5", "0", "-5", "4e1", "forty", "4 0", "9".repeat(30)] {
-    for size in 0..=text.size { tab.type(field, text[..size]) }
-    expect tab.value(field) == text and times_shown(tab) == [at_forty]
+    for size in 0..=text.size { tab.type(par_field, text[..size]) }
+    expect tab.value(par_field) == text and times_shown(tab) == ["Par 40 s · Best 37.0 s"]
     tab.focus("Title")
     expect note(tab) == "Par must be whole seconds from 1 to 150, not “{text}”."
-    expect tab.value(field) == "40" and times_shown(tab) == [at_forty]
+    expect tab.value(par_field) == "40" and times_shown(tab) == ["Par 40 s · Best 37.0 s"]
   }
 
   tab.click("Undo")
-  expect tab.value(field) == "" and tab.is_disabled("Undo")
+  expect tab.value(par_field) == "" and tab.is_disabled("Undo")
   expect note(tab) == "Choose whole seconds from 1 to 150, or leave it empty."
 
-  tab.type(field, "150")
+  tab.type(par_field, "150")
   expect times_shown(tab) == ["Par 150 s · Best 37.0 s"]
   expect times_shown(open_tab(link_from(tab), browser: "friend")) == ["Par 150 s"]
 }
 
 test "a par can be typed a key at a time, and its field fits any window" {
   set_time_limit(120s)
-  tab = edit_won_corner()
-  expect tab.bounding_box(field).width > 0.0  // This moves the test to Chromium's own fields.
-  tab.focus(field)
+  tab = edit_corner_won_against_the_odds()
+  move_to_chromium(tab)
+  tab.focus(par_field)
   for key in ["4", "0", "enter", "backspace", "backspace", "1", "5", "1"] { tab.press(key) }
-  expect tab.value(field) == "151" and times_shown(tab) == [at_forty]
+  expect tab.value(par_field) == "151" and times_shown(tab) == ["Par 40 s · Best 37.0 s"]
   expect faults_in_any_window(tab, _ => cut_off(tab, ["html", ".heading", ".par > *"])) == []
   tab.press("backspace")
-  expect tab.value(field) == "15" and times_shown(tab) == ["Par 15 s · Best 37.0 s"]
+  expect tab.value(par_field) == "15" and times_shown(tab) == ["Par 15 s · Best 37.0 s"]
 }
 
 test "a par that's faster than the best time has no star, and no link until it's met" {
   set_time_limit(120s)
-  tab = edit_won_corner()
+  tab = edit_corner_won_against_the_odds()
   choose(tab, "37")
   expect times_shown(tab) == ["Par 37 s · Best 37.04 s"] and star_count(tab) == 0
   why = "A link's Show me must win within par. To share this web, win it faster, or make par 38 s or more."
@@ -216,7 +212,7 @@ test "a par that's faster than the best time has no star, and no link until it's
 
 test "Show me doesn't seem to meet a par that it misses, and the clock stays in tenths" {
   set_time_limit(120s)
-  tab = edit_won_corner()
+  tab = edit_corner_won_against_the_odds()
   for (par, time) in [("37", "37.04 s"), ("38", "37.0 s"), ("36", "37.0 s")] {
     choose(tab, par)
     tab.click("Play")
@@ -228,8 +224,8 @@ test "Show me doesn't seem to meet a par that it misses, and the clock stays in 
 
 test "one tab's par never erases another's win, and Undo never erases another's par" {
   set_time_limit(120s)
-  one = edit_won_corner()
-  one.type(field, "4")
+  one = edit_corner_won_against_the_odds()
+  one.type(par_field, "4")
   other = open_tab("/")
   for pressed in ["My webs", "Play Corner"] { other.click(pressed) }
   win_by(other, "Turn A, which points to B")
@@ -238,7 +234,7 @@ test "one tab's par never erases another's win, and Undo never erases another's 
 
   other.click("Edit Corner")
   choose(other, "50")
-  expect one.value(field) == "50" and one.is_disabled("Undo")
+  expect one.value(par_field) == "50" and one.is_disabled("Undo")
 }
 
 test "a web that was saved before pars could be chosen has its par, and an empty field" {
@@ -253,5 +249,5 @@ test "a web that was saved before pars could be chosen has its par, and an empty
   tab.store(:local, webs_key, text)
   tab.reload()
   for pressed in ["My webs", "Edit Corner"] { tab.click(pressed) }
-  expect times_shown(tab) == ["Par 38 s · Best 37.0 s"] and tab.value(field) == ""
+  expect times_shown(tab) == ["Par 38 s · Best 37.0 s"] and tab.value(par_field) == ""
 }

@@ -1,30 +1,17 @@
 import test_tabs { BrowserTab, css, open_tab, wait }
 import ./helpers {
   advice, clamped, clock, cut_off, faults_in_any_window, figures, forecast_line, link_from,
-  open_my_webs, outlooks, play_out, run_for, span_tags, times_shown, win_corner_against_the_odds,
+  open_my_webs, outlooks, play_out, run_for, span_tags, times_shown,
 }
 import ./levels
-import ./samples { corner, largest }
+import ./samples { largest }
 import ./storage_helpers { logbook_key, saved_text, webs_key }
+import ./workshop_helpers {
+  edit_corner, edit_corner_won_against_the_odds, faults_shown, measures, move_to_chromium,
+  open_workshop,
+}
 
 with test_tabs
-
-fn open_workshop(starter: Str) -> BrowserTab {
-  tab = open_tab("/")
-  tab.click("Workshop")
-  tab.click(starter)
-  tab
-}
-
-fn edit_corner() -> BrowserTab {
-  tab = open_my_webs([("Corner", corner)])
-  tab.click("Edit Corner")
-  tab
-}
-
-fn faults(tab: BrowserTab) -> List<Text> { tab.texts(css(".faults li")) }
-
-fn measures(tab: BrowserTab) -> List<Text> { tab.texts(css(".measure")) }
 
 fn place(tab: BrowserTab, knot: Str, x: Int, y: Int) {
   tab.type("{knot}'s x", "{x}")
@@ -111,16 +98,16 @@ test "a copy of each of the eight is playable, has no par, and left alone ends a
 }
 
 fn expect_draft(tab: BrowserTab, fault: Str) {
-  expect faults(tab) == [fault] and tab.is_disabled("Play this web") and outlooks(tab) == []
+  expect faults_shown(tab) == [fault] and tab.is_disabled("Play this web") and outlooks(tab) == []
   tab.reload()
   tab.click("My webs")
   expect tab.is_visible("Draft")
   tab.click("Edit Corner")
-  expect faults(tab) == [fault]
+  expect faults_shown(tab) == [fault]
 }
 
 fn expect_playable(tab: BrowserTab) {
-  expect faults(tab) == [] and tab.is_enabled("Play this web") and outlooks(tab).size == 1
+  expect faults_shown(tab) == [] and tab.is_enabled("Play this web") and outlooks(tab).size == 1
 }
 
 test "a draft says what's wrong and where, and is still a draft after a reload" {
@@ -184,23 +171,14 @@ test "every kind of edit can be undone and redone, one at a time" {
   }
 }
 
-fn edit_won_corner() -> BrowserTab {
-  tab = edit_corner()
-  tab.click("Play this web")
-  win_corner_against_the_odds(tab)
-  tab.click("Edit Corner")
-  tab
-}
-
-const won = "Par 38 s · Best 37.0 s"
-
 test "a new title keeps par and the best time, and any other edit clears them until it's undone" {
   set_time_limit(120s)
-  tab = edit_won_corner()
+  tab = edit_corner_won_against_the_odds()
   trips = tab.stored(:local, logbook_key)
   tab.type("Title", "First crumb")
   tab.click("Play")
-  expect tab.texts(css(".briefing h2")) == ["First crumb"] and times_shown(tab) == [won]
+  expect tab.texts(css(".briefing h2")) == ["First crumb"]
+    and times_shown(tab) == ["Par 38 s · Best 37.0 s"]
   tab.click("1. First crumb")
   expect times_shown(tab) == ["Par 23 s"]
 
@@ -216,14 +194,16 @@ test "a new title keeps par and the best time, and any other edit clears them un
   tab.press("ctrl+z")
   expect tab.value("Winch, cm/s") == "18"
   tab.click("Play")
-  expect times_shown(tab) == [won] and tab.is_visible("Show me") and tab.is_visible("Copy link")
+  expect times_shown(tab) == ["Par 38 s · Best 37.0 s"]
+    and tab.is_visible("Show me")
+    and tab.is_visible("Copy link")
 }
 
 test "a number that's typed back as it was is no edit" {
   set_time_limit(120s)
-  tab = edit_won_corner()
+  tab = edit_corner_won_against_the_odds()
   for typed in ["1", "18"] { tab.type("Winch, cm/s", typed) }
-  expect times_shown(tab) == [won] and tab.is_disabled("Undo")
+  expect times_shown(tab) == ["Par 38 s · Best 37.0 s"] and tab.is_disabled("Undo")
 }
 
 test "Show me replays the maker's win to the tick, without the moves that were undone" {
@@ -323,7 +303,7 @@ test "no run of presses breaks the workshop" {
 test "a number can be typed a key at a time, and a blank or a fraction is no edit" {
   set_time_limit(120s)
   tab = edit_corner()
-  expect tab.bounding_box("Title").width > 0.0  // This moves the test to Chromium's own fields.
+  move_to_chromium(tab)
   tab.type("A's y", "")
   for key in ["-", "1", "2"] { tab.press(key) }
   tab.focus("Title")
