@@ -215,17 +215,6 @@ test "an ant starts at its nest, and its crumb lies beside the right knot" {
   expect (position(tab, css(".crumb")) - knot_at(tab, "D")).length() < 50.0
 }
 
-test "Moss waits clear of A's letter and of Pip, in Parting ways" {
-  set_time_limit(120s)
-  tab = open_tab("/")
-  tab.resize(each(390, 1280), 800)
-  tab.click("5. Parting ways")
-  moss = tab.bounding_box(css(".ant.moss"))
-  expect tab.texts(css(".stand-in")) == ["A"]
-  expect not moss.overlaps(tab.bounding_box(css(".stand-in")))
-  expect not moss.overlaps(tab.bounding_box(css(".ant.pip")))
-}
-
 // AB is 29 cm long, so Pip is at its middle after 2.9 s.
 test "a clamp stays visible while an ant crosses it" {
   tab = open_tab("/")

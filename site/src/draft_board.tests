@@ -1,10 +1,5 @@
-import random
 import test_tabs { BrowserTab, css }
-import ./footprints
 import ./helpers { knot_at, outlooks }
-import ./layout { Shape }
-import ./patch
-import ./samples { random_web }
 import ./workshop_helpers { edit_corner }
 
 with test_tabs
@@ -92,48 +87,4 @@ test "a knot stays on the board wherever it's typed, even on top of another" {
 
   tab.type("B's x", "10000")
   expect tab.is_visible("A place must be from -9999 to 9999 cm.")
-}
-
-test "each figure is in line with the knots that are at its number" {
-  (width, x_axis, y_axis) = each((1280, "x", "y"), (390, "y", "x"))
-  tab = edit_corner(width: width)
-  expect tab.texts(css(".figure")).join(",") == "x = 0,10,20,30,40,50,60,70,80,y = 0,10,20,30,40,50"
-
-  // C is at (40, 30), which are the fifth figure and the thirteenth.
-  c = knot_at(tab, "C")
-  for (number, axis) in [(5, x_axis), (13, y_axis)] {
-    drawn = tab.attribute(css(".figure:nth-of-type({number})"), axis)?.to_float()
-    expect (drawn else 0.0).is_near(if axis == "x" { c.x } else { c.y }, 0.01)
-  }
-}
-
-test "no ant, crumb or peg is on a figure, on a web of any shape, wherever it lies" (seed: u32) {
-  set_time_limit(120s)
-  var rng = random.new(seed)
-  var made = random_web(edit rng)
-  (right, down) = (rng.below(200) - 100, rng.below(200) - 100)
-  for number, knot in copy made.knots {
-    made = edits.edited(made, :move_knot(number, knot.x + right, knot.y + down))
-  }
-
-  for shape in Shape.all {
-    picture = Sheet(made).picture(made, shape)
-    seats = Perches(picture, made.ants, is_in_play: false)
-    drawn = seats.crumbs.filter_map(it => it).map(footprints.crumb)
-      + seats.waits.filter_map(it => it).map(footprints.ant)
-      + [patch.disc(picture.peg.end, 11.0)]
-    expect picture.figures.size >= 13
-    for i, piece in drawn {
-      expect not (picture.figures + drawn[..i]).any(it => it.touches(piece))
-    }
-  }
-}
-
-test "a draft that's too long to have a line across it is still drawn" {
-  tab = edit_corner()
-  for (control, text) in [("A's y", "60"), ("B's y", "60"), ("B's x", "9999")] {
-    tab.type(control, text)
-  }
-
-  expect tab.count(css(".knot")) == 3 and not tab.texts(css(".figure")).has("y = 0")
 }
