@@ -7,7 +7,6 @@ import ./design
 import ./level
 import ./patch { Patch }
 import ./pieces
-import ./point { Point }
 import ./scene
 import ./session
 import ./units

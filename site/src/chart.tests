@@ -1,8 +1,9 @@
 import test_tabs { BrowserTab, css, open_tab, role, wait }
-import ./helpers { cut_off, figures }
+import ./helpers { cut_off, figures, outlooks }
 import ./logbook { Logbook }
 import ./storage_helpers { store_logbook }
 import ./trip { Sample }
+import ./workshop_helpers { open_workshop }
 
 with test_tabs
 
@@ -135,4 +136,24 @@ test "the widest figures fit a small phone, each on one line" {
   expect figures(tab) == ["15000 cm", "150000 cm", "600 cm", "1494.0 m"]
   expect cut_off(tab, ["html", ".panel", ".figures", ".figures dd"]) == []
   expect tab.bounding_boxes(css(".figures dd")).all(box => box.height < 30.0)
+}
+
+test "both gaps are in whole centimeters however wide, and fit the logbook on a small phone" {
+  set_time_limit(120s)
+  tab = open_workshop("Copy The old paradox")
+  tab.type("Winch, cm/s", "100")
+  expect figures(tab)[..2] == ["20 cm", "2270 cm"]
+  expect outlooks(tab)[0].starts_with("Will fall 22.7 m short.")
+  tab.type("Pip's strength", "120")
+  tab.type("Pip's start", "30")
+  expect figures(tab)[..2] == ["3020 cm", "13815 cm"]
+
+  tab.click("Play this web")
+  tab.set_frame_rate(4)
+  for pressed in ["Pause at knots", "Fast", "Start the winch"] { tab.click(pressed) }
+  wait(51s)
+  tab.click("Logbook")
+  tab.resize(320, 640)
+  expect figures(tab)[..2] == ["3020 cm", "13815 cm"]
+  expect cut_off(tab, ["html", ".panel", ".figures", ".figures dd"]) == []
 }

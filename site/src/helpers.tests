@@ -1,10 +1,11 @@
 // Ways to open the page, play it and read it back, for the page tests.
 import test_tabs { BoundingBox, BrowserTab, becomes_true, css, open_tab, wait }
 import ./design { Design }
+import ./levels
 import ./own_web { OwnWeb }
 import ./point { Point }
+import ./samples { corner }
 import ./storage_helpers { store_webs }
-import ./levels
 
 // One of the eight, counting from 0, at a frame rate that keeps the test quick.
 pub fn open_web(number: Int) -> BrowserTab {
@@ -115,6 +116,18 @@ pub fn link_from(tab: BrowserTab) -> Text {
   (site, code) = whole.cut('#')
   expect site.starts_with("http") and site.ends_with("/")
   "/#{code else ""}"
+}
+
+pub fn play_corner() -> BrowserTab {
+  tab = open_my_webs([("Corner", corner)])
+  tab.click("Play Corner")
+  tab
+}
+
+// Corner's win in 39.5 s.
+pub fn win_corner_slowly(tab: BrowserTab) {
+  tab.click("Clamp BC")
+  play_out(tab)
 }
 
 // Corner's win in 37.04 s.

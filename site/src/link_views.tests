@@ -1,7 +1,7 @@
 import test_tabs { BrowserTab, css, open_tab, wait }
 import ./edits { edited }
 import ./helpers {
-  advice, clamped, clock, link_from, open_my_webs, play_out, star_count, times_shown,
+  advice, clamped, clock, link_from, open_my_webs, play_corner, play_out, star_count, times_shown,
   win_corner_against_the_odds,
 }
 import ./link { Contents }
@@ -11,8 +11,7 @@ import ./samples { corner }
 with test_tabs
 
 fn win_corner() -> BrowserTab {
-  maker = open_my_webs([("Corner", corner)])
-  maker.click("Play Corner")
+  maker = play_corner()
   win_corner_against_the_odds(maker)
   maker
 }

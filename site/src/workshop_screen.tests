@@ -1,11 +1,11 @@
 import test_tabs { BrowserTab, css, open_tab, wait }
 import ./helpers {
-  advice, clamped, clock, cut_off, faults_in_any_window, figures, forecast_line, link_from,
-  open_my_webs, outlooks, play_out, run_for, span_tags, times_shown,
+  clock, cut_off, faults_in_any_window, figures, forecast_line, open_my_webs, outlooks, span_tags,
+  times_shown,
 }
 import ./levels
 import ./samples { largest }
-import ./storage_helpers { logbook_key, saved_text, webs_key }
+import ./storage_helpers { saved_text, webs_key }
 import ./workshop_helpers {
   edit_corner, edit_corner_won_against_the_odds, faults_shown, measures, move_to_chromium,
   open_workshop,
@@ -35,26 +35,6 @@ test "the cards and the chart follow each edit, and nothing enters the logbook" 
   tab.type("Pip's strength", "120")
   expect outlooks(tab) == ["Will arrive after 119.4 s."] and figures(tab)[1] == "221 cm"
   expect tab.stored_keys(:local) == [webs_key]
-}
-
-test "both gaps are in whole centimeters however wide, and fit the logbook on a small phone" {
-  set_time_limit(120s)
-  tab = open_workshop("Copy The old paradox")
-  tab.type("Winch, cm/s", "100")
-  expect figures(tab)[..2] == ["20 cm", "2270 cm"]
-  expect outlooks(tab)[0].starts_with("Will fall 22.7 m short.")
-  tab.type("Pip's strength", "120")
-  tab.type("Pip's start", "30")
-  expect figures(tab)[..2] == ["3020 cm", "13815 cm"]
-
-  tab.click("Play this web")
-  tab.set_frame_rate(4)
-  for pressed in ["Pause at knots", "Fast", "Start the winch"] { tab.click(pressed) }
-  wait(51s)
-  tab.click("Logbook")
-  tab.resize(320, 640)
-  expect figures(tab)[..2] == ["3020 cm", "13815 cm"]
-  expect cut_off(tab, ["html", ".panel", ".figures", ".figures dd"]) == []
 }
 
 test "Corner can be made from a single rope, and is there after a reload" {
@@ -171,74 +151,11 @@ test "every kind of edit can be undone and redone, one at a time" {
   }
 }
 
-test "a new title keeps par and the best time, and any other edit clears them until it's undone" {
-  set_time_limit(120s)
-  tab = edit_corner_won_against_the_odds()
-  trips = tab.stored(:local, logbook_key)
-  tab.type("Title", "First crumb")
-  tab.click("Play")
-  expect tab.texts(css(".briefing h2")) == ["First crumb"]
-    and times_shown(tab) == ["Par 38 s · Best 37.0 s"]
-  tab.click("1. First crumb")
-  expect times_shown(tab) == ["Par 23 s"]
-
-  tab.click("Workshop")
-  for typed in ["1", "19"] { tab.type("Winch, cm/s", typed) }
-  tab.click("Play this web")
-  expect times_shown(tab) == []
-    and not tab.is_visible("Show me")
-    and not tab.is_visible("Copy link")
-  expect trips is not none and tab.stored(:local, logbook_key) == trips
-
-  tab.click("Workshop")
-  tab.press("ctrl+z")
-  expect tab.value("Winch, cm/s") == "18"
-  tab.click("Play")
-  expect times_shown(tab) == ["Par 38 s · Best 37.0 s"]
-    and tab.is_visible("Show me")
-    and tab.is_visible("Copy link")
-}
-
 test "a number that's typed back as it was is no edit" {
   set_time_limit(120s)
   tab = edit_corner_won_against_the_odds()
   for typed in ["1", "18"] { tab.type("Winch, cm/s", typed) }
   expect times_shown(tab) == ["Par 38 s · Best 37.0 s"] and tab.is_disabled("Undo")
-}
-
-test "Show me replays the maker's win to the tick, without the moves that were undone" {
-  set_time_limit(120s)
-  tab = open_workshop("Copy First crumb")
-  tab.click("Play this web")
-  run_for(tab, 100)
-  tab.click("Clamp CD")
-  tab.click("Back a knot")
-  run_for(tab, 33)
-  tab.click("Clamp BD")
-  play_out(tab)
-  expect times_shown(tab) == ["Par 24 s · Best 23.0 s"]
-
-  tab.click("Fast")
-  address = link_from(tab)
-  expect_move_at_tick_33(tab)
-
-  friend = open_tab(address, browser: "friend")
-  expect times_shown(friend) == ["Par 24 s"]
-  expect_move_at_tick_33(friend)
-}
-
-fn expect_move_at_tick_33(tab: BrowserTab) {
-  tab.set_frame_rate(50)
-  tab.click("Show me")
-  wait(10ms)
-  for tick in 1..=110 {
-    wait(20ms)
-    expect (tick, clamped(tab, "AC BD CD")) == (tick, [if tick < 33 { "AC" } else { "BD" }])
-  }
-
-  tab.set_frame_rate(5)
-  wait(22s)
-  expect advice(tab) == "That's one way to do it, in 23.0 s."
 }
 
 test "a game starts over when another tab edits its web, and earns that web nothing" {

@@ -1,12 +1,14 @@
-// Choosing a par, from the Workshop's field to a friend's browser.
+// Par on a web of your own: winning one, choosing one, losing it to an edit and sending it.
 import test_tabs { BrowserTab, css, open_tab, wait }
 import ./helpers {
-  advice, clock, cut_off, faults_in_any_window, forecast_line, link_from, open_my_webs, play_out,
-  star_count, times_shown, win_corner_against_the_odds,
+  advice, clamped, clock, cut_off, faults_in_any_window, forecast_line, link_from, open_my_webs,
+  play_corner, play_out, span_tags, star_count, times_shown, win_corner_against_the_odds,
+  win_corner_slowly,
 }
 import ./samples { corner }
-import ./storage_helpers { webs_key }
+import ./storage_helpers { logbook_key, saved_logbook, webs_key }
 import ./workshop_helpers { edit_corner_won_against_the_odds, move_to_chromium, par_field }
+import ./words
 
 with test_tabs
 
@@ -39,6 +41,81 @@ fn expect_show_me_takes(tab: BrowserTab, time: Str) {
   tab.click("Show me")
   wait(38s)
   expect advice(tab) == "That's one way to do it, in {time}."
+}
+
+test "a web has no par until it's won, and then par is the fastest win, even after a reload" {
+  set_time_limit(120s)
+  tab = play_corner()
+  expect span_tags(tab) == ["40 cm +6.0/s", "30 cm +12.0/s", "50 cm"]
+  expect times_shown(tab) == []
+    and not tab.is_visible("Show me")
+    and not tab.is_visible("Copy link")
+  expect forecast_line(tab) == "If nothing changes: Pip will go hungry."
+  tab.click("Clamp BC")
+  expect forecast_line(tab) == "If nothing changes: a win in 39.5 s."
+  play_out(tab)
+  expect advice(tab) == "Pip is fed, in 39.5 s! That sets par at 40 s, and earns a star."
+  expect times_shown(tab) == ["Par 40 s · Best 39.5 s"] and tab.is_visible("Show me")
+
+  tab.click("Try again")
+  win_corner_against_the_odds(tab)
+  expect advice(tab)
+    == "Pip is fed, in 37.0 s! To be exact it's 37.04 s, which sets par at 38 s and earns a star."
+  expect times_shown(tab) == ["Par 38 s · Best 37.0 s"] and tab.is_visible("Against the odds")
+
+  tab.click("Start over")
+  win_corner_slowly(tab)
+  expect advice(tab) == "Pip is fed, in 39.5 s! Make it 38 s for a star."
+
+  tab.reload()
+  expect tab.count(css(".medal")) == 0
+  tab.click("My webs")
+  expect times_shown(tab) == ["Par 38 s · Best 37.0 s"] and star_count(tab) == 1
+  expect saved_logbook(tab).entries.map(it => (it.level_title, words.clock(it.trip.ticks())))
+    == [("Corner", "37.0 s"), ("Corner", "39.5 s")]
+
+  tab.click("Play Corner")
+  tab.set_frame_rate(5)
+  tab.click("Show me")
+  expect clamped(tab, "AB BC AC") == ["AB"]
+  wait(38s)
+  expect advice(tab) == "That's one way to do it, in 37.0 s."
+}
+
+test "going back a knot from a win plays on against the par that it set" {
+  set_time_limit(120s)
+  tab = play_corner()
+  win_corner_slowly(tab)
+  tab.click("Back a knot")
+  expect forecast_line(tab) == "If nothing changes: a win in 39.5 s, with a star."
+}
+
+test "a new title keeps par and the best time, and any other edit clears them until it's undone" {
+  set_time_limit(120s)
+  tab = edit_corner_won_against_the_odds()
+  trips = tab.stored(:local, logbook_key)
+  tab.type("Title", "First crumb")
+  tab.click("Play")
+  expect tab.texts(css(".briefing h2")) == ["First crumb"]
+    and times_shown(tab) == ["Par 38 s · Best 37.0 s"]
+  tab.click("1. First crumb")
+  expect times_shown(tab) == ["Par 23 s"]
+
+  tab.click("Workshop")
+  for typed in ["1", "19"] { tab.type("Winch, cm/s", typed) }
+  tab.click("Play this web")
+  expect times_shown(tab) == []
+    and not tab.is_visible("Show me")
+    and not tab.is_visible("Copy link")
+  expect trips is not none and tab.stored(:local, logbook_key) == trips
+
+  tab.click("Workshop")
+  tab.press("ctrl+z")
+  expect tab.value("Winch, cm/s") == "18"
+  tab.click("Play")
+  expect times_shown(tab) == ["Par 38 s · Best 37.0 s"]
+    and tab.is_visible("Show me")
+    and tab.is_visible("Copy link")
 }
 
 test "a won web has a Par field, and the par that's chosen is shown everywhere" {
