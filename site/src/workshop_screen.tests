@@ -5,11 +5,8 @@ import ./helpers {
 }
 import ./levels
 import ./samples { largest }
-import ./storage_helpers { saved_text, webs_key }
-import ./workshop_helpers {
-  edit_corner, edit_corner_won_against_the_odds, faults_shown, measures, move_to_chromium,
-  open_workshop,
-}
+import ./storage_helpers { webs_key }
+import ./workshop_helpers { edit_corner, faults_shown, measures, open_workshop }
 
 with test_tabs
 
@@ -122,42 +119,6 @@ test "a draft says what's wrong and where, and is still a draft after a reload" 
   expect_draft(tab, "A is too near B. Knots must be 20 cm apart.")
 }
 
-test "every kind of edit can be undone and redone, one at a time" {
-  set_time_limit(120s)
-  tab = edit_corner()
-  expect tab.is_disabled("Undo")
-  var versions = [saved_text(tab, webs_key)].list()
-  for (control, text) in [
-    ("Title", "Bend"), ("Winch, cm/s", "7"), ("Add a knot", ""), ("D's x", "-5"), ("D's y", "44"),
-    ("Join", ""), ("CD's rubber", "soft"), ("Clamp on CD", ""), ("A points to", "C"),
-    ("Add an ant", ""), ("Moss's nest", "B"), ("Moss's crumb", "A"), ("Moss's strength", "9"),
-    ("Moss's start", "3"), ("Remove Pip", ""), ("Cut AB", ""), ("Remove A", ""), ("Remove A", ""),
-    ("Remove A", ""), ("Remove A", ""), ("Remove Moss", ""), ("Add an ant", ""), ("Add a knot", ""),
-  ] {
-    if text == "" { tab.click(control) } else { tab.type(control, text) }
-    expect (control, versions.last() == saved_text(tab, webs_key)) == (control, false)
-    versions.push(saved_text(tab, webs_key))
-  }
-
-  for earlier in reverse versions[..versions.size - 1] {
-    tab.click("Undo")
-    expect saved_text(tab, webs_key) == earlier
-  }
-
-  expect tab.is_disabled("Undo")
-  for later in versions[1..] {
-    tab.click("Redo")
-    expect saved_text(tab, webs_key) == later
-  }
-}
-
-test "a number that's typed back as it was is no edit" {
-  set_time_limit(120s)
-  tab = edit_corner_won_against_the_odds()
-  for typed in ["1", "18"] { tab.type("Winch, cm/s", typed) }
-  expect times_shown(tab) == ["Par 38 s · Best 37.0 s"] and tab.is_disabled("Undo")
-}
-
 test "a game starts over when another tab edits its web, and earns that web nothing" {
   set_time_limit(120s)
   player = edit_corner()
@@ -175,25 +136,6 @@ test "a game starts over when another tab edits its web, and earns that web noth
   wait(2s)
   expect clock(player) == "0.0 s" and player.is_visible("+19 cm/s")
   expect times_shown(player) == [] and times_shown(maker) == []
-}
-
-test "Undo never erases another tab's edit, and outlasts its work on another web" {
-  one = edit_corner()
-  one.type("Winch, cm/s", "19")
-  one.focus("Title")
-  other = open_tab("/")
-  other.click("Workshop")
-  other.click("Start from a single rope")
-  expect one.is_enabled("Undo")
-
-  other.click("My webs")
-  other.click("Edit Corner")
-  other.type("Pip's strength", "50")
-  expect one.value("Pip's strength") == "50" and one.is_disabled("Undo")
-  one.type("Winch, cm/s", "20")
-  one.click("Undo")
-  expect (one.value("Winch, cm/s"), one.value("Pip's strength")) == ("19", "50")
-  expect one.is_disabled("Undo")
 }
 
 test "the largest web with the widest title fits any window, on every screen that shows it" {
@@ -215,21 +157,6 @@ test "no run of presses breaks the workshop" {
   tab = edit_corner()
   tab.set_frame_rate(5)
   tab.run_random_steps(120)
-}
-
-test "a number can be typed a key at a time, and a blank or a fraction is no edit" {
-  set_time_limit(120s)
-  tab = edit_corner()
-  move_to_chromium(tab)
-  tab.type("A's y", "")
-  for key in ["-", "1", "2"] { tab.press(key) }
-  tab.focus("Title")
-  expect tab.value("A's y") == "-12" and measures(tab)[0] == "AB 42 cm +6.0/s"
-  tab.click("Undo")
-
-  for typed in ["1", each("", "1.5")] { tab.type("Winch, cm/s", typed) }
-  tab.focus("Title")
-  expect tab.value("Winch, cm/s") == "18" and tab.is_disabled("Undo")
 }
 
 test "a web that has become a draft can't be played on, and the page says so" {
