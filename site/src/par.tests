@@ -2,13 +2,15 @@
 import test_tabs { BrowserTab, css, open_tab, wait }
 import ./helpers {
   advice, clamped, clock, cut_off, faults_in_any_window, forecast_line, link_from, open_my_webs,
-  play_corner, play_out, span_tags, star_count, times_shown, win_corner_against_the_odds,
-  win_corner_slowly,
+  open_shelf, play_corner, play_out, span_tags, star_count, times_shown,
+  win_corner_against_the_odds, win_corner_slowly,
 }
-import ./samples { corner }
-import ./storage_helpers { logbook_key, saved_logbook, webs_key }
-import ./workshop_helpers { edit_corner_won_against_the_odds, move_to_chromium, par_field }
+import ./samples { corner, won_corner }
+import ./storage_helpers { logbook_key, saved_logbook, store_webs, webs_key }
 import ./words
+import ./workshop_helpers {
+  edit_corner_won_against_the_odds, move_to_chromium, par_field, winch_field,
+}
 
 with test_tabs
 
@@ -259,6 +261,22 @@ test "anything but 1 to 150 is refused with the reason, and is no edit" {
   tab.type(par_field, "150")
   expect times_shown(tab) == ["Par 150 s · Best 37.0 s"]
   expect times_shown(open_tab(link_from(tab), browser: "friend")) == ["Par 150 s"]
+}
+
+test "the reason for a refused par outlasts other typing, until par changes" {
+  tab = open_shelf([won_corner()])
+  tab.click("Edit Corner")
+  tab.type(par_field, "151")
+  expect tab.attribute(par_field, "aria-invalid") == "true"
+  if each(false, true) {
+    tab.type(winch_field, "")
+    expect tab.attribute(par_field, "aria-invalid") == "false"
+  }
+
+  expect note(tab) == "Par must be whole seconds from 1 to 150, not “151”."
+  store_webs(tab, [won_corner().with_par(50)])
+  expect note(tab) == "Choose whole seconds from 1 to 150, or leave it empty."
+  expect tab.value(par_field) == "50" and tab.attribute(par_field, "aria-invalid") == "false"
 }
 
 test "a par can be typed a key at a time, and its field fits any window" {

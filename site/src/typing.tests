@@ -7,7 +7,7 @@ import ./samples { corner, won_web }
 import ./storage_helpers { saved_web, store_webs }
 import ./workshop_helpers {
   edit_corner, edit_corner_won_against_the_odds, edit_won_corner, measures, move_to_chromium,
-  type_over, winch_field,
+  par_field, type_over, winch_field,
 }
 import ./workshop_model { Field, Past, expect_same }
 
@@ -106,6 +106,25 @@ test "a blank doesn't cost the win since its field was last typed in, though the
   tab.click("Workshop")
   empty_the_winch(tab)
   expect times_shown(tab) == ["Par 37 s · Best 36.6 s"]
+}
+
+test "an empty Par field is an edit, and Ctrl+Z on refused text undoes the edit before it" {
+  set_time_limit(120s)
+  tab = corner_with_par_45()
+  tab.focus("Title")
+  tab.press_in(par_field, "end")
+  for par in [4, 40] {
+    tab.press("backspace")
+    expect times_shown(tab) == ["Par {par} s · Best 39.5 s"]
+  }
+
+  tab.press("ctrl+z")
+  expect tab.value(par_field) == "45" and times_shown(tab) == ["Par 45 s · Best 39.5 s"]
+
+  type_over(tab, "B's x", "10000")
+  tab.press("ctrl+z")
+  expect tab.value("B's x") == "40" and times_shown(tab) == ["Par 40 s · Best 39.5 s"]
+  expect tab.is_disabled("Undo") and tab.is_enabled("Redo")
 }
 
 // The keys for a number of any size, and perhaps for spoiling it, or for erasing it and going on.

@@ -1,13 +1,14 @@
 // Undo and Redo in the Workshop, by its buttons and its keys.
 import random
 import test_tabs { BrowserTab, css, open_tab }
-import ./helpers { knot_at, times_shown }
-import ./samples { corner }
+import ./edits
+import ./helpers { knot_at, open_shelf, times_shown }
+import ./own_web { OwnWeb }
+import ./samples { corner, won_corner }
 import ./sheet { Sheet }
 import ./storage_helpers { saved_text, saved_web, webs_key }
 import ./workshop_helpers { edit_corner, edit_won_corner, type_over, winch_field }
 import ./workshop_model { Field, Past, expect_same }
-import ./own_web
 
 with test_tabs
 
@@ -150,6 +151,46 @@ test "the keys undo nothing on another screen" {
   }
 
   expect saved_web(tab).design.winch == 12
+}
+
+test "an arrow key that's held down is one edit, and the next press is another" {
+  set_time_limit(120s)
+  tab = edit_won_corner()
+  tab.focus("Move B")
+  tab.key_down("right")
+  for _ in 0..3 { tab.key_repeat("right") }
+  expect tab.value("B's x") == "44"
+  tab.key_up("right")
+  tab.press("right")
+  expect tab.value("B's x") == "45"
+
+  tab.press("ctrl+z")
+  expect tab.value("B's x") == "44"
+  tab.press("ctrl+z")
+  expect tab.value("B's x") == "40" and tab.is_disabled("Undo")
+  expect times_shown(tab) == ["Par 40 s · Best 39.5 s"]
+}
+
+fn switch_to(tab: BrowserTab, title: Str) {
+  tab.click("My webs")
+  tab.click("Edit {title}")
+}
+
+test "each web has its own Undo" {
+  tab = open_shelf([won_corner(), OwnWeb("Other", edits.edited(corner, :set_winch(20)))])
+  tab.click("Edit Corner")
+  tab.type(winch_field, "12")
+  switch_to(tab, "Other")
+  expect tab.is_disabled("Undo")
+  tab.type(winch_field, "25")
+
+  switch_to(tab, "Corner")
+  tab.click("Undo")
+  expect tab.value(winch_field) == "18" and times_shown(tab) == ["Par 40 s · Best 39.5 s"]
+  switch_to(tab, "Other")
+  expect tab.value(winch_field) == "25"
+  tab.click("Undo")
+  expect tab.value(winch_field) == "20"
 }
 
 fn any_field(edit rng: random.Rng, made: own_web.OwnWeb) -> Field {

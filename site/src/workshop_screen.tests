@@ -1,10 +1,10 @@
 import test_tabs { BrowserTab, css, open_tab, wait }
 import ./helpers {
-  clock, cut_off, faults_in_any_window, figures, forecast_line, open_my_webs, outlooks, span_tags,
-  times_shown,
+  clock, cut_off, faults_in_any_window, figures, forecast_line, open_my_webs, open_shelf, outlooks,
+  span_tags, times_shown,
 }
 import ./levels
-import ./samples { largest }
+import ./samples { corner, largest, won_corner }
 import ./storage_helpers { webs_key }
 import ./workshop_helpers { edit_corner, faults_shown, measures, open_workshop }
 
@@ -72,6 +72,35 @@ test "a copy of each of the eight is playable, has no par, and left alone ends a
   tab.click("Play this web")
   expect (outlooks(tab), figures(tab), span_tags(tab)) == original
   expect tab.texts(css(".briefing h2")) == ["Copy of {title}"] and times_shown(tab) == []
+}
+
+test "a copy is called one just when that fits in 30 characters" {
+  (original, copied) = each(
+    ("The long way round, II", "Copy of The long way round, II"),
+    ("The long way round, III", "The long way round, III"),
+  )
+  tab = open_my_webs([(original, corner)])
+  tab.click("Workshop")
+  tab.click("Copy {original}")
+  expect tab.value("Title") == copied
+}
+
+test "a title of spaces makes a draft, which keeps its cards and its times" {
+  times = "Par 45 s · Best 39.5 s"
+  tab = open_shelf([won_corner().with_par(45)])
+  tab.click("Edit Corner")
+  tab.type("Title", "   ")
+  expect faults_shown(tab) == ["The title must have 1 to 30 characters."]
+  expect tab.is_disabled("Play this web") and not tab.is_visible("Copy link")
+  expect tab.texts(css(".who")) == ["Pip A to C"] and times_shown(tab) == [times]
+
+  tab.reload()
+  tab.click("My webs")
+  expect tab.texts(css(".own-title, .own-web .badge")) == ["Untitled", "Draft"]
+  expect times_shown(tab) == [times]
+  tab.click("Edit Untitled")
+  tab.type("Title", "Bend")
+  expect tab.is_visible("Copy link") and times_shown(tab) == [times]
 }
 
 fn expect_draft(tab: BrowserTab, fault: Str) {
