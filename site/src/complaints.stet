@@ -45,6 +45,12 @@ pub fn about_par(given: Str) -> Text {
   "Par must be whole seconds from 1 to {limits.longest_par}, not {given}."
 }
 
+// Why the Par field refuses this text, if it does. Blank text chooses the fastest win's par.
+pub fn about_typed_par(text: Str) -> Text? {
+  if text.is_blank() or limits.parse_par(text) is not none { return none }
+  about_par("“{text}”")
+}
+
 // Why there's no link to a web whose Show me misses its chosen par.
 pub fn about_missed_par(won: Win) -> Text {
   "A link's Show me must win within par. To share this web, win it faster, or make par {won.par_seconds()} s or more."

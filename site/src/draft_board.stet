@@ -180,7 +180,7 @@ view Handle(draft: Design, picture: Layout, number: Int, is_at_fault: Bool, on.p
     event.prevent_default()
     if not event.repeat { workshop.finish_typing() }
     (x, y) = sheet.whole_place(@knot.place() + scene.shape.place(on_screen))
-    workshop.type_in("{letter(number)}'s keys", :move_knot(number, x, y))
+    workshop.type_in(:handle(number), :move_knot(number, x, y))
   }
 
   // The empty handlers make the knot follow the pointer, whose moves then bubble to the board, and

@@ -193,7 +193,7 @@ test "each web has its own Undo" {
   expect tab.value(winch_field) == "20"
 }
 
-fn any_field(edit rng: random.Rng, made: own_web.OwnWeb) -> Field {
+fn any_field(edit rng: random.Rng, made: OwnWeb) -> Field {
   shown = Field.all.filter(it => it != :par or made.win is not none)
   shown[rng.below(shown.size)]
 }

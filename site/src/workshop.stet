@@ -1,6 +1,7 @@
 // The web that's open in the workshop. Each edit is saved at once, and can be undone.
 import extra/undo { History }
 import widgets/shortcuts
+import ./ant { Name }
 import ./design { Design }
 import ./edits { Edit }
 import ./limits { Par }
@@ -18,8 +19,20 @@ fn choices(made: OwnWeb) -> Choices {
 // The steps only lead back from the web as this tab left it, and not from another tab's edit.
 data Trail { steps: History<OwnWeb>, left: Choices }
 
-// All that's typed in a field until the focus leaves it is one edit.
-data Typing { field: Text, before: OwnWeb, is_refused: Bool = false }
+// What takes the maker's keys: a field, or a knot on the board, which the arrow keys move.
+pub type Input =
+  | title
+  | par
+  | winch
+  | x(knot: Int)
+  | y(knot: Int)
+  | strength(Name)
+  | start(Name)
+  | handle(knot: Int)
+
+// All that's typed in one input until the focus leaves it is one edit. `before` is the web as it
+// was before the first key, and `is_refused` is about the text that the last key left.
+data Typing { input: Input, before: OwnWeb, is_refused: Bool }
 
 pub const undo_keys = "mod+z"
 pub const redo_keys = "mod+shift+z"
@@ -43,7 +56,7 @@ live steps = if @has_trail and @open_id is some(id) { @trails.get(id)?.steps } e
 pub live can_undo = @has_typed or (@steps?.can_undo() else false)
 pub live can_redo = not @has_typed and (@steps?.can_redo() else false)
 
-pub live typing_in = @typing?.field
+pub live typing_in = @typing?.input
 pub live refused_in = if @typing?.is_refused == true { @typing_in } else { none }
 
 // With none, the workshop offers the webs to start from.
@@ -66,54 +79,51 @@ pub fn edit_web(id: Int, kept: OwnWeb) {
   if kept.is_received { start_from_a_copy(kept.title, kept.design) } else { open(id) }
 }
 
+fn edited(before: OwnWeb, change: Edit) -> OwnWeb {
+  before.redesigned(edits.edited(before.design, change))
+}
+
+// An edit that's whole at once, such as a press or a drag.
 pub fn make(change: Edit) {
-  type_in("", change)
   finish_typing()
+  before = copy @web else return
+  after = edited(before, change)
+  save(after)
+  if choices(after) != choices(before) { add_undo_step(before) }
 }
 
-pub fn type_in(field: Str, change: Edit) {
-  before = before_typing_in(field) else return
-  save(before.redesigned(edits.edited(before.design, change)))
-}
+pub fn type_in(input: Input, change: Edit) { apply_key(input, before => edited(before, change)) }
 
-pub fn type_title(title: Str) {
-  before = before_typing_in("title") else return
-  save(before.retitled(title))
-}
+pub fn type_title(title: Str) { apply_key(:title, before => before.retitled(title)) }
+
+pub fn type_par(par: Par?) { apply_key(:par, before => before.with_par(par)) }
 
 // The keys on the way to text that doesn't count weren't meant either, so the web goes back to how
 // it was before the typing began.
-pub fn refuse_text_in(field: Str) {
-  before = before_typing_in(field) else return
-  save(before)
-  @typing = Typing { field, before, is_refused: true }
-}
-
-// Returns false if the text is refused, and then par is as it was before the typing began.
-pub fn type_par(text: Str) -> Bool {
-  before = before_typing_in("par") else return false
-  par = limits.parse_par(text)
-  is_allowed = par is not none or text.is_blank()
-  save(if is_allowed { before.with_par(par) } else { before })
-  is_allowed
-}
+pub fn refuse_text_in(input: Input) { apply_key(input, before => before, is_refused: true) }
 
 // Each key starts again from the web as it was before the first, so that typing a number back as it
 // was doesn't cost the web its par.
-fn before_typing_in(field: Str) -> OwnWeb? {
-  if @typing_in != field or not @has_typed or not @has_trail { finish_typing() }
-  if not @has_trail { _ = @trails.swap_remove(try @open_id) }
-  before = copy if @typing is some(typed) { typed.before } else { try @web }
-  @typing = Typing { field, before }
-  before
+fn apply_key(input: Input, change: fn(OwnWeb) -> OwnWeb, is_refused: Bool = false) {
+  if not is_editing_in(input) { finish_typing() }
+  now = @web else return
+  before = copy (@typing?.before else now)
+  @typing = Typing { input, before, is_refused }
+  save(change(before))
 }
 
-pub fn finish_typing() {
-  if @has_typed and @typing is some(typed) and @open_id is some(id) {
-    if edit @trails.get(id) is some(trail) { trail.steps.record(typed.before) }
-  }
+// Whether a key here belongs to the edit that's under way. Another tab's edit ends that. Typing
+// that has changed nothing starts afresh too, so that it can't lose a win from another tab.
+fn is_editing_in(input: Input) -> Bool { @typing_in == input and @has_typed and @has_trail }
 
+pub fn finish_typing() {
+  if @has_typed and @typing is some(typed) { add_undo_step(typed.before) }
   @typing = none
+}
+
+fn add_undo_step(before: OwnWeb) {
+  id = @open_id else return
+  if edit @trails.get(id) is some(trail) { trail.steps.record(before) }
 }
 
 pub fn undo_edit() { retrace(is_undo: true) }
@@ -154,8 +164,10 @@ fn retrace(is_undo: Bool) {
   save(version)
 }
 
+// The web gets a new trail if another tab has edited it since this one did.
 fn save(version: OwnWeb) {
   id = @open_id else return
+  if not @has_trail { _ = @trails.swap_remove(id) }
   left = choices(version)
   edit trail = @trails.get_or_insert(id, Trail { steps: History.new(max_steps: 1 << 40), left })
   trail.left = left

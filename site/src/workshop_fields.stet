@@ -10,7 +10,7 @@ import ./sharing { Stiffness }
 import ./sheet
 import ./units
 import ./words
-import ./workshop
+import ./workshop { Input }
 
 pub view Heading(made: OwnWeb) {
   <header class="panel heading">
@@ -26,37 +26,42 @@ pub view Heading(made: OwnWeb) {
     <label>
       "Winch, cm/s"
       <NumberField
-        field="winch"
+        input={:winch}
         min="1"
         max={limits.fastest_winch}
         number={made.design.winch}
-        on.number={workshop.type_in("winch", :set_winch(value))}
+        on.number={workshop.type_in(:winch, :set_winch(value))}
       />
     </label>
     if made.win is not none { <ParField made={made}/> }
   </header>
 }
 
-// The last text that was typed for par, and the chosen par that it left.
-data Entry { text: Text, is_refused: Bool, left: Par? }
-
 // It's a text field, since a number field gives the same value for nonsense as for a blank.
 view ParField(made: OwnWeb) {
-  var entry: Entry? = none
+  var typed: Text? = none
+  var par_after_typing: Par? = none
 
-  live is_typing = workshop.typing_in == "par"
   live chosen = made.chosen_par
-  live is_refused = @entry?.is_refused else false
 
-  task forget_when_changed {
+  // The reason for refusing text stays after the field is left, though the text doesn't.
+  live complaint = if @typed is some(text) { complaints.about_typed_par(text) } else { none }
+
+  task forget_when_changed_elsewhere {
     restart on @chosen
 
-    if @entry?.left != @chosen { @entry = none }
+    if @chosen != @par_after_typing { @typed = none }
   }
 
   fn type_par(text: Str) {
-    is_allowed = workshop.type_par(text)
-    @entry = Entry { text, is_refused: not is_allowed, left: workshop.web?.chosen_par }
+    if complaints.about_typed_par(text) is none {
+      workshop.type_par(limits.parse_par(text))
+    } else {
+      workshop.refuse_text_in(:par)
+    }
+
+    @typed = text
+    @par_after_typing = workshop.web?.chosen_par
   }
 
   <div class="par">
@@ -65,11 +70,11 @@ view ParField(made: OwnWeb) {
       <input
         inputmode="numeric"
         autocomplete="off"
-        aria-invalid={@is_typing and @is_refused}
+        aria-invalid={workshop.refused_in == :par and @typed is not none}
         aria-describedby="par-note"
         value={
-          if @is_typing and @entry is some(typed) {
-            typed.text
+          if workshop.typing_in == :par and @typed is some(text) {
+            text
           } else {
             @chosen.map(it => "{it}") else ""
           }
@@ -78,9 +83,9 @@ view ParField(made: OwnWeb) {
         on.keydown.enter={workshop.finish_typing()}
       />
     </label>
-    <p id="par-note" class="par-note" class.refused={@is_refused} aria-live="polite">
-      if @is_refused and @entry is some(typed) {
-        {complaints.about_par("“{typed.text}”")}
+    <p id="par-note" class="par-note" class.refused={@complaint is not none} aria-live="polite">
+      if @complaint is some(reason) {
+        {reason}
       } else if made.show_me_misses_par() and made.win is some(won) {
         {complaints.about_missed_par(won)}
       } else {
@@ -116,11 +121,11 @@ pub view Knots(draft: Design) {
 view KnotRow(draft: Design, number: Int, knot: Knot) {
   live name = letter(number)
 
-  fn type_place(axis: Str, x: Int, y: Int) {
+  fn type_place(input: Input, x: Int, y: Int) {
     if Coordinate.of(x) is some(across) and Coordinate.of(y) is some(down) {
-      workshop.type_in("{@name}'s {axis}", :move_knot(number, across, down))
+      workshop.type_in(input, :move_knot(number, across, down))
     } else {
-      workshop.refuse_text_in("{@name}'s {axis}")
+      workshop.refuse_text_in(input)
       toasts.show("A place must be from -{design.farthest} to {design.farthest} cm.")
     }
   }
@@ -128,16 +133,16 @@ view KnotRow(draft: Design, number: Int, knot: Knot) {
   <div class="part">
     <strong>{@name}</strong>
     <NumberField
-      field="{@name}'s x"
+      input={:x(number)}
       aria-label="{@name}'s x"
       number={knot.x}
-      on.number={type_place("x", value, knot.y)}
+      on.number={type_place(:x(number), value, knot.y)}
     />
     <NumberField
-      field="{@name}'s y"
+      input={:y(number)}
       aria-label="{@name}'s y"
       number={knot.y}
-      on.number={type_place("y", knot.x, value)}
+      on.number={type_place(:y(number), knot.x, value)}
     />
     if knot.arrow is some(exit) {
       <select
@@ -274,39 +279,38 @@ view AntRow(which: Int, walker: Walker, knot_count: Int) {
       on.choose={workshop.make(:change_ant(which, Walker { ..walker, crumb: value }))}
     />
     <NumberField
-      field="{@name}'s strength"
+      input={:strength(walker.name)}
       aria-label="{@name}'s strength"
       min="1"
       max={limits.most_strength}
       number={walker.strength}
-      on.number={workshop.type_in("{@name}'s strength", :change_ant(which, Walker {
-        ..walker,
-        strength: value,
-      }))}
+      on.number={workshop.type_in(
+        :strength(walker.name),
+        :change_ant(which, Walker { ..walker, strength: value }),
+      )}
     />
     <NumberField
-      field="{@name}'s start"
+      input={:start(walker.name)}
       aria-label="{@name}'s start"
       min="0"
       max={limits.latest_start}
       number={walker.start}
-      on.number={workshop.type_in("{@name}'s start", :change_ant(which, Walker {
-        ..walker,
-        start: value,
-      }))}
+      on.number={workshop.type_in(
+        :start(walker.name),
+        :change_ant(which, Walker { ..walker, start: value }),
+      )}
     />
     <Remove label="Remove {@name}" on.click={workshop.make(:remove_ant(which))}/>
   </div>
 }
 
-// Sends each whole number as it's typed, and refuses any other text. `field` is the workshop's name
-// for it.
-view NumberField(field: Str, number: Int, on.number: Int, ...input) {
+// Sends each whole number as it's typed, and refuses any other text.
+view NumberField(input: Input, number: Int, on.number: Int, ...input) {
   var typed: Int? = number
 
   // Refused text stays until the typing ends, though the number has gone back.
   task follow {
-    run while workshop.refused_in != field
+    run while workshop.refused_in != input
     restart on number
 
     @typed = number
@@ -316,7 +320,7 @@ view NumberField(field: Str, number: Int, on.number: Int, ...input) {
     ...
     type="number"
     value={edit @typed}
-    on.input={if @typed is some(whole) { on.number(whole) } else { workshop.refuse_text_in(field) }}
+    on.input={if @typed is some(whole) { on.number(whole) } else { workshop.refuse_text_in(input) }}
   />
 }
 
