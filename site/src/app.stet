@@ -15,7 +15,7 @@ import ./play_screen
 import ./saved
 import ./screens { Screen }
 import ./session
-import ./workshop
+import ./undo_keys
 import ./workshop_screen
 
 // Whatever is pressed, a web is only deleted after a yes, and only received from a link that
@@ -26,11 +26,11 @@ claim before saved.receive_web(sent) { link.read returned sent }
 var is_help_open = false
 var listener = shortcuts.Listener()
 
-live commands = help.commands.filter(command => match command.id {
-  :go_on | :fast | :rewind | :start_over => screens.current == :play
-  :undo | :redo => false  // The workshop hears these itself.
-  :help => true
-})
+live commands = if screens.current == :play {
+  help.game_commands + help.page_commands
+} else {
+  help.page_commands
+}
 
 fn open_help() {
   session.pause()
@@ -43,7 +43,6 @@ fn run(shortcut: Shortcut) {
     :fast => session.toggle_fast()
     :rewind => session.rewind()
     :start_over => session.start_over()
-    :undo | :redo => {}
     :help => open_help()
   }
 }
@@ -52,7 +51,7 @@ view Page() {
   <div
     class="page"
     on.keydown={
-      workshop.hear_key(event)
+      undo_keys.hear_key(event)
       if not event.repeat and @listener.press(event, @commands) is some(id) { run(id) }
     }
   >

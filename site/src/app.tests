@@ -106,6 +106,15 @@ test "Show me feeds the ants by itself, takes no moves meanwhile, and counts for
   expect clock(tab) == "0.0 s" and clamped(tab, "AB BC CD DE") == ["CD"]
 }
 
+test "the help lists the game's keys, the Workshop's and its own" {
+  tab = open_tab("/")
+  tab.press("?")
+  expect tab.texts(css(".help dt")) == [
+    "Start, pause or carry on", "Fast, or back to normal", "Back a knot", "Start over",
+    "Undo, in the Workshop", "Redo, in the Workshop", "How to play",
+  ]
+}
+
 test "the keys do what the help says" {
   tab = open_tab("/")
   tab.press("f")

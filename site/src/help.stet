@@ -2,26 +2,35 @@
 import widgets/dialog
 import widgets/shortcuts { Command }
 import ./ant
-import ./workshop
+import ./undo_keys
 
-pub type Shortcut = go_on | fast | rewind | start_over | undo | redo | help
+pub type Shortcut = go_on | fast | rewind | start_over | help
 
-pub const commands: List<Command<Shortcut>> = [
+pub const game_commands: List<Command<Shortcut>> = [
   Command { id: :go_on, label: "Start, pause or carry on", keys: "p" },
   Command { id: :fast, label: "Fast, or back to normal", keys: "f" },
   Command { id: :rewind, label: "Back a knot", keys: "b" },
   Command { id: :start_over, label: "Start over", keys: "r" },
-  Command { id: :undo, label: "Undo, in the Workshop", keys: workshop.undo_keys },
-  Command { id: :redo, label: "Redo, in the Workshop", keys: workshop.redo_keys },
+]
+
+// These work on every screen.
+pub const page_commands: List<Command<Shortcut>> = [
   Command { id: :help, label: "How to play", keys: "?" },
 ]
+
+// The sheet needs one type of id for all its rows.
+fn as_rows<T>(commands: [Command<T>]) -> List<Command<Text>> {
+  commands.map(it => Command { id: it.label, label: it.label, keys: it.keys })
+}
+
+const sheet_rows = as_rows(game_commands) + as_rows(undo_keys.commands) + as_rows(page_commands)
 
 pub view Help(on.close) {
   <dialog.Dialog
     class="help"
     aria-label="How to play"
     on.close={on.close()}
-    on.keydown={workshop.hear_key(event)}
+    on.keydown={undo_keys.hear_key(event)}
   >
     <h2 tabindex="-1" autofocus>"How to play"</h2>
     <p>
@@ -56,7 +65,7 @@ pub view Help(on.close) {
       "can change, and Copy link gives you a link for a friend."
     </p>
     <h3>"Keys"</h3>
-    <shortcuts.Sheet commands={commands}/>
+    <shortcuts.Sheet commands={sheet_rows}/>
     <footer><button class="primary" on.click={on.close()}>"Got it"</button></footer>
   </dialog.Dialog>
 }

@@ -9,7 +9,7 @@ import ./link { Refusal }
 import ./own_web { OwnWeb }
 import ./saved
 import ./screens
-import ./workshop
+import ./undo_keys
 
 var refusal: Refusal? = none
 var uncopied: Text? = none
@@ -78,7 +78,7 @@ pub view Notices() {
     <dialog.Dialog
       aria-label="Your link"
       on.close={@uncopied = none}
-      on.keydown={workshop.hear_key(event)}
+      on.keydown={undo_keys.hear_key(event)}
     >
       <label>
         "This browser wouldn't copy the link, so copy it from here."

@@ -1,6 +1,5 @@
 // The web that's open in the workshop. Each edit is saved at once, and can be undone.
 import extra/undo { History }
-import widgets/shortcuts
 import ./ant { Name }
 import ./design { Design }
 import ./edits { Edit }
@@ -33,9 +32,6 @@ pub type Input =
 // All that's typed in one input until the focus leaves it is one edit. `before` is the web as it
 // was before the first key, and `is_refused` is about the text that the last key left.
 data Typing { input: Input, before: OwnWeb, is_refused: Bool }
-
-pub const undo_keys = "mod+z"
-pub const redo_keys = "mod+shift+z"
 
 pub var open_id: Int? = none
 var trails = Map<Int, Trail>()
@@ -130,26 +126,6 @@ pub fn undo_edit() { retrace(is_undo: true) }
 
 pub fn redo_edit() {
   if @can_redo { retrace(is_undo: false) }
-}
-
-// Unlike the other shortcuts, these repeat, and work in a field or a dialog. A press that was left
-// to the browser would have it change a field, and so make a new edit.
-pub fn hear_key(event: KeyEvent) {
-  keys = shortcuts.keys_of(event)
-  if screens.current != :workshop or (keys != undo_keys and keys != redo_keys) { return }
-  event.prevent_default()
-  if keys == undo_keys { undo_edit() } else { redo_edit() }
-}
-
-// The browser's own Undo and Redo are in its menus too.
-pub fn hear_input(event: TextEvent) {
-  match event.input_type {
-    "historyUndo" => undo_edit()
-    "historyRedo" => redo_edit()
-    else => return
-  }
-
-  event.prevent_default()
 }
 
 fn retrace(is_undo: Bool) {

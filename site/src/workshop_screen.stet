@@ -13,6 +13,7 @@ import ./screens
 import ./timeline { Timeline }
 import ./times
 import ./trip { Trip }
+import ./undo_keys
 import ./words
 import ./workshop
 import ./workshop_fields
@@ -72,7 +73,7 @@ view Bench(id: Int, made: OwnWeb) {
   <div
     class="bench"
     on.focusout={workshop.finish_typing()}
-    on.beforeinput={workshop.hear_input(event)}
+    on.beforeinput={undo_keys.hear_input(event)}
   >
     <section class="stage" aria-label="The draft">
       <draft_board.DraftBoard draft={@draft} preview={edit @dragged}/>
