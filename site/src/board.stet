@@ -4,7 +4,6 @@ import ./footprints
 import ./labels { Place }
 import ./layout { Layout, Tether }
 import ./design
-import ./level
 import ./patch { Patch }
 import ./pieces
 import ./scene
@@ -48,7 +47,7 @@ pub view Board() {
       stops={session.trips[session.followed].stops}
       picture={@picture}
     />
-    for span in 0..@game.web.spans.size { <Rope span={span}/> }
+    for span in 0..@game.web.spans.size { <PressableSpan span={span}/> }
     for clamp, span in @game.web.clamps key clamp { <Clamp clamp={clamp} span={span}/> }
     for knot, span in @game.web.arrows key knot { <Knot knot={knot} exit={span}/> }
     <ants_layer.Ants now={@game} picture={@picture} seats={scene.seats}/>
@@ -67,11 +66,11 @@ pub view Board() {
 pub view GrowthList() {
   if scene.span_labels.is_crowded {
     <ul class="growth-list" aria-label="Each span's growth">
-      for span, rope in @picture.spans key span {
+      for span, plan in session.level.design.spans key span {
         has_no_label = scene.span_labels.places[span] is none
         <li class.with-length={has_no_label}>
-          <strong>{level.span_name(rope)}</strong>
-          if has_no_label { " {words.length(rope.length)}" }
+          <strong>{plan.name()}</strong>
+          if has_no_label { " {words.length(@picture.spans[span].length)}" }
           if session.game.web.is_clamped(span) {
             " clamped"
           } else {
@@ -119,15 +118,15 @@ view Cable(drawn: Layout, tether: Tether) {
   <line class="cable" x1={@knot.x} y1={@knot.y} x2={tether.end.x} y2={tether.end.y}/>
 }
 
-view Rope(span: Int) {
-  live rope = @picture.spans[span]
+view PressableSpan(span: Int) {
+  live plan = session.level.design.spans[span]
   live is_clamped = session.game.web.is_clamped(span)
 
   <Pressable
-    class="span {@rope.stiffness.name}"
+    class="span {@plan.stiffness.name}"
     class.target={scene.drop_target == span and not @is_clamped}
-    aria-label="Clamp {level.span_name(@rope)}"
-    aria-description="{@rope.stiffness.name} rubber"
+    aria-label="Clamp {@plan.name()}"
+    aria-description="{@plan.stiffness.name} rubber"
     aria-pressed={@is_clamped}
     on.press={scene.press_span(span)}
   >
@@ -137,7 +136,7 @@ view Rope(span: Int) {
       has_growth = not @is_clamped and not scene.span_labels.is_crowded
       <Tag
         place={place}
-        length={@rope.length}
+        length={@picture.spans[span].length}
         share={if has_growth { @shares[span] } else { none }}
       />
     }

@@ -343,9 +343,9 @@ test "on any web, a press on a clamp or a span's middle acts on that span, and t
   tab.click("Pause")
 
   knots = List.filled_by(made.knots.size, knot => knot_at(tab, design.letter(knot)))
-  for rope in made.spans.sorted_by(it => (knots[it.to] - knots[it.from]).length())[..2] {
+  for plan in made.spans.sorted_by(it => (knots[it.to] - knots[it.from]).length())[..2] {
     // Each arrow is turned to the span by pressing its letter, so that it's in the way.
-    for (knot, target) in [(rope.from, rope.to), (rope.to, rope.from)] {
+    for (knot, target) in [(plan.from, plan.to), (plan.to, plan.from)] {
       while arrow_of(tab, knot) is some(was) and not was.ends_with(design.letter(target)) {
         press_at(tab, width, knots[knot])
         expect arrow_of(tab, knot) != was
@@ -355,15 +355,15 @@ test "on any web, a press on a clamp or a span's middle acts on that span, and t
     // The first two presses clamp the span and choose its clamp. The rest go round the clamp's
     // ring.
     arrows = List.filled_by(knots.size, knot => arrow_of(tab, knot))
-    (middle, along) = (middle_of(tab, rope.name()), (knots[rope.to] - knots[rope.from]).angle())
+    (middle, along) = (middle_of(tab, plan.name()), (knots[plan.to] - knots[plan.from]).angle())
     edge = List.filled_by(8, i => middle + point.Point.at_angle(along + 45.0 * F64(i)) * 21.0)
     for at in [middle, middle] + edge { press_at(tab, width, at) }
     expect List.filled_by(knots.size, knot => arrow_of(tab, knot)) == arrows
-    expect clamped(tab, rope.name()) == [rope.name()]
+    expect clamped(tab, plan.name()) == [plan.name()]
 
     free = made.spans.map(it => it.name()).first_where(it => clamped(tab, it).is_empty())
       else panic("no span is free")
     drag_across(tab, width, edge[0], middle_of(tab, free))
-    expect clamped(tab, "{rope.name()} {free}") == [free]
+    expect clamped(tab, "{plan.name()} {free}") == [free]
   }
 }

@@ -19,33 +19,35 @@ pub type Coordinate = Int where -farthest <= it <= farthest
 // `arrow` is the span that ants leave by. It's none just when the knot has no spans.
 pub data Knot { x: Coordinate, y: Coordinate, arrow: Int? = none }
 
-pub data Rope { from: Int, to: Int, stiffness: Stiffness }
+// A game makes a Span of this, by giving it a length.
+pub data SpanPlan { from: Int, to: Int, stiffness: Stiffness }
 
-// The times are in seconds. A nest or a crumb is none once its knot has been removed.
-pub data Walker { name: Name, nest: Int?, crumb: Int?, strength: Int, start: Int }
+// A game makes an Errand of this. Its times are in seconds, where an Errand's are in ticks. A nest
+// or a crumb is none once its knot has been removed.
+pub data AntPlan { name: Name, nest: Int?, crumb: Int?, strength: Int, start: Int }
 
 pub data Design {
   knots: List<Knot>,
-  spans: List<Rope>,
+  spans: List<SpanPlan>,
   clamps: List<Int>,  // For each clamp, the span that it starts on.
   winch: Int,         // This is in centimeters a second.
-  ants: List<Walker>,
+  ants: List<AntPlan>,
 } where hangs_together(knots, spans, clamps, ants)
 
 // Designs are saved and sent, so one that's read back may have been written by hand.
-fn hangs_together(knots: [Knot], spans: [Rope], clamps: [Int], ants: [Walker]) -> Bool {
+fn hangs_together(knots: [Knot], spans: [SpanPlan], clamps: [Int], ants: [AntPlan]) -> Bool {
   knots.size <= letter_count
     and spans.size <= pair_count
     and spans.all(it => 0 <= it.from < knots.size and 0 <= it.to < knots.size and it.from != it.to)
     and every number, knot in knots { is_arrow_of(number, knot.arrow, spans) }
     and every i, span in clamps { 0 <= span < spans.size and not clamps[..i].has(span) }
-    and every i, walker in ants {
-      not ants[..i].any(other => other.name == walker.name)
-        and [walker.nest, walker.crumb].all(end => end is not some(knot) or 0 <= knot < knots.size)
+    and every i, plan in ants {
+      not ants[..i].any(other => other.name == plan.name)
+        and [plan.nest, plan.crumb].all(end => end is not some(knot) or 0 <= knot < knots.size)
     }
 }
 
-fn is_arrow_of(knot: Int, arrow: Int?, spans: [Rope]) -> Bool {
+fn is_arrow_of(knot: Int, arrow: Int?, spans: [SpanPlan]) -> Bool {
   span = arrow else return not spans.any(it => it.touches(knot))
   0 <= span < spans.size and spans[span].touches(knot)
 }
@@ -54,20 +56,20 @@ pub fn letter(knot: Int) -> Text { "{Char(u8(Int('A') + knot))}" }
 
 pub fn Knot.place(self) -> Point { Point { x: F64(@x), y: F64(@y) } }
 
-pub fn Rope.touches(self, knot: Int) -> Bool { @from == knot or @to == knot }
+pub fn SpanPlan.touches(self, knot: Int) -> Bool { @from == knot or @to == knot }
 
-pub fn Rope.joins(self, one: Int, other: Int) -> Bool {
+pub fn SpanPlan.joins(self, one: Int, other: Int) -> Bool {
   (@from, @to) == (one, other) or (@from, @to) == (other, one)
 }
 
-pub fn Rope.name(self) -> Text { letter(@from) + letter(@to) }
+pub fn SpanPlan.name(self) -> Text { letter(@from) + letter(@to) }
 
 // Where the knots are before any stretching, in centimeters.
 pub fn Design.homes(self) -> List<Point> { @knots.map(knot => knot.place()) }
 
 // A span starts as long as the distance between its knots, to the nearest centimeter.
-pub fn Design.cm(self, rope: Rope) -> Int {
-  (@knots[rope.to].place() - @knots[rope.from].place()).length().round().to_int()
+pub fn Design.cm(self, plan: SpanPlan) -> Int {
+  (@knots[plan.to].place() - @knots[plan.from].place()).length().round().to_int()
     else panic("a knot is too far away")
 }
 
@@ -87,7 +89,7 @@ pub fn Design.growths(self) -> List<Int?> {
 
 fn Design.pull(self) -> Size { @winch * per_cm / ticks_per_second }
 
-fn Walker.errand(self) -> Errand {
+fn AntPlan.errand(self) -> Errand {
   Errand {
     name: @name,
     nest: @nest else panic("the ant has no nest"),
@@ -104,25 +106,25 @@ pub fn Design.start(self) -> Game {
   claim result.web.clamps == @clamps
   claim result.web.arrows.size == @knots.size
     and every i, knot in @knots { knot.arrow == result.web.arrows[i] }
-  claim result.web.spans.size == @spans.size and every i, rope in @spans {
+  claim result.web.spans.size == @spans.size and every i, plan in @spans {
     span = result.web.spans[i]
-    (span.from, span.to, span.stiffness) == (rope.from, rope.to, rope.stiffness)
+    (span.from, span.to, span.stiffness) == (plan.from, plan.to, plan.stiffness)
   }
 
-  claim result.ants.size == @ants.size and every i, walker in @ants {
+  claim result.ants.size == @ants.size and every i, plan in @ants {
     errand = result.ants[i].errand
-    (errand.name, some(errand.nest), some(errand.crumb)) == (walker.name, walker.nest, walker.crumb)
-      and (errand.sets_out, errand.stamina) == (50 * walker.start, 50 * walker.strength)
+    (errand.name, some(errand.nest), some(errand.crumb)) == (plan.name, plan.nest, plan.crumb)
+      and (errand.sets_out, errand.stamina) == (50 * plan.start, 50 * plan.strength)
   }
 
-  spans = @spans.map(rope => Span {
-    from: rope.from,
-    to: rope.to,
-    stiffness: rope.stiffness,
-    length: @cm(rope) * per_cm,
+  spans = @spans.map(plan => Span {
+    from: plan.from,
+    to: plan.to,
+    stiffness: plan.stiffness,
+    length: @cm(plan) * per_cm,
   })
 
   arrows = @knots.map(knot => knot.arrow else panic("a knot has no spans"))
-  ropes = Web.of(spans, @clamps, arrows) else panic("the web breaks a rule")
-  Game(ropes, @ants.map(walker => walker.errand()), @pull())
+  unstretched = Web.of(spans, @clamps, arrows) else panic("the web breaks a rule")
+  Game(unstretched, @ants.map(plan => plan.errand()), @pull())
 }

@@ -115,15 +115,15 @@ view Drawing(draft: Design, area: Sheet, on.press: Int) {
   live span_labels = Labels.of_draft(@picture, draft, @seats)
   live faults = limits.design_faults(draft)
 
-  for walker in draft.ants key walker.name {
-    if walker.nest is some(nest) {
+  for plan in draft.ants key plan.name {
+    if plan.nest is some(nest) {
       <g transform={@picture.knots[nest].transform()}><pieces.Nest/></g>
     }
   }
   <board.Rigging drawn={@picture} winch={draft.winch}/>
-  for span, rope in draft.spans key span {
+  for span, plan in draft.spans key span {
     (from, to) = @picture.ends(span)
-    <g class="span {rope.stiffness.name}">
+    <g class="span {plan.stiffness.name}">
       if @faults.any(it => it.is_at_span(span)) {
         <line class="fault" x1={from.x} y1={from.y} x2={to.x} y2={to.y}/>
       }
@@ -139,13 +139,13 @@ view Drawing(draft: Design, area: Sheet, on.press: Int) {
       />
     }
   }
-  for which, walker in draft.ants key walker.name {
+  for which, plan in draft.ants key plan.name {
     if @seats.crumbs[which] is some(pose) {
-      <g class="crumb" transform={pose.at.transform()}><pieces.Crumb name={walker.name}/></g>
+      <g class="crumb" transform={pose.at.transform()}><pieces.Crumb name={plan.name}/></g>
     }
     if @seats.waits[which] is some(pose) {
-      <g class="ant {walker.name.name}" transform={pose.at.transform(pose.heading + 180.0)}>
-        <pieces.AntBody name={walker.name}/>
+      <g class="ant {plan.name.name}" transform={pose.at.transform(pose.heading + 180.0)}>
+        <pieces.AntBody name={plan.name}/>
       </g>
     }
   }

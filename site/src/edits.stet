@@ -1,7 +1,7 @@
 // The changes that a maker can make to a design. Any of them may leave a draft.
 import ./ant { Name }
-import ./design { Coordinate, Design, Knot, Rope, Walker }
-import ./level { Sketch, errand }
+import ./design { AntPlan, Coordinate, Design, Knot, SpanPlan }
+import ./level { Sketch, ant_plan }
 import ./sharing { Stiffness }
 
 pub type Edit =
@@ -15,7 +15,7 @@ pub type Edit =
   | set_clamp(span: Int, is_clamped: Bool)
   | set_winch(cm_per_second: Int)
   | add_ant(name: Name)
-  | change_ant(which: Int, walker: Walker)
+  | change_ant(which: Int, plan: AntPlan)
   | remove_ant(which: Int)
 
 // What a new web starts as.
@@ -25,7 +25,7 @@ pub const single_rope = Sketch {
   clamps: "",
   arrows: "BA",
   winch: 5,
-  errands: [errand(:pip, "AB", stamina: 30)],
+  ants: [ant_plan(:pip, "AB", strength: 30)],
 }.design()
 
 pub fn edited(before: Design, change: Edit) -> Design {
@@ -39,21 +39,21 @@ pub fn edited(before: Design, change: Edit) -> Design {
     :point_arrow(knot, span) => knots[knot].arrow = span
     :join(from, to) => {
       for end in [from, to] { knots[end].arrow = knots[end].arrow else spans.size }
-      spans.push(Rope { from, to, stiffness: :firm })
+      spans.push(SpanPlan { from, to, stiffness: :firm })
     }
     :cut(span) => return without_span(before, span)
     :set_rubber(span, stiffness) => spans[span].stiffness = stiffness
     :set_clamp(span, true) => if not clamps.has(span) { clamps.push(span) }
     :set_clamp(span, false) => clamps.retain(held => held != span)
     :set_winch(cm_per_second) => winch = cm_per_second
-    :add_ant(name) => ants.push(Walker {
+    :add_ant(name) => ants.push(AntPlan {
       name,
       nest: if knots.size > 0 { 0 } else { none },
       crumb: if knots.size > 1 { knots.size - 1 } else { none },
       strength: 30,
       start: 0,
     })
-    :change_ant(which, walker) => ants[which] = walker
+    :change_ant(which, plan) => ants[which] = plan
     :remove_ant(which) => _ = ants.remove(which)
   }
 
@@ -89,15 +89,15 @@ fn without_knot(before: Design, knot: Int) -> Design {
   Design {
     ..bare,
     knots: bare.knots[..knot] + bare.knots[knot + 1..],
-    spans: bare.spans.map(rope => Rope {
-      ..rope,
-      from: renumbered(rope.from, knot) else panic("a span outlasted its knot"),
-      to: renumbered(rope.to, knot) else panic("a span outlasted its knot"),
+    spans: bare.spans.map(plan => SpanPlan {
+      ..plan,
+      from: renumbered(plan.from, knot) else panic("a span outlasted its knot"),
+      to: renumbered(plan.to, knot) else panic("a span outlasted its knot"),
     }),
-    ants: bare.ants.map(walker => Walker {
-      ..walker,
-      nest: renumbered(walker.nest, knot),
-      crumb: renumbered(walker.crumb, knot),
+    ants: bare.ants.map(plan => AntPlan {
+      ..plan,
+      nest: renumbered(plan.nest, knot),
+      crumb: renumbered(plan.crumb, knot),
     }),
   }
 }

@@ -1,7 +1,7 @@
 import ./levels
 import ./samples { corner }
 
-fn span_names(laid_out: Design) -> List<Text> { laid_out.spans.map(rope => rope.name()) }
+fn span_names(laid_out: Design) -> List<Text> { laid_out.spans.map(plan => plan.name()) }
 
 test "Corner can be made from a single rope" {
   var made = single_rope
@@ -15,11 +15,11 @@ test "Corner can be made from a single rope" {
     :set_clamp(2, true),
     :point_arrow(1, 1),
     :set_winch(18),
-    :change_ant(0, errand(:pip, "AC", stamina: 40)),
+    :change_ant(0, ant_plan(:pip, "AC", strength: 40)),
   ]
   for step in steps { made = edited(made, step) }
   expect made == corner
-  expect made.spans.map(rope => made.cm(rope)) == [40, 30, 50]
+  expect made.spans.map(plan => made.cm(plan)) == [40, 30, 50]
 }
 
 test "a cut span takes its clamp, and its arrows turn to what's left" {
@@ -44,9 +44,9 @@ test "a removed knot takes its spans, and its ants lose their nest or their crum
 // The same web by its knots' places, which no removal renumbers.
 fn ropes_by_place(laid_out: Design) -> List<(Int, Int, Int, Int, Stiffness, Bool)> {
   List.filled_by(laid_out.spans.size, span => {
-    rope = laid_out.spans[span]
-    (from, to) = (laid_out.knots[rope.from], laid_out.knots[rope.to])
-    (from.x, from.y, to.x, to.y, rope.stiffness, laid_out.clamps.has(span))
+    plan = laid_out.spans[span]
+    (from, to) = (laid_out.knots[plan.from], laid_out.knots[plan.to])
+    (from.x, from.y, to.x, to.y, plan.stiffness, laid_out.clamps.has(span))
   })
 }
 

@@ -13,8 +13,8 @@ fn row(span_count: Size, take clamps: List<Int>, cm_per_second: Size, errand: Er
   })
 
   arrows = List.filled_by(span_count + 1, knot => min(Int(knot), span_count - 1))
-  ropes = Web.of(spans, clamps, arrows) else panic("the row was refused")
-  Game(ropes, [errand], cm_per_second * per_cm / ticks_per_second)
+  unstretched = Web.of(spans, clamps, arrows) else panic("the row was refused")
+  Game(unstretched, [errand], cm_per_second * per_cm / ticks_per_second)
 }
 
 fn play_out(edit game: Game) -> F64 {

@@ -46,8 +46,8 @@ test "a web of any shape stays on the board, with its knots apart and off its sp
     for i, knot in picture.knots {
       expect 60.0 < knot.x < shape.size().x - 60.0 and 60.0 < knot.y < shape.size().y - 60.0
       for other in picture.knots[..i] { expect (other - knot).length() > 80.0 }
-      for span, rope in picture.spans {
-        expect rope.touches(i) or picture.distance_to(span, knot) > 50.0
+      for span in 0..picture.spans.size {
+        expect picture.spans[span].touches(i) or picture.distance_to(span, knot) > 50.0
       }
     }
   }

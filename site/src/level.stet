@@ -1,12 +1,11 @@
 // A web to play, and how the eight are written down. Knots are lettered from A, and a span is named
 // by its two knots, as in "AB".
 import ./ant { Name }
-import ./design { Design, Knot, Rope, Walker, letter }
+import ./design { AntPlan, Design, Knot, SpanPlan }
 import ./game { Game, Move }
 import ./replay { TimedMove }
 import ./sharing { Stiffness }
 import ./units { ticks_per_second }
-import ./web { Span }
 
 pub data Level {
   id: Text = "",  // The best times on the eight are saved under this.
@@ -27,38 +26,30 @@ pub data Sketch {
   clamps: Text,  // The spans that start clamped, as in "AB CD".
   arrows: Text,  // For each knot, the letter that its arrow starts by pointing to.
   winch: Int,
-  errands: List<Walker>,
+  ants: List<AntPlan>,
 }
 
 // When this ant stands at the first knot of `leg`, point the arrow to the second, and have the
 // clamps on these spans. With no spans, the clamps stay where they are.
 pub data Cue { name: Name, leg: Text, clamps: Text = "" }
 
-pub fn span_name(span: Span) -> Text { letter(span.from) + letter(span.to) }
-
 fn knot_of(letter: u8) -> Int { Int(letter) - Int('A') }
 
 // `ends` is the ant's nest and then its crumb, as in "AD". The times are in seconds.
-pub fn errand(name: Name, ends: Str, stamina: Int, sets_out: Int = 0) -> Walker {
-  Walker {
-    name,
-    nest: knot_of(ends[0]),
-    crumb: knot_of(ends[1]),
-    strength: stamina,
-    start: sets_out,
-  }
+pub fn ant_plan(name: Name, ends: Str, strength: Int, start: Int = 0) -> AntPlan {
+  AntPlan { name, nest: knot_of(ends[0]), crumb: knot_of(ends[1]), strength, start }
 }
 
-fn span_between(spans: [Rope], one: Int, other: Int) -> Int {
+fn span_between(spans: [SpanPlan], one: Int, other: Int) -> Int {
   spans.find_where(span => span.joins(one, other)) else panic("no span joins those knots")
 }
 
-fn spans_named(spans: [Rope], names: Str) -> List<Int> {
+fn spans_named(spans: [SpanPlan], names: Str) -> List<Int> {
   names.words().list().map(name => span_between(spans, knot_of(name[0]), knot_of(name[1])))
 }
 
 pub fn Sketch.design(self) -> Design {
-  spans = @spans.map(((name, stiffness)) => Rope {
+  spans = @spans.map(((name, stiffness)) => SpanPlan {
     from: knot_of(name[0]),
     to: knot_of(name[1]),
     stiffness,
@@ -70,7 +61,7 @@ pub fn Sketch.design(self) -> Design {
     arrow: span_between(spans, knot, knot_of(@arrows[knot])),
   })
 
-  Design { knots, spans, clamps: spans_named(spans, @clamps), winch: @winch, ants: @errands }
+  Design { knots, spans, clamps: spans_named(spans, @clamps), winch: @winch, ants: @ants }
 }
 
 pub fn Level.start(self) -> Game { @design.start() }
@@ -94,7 +85,7 @@ pub fn Level.moves_due(self, now: Game) -> List<Move> {
 
 fn Cue.is_for(self, name: Name, knot: Int) -> Bool { @name == name and knot_of(@leg[0]) == knot }
 
-fn Cue.moves(self, spans: [Rope], clamps: [Int]) -> List<Move> {
+fn Cue.moves(self, spans: [SpanPlan], clamps: [Int]) -> List<Move> {
   knot = knot_of(@leg[0])
   var moves: List<Move> = [:arrow(knot, span_between(spans, knot, knot_of(@leg[1])))]
 

@@ -1,5 +1,5 @@
 // The levels, in the order that they're played.
-import ./level { Cue, Level, Sketch, errand }
+import ./level { Cue, Level, Sketch, ant_plan }
 
 pub const all: List<Level> = [
   first_crumb,
@@ -22,7 +22,7 @@ const first_crumb = Level {
     clamps: "AC",
     arrows: "BDDB",
     winch: 30,
-    errands: [errand(:pip, "AD", stamina: 30)],
+    ants: [ant_plan(:pip, "AD", strength: 30)],
   }.design(),
   par_seconds: 23,
   solution: :cues([Cue { name: :pip, leg: "AB", clamps: "BD" }]),
@@ -38,7 +38,7 @@ const old_paradox = Level {
     clamps: "",
     arrows: "BA",
     winch: 15,
-    errands: [errand(:pip, "AB", stamina: 30)],
+    ants: [ant_plan(:pip, "AB", strength: 30)],
   }.design(),
   par_seconds: 26,
   solution: :cues([]),
@@ -54,7 +54,7 @@ const leapfrog = Level {
     clamps: "AB",
     arrows: "BCDED",
     winch: 12,
-    errands: [errand(:pip, "AE", stamina: 56)],
+    ants: [ant_plan(:pip, "AE", strength: 56)],
   }.design(),
   par_seconds: 49,
   solution: :cues([
@@ -82,7 +82,7 @@ const long_way_round = Level {
     clamps: "BC",
     arrows: "BCDCFBD",
     winch: 36,
-    errands: [errand(:pip, "AD", stamina: 42)],
+    ants: [ant_plan(:pip, "AD", strength: 42)],
   }.design(),
   par_seconds: 33,
   solution: :cues([
@@ -104,7 +104,7 @@ const parting_ways = Level {
     clamps: "AB CD",
     arrows: "BCEFCD",
     winch: 16,
-    errands: [errand(:pip, "AE", stamina: 38), errand(:moss, "AF", stamina: 38, sets_out: 4)],
+    ants: [ant_plan(:pip, "AE", strength: 38), ant_plan(:moss, "AF", strength: 38, start: 4)],
   }.design(),
   par_seconds: 34,
   solution: :cues([
@@ -126,7 +126,7 @@ const one_must_give = Level {
     clamps: "AB BC BD",
     arrows: "BCBBB",
     winch: 10,
-    errands: [errand(:pip, "AC", stamina: 16), errand(:moss, "DE", stamina: 16, sets_out: 1)],
+    ants: [ant_plan(:pip, "AC", strength: 16), ant_plan(:moss, "DE", strength: 16, start: 1)],
   }.design(),
   par_seconds: 16,
   solution: :cues([
@@ -154,10 +154,10 @@ const rush_hour = Level {
     clamps: "AB EF",
     arrows: "CCDFDD",
     winch: 22,
-    errands: [
-      errand(:pip, "AF", stamina: 48),
-      errand(:moss, "BE", stamina: 48, sets_out: 3),
-      errand(:rue, "FA", stamina: 48, sets_out: 6),
+    ants: [
+      ant_plan(:pip, "AF", strength: 48),
+      ant_plan(:moss, "BE", strength: 48, start: 3),
+      ant_plan(:rue, "FA", strength: 48, start: 6),
     ],
   }.design(),
   par_seconds: 46,
@@ -195,11 +195,11 @@ const orb_web = Level {
     clamps: "AB CD EF",
     arrows: "GCGGGAD",
     winch: 64,
-    errands: [
-      errand(:pip, "AD", stamina: 26),
-      errand(:moss, "EB", stamina: 26, sets_out: 2),
-      errand(:rue, "CF", stamina: 26, sets_out: 4),
-      errand(:tam, "DA", stamina: 26, sets_out: 6),
+    ants: [
+      ant_plan(:pip, "AD", strength: 26),
+      ant_plan(:moss, "EB", strength: 26, start: 2),
+      ant_plan(:rue, "CF", strength: 26, start: 4),
+      ant_plan(:tam, "DA", strength: 26, start: 6),
     ],
   }.design(),
   par_seconds: 27,

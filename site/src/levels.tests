@@ -68,8 +68,7 @@ test "the last level's errands start as they're written" {
 
 test "every level starts with the clamps that it names" {
   clamped = all.map(chosen => {
-    ropes = chosen.start().web
-    ropes.clamps.map(span => level.span_name(ropes.spans[span])).join(" ")
+    chosen.start().web.clamps.map(span => chosen.design.spans[span].name()).join(" ")
   })
 
   expect clamped == ["AC", "", "AB", "BC", "AB CD", "AB BC BD", "AB EF", "AB CD EF"]

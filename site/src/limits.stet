@@ -1,7 +1,7 @@
 // The limits that a web has to keep before it can be played, and the ways in which a draft breaks
 // them. The geometry is in whole numbers, so that a knot right at a limit is always within it.
 import ./ant { Name }
-import ./design { Design, Knot, Rope, Walker }
+import ./design { AntPlan, Design, Knot, SpanPlan }
 
 pub const most_knots = 8
 pub const most_spans = 12
@@ -75,12 +75,12 @@ pub fn design_faults(draft: Design) -> List<Fault> {
       and draft.spans.size <= 12
       and 1 <= draft.winch <= 100
       and draft.ants.size >= 1
-      and every walker in draft.ants {
-        walker.nest is some(nest)
-          and walker.crumb is some(crumb)
+      and every plan in draft.ants {
+        plan.nest is some(nest)
+          and plan.crumb is some(crumb)
           and nest != crumb
-          and 1 <= walker.strength <= 120
-          and 0 <= walker.start <= 30
+          and 1 <= plan.strength <= 120
+          and 0 <= plan.start <= 30
       }
   }
 
@@ -106,8 +106,8 @@ fn knot_faults(draft: Design) -> List<Fault> {
       if dot(knot, earlier, earlier) < knot_gap * knot_gap { found.push(:near_knot(other, number)) }
     }
 
-    for span, rope in draft.spans {
-      if not rope.touches(number) and is_near(knot, knots[rope.from], knots[rope.to]) {
+    for span, plan in draft.spans {
+      if not plan.touches(number) and is_near(knot, knots[plan.from], knots[plan.to]) {
         found.push(:near_span(number, span))
       }
     }
@@ -122,10 +122,10 @@ fn span_faults(draft: Design) -> List<Fault> {
   strays = unjoined(draft)
   if not strays.is_empty() { found.push(:unjoined(strays)) }
 
-  for span, rope in draft.spans {
+  for span, plan in draft.spans {
     for other, earlier in draft.spans[..span] {
-      if rope.joins(earlier.from, earlier.to) { found.push(:doubled(span, other)) }
-      if straddles(draft.knots, rope, earlier) and straddles(draft.knots, earlier, rope) {
+      if plan.joins(earlier.from, earlier.to) { found.push(:doubled(span, other)) }
+      if straddles(draft.knots, plan, earlier) and straddles(draft.knots, earlier, plan) {
         found.push(:crossing(span, other))
       }
     }
@@ -136,20 +136,20 @@ fn span_faults(draft: Design) -> List<Fault> {
 }
 
 // There are only four names, and no two ants share one, so there can't be too many.
-fn ant_faults(ants: [Walker]) -> List<Fault> {
+fn ant_faults(ants: [AntPlan]) -> List<Fault> {
   var found = List<Fault>()
   if ants.is_empty() { found.push(:no_ants) }
-  for walker in ants {
-    name = walker.name
-    if walker.nest is none { found.push(:no_nest(name)) }
-    if walker.crumb is none {
+  for plan in ants {
+    name = plan.name
+    if plan.nest is none { found.push(:no_nest(name)) }
+    if plan.crumb is none {
       found.push(:no_crumb(name))
-    } else if walker.crumb == walker.nest {
+    } else if plan.crumb == plan.nest {
       found.push(:crumb_at_nest(name))
     }
 
-    if not (1 <= walker.strength <= most_strength) { found.push(:strength(name)) }
-    if not (0 <= walker.start <= latest_start) { found.push(:start(name)) }
+    if not (1 <= plan.strength <= most_strength) { found.push(:strength(name)) }
+    if not (0 <= plan.start <= latest_start) { found.push(:start(name)) }
   }
 
   found
@@ -178,9 +178,9 @@ fn is_near(knot: Knot, from: Knot, to: Knot) -> Bool {
 }
 
 // Whether one span's ends are on opposite sides of the other's line.
-fn straddles(knots: [Knot], rope: Rope, line: Rope) -> Bool {
+fn straddles(knots: [Knot], plan: SpanPlan, line: SpanPlan) -> Bool {
   (from, to) = (knots[line.from], knots[line.to])
-  cross(from, to, knots[rope.from]) * cross(from, to, knots[rope.to]) < 0
+  cross(from, to, knots[plan.from]) * cross(from, to, knots[plan.to]) < 0
 }
 
 // The knots that aren't in the web's largest piece.
@@ -189,8 +189,8 @@ fn unjoined(draft: Design) -> List<Int> {
 
   // Each piece is known by one of its knots.
   var pieces = numbers
-  for rope in draft.spans {
-    (kept, merged) = (pieces[rope.from], pieces[rope.to])
+  for plan in draft.spans {
+    (kept, merged) = (pieces[plan.from], pieces[plan.to])
     pieces = pieces.map(piece => if piece == merged { kept } else { piece })
   }
 

@@ -56,13 +56,13 @@ test "an ant needs a nest and a crumb, and its numbers and the winch's have limi
   expect after(corner, [:remove_knot(2)]) == ["Pip has no crumb. Choose a knot for it."]
   expect after(corner, [:remove_knot(0)]) == ["Pip has no nest. Choose a knot for it."]
   pip = corner.ants[0]
-  expect after(corner, [:change_ant(0, Walker { ..pip, crumb: 0, strength: 121, start: 31 })]) == [
+  expect after(corner, [:change_ant(0, AntPlan { ..pip, crumb: 0, strength: 121, start: 31 })]) == [
     "Pip's crumb must be away from its nest.",
     "Pip's strength must be 1 to 120 s.",
     "Pip's start must be at 0 to 30 s.",
   ]
-  expect after(corner, [:change_ant(0, Walker { ..pip, strength: 0, start: -1 })]).size == 2
-  expect after(corner, [:change_ant(0, Walker { ..pip, strength: 1 }), :set_winch(1)]) == []
+  expect after(corner, [:change_ant(0, AntPlan { ..pip, strength: 0, start: -1 })]).size == 2
+  expect after(corner, [:change_ant(0, AntPlan { ..pip, strength: 1 }), :set_winch(1)]) == []
   expect after(corner, [:set_winch(101)]) == ["The winch must pull 1 to 100 cm/s, not 101."]
   expect after(corner, [:set_winch(0)]).size == 1
 }

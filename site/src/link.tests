@@ -94,7 +94,7 @@ test "any web that's won opens from its link just as it was" (seed: u32) {
   var made = random_web(edit rng)
   made.winch = 1 + rng.below(4)
   made.ants.truncate(1 + rng.below(2))
-  for edit walker in made.ants { walker.strength = 120 }
+  for edit plan in made.ants { plan.strength = 120 }
 
   var own = OwnWeb("Mine", made), tried = Attempt(own.level())
   while not tried.timeline.now.is_over() {

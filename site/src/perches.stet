@@ -1,6 +1,6 @@
 // Where each crumb lies and each ant waits, so that none covers another or a knot's letter. Room is
 // kept for wherever the arrows and clamps could be, so that no move shifts any of them.
-import ./design { Walker }
+import ./design { AntPlan }
 import ./footprints
 import ./game { Game }
 import ./layout { Layout, Pose }
@@ -27,24 +27,24 @@ type Flaw = nothing | on_a_piece | on_a_rope | astray | covering
 data Surroundings { keep_clear: List<Patch>, ropes: List<Patch>, pieces: List<Patch> }
 
 // In the workshop every ant waits, so none stands on a knot.
-pub fn Perches.new(picture: Layout, ants: [Walker], is_in_play: Bool = true) -> Perches {
+pub fn Perches.new(picture: Layout, ants: [AntPlan], is_in_play: Bool = true) -> Perches {
   var around = surroundings(picture, if is_in_play { ants } else { [] })
   var crumbs = List<Pose?>(), waits = List<Pose?>()
-  for walker in ants {
-    crumbs.push(walker.crumb.map(knot => around.settle(picture, knot, footprints.crumb)))
+  for plan in ants {
+    crumbs.push(plan.crumb.map(knot => around.settle(picture, knot, footprints.crumb)))
   }
 
-  for which, walker in ants {
-    is_first_out = walker.start == 0
-      and not ants[..which].any(other => other.start == 0 and other.nest == walker.nest)
-    nest = if is_in_play and is_first_out { none } else { walker.nest }
+  for which, plan in ants {
+    is_first_out = plan.start == 0
+      and not ants[..which].any(other => other.start == 0 and other.nest == plan.nest)
+    nest = if is_in_play and is_first_out { none } else { plan.nest }
     waits.push(nest.map(knot => around.settle(picture, knot, footprints.ant)))
   }
 
   Perches { crumbs, waits }
 }
 
-fn surroundings(picture: Layout, walkers: [Walker]) -> Surroundings {
+fn surroundings(picture: Layout, ants: [AntPlan]) -> Surroundings {
   var keep_clear = footprints.knots(picture) + footprints.fixtures(picture)
   var pieces = List.filled_by(picture.spans.size, span => footprints.clamp(picture, span, true))
   for knot in 0..picture.knots.size {
@@ -54,7 +54,7 @@ fn surroundings(picture: Layout, walkers: [Walker]) -> Surroundings {
     }
 
     // No ant stands on its own crumb's knot, since it's fed there.
-    if walkers.any(walker => walker.crumb != knot) {
+    if ants.any(plan => plan.crumb != knot) {
       keep_clear.push(footprints.standing_ant(picture, knot))
       keep_clear.append(exits.map(exit => footprints.stand_in(picture, knot, exit)))
 

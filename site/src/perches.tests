@@ -58,7 +58,7 @@ test "no crumb or waiting ant covers another or a letter, on a web of any shape"
 
 test "of the ants that set out together from one nest, only one stands on the knot" {
   var together = largest
-  for edit walker in together.ants { walker.start = 0 }
+  for edit plan in together.ants { plan.start = 0 }
   now = together.start()
   seats = Perches(Layout(together.homes(), now.web.spans), together.ants)
   expect seats.waiting_place(now, 0) is none and seats.waiting(now).size == 3

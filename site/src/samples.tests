@@ -2,10 +2,10 @@
 import random
 import ./ant { Name }
 import ./attempt { Attempt }
-import ./design { Design, Walker }
+import ./design { AntPlan, Design }
 import ./edits { Edit }
 import ./game { Move }
-import ./level { Sketch, errand }
+import ./level { Sketch, ant_plan }
 import ./limits
 import ./own_web { OwnWeb }
 import ./sharing { Stiffness }
@@ -16,7 +16,7 @@ pub const corner: Design = Sketch {
   clamps: "AC",
   arrows: "BCB",
   winch: 18,
-  errands: [errand(:pip, "AC", stamina: 40)],
+  ants: [ant_plan(:pip, "AC", strength: 40)],
 }.design()
 
 // Its clamped span AB is soon drawn as short as a span can be.
@@ -26,7 +26,7 @@ pub const kite: Design = Sketch {
   clamps: "AB",
   arrows: "BADC",
   winch: 20,
-  errands: [errand(:pip, "CD", stamina: 30)],
+  ants: [ant_plan(:pip, "CD", strength: 30)],
 }.design()
 
 pub const largest: Design = Sketch {
@@ -35,7 +35,7 @@ pub const largest: Design = Sketch {
   clamps: "",
   arrows: "BABCAEFG",
   winch: 100,
-  errands: Name.all.map(name => errand(name, "AH", stamina: 120, sets_out: 30)),
+  ants: Name.all.map(name => ant_plan(name, "AH", strength: 120, start: 30)),
 }.design()
 
 // A web whose maker has won it, by making these moves at the start.
@@ -68,7 +68,7 @@ pub fn random_edit(edit rng: random.Rng, before: Design) -> Edit {
     10 if spans > 0 => :set_rubber(span, Stiffness.all[rng.below(3)])
     11 if spans > 0 => :set_clamp(span, rng.below(3) > 0)
     12 if unused is some(name) => :add_ant(name)
-    13 if ants > 0 and knots > 0 => :change_ant(which, Walker {
+    13 if ants > 0 and knots > 0 => :change_ant(which, AntPlan {
       name: before.ants[which].name,
       nest: knot,
       crumb: other,
@@ -107,7 +107,7 @@ pub fn random_web(edit rng: random.Rng) -> Design {
   made.ants = Name.all[..min(4, 1 + rng.below(6))].map(name => {
     other = (favorite + 1 + rng.below(count - 1)) % count
     (nest, crumb) = if rng.below(2) == 0 { (favorite, other) } else { (other, favorite) }
-    Walker { name, nest, crumb, strength: 1 + rng.below(120), start: max(0, rng.below(45) - 14) }
+    AntPlan { name, nest, crumb, strength: 1 + rng.below(120), start: max(0, rng.below(45) - 14) }
   })
 
   made

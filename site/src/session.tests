@@ -11,16 +11,16 @@ import ./words
 
 with test_tabs
 
-fn press_span(tab: BrowserTab, now: Game, span: Int) {
-  tab.press_in("Clamp {level.span_name(now.web.spans[span])}", "enter")
+fn press_span(tab: BrowserTab, chosen: Level, span: Int) {
+  tab.press_in("Clamp {chosen.design.spans[span].name()}", "enter")
 }
 
 // Makes a move as a player would: by choosing the clamp and then a span, or by turning the arrow.
-fn make_by_hand(tab: BrowserTab, now: Game, move: Move) {
+fn make_by_hand(tab: BrowserTab, chosen: Level, now: Game, move: Move) {
   match move {
     :clamp(clamp, span) => {
-      press_span(tab, now, now.web.clamps[clamp])
-      press_span(tab, now, span)
+      press_span(tab, chosen, now.web.clamps[clamp])
+      press_span(tab, chosen, span)
     }
     :arrow(knot, span) => {
       (from, to) = (design.letter(knot), design.letter(now.web.spans[span].other_end(knot)))
@@ -30,7 +30,7 @@ fn make_by_hand(tab: BrowserTab, now: Game, move: Move) {
         tab.press_in(css("[aria-label^='Turn {from}']"), "enter")
       }
     }
-    :choose(clamp) => press_span(tab, now, now.web.clamps[clamp])
+    :choose(clamp) => press_span(tab, chosen, now.web.clamps[clamp])
   }
 }
 
@@ -41,7 +41,7 @@ fn solve_by_hand(tab: BrowserTab, chosen: Level) -> Game {
   var now = chosen.start()
   while not now.is_over() {
     for move in chosen.moves_due(now) {
-      make_by_hand(tab, now, move)
+      make_by_hand(tab, chosen, now, move)
       expect now.make(move)
     }
 

@@ -96,11 +96,11 @@ fn Sheet.peg_between_figures(self, peg: Point, shape: Shape) -> Point {
 // The draft has to have a knot. Two that share a place are taken to be a micrometer apart.
 pub fn Sheet.picture(self, draft: Design, shape: Shape) -> Layout {
   places = draft.knots.map(knot => shape.place(@on_board(knot.x, knot.y, shape)))
-  spans = draft.spans.map(rope => Span {
-    from: rope.from,
-    to: rope.to,
-    stiffness: rope.stiffness,
-    length: max(draft.cm(rope) * units.per_cm, 1),
+  spans = draft.spans.map(plan => Span {
+    from: plan.from,
+    to: plan.to,
+    stiffness: plan.stiffness,
+    length: max(draft.cm(plan) * units.per_cm, 1),
   })
 
   var drawn = Layout.unstretched(places, spans, shape)
@@ -118,7 +118,7 @@ pub fn free_spot(draft: Design) -> (Int, Int) {
   spots.min_by(((x, y)) => {
     at = point_at(x, y)
     gaps = homes.map(home => (home - at).length())
-      + draft.spans.map(rope => at.distance_to(homes[rope.from], homes[rope.to]))
+      + draft.spans.map(plan => at.distance_to(homes[plan.from], homes[plan.to]))
     (-min(gaps.min() else 0.0, comfortable_gap), (at - last).length())
   }) else (0, 0)
 }

@@ -82,11 +82,11 @@ pub fn Trip.new(frames: [Game], which: Int) -> Trip {
 }
 
 // The legs by which the arrows lead on to the crumb, or none if they go round in circles.
-fn legs_onward(walker: Ant, ropes: Web) -> List<Leg>? {
+fn legs_onward(walker: Ant, web: Web) -> List<Leg>? {
   var legs = List<Leg>(), knot = walker.knot()
   while knot != walker.errand.crumb {
-    if legs.size == ropes.arrows.size { return none }
-    leg = ant.leg_from(knot, ropes)
+    if legs.size == web.arrows.size { return none }
+    leg = ant.leg_from(knot, web)
     legs.push(leg)
     knot = leg.to
   }
@@ -130,7 +130,7 @@ fn measure(walker: Ant, route: [Leg], now: Game) -> Sample {
 
 // How much longer a tireless ant would need, if no clamp were moved again. This can be days, so it
 // comes from the formula for a rope that grows steadily, and not from playing it out.
-fn seconds_to_finish(walker: Ant, onward: [Leg], ropes: Web, shares: [Int]) -> F64 {
+fn seconds_to_finish(walker: Ant, onward: [Leg], web: Web, shares: [Int]) -> F64 {
   current = walker.legs.last() else panic("an ant gave up without taking a stride")
   speed = F64(ant.cm_per_second)
 
@@ -138,7 +138,7 @@ fn seconds_to_finish(walker: Ant, onward: [Leg], ropes: Web, shares: [Int]) -> F
   for i, leg in [current] + onward {
     left = if i == 0 { 1.0 - walker.fraction() } else { 1.0 }
     growth = units.in_cm(shares[leg.span] * units.ticks_per_second)
-    length = units.in_cm(ropes.spans[leg.span].length) + growth * seconds
+    length = units.in_cm(web.spans[leg.span].length) + growth * seconds
     seconds += if growth == 0.0 {
       length * left / speed
     } else {

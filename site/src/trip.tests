@@ -180,12 +180,12 @@ test "on a web of any shape, every trip can be measured, saved and read back" (s
   var rng = random.new(seed)
   made = random_web(edit rng)
   frames = Timeline(made.start()).frames
-  for which, walker in made.ants {
+  for which, plan in made.ants {
     measured = Trip(frames, which)
-    expect measured.first_gap() > 0 and measured.ticks() <= 50 * walker.strength
+    expect measured.first_gap() > 0 and measured.ticks() <= 50 * plan.strength
     var book = Logbook {}
     book.add("Mine", measured, own_web: 1)
     expect json.decode<Logbook>(json.encode(book)) == book
-    if measured.ending is :fell_short(seconds) { expect F64(walker.strength) <= seconds < 1e30 }
+    if measured.ending is :fell_short(seconds) { expect F64(plan.strength) <= seconds < 1e30 }
   }
 }

@@ -3,7 +3,7 @@ import icons { Icon }
 import widgets/toasts
 import ./ant { Name }
 import ./complaints
-import ./design { Coordinate, Design, Knot, Walker, letter }
+import ./design { AntPlan, Coordinate, Design, Knot, letter }
 import ./limits { Par }
 import ./own_web { OwnWeb }
 import ./sharing { Stiffness }
@@ -150,10 +150,10 @@ view KnotRow(draft: Design, number: Int, knot: Knot) {
         value={exit}
         on.change={workshop.make(:point_arrow(number, value))}
       >
-        for span, rope in draft.spans key span {
-          if rope.touches(number) {
+        for span, plan in draft.spans key span {
+          if plan.touches(number) {
             <option value={span}>
-              {letter(if rope.from == number { rope.to } else { rope.from })}
+              {letter(if plan.from == number { plan.to } else { plan.from })}
             </option>
           }
         }
@@ -173,17 +173,17 @@ pub view Spans(draft: Design) {
     <div class="captions" aria-hidden="true">
       <span></span><span>"Rubber"</span><span>"Clamp"</span>
     </div>
-    for span, rope in draft.spans key span {
-      name = rope.name()
+    for span, plan in draft.spans key span {
+      name = plan.name()
       <div class="part">
         <span class="measure">
           <strong>{name}</strong>
-          " {words.length(draft.cm(rope) * units.per_cm)}"
+          " {words.length(draft.cm(plan) * units.per_cm)}"
           if @growths[span] is some(share) { <span class="growth">" {words.rate(share)}/s"</span> }
         </span>
         <select
           aria-label="{name}'s rubber"
-          value={rope.stiffness}
+          value={plan.stiffness}
           on.change={workshop.make(:set_rubber(span, value))}
         >
           for kind in Stiffness.all { <option value={kind.name}>{kind.name}</option> }
@@ -246,8 +246,8 @@ pub view Ants(draft: Design) {
       <span>"Strength, s"</span>
       <span>"Start, s"</span>
     </div>
-    for which, walker in draft.ants key walker.name {
-      <AntRow which={which} walker={walker} knot_count={draft.knots.size}/>
+    for which, plan in draft.ants key plan.name {
+      <AntRow which={which} plan={plan} knot_count={draft.knots.size}/>
     }
     <footer>
       <button
@@ -261,43 +261,43 @@ pub view Ants(draft: Design) {
   </section>
 }
 
-view AntRow(which: Int, walker: Walker, knot_count: Int) {
-  live name = walker.name.label
+view AntRow(which: Int, plan: AntPlan, knot_count: Int) {
+  live name = plan.name.label
 
   <div class="part">
-    <strong class="name" style.--ant={walker.name.color}>{@name}</strong>
+    <strong class="name" style.--ant={plan.name.color}>{@name}</strong>
     <KnotChoice
       label="{@name}'s nest"
       count={knot_count}
-      chosen={walker.nest}
-      on.choose={workshop.make(:change_ant(which, Walker { ..walker, nest: value }))}
+      chosen={plan.nest}
+      on.choose={workshop.make(:change_ant(which, AntPlan { ..plan, nest: value }))}
     />
     <KnotChoice
       label="{@name}'s crumb"
       count={knot_count}
-      chosen={walker.crumb}
-      on.choose={workshop.make(:change_ant(which, Walker { ..walker, crumb: value }))}
+      chosen={plan.crumb}
+      on.choose={workshop.make(:change_ant(which, AntPlan { ..plan, crumb: value }))}
     />
     <NumberField
-      input={:strength(walker.name)}
+      input={:strength(plan.name)}
       aria-label="{@name}'s strength"
       min="1"
       max={limits.most_strength}
-      number={walker.strength}
+      number={plan.strength}
       on.number={workshop.type_in(
-        :strength(walker.name),
-        :change_ant(which, Walker { ..walker, strength: value }),
+        :strength(plan.name),
+        :change_ant(which, AntPlan { ..plan, strength: value }),
       )}
     />
     <NumberField
-      input={:start(walker.name)}
+      input={:start(plan.name)}
       aria-label="{@name}'s start"
       min="0"
       max={limits.latest_start}
-      number={walker.start}
+      number={plan.start}
       on.number={workshop.type_in(
-        :start(walker.name),
-        :change_ant(which, Walker { ..walker, start: value }),
+        :start(plan.name),
+        :change_ant(which, AntPlan { ..plan, start: value }),
       )}
     />
     <Remove label="Remove {@name}" on.click={workshop.make(:remove_ant(which))}/>
