@@ -73,18 +73,26 @@ pub fn Design.cm(self, plan: SpanPlan) -> Int {
     else panic("a knot is too far away")
 }
 
-// Each span's share of the first pull. It's none for a clamped span, and for every span if the
-// winch's figure is out of all reason.
-pub fn Design.growths(self) -> List<Int?> {
-  gives = List.filled_by(@spans.size, i => if @clamps.has(i) {
-    Size(0)
-  } else {
-    @spans[i].stiffness.give
+// The spans before any stretching. A draft's two knots may share a place, and are then taken to be
+// a micrometer apart.
+pub fn Design.unstretched_spans(self) -> List<Span> {
+  @spans.map(plan => Span {
+    from: plan.from,
+    to: plan.to,
+    stiffness: plan.stiffness,
+    length: max(@cm(plan) * per_cm, 1),
   })
+}
 
-  if gives.sum() == 0 or not (0 <= @winch <= 9999) { return List.filled(gives.size, none) }
-  shares = sharing.share(@pull(), gives)
-  List.filled_by(gives.size, i => if gives[i] == 0 { none } else { some(shares[i]) })
+// A draft's winch can be any number, but one that's faster than this is out of all reason.
+const fastest_winch_to_share = 9999
+
+// Each span's share of the first pull. It's none for a clamped span, and for every span of a draft
+// whose pull can't be shared.
+pub fn Design.growths(self) -> List<Int?> {
+  can_share = @clamps.size < @spans.size and 0 <= @winch <= fastest_winch_to_share
+  if not can_share { return List.filled(@spans.size, none) }
+  web.growths(@unstretched_spans(), @clamps, @pull())
 }
 
 fn Design.pull(self) -> Size { @winch * per_cm / ticks_per_second }
@@ -117,14 +125,7 @@ pub fn Design.start(self) -> Game {
       and (errand.sets_out, errand.stamina) == (50 * plan.start, 50 * plan.strength)
   }
 
-  spans = @spans.map(plan => Span {
-    from: plan.from,
-    to: plan.to,
-    stiffness: plan.stiffness,
-    length: @cm(plan) * per_cm,
-  })
-
   arrows = @knots.map(knot => knot.arrow else panic("a knot has no spans"))
-  unstretched = Web.of(spans, @clamps, arrows) else panic("the web breaks a rule")
+  unstretched = Web.of(@unstretched_spans(), @clamps, arrows) else panic("the web breaks a rule")
   Game(unstretched, @ants.map(plan => plan.errand()), @pull())
 }

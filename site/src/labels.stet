@@ -7,6 +7,7 @@ import ./limits
 import ./patch { Patch, disc }
 import ./perches { Perches }
 import ./point { Point }
+import ./web
 import ./words
 
 // A web with more spans than this has room for its growth figures only now and then, so it always
@@ -27,9 +28,7 @@ pub fn Labels.do_all_fit(self) -> Bool { @places.all(place => place is not none)
 // Room is kept for every ring and stand-in letter that could appear, so that labels don't hop about
 // as those come and go. That's only given up as a last resort.
 pub fn Labels.new(picture: Layout, now: Game, seats: Perches) -> Labels {
-  shares = now.web.shares(now.pull)
-  growths =
-    List.filled_by(shares.size, i => if now.web.is_clamped(i) { none } else { some(shares[i]) })
+  growths = web.growths(now.web.spans, now.web.clamps, now.pull)
   roomy = fullest(picture, growths, pieces_of(picture, now, seats, keeps_room: true))
   if roomy.do_all_fit() { return roomy }
   arrange(picture, growths, pieces_of(picture, now, seats, keeps_room: false), is_crowded: true)

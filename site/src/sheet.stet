@@ -4,8 +4,6 @@ import ./footprints
 import ./layout { Layout, Shape }
 import ./limits
 import ./point { Point }
-import ./units
-import ./web { Span }
 
 pub data Sheet { left: Int, top: Int, right: Int, bottom: Int }
 
@@ -93,17 +91,10 @@ fn Sheet.peg_between_figures(self, peg: Point, shape: Shape) -> Point {
   shape.place(Point { x: shape.place(peg).x, y: shape.place(halfway).y })
 }
 
-// The draft has to have a knot. Two that share a place are taken to be a micrometer apart.
+// The draft has to have a knot.
 pub fn Sheet.picture(self, draft: Design, shape: Shape) -> Layout {
   places = draft.knots.map(knot => shape.place(@on_board(knot.x, knot.y, shape)))
-  spans = draft.spans.map(plan => Span {
-    from: plan.from,
-    to: plan.to,
-    stiffness: plan.stiffness,
-    length: max(draft.cm(plan) * units.per_cm, 1),
-  })
-
-  var drawn = Layout.unstretched(places, spans, shape)
+  var drawn = Layout.unstretched(places, draft.unstretched_spans(), shape)
   drawn.peg.end = @peg_between_figures(drawn.peg.end, shape)
   drawn.figures = @figures(shape).map(it => footprints.figure(it.text, it.center, shape))
   drawn

@@ -60,11 +60,22 @@ fn Web.gives(self) -> List<Size> {
     result[i] == if @clamps.has(i) { 0 } else { span.stiffness.give }
   }
 
-  List.filled_by(@spans.size, i => if @is_clamped(i) { 0 } else { @spans[i].stiffness.give })
+  gives_of(@spans, @clamps)
+}
+
+fn gives_of(spans: [Span], clamps: [Int]) -> List<Size> {
+  List.filled_by(spans.size, i => if clamps.has(i) { 0 } else { spans[i].stiffness.give })
 }
 
 // How much of a pull each span would take.
 pub fn Web.shares(self, pull: Size) -> List<Int> { sharing.share(pull, @gives()) }
+
+// The same, with none for a clamped span. It takes a web's parts, since a draft may not make a Web,
+// but one of the spans has to be free.
+pub fn growths(spans: [Span], clamps: [Int], pull: Size) -> List<Int?> {
+  shares = sharing.share(pull, gives_of(spans, clamps))
+  List.filled_by(spans.size, i => if clamps.has(i) { none } else { some(shares[i]) })
+}
 
 pub spec fn Web.total_length(self) -> Int { @spans.sum(span => span.length) }
 
