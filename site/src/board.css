@@ -1,28 +1,5 @@
 .board { display: block; width: 100%; background: var(--cloth); touch-action: manipulation; user-select: none; -webkit-user-select: none; }
 .check { fill: #d9553b; opacity: 0.055; }
-.cable { stroke: #7d7468; stroke-width: 2.5; stroke-dasharray: 7 2; }
-
-.reach, .edge, .rubber, .stripes { fill: none; }
-.edge { stroke: color-mix(in srgb, var(--rubber) 62%, black); }
-.rubber { stroke: var(--rubber); }
-.stripes { stroke: white; stroke-dasharray: 1 1; opacity: 0.45; }
-
-.tag {
-  fill: var(--ink);
-  font-family: Arial, "Liberation Sans", Helvetica, Roboto, sans-serif; /* labels.stet counts on these widths. */
-  font-weight: 600;
-  font-variant-numeric: tabular-nums;
-  text-anchor: middle;
-  paint-order: stroke;
-  stroke: var(--cloth);
-  stroke-width: 4;
-  stroke-linejoin: round;
-}
-.growth, .winch-rate { fill: #a83a17; }
-
-.disc { fill: white; stroke: var(--ink); stroke-width: 2.5; }
-.letter { fill: var(--ink); font-size: 17px; font-weight: 700; text-anchor: middle; }
-.arrow { fill: #126e6b; stroke: white; stroke-width: 2; stroke-linejoin: round; }
 
 [role=button] { outline: none; opacity: 1; cursor: pointer; }
 .clamp { cursor: grab; }
@@ -31,9 +8,9 @@
 .locked [role=button], .locked .clamp { cursor: default; }
 
 /* These are wider than what's drawn, to be easy to press, and they light up to show what will be. */
-.reach { stroke: transparent; stroke-width: 40; stroke-linecap: round; }
+.reach { fill: none; stroke: transparent; stroke-width: 40; stroke-linecap: round; }
 .halo, .grip { fill: transparent; }
-.board .arrow { pointer-events: none; }
+.board :global(.arrow) { pointer-events: none; }
 .target .reach, :focus-visible > .reach { stroke: rgb(18 110 107 / 0.35); }
 :focus-visible > .halo { fill: rgb(18 110 107 / 0.35); }
 @media (hover: hover) {

@@ -1,14 +1,13 @@
-// The board: the web on its picnic cloth, between the peg and the winch.
+// The game's board: the web on its picnic cloth, between the peg and the winch.
 import ./ants_layer
-import ./footprints
-import ./labels { Place }
-import ./layout { Layout, Tether }
+import ./board_parts
 import ./design
+import ./footprints
+import ./layout
 import ./patch { Patch }
 import ./pieces
 import ./scene
 import ./session
-import ./units
 import ./words
 
 live picture = scene.picture
@@ -41,7 +40,11 @@ pub view Board() {
     for walker in @game.ants key walker.errand.name {
       <g transform={@picture.knots[walker.errand.nest].transform()}><pieces.Nest/></g>
     }
-    <Rigging drawn={@picture} winch={session.level.design.winch} pulled={@game.pull * @game.tick}/>
+    <board_parts.Rigging
+      drawn={@picture}
+      winch={session.level.design.winch}
+      pulled={@game.pull * @game.tick}
+    />
     <ants_layer.Route
       walker={@game.ants[session.followed]}
       stops={session.trips[session.followed].stops}
@@ -99,25 +102,6 @@ view Cloth() {
   <rect width="100%" height="100%" fill="url(#checks)"/>
 }
 
-pub view Rigging(drawn: Layout, winch: Int, pulled: Int = 0) {
-  live pulled_cm = units.in_cm(pulled)
-  live rate_at = drawn.shape.winch_figure()
-
-  <Cable drawn={drawn} tether={drawn.peg}/>
-  <Cable drawn={drawn} tether={drawn.winch}/>
-  <g transform={drawn.peg.end.transform()}><pieces.Peg/></g>
-  <g transform={drawn.winch.end.transform()}>
-    <pieces.Winch degrees={@pulled_cm * 6.0 - 50.0}/>
-    <text class="tag winch-rate" x={@rate_at.x} y={@rate_at.y}>"+{winch} cm/s"</text>
-  </g>
-}
-
-view Cable(drawn: Layout, tether: Tether) {
-  live knot = drawn.knots[tether.knot]
-
-  <line class="cable" x1={@knot.x} y1={@knot.y} x2={tether.end.x} y2={tether.end.y}/>
-}
-
 view PressableSpan(span: Int) {
   live plan = session.level.design.spans[span]
   live is_clamped = session.game.web.is_clamped(span)
@@ -130,39 +114,17 @@ view PressableSpan(span: Int) {
     aria-pressed={@is_clamped}
     on.press={scene.press_span(span)}
   >
-    <path class="reach" d={outline(@picture, span)}/>
-    <Strand drawn={@picture} span={span}/>
+    <path class="reach" d={@picture.path(span)}/>
+    <board_parts.Strand drawn={@picture} span={span}/>
     if scene.span_labels.places[span] is some(place) {
       has_growth = not @is_clamped and not scene.span_labels.is_crowded
-      <Tag
+      <board_parts.Tag
         place={place}
         length={@picture.spans[span].length}
         share={if has_growth { @shares[span] } else { none }}
       />
     }
   </Pressable>
-}
-
-fn outline(drawn: Layout, span: Int) -> Text {
-  (from, to) = drawn.ends(span)
-  "M{from.x} {from.y}L{to.x} {to.y}"
-}
-
-// The stripes are painted on, at every tenth of the span, so they stretch with it.
-pub view Strand(drawn: Layout, span: Int) {
-  live line = outline(drawn, span)
-  live thickness = drawn.thickness(span)
-
-  <path class="edge" d={@line} stroke-width={@thickness + 2.5}/>
-  <path class="rubber" d={@line} stroke-width={@thickness}/>
-  <path class="stripes" d={@line} stroke-width={@thickness} pathLength="10"/>
-}
-
-pub view Tag(place: Place, length: Int, share: Int?) {
-  <text class="tag" transform={place.center.transform(place.slant)} y="0.35em">
-    {words.length(length)}
-    if share is some(growth) { <tspan class="growth">" {words.rate(growth)}/s"</tspan> }
-  </text>
 }
 
 fn clamp_transform(clamp: Int, span: Int) -> Text {
@@ -197,7 +159,7 @@ view Knot(knot: Int, exit: Int) {
 
   <g class="knot" transform={@picture.knots[knot].transform()}>
     if @picture.spans_at(knot).size == 1 {
-      <Disc letter={@letter}/>
+      <board_parts.Disc letter={@letter}/>
     } else {
       <Pressable
         aria-label="Turn {@letter}, which points to {@target}"
@@ -208,8 +170,8 @@ view Knot(knot: Int, exit: Int) {
         if session.game.ants_at_knots().any(walker => walker.knot() == knot) {
           <Grip knot={knot} piece={footprints.stand_in(@picture, knot, exit)}/>
         }
-        <Arrow drawn={@picture} knot={knot} exit={exit}/>
-        <Disc letter={@letter}/>
+        <board_parts.Arrow drawn={@picture} knot={knot} exit={exit}/>
+        <board_parts.Disc letter={@letter}/>
       </Pressable>
     }
   </g>
@@ -221,21 +183,6 @@ view Grip(knot: Int, piece: Patch) {
   live at = @grip.from - @picture.knots[knot]
 
   <circle class="grip" cx={@at.x} cy={@at.y} r={@grip.radius}/>
-}
-
-pub view Arrow(drawn: Layout, knot: Int, exit: Int) {
-  live neck = (drawn.arrow_length(exit) - 19.0).to_fixed(1)
-
-  <path
-    class="arrow"
-    transform="rotate({drawn.bearing(knot, exit).to_fixed(1)})"
-    d="M{@neck} -7v-7l19 14-19 14v-7H10v-14z"
-  />
-}
-
-pub view Disc(letter: Str) {
-  <circle class="disc" r="18"/>
-  <text class="letter" y="6">{letter}</text>
 }
 
 // SVG has no buttons of its own.

@@ -6,8 +6,9 @@ import ./helpers {
   advice, clamped, clock, forecast_line, knot_at, open_my_webs, position, run_for, run_to_a_stop,
   span_tags,
 }
+import ./layout { Layout, Shape }
+import ./point { Point }
 import ./samples { corner, kite, random_web }
-import ./point
 
 with test_tabs
 
@@ -199,7 +200,7 @@ test "whatever is pressed during a drag, no clamp follows the pointer once it's 
   tab.click("Play")
 
   tab.point_at(css(".board"), 20.0, 20.0)
-  expect (position(tab, css(".clamp")) - point.Point { x: 20.0, y: 20.0 }).length() > 100.0
+  expect (position(tab, css(".clamp")) - Point { x: 20.0, y: 20.0 }).length() > 100.0
 }
 
 test "an arrow is drawn along the span that it points to" {
@@ -233,7 +234,7 @@ test "a clamp stays visible while an ant crosses it" {
 }
 
 // A phone is worked by a finger, and a wider window by the mouse.
-fn drag_across(tab: BrowserTab, width: Int, from: point.Point, to: point.Point) {
+fn drag_across(tab: BrowserTab, width: Int, from: Point, to: Point) {
   board = css(".board")
   if width < 600 {
     tab.finger_down(board, from.x, from.y)
@@ -247,9 +248,9 @@ fn drag_across(tab: BrowserTab, width: Int, from: point.Point, to: point.Point) 
   }
 }
 
-fn press_at(tab: BrowserTab, width: Int, at: point.Point) { drag_across(tab, width, at, at) }
+fn press_at(tab: BrowserTab, width: Int, at: Point) { drag_across(tab, width, at, at) }
 
-fn middle_of(tab: BrowserTab, span: Str) -> point.Point {
+fn middle_of(tab: BrowserTab, span: Str) -> Point {
   knot_at(tab, span[..1]).toward(knot_at(tab, span[1..]), 0.5)
 }
 
@@ -289,7 +290,7 @@ test "Kite's clamp can be seen, pressed and dragged, between two arrows on a sho
 
   // BC is long, so a press near the tip of B's arrow still turns it.
   (b, c) = (knot_at(tab, "B"), knot_at(tab, "C"))
-  press_at(tab, width, b + point.Point.at_angle((c - b).angle()) * 44.0)
+  press_at(tab, width, b + Point.at_angle((c - b).angle()) * 44.0)
   expect_kite(tab, "AB")
 }
 
@@ -307,7 +308,7 @@ test "a letter that's written beside its knot turns the arrow, even where it lie
 }
 
 // The web that's drawn with the shortest span, of some random ones that have a clamp and last 10 s.
-fn tightest_web(edit rng: random.Rng, shape: layout.Shape) -> Design {
+fn tightest_web(edit rng: random.Rng, shape: Shape) -> Design {
   var found: List<(F64, Design)> = []
   while found.size < 100 {
     made = random_web(edit rng)
@@ -356,7 +357,7 @@ test "on any web, a press on a clamp or a span's middle acts on that span, and t
     // ring.
     arrows = List.filled_by(knots.size, knot => arrow_of(tab, knot))
     (middle, along) = (middle_of(tab, plan.name()), (knots[plan.to] - knots[plan.from]).angle())
-    edge = List.filled_by(8, i => middle + point.Point.at_angle(along + 45.0 * F64(i)) * 21.0)
+    edge = List.filled_by(8, i => middle + Point.at_angle(along + 45.0 * F64(i)) * 21.0)
     for at in [middle, middle] + edge { press_at(tab, width, at) }
     expect List.filled_by(knots.size, knot => arrow_of(tab, knot)) == arrows
     expect clamped(tab, plan.name()) == [plan.name()]

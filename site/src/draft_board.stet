@@ -1,5 +1,5 @@
 // The workshop's board, on which a draft is drawn to scale and its knots are dragged.
-import ./board
+import ./board_parts
 import ./design { Design, letter }
 import ./edits
 import ./labels { Labels }
@@ -120,19 +120,19 @@ view Drawing(draft: Design, area: Sheet, on.press: Int) {
       <g transform={@picture.knots[nest].transform()}><pieces.Nest/></g>
     }
   }
-  <board.Rigging drawn={@picture} winch={draft.winch}/>
+  <board_parts.Rigging drawn={@picture} winch={draft.winch}/>
   for span, plan in draft.spans key span {
     (from, to) = @picture.ends(span)
     <g class="span {plan.stiffness.name}">
       if @faults.any(it => it.is_at_span(span)) {
         <line class="fault" x1={from.x} y1={from.y} x2={to.x} y2={to.y}/>
       }
-      <board.Strand drawn={@picture} span={span}/>
+      <board_parts.Strand drawn={@picture} span={span}/>
     </g>
   }
   for span, spot in @span_labels.places key span {
     if spot is some(place) {
-      <board.Tag
+      <board_parts.Tag
         place={place}
         length={@picture.spans[span].length}
         share={if @span_labels.is_crowded { none } else { @growths[span] }}
@@ -199,8 +199,8 @@ view Handle(draft: Design, picture: Layout, number: Int, is_at_fault: Bool, on.p
   >
     <circle class="halo" class.fault={is_at_fault} r="32"/>
     if @knot.arrow is some(exit) and picture.spans_at(number).size > 1 {
-      <board.Arrow drawn={picture} knot={number} exit={exit}/>
+      <board_parts.Arrow drawn={picture} knot={number} exit={exit}/>
     }
-    <board.Disc letter={letter(number)}/>
+    <board_parts.Disc letter={letter(number)}/>
   </g>
 }

@@ -1,5 +1,5 @@
-// The room that each thing on the board takes up. The sizes are those in board.stet, pieces.stet
-// and ants_layer.stet, with their outlines.
+// The room that each thing on the board takes up. The sizes are those in board_parts.stet,
+// pieces.stet and ants_layer.stet, with their outlines.
 import ./layout { Layout, Pose, Shape }
 import ./patch { Patch, disc }
 import ./point { Point }

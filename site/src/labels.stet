@@ -161,7 +161,7 @@ fn find_room(
   found
 }
 
-// These are the widths of bold Arial, which board.css asks for, with a little to spare.
+// These are the widths of bold Arial, which board_parts.css asks for, with a little to spare.
 fn width_in_ems(text: Str) -> F64 {
   text.bytes.sum(letter => match letter {
     ' ' | '.' | '/' => 0.28

@@ -184,6 +184,12 @@ pub fn Layout.ends(self, span: Int) -> (Point, Point) {
   (@knots[@spans[span].from], @knots[@spans[span].to])
 }
 
+// The SVG path along a span.
+pub fn Layout.path(self, span: Int) -> Text {
+  (from, to) = @ends(span)
+  "M{from.x} {from.y}L{to.x} {to.y}"
+}
+
 // Stiffer rubber is thicker, and any rubber thins as it stretches.
 pub fn Layout.thickness(self, span: Int) -> F64 {
   (10.0 + F64(@spans[span].stiffness.value) * 1.5) / @stretches[span].pow(0.3)
