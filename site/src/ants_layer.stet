@@ -1,12 +1,12 @@
 // The ants on the board, with their crumbs.
 import ./ant { Ant }
+import ./design
 import ./game { Game }
 import ./layout { Layout, Pose }
-import ./design
-import ./level
 import ./perches { Perches }
 import ./pieces
 import ./point { Point }
+import ./sizes
 
 fn crumb_of(seats: Perches, which: Int) -> Pose {
   seats.crumbs[which] else panic("an ant in play has no crumb")
@@ -34,11 +34,11 @@ fn position_of(walker: Ant, picture: Layout) -> Point {
   picture.knots[behind].toward(picture.knots[leg.to], walker.fraction())
 }
 
-// Whether an ant or a crumb reaches a clamp that's here.
+// Whether an ant or a crumb reaches a clamp that's here. A crumb is given as much room as an ant.
 pub fn covers(now: Game, picture: Layout, seats: Perches, clamp: Point) -> Bool {
   any which in 0..now.ants.size {
     poses = [pose_of(now, which, picture, seats), crumb_of(seats, which)]
-    poses.any(pose => (pose.at - clamp).length() < 42.0)
+    poses.any(pose => (pose.at - clamp).length() < sizes.ant_half_length + sizes.clamp_half_length)
   }
 }
 
@@ -60,9 +60,8 @@ pub view Ants(now: Game, picture: Layout, seats: Perches) {
     </g>
   }
 
-  // An ant on a knot hides its letter, so that's written beside it.
   for knot, exit in now.web.arrows key knot {
-    if now.ants_at_knots().any(walker => walker.knot() == knot) {
+    if perches.has_stand_in(now, knot) {
       <g class="stand-in" transform={picture.stand_in(knot, exit).transform()}>
         <circle r="11"/>
         <text y="5">{design.letter(knot)}</text>

@@ -3,11 +3,12 @@ import ./ants_layer
 import ./board_parts
 import ./design
 import ./footprints
-import ./layout
 import ./patch { Patch }
+import ./perches
 import ./pieces
 import ./scene
 import ./session
+import ./sizes
 import ./words
 
 live picture = scene.picture
@@ -146,7 +147,7 @@ view Clamp(clamp: Int, span: Int) {
     <circle
       class="halo"
       class.next={@has_rivals and session.next_clamp == clamp}
-      r={layout.clamp_reach}
+      r={sizes.clamp_reach}
     />
     <pieces.Clamp/>
   </g>
@@ -165,9 +166,9 @@ view Knot(knot: Int, exit: Int) {
         aria-label="Turn {@letter}, which points to {@target}"
         on.press={session.point_arrow(knot, @picture.next_clockwise(knot, exit))}
       >
-        <circle class="halo" r={layout.knot_reach}/>
+        <circle class="halo" r={sizes.knot_reach}/>
         <Grip knot={knot} piece={footprints.arrowhead(@picture, knot, exit)}/>
-        if session.game.ants_at_knots().any(walker => walker.knot() == knot) {
+        if perches.has_stand_in(session.game, knot) {
           <Grip knot={knot} piece={footprints.stand_in(@picture, knot, exit)}/>
         }
         <board_parts.Arrow drawn={@picture} knot={knot} exit={exit}/>

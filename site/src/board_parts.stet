@@ -3,6 +3,7 @@
 import ./labels { Place }
 import ./layout { Layout, Tether }
 import ./pieces
+import ./sizes
 import ./units
 import ./words
 
@@ -42,13 +43,23 @@ pub view Tag(place: Place, length: Int, share: Int?) {
   </text>
 }
 
+// An arrow's path from where the shaft meets the head, round the tip and back along the shaft.
+const arrow_from_neck = trace_arrow()
+
+fn trace_arrow() -> Text {
+  (length, half_width) = (sizes.arrowhead_length, sizes.arrowhead_half_width)
+  barb = half_width - sizes.shaft_half_width
+  head = "v-{barb}l{length} {half_width}-{length} {half_width}v-{barb}"
+  "{head}H{sizes.shaft_start}v-{2.0 * sizes.shaft_half_width}z"
+}
+
 pub view Arrow(drawn: Layout, knot: Int, exit: Int) {
-  live neck = (drawn.arrow_length(exit) - 19.0).to_fixed(1)
+  live neck = (drawn.arrow_length(exit) - sizes.arrowhead_length).to_fixed(1)
 
   <path
     class="arrow"
     transform="rotate({drawn.bearing(knot, exit).to_fixed(1)})"
-    d="M{@neck} -7v-7l19 14-19 14v-7H10v-14z"
+    d="M{@neck} -{sizes.shaft_half_width}{arrow_from_neck}"
   />
 }
 

@@ -10,6 +10,7 @@ import ./pieces
 import ./point { Point }
 import ./scene
 import ./sheet { Sheet }
+import ./sizes
 import ./workshop
 
 // A knot that a pointer is holding. `grip` is where the pointer began, in centimeters from it.
@@ -197,7 +198,7 @@ view Handle(draft: Design, picture: Layout, number: Int, is_at_fault: Bool, on.p
     on.touchstart.prevent={}
     on.keydown={nudge(event)}
   >
-    <circle class="halo" class.fault={is_at_fault} r="32"/>
+    <circle class="halo" class.fault={is_at_fault} r={sizes.knot_reach}/>
     if @knot.arrow is some(exit) and picture.spans_at(number).size > 1 {
       <board_parts.Arrow drawn={picture} knot={number} exit={exit}/>
     }

@@ -1,10 +1,13 @@
-// The room that each thing on the board takes up. The sizes are those in board_parts.stet,
-// pieces.stet and ants_layer.stet, with their outlines.
+// The room that each thing on the board takes up, with its outline. A size that isn't from
+// sizes.stet is measured from the drawing in pieces.stet, board_parts.stet or ants_layer.stet.
 import ./layout { Layout, Pose, Shape }
 import ./patch { Patch, disc }
 import ./point { Point }
+import ./sizes
 
-pub fn knots(picture: Layout) -> List<Patch> { picture.knots.map(knot => disc(knot, 20.0)) }
+pub fn knots(picture: Layout) -> List<Patch> {
+  picture.knots.map(knot => disc(knot, sizes.knot_radius))
+}
 
 pub fn ropes(picture: Layout) -> List<Patch> {
   List.filled_by(picture.spans.size, span => {
@@ -15,7 +18,8 @@ pub fn ropes(picture: Layout) -> List<Patch> {
 
 pub fn arrowhead(picture: Layout, knot: Int, exit: Int) -> Patch {
   outward = Point.at_angle(picture.bearing(knot, exit))
-  disc(picture.knots[knot] + outward * (picture.arrow_length(exit) - 14.5), 16.0)
+  center = picture.knots[knot] + outward * (picture.arrow_length(exit) - sizes.arrowhead_setback)
+  disc(center, sizes.arrowhead_radius)
 }
 
 pub fn stand_in(picture: Layout, knot: Int, exit: Int) -> Patch {
@@ -27,7 +31,7 @@ pub fn stand_in(picture: Layout, knot: Int, exit: Int) -> Patch {
 pub fn grip(picture: Layout, piece: Patch) -> Patch {
   var radius = piece.radius
   for span in 0..picture.spans.size {
-    radius = min(radius, (picture.middle(span) - piece.from).length() - layout.clamp_reach)
+    radius = min(radius, (picture.middle(span) - piece.from).length() - sizes.clamp_reach)
   }
 
   disc(piece.from, radius)

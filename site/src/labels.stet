@@ -2,7 +2,7 @@
 import ./design { Design }
 import ./footprints
 import ./game { Game }
-import ./layout { Layout }
+import ./layout { Layout, Pose }
 import ./limits
 import ./patch { Patch, disc }
 import ./perches { Perches }
@@ -29,23 +29,23 @@ pub fn Labels.do_all_fit(self) -> Bool { @places.all(place => place is not none)
 // as those come and go. That's only given up as a last resort.
 pub fn Labels.new(picture: Layout, now: Game, seats: Perches) -> Labels {
   growths = web.growths(now.web.spans, now.web.clamps, now.pull)
-  roomy = fullest(picture, growths, pieces_of(picture, now, seats, keeps_room: true))
+  roomy = fullest(picture, growths, pieces_in_play(picture, now, seats, keeps_room: true))
   if roomy.do_all_fit() { return roomy }
-  arrange(picture, growths, pieces_of(picture, now, seats, keeps_room: false), is_crowded: true)
+  arrange(
+    picture,
+    growths,
+    pieces_in_play(picture, now, seats, keeps_room: false),
+    is_crowded: true,
+  )
 }
 
 // The workshop lists every length anyway, so a draft with far too many spans isn't searched.
 pub fn Labels.of_draft(picture: Layout, draft: Design, seats: Perches) -> Labels {
   if picture.spans.size > 2 * limits.most_spans { return Labels { places: [], is_crowded: true } }
 
-  var pieces = footprints.knots(picture) + footprints.fixtures(picture)
-  for number, knot in draft.knots {
-    if knot.arrow is some(exit) { pieces.push(footprints.arrowhead(picture, number, exit)) }
-  }
-
-  pieces.append(draft.clamps.map(span => footprints.clamp(picture, span, false)))
-  pieces.append(seats.crumbs.filter_map(it => it).map(footprints.crumb))
-  pieces.append(seats.waits.filter_map(it => it).map(footprints.ant))
+  arrows = draft.knots.map(knot => knot.arrow)
+  clamps = draft.clamps.map(span => footprints.clamp(picture, span, false))
+  pieces = pieces_on(picture, arrows, clamps, seats.crumbs, seats.waits.filter_map(it => it))
   fullest(picture, draft.growths(), pieces)
 }
 
@@ -178,20 +178,40 @@ fn Place.patch(self, ems: F64, lettering: F64) -> Patch {
   Patch { from: @center - half, to: @center + half, radius: lettering * half_height }
 }
 
-fn pieces_of(picture: Layout, now: Game, seats: Perches, keeps_room: Bool) -> List<Patch> {
-  var found = footprints.knots(picture) + footprints.fixtures(picture)
+fn pieces_in_play(picture: Layout, now: Game, seats: Perches, keeps_room: Bool) -> List<Patch> {
+  var others = List<Patch>()
   for knot, exit in now.web.arrows {
-    found.push(footprints.arrowhead(picture, knot, exit))
-    if keeps_room or now.ants_at_knots().any(walker => walker.knot() == knot) {
-      found.push(footprints.stand_in(picture, knot, exit))
+    if keeps_room or perches.has_stand_in(now, knot) {
+      others.push(footprints.stand_in(picture, knot, exit))
     }
   }
 
   for clamp, span in now.web.clamps {
-    found.push(footprints.clamp(picture, span, keeps_room or now.clamp_queue.first() == clamp))
+    others.push(footprints.clamp(picture, span, keeps_room or now.clamp_queue.first() == clamp))
   }
 
-  found
-    + seats.crumbs.filter_map(it => it).map(footprints.crumb)
-    + seats.waiting(now).map(footprints.ant)
+  pieces_on(
+    picture,
+    now.web.arrows.map(exit => some(exit)),
+    others,
+    seats.crumbs,
+    seats.waiting(now),
+  )
+}
+
+// All that a label keeps clear of on either board, apart from ropes and other labels. `others` has
+// the clamps, with any rings and stand-in letters.
+fn pieces_on(
+  picture: Layout,
+  arrows: [Int?],
+  others: [Patch],
+  crumbs: [Pose?],
+  waiting: [Pose],
+) -> List<Patch> {
+  var found = footprints.knots(picture) + footprints.fixtures(picture)
+  for knot, arrow in arrows {
+    if arrow is some(exit) { found.push(footprints.arrowhead(picture, knot, exit)) }
+  }
+
+  found + others + crumbs.filter_map(it => it).map(footprints.crumb) + waiting.map(footprints.ant)
 }

@@ -169,7 +169,7 @@ test "on a web of any shape, each label that's drawn is clear of the rest" (seed
   expect found.is_crowded or found.do_all_fit()
 
   ropes = footprints.ropes(picture)
-  var taken = pieces_of(picture, now, seats, keeps_room: false)
+  var taken = pieces_in_play(picture, now, seats, keeps_room: false)
   for span, spot in found.places {
     place = spot else continue
     ems = width_in_ems(words.length(picture.spans[span].length))

@@ -2,6 +2,7 @@
 // could have, so the picture only leans toward them, and zooms out to keep the web in view.
 import ./patch { Patch }
 import ./point { Point }
+import ./sizes
 import ./units
 import ./web { Span }
 
@@ -35,14 +36,6 @@ const relaxing_rounds = 30
 // letter that's written beside a knot off that span's clamp.
 const knot_clearance = 88.0
 const span_clearance = 57.0
-
-// How far from a knot a press turns its arrow, and how far from a clamp one picks that up.
-pub const knot_reach = 32.0
-pub const clamp_reach = 23.0
-
-// No span is drawn shorter than this, so those two never meet. It's all the room that the limits
-// leave on a phone, before a web leans at all.
-const shortest_span = 2.0 * (knot_reach + clamp_reach + 1.0)
 
 // How near to a span a clamp has to be dropped.
 const reach = 45.0
@@ -153,7 +146,7 @@ fn untangle(
 fn is_clear(knots: [Point], spans: [Span]) -> Bool {
   lines = spans.map(span => Patch { from: knots[span.from], to: knots[span.to] })
   for i, span in spans {
-    if (lines[i].to - lines[i].from).length() < shortest_span { return false }
+    if (lines[i].to - lines[i].from).length() < sizes.shortest_span { return false }
     for j, other in spans[..i] {
       share_a_knot = span.touches(other.from) or span.touches(other.to)
       if not share_a_knot and lines[i].touches(lines[j]) { return false }
@@ -227,7 +220,8 @@ pub fn Layout.bearing(self, knot: Int, span: Int) -> F64 {
 // head stops short of a clamp.
 pub fn Layout.arrow_length(self, span: Int) -> F64 {
   (from, to) = @ends(span)
-  min(max((to - from).length(), shortest_span) / 2.0 - 17.0, 47.0)
+  to_middle = max((to - from).length(), sizes.shortest_span) / 2.0
+  min(to_middle - sizes.room_beyond_arrow, sizes.longest_arrow)
 }
 
 pub fn Layout.spans_at(self, knot: Int) -> List<Int> {

@@ -131,3 +131,8 @@ pub fn Perches.waiting_place(self, now: Game, which: Int) -> Pose? {
 pub fn Perches.waiting(self, now: Game) -> List<Pose> {
   List.filled_by(now.ants.size, which => @waiting_place(now, which)).filter_map(it => it)
 }
+
+// An ant that stands on a knot hides its letter, so a stand-in is written beside it.
+pub fn has_stand_in(now: Game, knot: Int) -> Bool {
+  now.ants_at_knots().any(walker => walker.knot() == knot)
+}
