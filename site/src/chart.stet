@@ -1,7 +1,6 @@
 // The chart of one trip. Each span of the route is a band, which thickens as the span stretches,
 // and the ant's line has to climb through them all to reach the crumb.
 import ./design
-import ./level
 import ./plot { Plot }
 import ./point { Point }
 import ./trip { Trip }

@@ -4,7 +4,6 @@ import ./game { Game }
 import ./design
 import ./level { Level }
 import ./outcome { Outcome }
-import ./units
 import ./words
 
 pub fn advice(now: Game, is_running: Bool) -> Text {
@@ -52,7 +51,7 @@ pub fn forecast(coming: Outcome, played: Level) -> Text {
 
 // Tenths can hide why a time was rounded up.
 fn par_set(ticks: Int, par: Int) -> Text {
-  if words.clock(ticks) != words.clock((par - 1) * units.ticks_per_second) {
+  if not words.is_a_whisker_over(ticks, par - 1) {
     return "That sets par at {par} s, and earns a star."
   }
 

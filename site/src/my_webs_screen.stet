@@ -1,8 +1,8 @@
 // My webs: those that the player has made or been sent, newest first.
 import icons { Icon }
 import widgets/dialog
+import ./edit_button
 import ./link_views
-import ./own_buttons
 import ./own_web { OwnWeb }
 import ./saved
 import ./screens
@@ -66,7 +66,7 @@ view Card(id: Int, kept: OwnWeb) {
         <Icon name={icons.play}/>
         "Play"
       </button>
-      <own_buttons.EditButton id={id} kept={kept}/>
+      <edit_button.EditButton id={id} kept={kept}/>
       <link_views.CopyButton shared={kept}/>
       <button
         class="ghost icon end"

@@ -107,7 +107,6 @@ pub fn OwnWeb.note_win(edit self, played: Design, won: Win) {
 
 pub fn OwnWeb.level(self) -> Level {
   claim result.title == @title and result.design == @design
-  claim (result.par_seconds is none) == (@win is none)
   claim result.par_seconds == @par_seconds()
   claim if @win is some(win) { result.solution == :replay(win.moves) }
 

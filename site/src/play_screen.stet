@@ -1,8 +1,8 @@
 // The screen on which a level is played.
 import ./board
 import ./controls
+import ./edit_button
 import ./link_views
-import ./own_buttons
 import ./roster
 import ./saved
 import ./session
@@ -50,7 +50,7 @@ view Briefing() {
     <p class="brief">{@level.brief}</p>
     if session.own_id is some(id) and session.own_web is some(kept) {
       <div class="row">
-        <own_buttons.EditButton id={id} kept={kept}/>
+        <edit_button.EditButton id={id} kept={kept}/>
         <link_views.CopyButton shared={kept}/>
       </div>
     }

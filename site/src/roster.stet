@@ -3,7 +3,6 @@ import ./ant { Ant }
 import ./chart
 import ./design
 import ./game { Game }
-import ./level
 import ./pieces
 import ./trip { Trip }
 import ./units

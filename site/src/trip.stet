@@ -1,5 +1,6 @@
 // One ant's trip, measured along its route as if that were laid out straight from the nest.
 import ./ant { Ant, Leg, Name }
+import ./design { letter_count }
 import ./game { Game }
 import ./timeline { ticks_between_frames }
 import ./units
@@ -23,7 +24,7 @@ pub data Trip {
 fn is_chartable(stops: [Int], samples: [Sample]) -> Bool {
   samples.size >= 2
     and samples.all(sample => sample.knots.size + 1 == stops.size)
-    and stops.all(knot => 0 <= knot < 26)
+    and stops.all(knot => 0 <= knot < letter_count)
 }
 
 // How far the ant is from the end of its route.

@@ -18,12 +18,16 @@ pub fn clock(ticks: Int) -> Text { "{units.in_seconds(ticks).to_fixed(1)} s" }
 
 pub fn exact_clock(ticks: Int) -> Text { "{units.in_seconds(ticks).to_fixed(2)} s" }
 
+// Whether a time is over these whole seconds, but by too little to show in tenths.
+pub fn is_a_whisker_over(ticks: Int, seconds: Int) -> Bool {
+  limit = seconds * units.ticks_per_second
+  ticks > limit and clock(ticks) == clock(limit)
+}
+
 // A win that misses par by a whisker mustn't be rounded down to par, so it's given in hundredths.
 pub fn winning_time(ticks: Int, played: Level) -> Text {
   par = played.par_seconds else return clock(ticks)
-  looks_like_par = clock(ticks) == clock(par * units.ticks_per_second)
-  if played.is_within_par(ticks) or not looks_like_par { return clock(ticks) }
-  exact_clock(ticks)
+  if is_a_whisker_over(ticks, par) { exact_clock(ticks) } else { clock(ticks) }
 }
 
 // How many times its first size a gap has been. One that grew by a little less than half mustn't

@@ -1,4 +1,4 @@
-// The buttons for one of My webs that more than one screen has.
+// The button that opens one of My webs in the workshop, from its card or its game.
 import icons { Icon }
 import ./own_web { OwnWeb }
 import ./words
