@@ -295,7 +295,8 @@ link, a dialog shows it, and no test opens that or presses Ctrl+Z there.
 
 ## The code
 
-All of it is in site/src.
+All of it is in site/src. A `Design` is a web as its maker lays it out, with `SpanPlan`s and
+`AntPlan`s, in centimeters and seconds. A `Game` has `Span`s and `Ant`s, in micrometers and ticks.
 
 | Files | What they hold |
 |-|-|
@@ -305,9 +306,16 @@ All of it is in site/src.
 | `attempt`, `timeline`, `replay` | The page's game, with its past, its forecast and its moves, and their claims |
 | `own_web`, `shelf`, `link` | My webs, their pars and their links, with their claims |
 | `outcome`, `trip`, `logbook`, `records` | What's measured and kept from a game |
-| `layout`, `labels`, `perches`, `footprints`, `sheet`, `patch`, `plot`, `point`, `words`, `commentary`, `complaints` | Geometry and wording, as plain functions |
-| `session`, `workshop`, `screens`, `scene`, `saved` | The page's state |
-| `app` and the rest | The views |
+| `sizes`, `layout`, `labels`, `perches`, `footprints`, `sheet`, `patch`, `plot`, `point` | Geometry, as plain functions |
+| `words`, `commentary`, `complaints` | Wording, as plain functions |
+| `session`, `workshop`, `undo_keys`, `screens`, `scene`, `saved` | The page's state, and what changes it |
+| `board`, `draft_board`, `board_parts`, `pieces` | The game's board, the Workshop's, and what both draw |
+| `app` and the rest | The other views |
+
+A file's tests are beside it, under the same name. Four subjects that cross several files have their
+own: par.tests, typing.tests, undo.tests and rulers.tests. The tests share `samples` and the three
+files of `helpers`. Their models and measures, such as `workshop_model`, `outlines` and `drawing`,
+repeat the code on purpose, as the spec functions do, so keep them apart from what they check.
 
 The page uses Stet's look, data table, dialog, tabs, toasts, tooltips, shortcuts and icons, and the
 Workshop uses extra/undo. Back a knot doesn't, since it returns to a frame that the chart's timeline
