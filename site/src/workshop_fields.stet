@@ -26,7 +26,7 @@ pub view Heading(made: OwnWeb) {
     <label>
       "Winch, cm/s"
       <NumberField
-        input={:winch}
+        field={:winch}
         min="1"
         max={limits.fastest_winch}
         number={made.design.winch}
@@ -121,11 +121,11 @@ pub view Knots(draft: Design) {
 view KnotRow(draft: Design, number: Int, knot: Knot) {
   live name = letter(number)
 
-  fn type_place(input: Input, x: Int, y: Int) {
+  fn type_place(field: Input, x: Int, y: Int) {
     if Coordinate.of(x) is some(across) and Coordinate.of(y) is some(down) {
-      workshop.type_in(input, :move_knot(number, across, down))
+      workshop.type_in(field, :move_knot(number, across, down))
     } else {
-      workshop.refuse_text_in(input)
+      workshop.refuse_text_in(field)
       toasts.show("A place must be from -{design.farthest} to {design.farthest} cm.")
     }
   }
@@ -133,13 +133,13 @@ view KnotRow(draft: Design, number: Int, knot: Knot) {
   <div class="part">
     <strong>{@name}</strong>
     <NumberField
-      input={:x(number)}
+      field={:x(number)}
       aria-label="{@name}'s x"
       number={knot.x}
       on.number={type_place(:x(number), value, knot.y)}
     />
     <NumberField
-      input={:y(number)}
+      field={:y(number)}
       aria-label="{@name}'s y"
       number={knot.y}
       on.number={type_place(:y(number), knot.x, value)}
@@ -279,7 +279,7 @@ view AntRow(which: Int, plan: AntPlan, knot_count: Int) {
       on.choose={workshop.make(:change_ant(which, AntPlan { ..plan, crumb: value }))}
     />
     <NumberField
-      input={:strength(plan.name)}
+      field={:strength(plan.name)}
       aria-label="{@name}'s strength"
       min="1"
       max={limits.most_strength}
@@ -290,7 +290,7 @@ view AntRow(which: Int, plan: AntPlan, knot_count: Int) {
       )}
     />
     <NumberField
-      input={:start(plan.name)}
+      field={:start(plan.name)}
       aria-label="{@name}'s start"
       min="0"
       max={limits.latest_start}
@@ -305,12 +305,12 @@ view AntRow(which: Int, plan: AntPlan, knot_count: Int) {
 }
 
 // Sends each whole number as it's typed, and refuses any other text.
-view NumberField(input: Input, number: Int, on.number: Int, ...input) {
+view NumberField(field: Input, number: Int, on.number: Int, ...input) {
   var typed: Int? = number
 
   // Refused text stays until the typing ends, though the number has gone back.
   task follow {
-    run while workshop.refused_in != input
+    run while workshop.refused_in != field
     restart on number
 
     @typed = number
@@ -320,7 +320,7 @@ view NumberField(input: Input, number: Int, on.number: Int, ...input) {
     ...
     type="number"
     value={edit @typed}
-    on.input={if @typed is some(whole) { on.number(whole) } else { workshop.refuse_text_in(input) }}
+    on.input={if @typed is some(whole) { on.number(whole) } else { workshop.refuse_text_in(field) }}
   />
 }
 
